@@ -1,0 +1,31 @@
+// The routes by which an operator says which auction servers owe reports.
+import error
+import json { Json }
+import server/http { Request, Response, Staff }
+import server/verbs { Verbs }
+import ./minutes { Minute }
+import ./state { database, Server, ServerName }
+
+pub fn add_routes(edit router: http.Router<Text>) {
+  router.write("PUT /servers/:name", set_service)
+}
+
+data Service is Json { from: Minute, until: Minute? }
+
+data ServerReply { name: Text, from: Minute, until: Minute? }
+ServerReply is Json { writes_null = true }
+
+fn set_service(
+  caller: Staff<Text>,
+  request: Request,
+  name: ServerName,
+  service: Service,
+) -> Response {
+  Service { from, until } = service
+  if until is some(end) { error.check(from <= end, "until can't be before from") }
+
+  database.write(request, caller, (state, _) => {
+    state.servers.put(name, Server { from, until })
+    http.json_of(200, ServerReply { name, from, until })
+  })
+}
