@@ -1,6 +1,7 @@
 // Bid Drop Explainer: finds the few segments of an ad exchange's traffic that explain a change in
 // its revenue. NOTES.md lists the rules that must always hold.
 
+import codec
 import cores
 import settings
 import system
@@ -8,16 +9,25 @@ import server/auth
 import server/config
 import server/http
 import server/saved_state
+import ./api_keys
 import ./servers
-import ./state { database, operator_role }
+import ./state { database, key_holder_role, operator_role }
 
 fn add_routes(edit router: http.Router<Text>) {
   servers.add_routes(edit router)
+  api_keys.add_routes(edit router)
   router.health("/healthz", () => true)
 }
 
 fn sign_in(operators: config.Tokens, request: http.SignInRequest) -> auth.SignIn<Text> {
-  auth.by_proof(auth.verify_token(request.bearer(), operators), operator_role)
+  if auth.verify_token(request.bearer(), operators) is some(proof) {
+    return auth.by_proof(proof, operator_role)
+  }
+
+  auth.by_hash(request.bearer(), hash => {
+    (id, _) = database.state().keys.find(it => it.hash, codec.hex(hash)) else return :unknown
+    :found(id, key_holder_role)
+  })
 }
 
 fn main() {
@@ -25,7 +35,11 @@ fn main() {
   host = settings.host("HOST") else "127.0.0.1"
   port = settings.port("PORT") else 8080
   operators = config.tokens_from_env("OPERATOR_TOKENS")
-  http_config = http.Config { max_body: 65_536, staff_role: operator_role, logged_params: ["name"] }
+  http_config = http.Config {
+    max_body: 65_536,
+    staff_role: operator_role,
+    logged_params: ["name", "id"],
+  }
 
   // Check the settings first, since opening the data may upgrade it, and that can't be undone.
   http_config.validate(host)

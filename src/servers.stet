@@ -7,6 +7,7 @@ import ./minutes { Minute }
 import ./state { database, Server, ServerName }
 
 pub fn add_routes(edit router: http.Router<Text>) {
+  router.read("GET /servers", list)
   router.write("PUT /servers/:name", set_service)
 }
 
@@ -14,6 +15,18 @@ data Service is Json { from: Minute, until: Minute? }
 
 data ServerReply { name: Text, from: Minute, until: Minute? }
 ServerReply is Json { writes_null = true }
+
+data ServersReply is Json { servers: List<ServerReply> }
+
+fn list(_: Staff<Text>, request: Request) -> ServersReply {
+  database.read(request, state => {
+    servers = state.servers.all()
+      .to_list()
+      .map(((name, server)) => { ServerReply { name, from: server.from, until: server.until } })
+
+    ServersReply { servers }
+  })
+}
 
 fn set_service(
   caller: Staff<Text>,
