@@ -4,7 +4,7 @@ import json { Json }
 import server/http { Request, Response, Staff }
 import server/verbs { Verbs }
 import ./minutes { Minute }
-import ./state { database, Server, ServerName }
+import ./state { database, Server, ServerName, State }
 
 pub fn add_routes(edit router: http.Router<Text>) {
   router.read("GET /servers", list)
@@ -38,7 +38,19 @@ fn set_service(
   if until is some(end) { error.check(from <= end, "until can't be before from") }
 
   database.write(request, caller, (state, _) => {
-    state.servers.put(name, Server { from, until })
+    server = Server { from, until }
+    if not covers_its_reports(state, name, server) {
+      fail error.conflict("This server has reports outside that time.", code: "has_reports")
+    }
+
+    state.servers.put(name, server)
     http.json_of(200, ServerReply { name, from, until })
   })
+}
+
+// Without this, registering a server again as it restarts would hide the minutes that it missed.
+fn covers_its_reports(state: State, name: Str, server: Server) -> Bool {
+  first = state.receipts.all_by(it => it.server).under(name).limit(1).keys()
+  last = state.receipts.all_by(it => it.server).under(name).reversed().limit(1).keys()
+  (first + last).all(((minute, _)) => server.owes(minute))
 }

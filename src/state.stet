@@ -1,10 +1,11 @@
 // The stored data, and the rules that every change to it follows.
 import error
 import json { Json }
+import server/private_rows { Private }
 import server/saved_state { Tx }
 import server/store
 import ./minutes { Minute }
-import ./traffic { Label }
+import ./traffic { Label, Row }
 
 const name_characters = ascii_set_where(c => c.is_letter() or c.is_digit() or c is '.' | '_' | '-')
 
@@ -14,6 +15,10 @@ pub type ServerName = Text
 
 // An auction server. It owes a report for each minute from `from` on, and before `until`.
 pub data Server { from: Minute, until: Minute? }
+
+pub fn Server.owes(self, minute: Minute) -> Bool {
+  @from <= minute and not (@until is some(end) and end <= minute)
+}
 
 pub type Role = server | engineer | buyer
 pub Role is Json
@@ -26,14 +31,34 @@ pub KeyIndexes is store.Indexes<Text, ApiKey> {
   fn add_keys(edit self, _id: Text, key: ApiKey) { @hash.add_unique(key.hash) }
 }
 
+// Says that a server has reported a minute, even if it had no traffic.
+pub data Receipt {}
+pub data ReceiptIndexes { server: store.Index<(Text, Minute)> }
+
+pub ReceiptIndexes is store.Indexes<(Minute, Text), Receipt> {
+  fn add_keys(edit self, key: (Minute, Text), _receipt: Receipt) { @server.add((key.1, key.0)) }
+}
+
 pub type State {
   pub servers: store.Table<Text, Server> = store.Table(),                           // by name
   pub keys: store.Table<Text, ApiKey, store.InMemory, KeyIndexes> = store.Table(),  // by id
+
+  // By minute and server.
+  pub receipts: store.Table<(Minute, Text), Receipt, store.OnDisk, ReceiptIndexes> = store.Table(),
+
+  // By minute, server and buyer. Only access.stet can look inside these.
+  pub traffic: store.Table<(Minute, Text, Text), Private<List<Row>>, store.OnDisk> = store.Table(),
 }
 
 pub State is store.Tables
 
 pub const database = saved_state.Database<State>.new()
+
+// Returns the server's name, if this is the id of a server's key.
+pub fn State.server_of_key(self, id: Str) -> Text? {
+  key = try @keys.get(id)
+  if key.role is :server { key.name } else { none }
+}
 
 // The ranks that signing in gives. A key holder's id is that of the key, which has their Role.
 pub const key_holder_role = 0
@@ -47,7 +72,8 @@ pub State is saved_state.Stored {
   }
 
   fn rules(before: State, after: State, edit tx: Tx) {
-    State { servers, keys } = after  // A new table won't compile until it's listed here.
+    // A new table won't compile until it's listed here.
+    State { servers, keys, receipts, traffic } = after
 
     is_operator = tx.role == operator_role
     fleet_is_managed = servers.all_changes(before.servers, (_, _, _) => is_operator)
@@ -55,5 +81,23 @@ pub State is saved_state.Stored {
 
     keys_are_managed = keys.all_changes(before.keys, (_, _, _) => is_operator)
     tx.guard_rule("only an operator changes the keys", keys_are_managed)
+
+    sender = before.server_of_key(tx.user_id)
+    reports_are_own = receipts.all_changes(before.receipts, ((_, server), _, _) => sender == server)
+      and traffic.all_changes(before.traffic, ((_, server, _), _, _) => sender == server)
+    tx.guard_rule("only a server itself reports its traffic", reports_are_own)
+
+    reports_were_owed = receipts.all_changes(before.receipts, ((minute, name), _, _) => {
+      servers.get(name) is some(server) and server.owes(minute)
+    })
+
+    tx.guard_rule("a report is for a minute in service", reports_were_owed)
+
+    traffic_is_filed = traffic.all_changes(before.traffic, ((minute, server, buyer), _, saved) => {
+      share = saved else return true
+      share.owner == buyer and receipts.has((minute, server))
+    })
+
+    tx.guard_rule("traffic is filed under its buyer, and has a receipt", traffic_is_filed)
   }
 }

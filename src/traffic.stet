@@ -1,5 +1,34 @@
 // What auction servers count, and the labels that they count it under.
+import json { Json }
 
 pub type Label = Text
   where 1 <= it.size <= 64 and it.bytes.all(c => c >= ' '),
     "must be 1 to 64 bytes, with no control characters"
+
+pub type Count = Int where 0 <= it <= 1_000_000_000
+pub type Micros = Int where 0 <= it <= 1_000_000_000_000_000  // millionths of the currency's unit
+
+pub data Labels { region: Text, device: Text, format: Text, buyer: Text }
+pub Labels is Ordered
+
+// One server's totals for one minute and one combination of labels. A request can draw several
+// bids.
+pub data Row {
+  region: Label,
+  device: Label,
+  format: Label,
+  buyer: Label,
+  requests: Count,
+  bids: Count,
+  wins: Count,
+  spend_micros: Micros,
+}
+  where bids == 0 or requests > 0, "can't have bids without requests",
+    wins <= bids, "can't have more wins than bids",
+    spend_micros == 0 or wins > 0, "can't have spending without wins"
+
+pub Row is Json
+
+pub fn Row.labels(self) -> Labels {
+  Labels { region: @region, device: @device, format: @format, buyer: @buyer }
+}

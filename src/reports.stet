@@ -1,0 +1,101 @@
+// The routes by which an auction server sends its totals for a minute.
+import error
+import json { Json }
+import server/http { Request, Response, SignedIn }
+import server/private_rows { Private }
+import server/verbs { Verbs }
+import ./access
+import ./minutes { Minute }
+import ./state { database, Receipt, State }
+import ./traffic { Row }
+
+const max_rows = 10_000
+const clock_allowance = 10s  // how far a server's clock may run ahead of ours
+
+pub fn add_routes(edit router: http.Router<Text>) {
+  router.with(http.Options { max_body: 8 << 20, cpu: 1s }, group => {
+    // allow(mass-assignment): the reporting server sets every field of a Row.
+    group.write("POST /reports", submit)
+
+    // allow(mass-assignment): the reporting server sets every field of a Row.
+    group.write("PUT /reports", correct)
+  })
+}
+
+type Rows = List<Row> where it.size <= max_rows
+
+// All of a server's traffic in one minute. With no rows, it says that there was none.
+data Report is Json { minute: Minute, rows: Rows }
+data ReportReply is Json { server: Text, minute: Minute, rows: Int }
+
+// A repeat is harmless, but a different report for the same minute is refused. If it replaced the
+// first, a server that sent a minute in two halves would seem to have lost half of its traffic.
+fn submit(caller: SignedIn<Text>, request: Request, report: Report) -> Response {
+  receive(caller, request, report, may_replace: false)
+}
+
+fn correct(caller: SignedIn<Text>, request: Request, report: Report) -> Response {
+  receive(caller, request, report, may_replace: true)
+}
+
+fn receive(
+  caller: SignedIn<Text>,
+  request: Request,
+  report: Report,
+  may_replace: Bool,
+) -> Response {
+  minute = report.minute
+  error.check(
+    not repeats_labels(report.rows),
+    "Two rows have the same labels.",
+    code: "repeated_row",
+  )
+  shares = shares_by_buyer(report.rows)
+
+  database.write(request, caller, (state, tx) => {
+    server = access.reporting_server(state, tx)
+    check_is_due(state, server, minute, tx.now)
+
+    is_new = not state.receipts.has((minute, server))
+    if is_new or may_replace {
+      save(edit state, server, minute, shares)
+    } else if state.traffic.all().under((minute, server)).values() != shares {
+      fail error.conflict(
+        "That minute has other totals. Use PUT to correct them.",
+        code: "already_reported",
+      )
+    }
+
+    http.json_of(if is_new { 201 } else { 200 }, ReportReply {
+      server,
+      minute,
+      rows: report.rows.size,
+    })
+  })
+}
+
+fn repeats_labels(rows: [Row]) -> Bool { Set.of(rows.map(row => row.labels())).size < rows.size }
+
+fn check_is_due(state: State, name: Str, minute: Minute, now: Moment) {
+  // The totals for part of a minute would look like a fall.
+  has_ended = minute < Minute.containing(now + clock_allowance)
+  error.check(has_ended, "That minute hasn't ended.", code: "not_ended")
+
+  server = state.servers.get(name) else panic("a server's key names a server")
+  if not server.owes(minute) {
+    fail error.conflict("This server isn't in service in that minute.", code: "not_in_service")
+  }
+}
+
+// The rows are sorted, so that a repeat in another order is still the same report.
+pub fn shares_by_buyer(rows: [Row]) -> List<Private<List<Row>>> {
+  sorted = rows.sorted_by(row => (row.buyer[..], row.region[..], row.device[..], row.format[..]))
+  sorted.chunks_by(row => row.buyer).map(share => Private(share[0].buyer, copy share))
+}
+
+// Replaces whatever the server had reported for this minute.
+pub fn save(edit state: State, server: Str, minute: Minute, shares: [Private<List<Row>>]) {
+  _ = state.traffic.remove_range(:under((minute, server)))
+  for share in shares { state.traffic.put((minute, server, share.owner), share) }
+  state.receipts.put((minute, server), Receipt {})
+}
