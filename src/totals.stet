@@ -1,0 +1,57 @@
+// Sums of traffic, and the split of a change in spending into volume, win rate and price.
+import ./traffic { Labels }
+
+// A baseline is a mean of one to eight periods. Counts are kept in 840ths, so that it's exact.
+pub const count_scale = 840
+
+// `spend` is in micros. These are wide enough for any number of rows that a disk could hold.
+pub data Totals { requests: i128 = 0, bids: i128 = 0, wins: i128 = 0, spend: i128 = 0 }
+
+pub fn Totals.add(edit self, other: Totals) {
+  @requests += other.requests
+  @bids += other.bids
+  @wins += other.wins
+  @spend += other.spend
+}
+
+// Some traffic in the chosen period, beside its mean over the earlier ones.
+pub data Compared { baseline: Totals = Totals {}, current: Totals = Totals {} }
+
+pub fn Compared.add(edit self, other: Compared) {
+  @baseline.add(other.baseline)
+  @current.add(other.current)
+}
+
+pub fn Compared.change(self) -> i128 { @current.spend - @baseline.spend }
+
+// The traffic that has one combination of all four labels.
+pub data Cell { labels: Labels, traffic: Compared }
+
+pub data Split { volume: i128 = 0, win_rate: i128 = 0, price: i128 = 0 }
+
+// Spending is requests, times wins per request, times spending per win. This moves those three from
+// the baseline to the present in that order, and gives each the difference that its move makes.
+pub fn Compared.split(self) -> Split {
+  claim result.volume + result.win_rate + result.price == @current.spend - @baseline.spend
+
+  // What hasn't changed is never blamed.
+  claim if @baseline.requests == @current.requests > 0 { result.volume == 0 }
+
+  (before, now) = (@baseline, @current)
+
+  // New traffic has no earlier rate or price to be measured against.
+  if before.requests == 0 { return Split { volume: @change() } }
+  if before.wins == 0 { return Split { win_rate: @change() } }
+
+  at_new_volume = rescaled(before.spend, now.requests, before.requests)
+  at_new_wins = rescaled(before.spend, now.wins, before.wins)
+  Split {
+    volume: at_new_volume - before.spend,
+    win_rate: at_new_wins - at_new_volume,
+    price: now.spend - at_new_wins,
+  }
+}
+
+fn rescaled(spend: i128, new_count: i128, old_count: i128) -> i128 {
+  spend.mul_div(new_count, old_count, :half_even) else panic("a row's limits keep this in range")
+}
