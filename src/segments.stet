@@ -1,0 +1,68 @@
+// Segments of traffic, and how a change is shared among segments that may overlap.
+import json { Json }
+import ./totals { Cell, Compared }
+import ./traffic { Labels }
+
+// The traffic that has all of the labels that are given.
+pub data Segment {
+  region: Text? = none,
+  device: Text? = none,
+  format: Text? = none,
+  buyer: Text? = none,
+}
+
+pub Segment is Json
+
+pub fn Segment.has(self, labels: Labels) -> Bool {
+  (@region is none or @region == labels.region)
+    and (@device is none or @device == labels.device)
+    and (@format is none or @format == labels.format)
+    and (@buyer is none or @buyer == labels.buyer)
+}
+
+// `parts` has one entry for each segment, and `remainder` is the traffic that's in none of them.
+pub data Breakdown { total: Compared, parts: List<Compared>, remainder: Compared }
+
+pub spec fn change_in(traffic: Compared) -> Int { traffic.current.spend - traffic.baseline.spend }
+
+// The change in the cells whose first segment is the one at `position`, or else that have none.
+spec fn change_owned_by(position: Int?, cells: [Cell], segments: [Segment]) -> Int {
+  cells.sum(cell => {
+    if segments.find_where(segment => segment.has(cell.labels)) == position {
+      change_in(cell.traffic)
+    } else {
+      0
+    }
+  })
+}
+
+// Traffic that's in several segments goes to the first of them.
+pub fn break_down(cells: [Cell], segments: [Segment]) -> Breakdown {
+  claim result.parts.size == segments.size
+  claim change_in(result.total) == cells.sum(cell => change_in(cell.traffic))
+  claim every at, part in result.parts { change_in(part) == change_owned_by(at, cells, segments) }
+  claim change_in(result.remainder) == change_owned_by(none, cells, segments)
+
+  // Nothing is counted twice, and nothing is dropped.
+  claim result.parts.sum(part => change_in(part)) + change_in(result.remainder)
+    == change_in(result.total)
+
+  var total = Compared {}, remainder = Compared {}
+  var parts = List.filled(segments.size, Compared {})
+  for cell in cells {
+    total.add(cell.traffic)
+    match segments.find_where(segment => segment.has(cell.labels)) {
+      some(at) => parts[at].add(cell.traffic)
+      none => remainder.add(cell.traffic)
+    }
+  }
+
+  Breakdown { total, parts, remainder }
+}
+
+// Returns the segments before the one at `position` that share traffic with it.
+pub fn overlapping(cells: [Cell], segments: [Segment], position: Size) -> List<Segment> {
+  segments[..position].filter(earlier => {
+    cells.any(cell => earlier.has(cell.labels) and segments[position].has(cell.labels))
+  })
+}
