@@ -1,0 +1,110 @@
+// The search for the segments in which a change is concentrated. It only chooses them. Their
+// amounts come from segments.stet, so the floating point here can't affect a sum.
+import ./segments { Segment }
+import ./totals { Cell }
+import ./traffic { Labels }
+
+const max_segments = 5
+
+// A segment's change has to be this share of all the cells' rises and falls, or it may just be
+// noise.
+const min_share = 0.02
+
+// It also has to be this share of the change in each segment that was found before it.
+const min_share_of_earlier = 0.1
+
+// This much of a segment's change has to be beyond what happened to the traffic outside it.
+const min_concentration = 0.2
+
+// Repeatedly picks the best segment, and sets its traffic aside.
+pub fn find_segments(cells: [Cell]) -> List<Segment> {
+  claim result.size <= 5
+  claim every segment in result { 1 <= label_count(segment) <= 3 }
+
+  var min_change = F64(cells.sum(cell => cell.traffic.change().abs())) * min_share
+  var found = List<Segment>(), unexplained = copy cells
+  while found.size < max_segments {
+    segment = best_segment(unexplained, min_change) else break
+    change =
+      unexplained.sum(cell => if segment.has(cell.labels) { cell.traffic.change() } else { 0 })
+    min_change = max(min_change, F64(change.abs()) * min_share_of_earlier)
+    unexplained.retain(cell => not segment.has(cell.labels))
+    found.push(segment)
+  }
+
+  found
+}
+
+spec fn label_count(segment: Segment) -> Int {
+  [segment.region, segment.device, segment.format, segment.buyer].count(label => label is not none)
+}
+
+fn best_segment(cells: [Cell], min_change: F64) -> Segment? {
+  claim if result is some(segment) { 1 <= label_count(segment) <= 3 }
+
+  var whole = Movement {}
+  for cell in cells { whole.add(cell) }
+
+  var best: Segment? = none, best_score = 0.0
+  for shape in shapes {
+    var candidates = Map<Segment, Movement>()
+    for cell in cells {
+      candidates.get_or_insert(segment_of(cell.labels, shape), Movement {}).add(cell)
+    }
+
+    for segment, movement in candidates {
+      if score_of(movement, whole, min_change) is some(score) and score > best_score {
+        best = segment
+        best_score = score
+      }
+    }
+  }
+
+  best
+}
+
+// Which labels a segment has. From the highest, the bits are region, device, format and buyer.
+type Shape = Int where 0b0001 <= it <= 0b1110
+
+// The shortest come first, and so win ties. A label that narrows nothing is then left out.
+const shapes: List<Shape> = [
+  0b1000, 0b0100, 0b0010, 0b0001,
+  0b1100, 0b1010, 0b1001, 0b0110, 0b0101, 0b0011,
+  0b1110, 0b1101, 0b1011, 0b0111,
+]
+
+fn segment_of(labels: Labels, shape: Shape) -> Segment {
+  claim 1 <= label_count(result) <= 3
+
+  Segment {
+    region: if (shape & 0b1000) != 0 { labels.region } else { none },
+    device: if (shape & 0b0100) != 0 { labels.device } else { none },
+    format: if (shape & 0b0010) != 0 { labels.format } else { none },
+    buyer: if (shape & 0b0001) != 0 { labels.buyer } else { none },
+  }
+}
+
+// `size` is the spending of both periods together, so that new traffic has a size too.
+data Movement { change: i128 = 0, size: i128 = 0 }
+
+fn Movement.add(edit self, cell: Cell) {
+  @change += cell.traffic.change()
+  @size += cell.traffic.baseline.spend + cell.traffic.current.spend
+}
+
+// Returns none if the segment isn't worth naming. Otherwise the score is its excess change,
+// squared, over its size. That peaks at just the affected traffic: a wider segment has more size
+// for the same change, and a narrower one loses change.
+fn score_of(segment: Movement, whole: Movement, min_change: F64) -> F64? {
+  (change, size) = (F64(segment.change), F64(segment.size))
+  if segment.change == 0 or change.abs() < min_change or segment.size == whole.size { return none }
+
+  // A fall that's shared with everything else isn't this segment's. But moving against the rest
+  // earns nothing extra, or traffic would stand out just for being spared.
+  rate_elsewhere = F64(whole.change - segment.change) / F64(whole.size - segment.size)
+  shared = max(rate_elsewhere * size / change, 0.0)
+  concentration = 1.0 - shared
+  if concentration < min_concentration { return none }
+
+  (change * concentration).powi(2) / size
+}
