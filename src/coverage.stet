@@ -1,0 +1,64 @@
+// Decides which reports can be compared, so that a missing one never looks like a change in demand.
+
+// What's known of a server in one minute. A roll call lists this for each server, in a fixed order.
+pub type Status = reported | missing | out_of_service
+
+// Returns the positions of the servers that reported.
+pub fn reporters(roll_call: [Status]) -> List<Int> {
+  claim every server in result {
+    0 <= server < roll_call.size and roll_call[server] is :reported
+  }
+
+  claim every server, status in roll_call {
+    if status is :reported { result.has(server) }
+  }
+
+  var servers = List<Int>()
+  for server, status in roll_call {
+    if status is :reported { servers.push(server) }
+  }
+
+  servers
+}
+
+// Returns the servers whose earlier reports may be set against the reports that we have now, or
+// none if the two minutes can't be compared.
+pub fn baseline_servers(now: [Status], earlier: [Status]) -> List<Int>? {
+  require now.size == earlier.size
+
+  // A silent server's usual traffic is never in the baseline, where it would look like a fall.
+  claim if result is some(servers) {
+    every server in servers { now[server] is not :missing }
+  }
+
+  // While any server is silent, just the same servers are on both sides.
+  claim if result is some(servers) and now.has(:missing) { servers == reporters(now) }
+
+  // A baseline has no gaps, and neither side is ever made of no reports at all.
+  claim if result is some(servers) {
+    now.has(:reported)
+      and earlier.has(:reported)
+      and not earlier.has(:missing)
+      and every server in servers { earlier[server] is :reported }
+  }
+
+  // Two complete minutes are always compared, in full.
+  claim if is_complete(now) and is_complete(earlier) { result == reporters(earlier) }
+
+  // The other servers may have carried a silent one's load back then, and would now seem to have
+  // fallen.
+  if not is_complete(earlier) { return none }
+  if is_complete(now) { return reporters(earlier) }
+
+  // If servers have come or gone, traffic that the others used to have may now be on the silent
+  // one.
+  for server, status in now {
+    if (status is :out_of_service) != (earlier[server] is :out_of_service) { return none }
+  }
+
+  if now.has(:reported) { reporters(now) } else { none }
+}
+
+fn is_complete(roll_call: [Status]) -> Bool {
+  roll_call.has(:reported) and not roll_call.has(:missing)
+}
