@@ -4,6 +4,11 @@ import ./traffic { Labels }
 // A baseline is a mean of one to eight periods. Counts are kept in 840ths, so that it's exact.
 pub const count_scale = 840
 
+// Rounds a number of 840ths to the nearest whole.
+pub fn unscaled(amount: i128) -> i128 {
+  amount.div_round(count_scale, :half_even) else panic("the scale is positive")
+}
+
 // `spend` is in micros. These are wide enough for any number of rows that a disk could hold.
 pub data Totals { requests: i128 = 0, bids: i128 = 0, wins: i128 = 0, spend: i128 = 0 }
 
