@@ -8,17 +8,24 @@ import system
 import server/auth
 import server/config
 import server/http
+import server/private_rows
 import server/saved_state
 import server/saved_state_disk
+import ./access
 import ./api_keys
+import ./investigations
 import ./reports
 import ./servers
 import ./state { database, key_holder_role, operator_role }
+
+// Stored traffic can only be read through a Viewer, whichever route tries.
+claim never uses private_rows.read_as except [access.open]
 
 fn add_routes(edit router: http.Router<Text>) {
   servers.add_routes(edit router)
   api_keys.add_routes(edit router)
   reports.add_routes(edit router)
+  investigations.add_routes(edit router)
   router.health("/healthz", () => true)
 }
 

@@ -184,3 +184,176 @@ test "whatever fails, a report is kept whole if it was acknowledged, and otherwi
     }
   })
 }
+
+const week_ago = "2027-02-22T08:00:00Z"
+const why = "/explanation?from=2027-03-01T08:00:00Z&until=2027-03-01T08:01:00Z"
+
+const usual: List<Row> = [
+  row("eu", "acme"),
+  row("eu", "bolt"),
+  row("us", "acme"),
+  row("us", "bolt"),
+]
+
+// Acme stops winning everywhere, and prices in the EU halve.
+const troubled: List<Row> = [
+  row("eu", "acme", wins: 0),
+  row("eu", "bolt", price: 1000),
+  row("us", "acme", wins: 0),
+  row("us", "bolt"),
+]
+
+fn engineer() -> TestClient { holder_of(issue_key("engineer", "erin")) }
+
+fn add_server_with(name: Str, earlier: List<Row>, now: List<Row>?) -> TestClient {
+  server = add_server(name)
+  expect server.post("/reports", report(week_ago, earlier)).status() == 201
+  if now is some(rows) {
+    expect server.post("/reports", report(eight, rows)).status() == 201
+  }
+
+  server
+}
+
+test "two overlapping faults are explained, each once, however often they're reported" {
+  with_server(() => {
+    server = add_server_with("a", usual, troubled)
+    expect server.call(each("POST", "PUT"), "/reports", report(eight, troubled)).status() == 200
+    kill()
+    start([])
+
+    answer = engineer().get(why)
+    for (path, expected) in [
+      ("total.change_micros.total", "-500000"),
+      ("segments.0.labels", `{"buyer":"acme"}`),
+      ("segments.0.change_micros", `{"total":-400000,"volume":0,"win_rate":-400000,"price":0}`),
+      ("segments.0.baseline", `{"requests":2000,"bids":400,"wins":200,"spend_micros":400000}`),
+      ("segments.1.labels", `{"region":"eu"}`),
+      ("segments.1.excluding", `[{"buyer":"acme"}]`),
+      ("segments.1.change_micros", `{"total":-100000,"volume":0,"win_rate":0,"price":-100000}`),
+      ("segments.1.current", `{"requests":1000,"bids":200,"wins":100,"spend_micros":100000}`),
+      ("remainder.change_micros.total", "0"),
+    ] {
+      expect answer.json_at("explanation.{path}") == expected
+    }
+
+    expect answer.int_at("explanation.segments.size") == 2
+  })
+}
+
+fn change_seen_by(client: TestClient, query: Str = "") -> Int {
+  client.get("{why}{query}").int_at("explanation.total.change_micros.total")
+}
+
+test "an investigation can be narrowed by any label" {
+  with_server(() => {
+    _ = add_server_with("a", usual, troubled)
+    client = if each(true, false) { engineer() } else { operator() }
+    expect change_seen_by(client, "&region=eu&device=phone&format=video") == -300_000
+    expect change_seen_by(client, "&buyer=bolt") == -100_000
+    expect change_seen_by(client, "&device=tv") == 0
+    expect change_seen_by(client, "&format=banner") == 0
+  })
+}
+
+test "the baseline is the mean of the matching minutes" {
+  with_server(() => {
+    server = add_server("a")
+    for (minute, price) in [
+      (eight, 1),
+      ("2027-03-01T08:01:00Z", 5000),
+      ("2027-03-01T07:00:00Z", 2),
+      ("2027-02-28T08:00:00Z", 3),
+      (week_ago, 11),
+      ("2027-02-15T08:00:00Z", 31),
+    ] {
+      _ = server.post("/reports", report(minute, [row("eu", "acme", price: price)]))
+    }
+
+    client = engineer()
+    expect change_seen_by(client, "&step=hour") == -100
+    expect change_seen_by(client, "&step=day") == -200
+    expect change_seen_by(client, "&periods=1") == -1000
+    expect change_seen_by(client) == -2000
+  })
+}
+
+test "a silent server is missing data, until it reports that it had no traffic" {
+  with_server(() => {
+    _ = add_server_with("a", usual, usual)
+    silent = add_server_with("b", usual, none)
+    client = engineer()
+    expect change_seen_by(client) == 0
+    expect client.get("{why}&periods=1").json_at("missing_data")
+      == `[{"server":"b","minutes":1,"first":"2027-03-01T08:00:00Z","last":"2027-03-01T08:00:00Z"}]`
+
+    _ = silent.post("/reports", report(eight, []))
+    answer = client.get("{why}&periods=1")
+    expect answer.json_at("missing_data") == "[]"
+    expect answer.int_at("explanation.total.change_micros.volume") == -800_000
+  })
+}
+
+test "there's no explanation when nobody has reported" {
+  with_server(() => {
+    _ = add_server_with("a", usual, none)
+    answer = engineer().get(why)
+    expect answer.json_at("explanation") == "null"
+    expect answer.int_at("coverage.minutes_compared") == 0
+    expect answer.text_at("missing_data.0.first") == eight
+  })
+}
+
+test "a buyer investigates only their own traffic, and a server none" {
+  with_server(() => {
+    server = add_server_with("a", usual, troubled)
+    bolt = holder_of(issue_key("buyer", "bolt"))
+    expect change_seen_by(bolt, each("", "&buyer=bolt", "&buyer=")) == -100_000
+    expect bolt.get("{why}&buyer=acme").status() == 403
+    expect bolt.get("{why}&buyer=nobody").status() == 403
+    expect change_seen_by(holder_of(issue_key("buyer", "acm"))) == 0
+    expect server.get(why).status() == 403
+    expect anonymous().get(why).status() == 401
+
+    // Nothing in the answer depends on another buyer.
+    before = bolt.get(why).body
+    without_acme = troubled.filter(row => row.buyer != "acme")
+    expect server.put("/reports", report(eight, without_acme + [row("asia", "core")])).status()
+      == 200
+    expect bolt.get(why).body == before
+  })
+}
+
+test "a period has to have ended, and can't overlap the earlier ones" {
+  with_server(() => {
+    client = engineer()
+    for (rest, status) in [
+      ("until=2027-03-01T08:00:00Z&step=hour&periods=8", 200),
+      ("until=2027-03-01T08:01:00Z&step=hour", 400),
+      ("until=2027-03-01T09:00:00Z", 200),
+      ("until=2027-03-01T09:01:00Z", 400),
+      ("until=2027-03-01T07:00:00Z", 400),
+      ("until=2027-03-01T08:00:00Z&periods=0", 400),
+      ("until=2027-03-01T08:00:00Z&periods=9", 400),
+    ] {
+      expect client.get("/explanation?from=2027-03-01T07:00:00Z&{rest}").status() == status
+    }
+  })
+}
+
+test "a figure that's too large to send is refused, and not wrapped" {
+  with_server(() => {
+    dear = row("eu", "acme", requests: 1, wins: 1, price: 1_000_000_000_000_000)
+    _ = add_server_with("a", [dear], [row("eu", "acme", requests: 1_000_000_000)])
+    expect engineer().get(why).text_at("error") == "too_large"
+  })
+}
+
+test "a period from before 1970 is refused, since its earlier ones might have no date" {
+  with_server(() => {
+    expect engineer()
+        .get("/explanation?from=0000-01-01T00:00:00Z&until=0000-01-01T00:01:00Z")
+        .status()
+      == 400
+  })
+}

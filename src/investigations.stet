@@ -1,0 +1,85 @@
+// The route by which an engineer or a buyer asks why revenue changed.
+import error
+import json { Json }
+import server/http { Request, SignedIn }
+import server/verbs { Verbs }
+import ./access
+import ./comparison { EarlierCount, Gap, Periods, Step }
+import ./explanation { Explanation }
+import ./minutes { Minute }
+import ./segments { Segment }
+import ./state { database }
+import ./traffic { Label }
+
+pub fn add_routes(edit router: http.Router<Text>) { router.read("GET /explanation", investigate) }
+
+data Question is http.Query {
+  from: Minute,
+  until: Minute,
+  step: Step = :week,
+  periods: EarlierCount = 4,
+  region: Label?,
+  device: Label?,
+  format: Label?,
+  buyer: Label?,
+}
+
+data EarlierPeriod { from: Minute, minutes_used: Int }
+data Coverage { minutes: Int, minutes_compared: Int, earlier_periods: List<EarlierPeriod> }
+
+// There's no explanation if no minute could be compared, since zeros would say that all is well.
+data Answer { explanation: Explanation?, missing_data: List<Gap>, coverage: Coverage }
+Answer is Json { writes_null = true }
+
+fn investigate(caller: SignedIn<Text>, request: Request, question: Question) -> Answer {
+  periods = periods_of(question, Clock.now())
+  Question { region, device, format, buyer, .. } = question
+  wanted = Segment { region, device, format }
+
+  database.read(request, state => {
+    viewer = access.viewer_for(state, caller, buyer)
+    compared = comparison.compare(state, periods, (minute, server) => {
+      var rows = access.visible_rows(state, viewer, minute, server)
+      rows.retain(row => wanted.has(row.labels()))
+      rows
+    })
+
+    explained = if compared.minutes_compared > 0 {
+      some(explanation.explain(compared.cells))
+    } else {
+      none
+    }
+
+    Answer {
+      explanation: explained,
+      missing_data: compared.gaps,
+      coverage: coverage_of(periods, compared),
+    }
+  })
+}
+
+fn periods_of(question: Question, now: Moment) -> Periods {
+  Question { from, until, step, .. } = question
+  minutes = until.number - from.number
+  error.check(from.number >= 0, "from can't be before 1970")
+  error.check(minutes > 0, "until has to be after from")
+  error.check(until <= Minute.containing(now), "That period hasn't ended.", code: "not_ended")
+  error.check(
+    minutes <= step.minutes,
+    "The period is longer than one {step}, so it would overlap the one before.",
+    code: "too_long",
+  )
+  Periods { from, minutes, step, earlier: question.periods }
+}
+
+fn coverage_of(periods: Periods, compared: comparison.Comparison) -> Coverage {
+  starts = periods.earlier_starts()
+  Coverage {
+    minutes: periods.minutes,
+    minutes_compared: compared.minutes_compared,
+    earlier_periods: List.filled_by(starts.size, at => EarlierPeriod {
+      from: starts[at],
+      minutes_used: compared.minutes_used[at],
+    }),
+  }
+}
