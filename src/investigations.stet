@@ -9,6 +9,7 @@ import ./explanation { Explanation }
 import ./minutes { Minute }
 import ./segments { Segment }
 import ./state { database }
+import ./summary
 import ./traffic { Label }
 
 pub fn add_routes(edit router: http.Router<Text>) { router.read("GET /explanation", investigate) }
@@ -28,7 +29,13 @@ data EarlierPeriod { from: Minute, minutes_used: Int }
 data Coverage { minutes: Int, minutes_compared: Int, earlier_periods: List<EarlierPeriod> }
 
 // There's no explanation if no minute could be compared, since zeros would say that all is well.
-data Answer { explanation: Explanation?, missing_data: List<Gap>, coverage: Coverage }
+data Answer {
+  summary: List<Text>,
+  explanation: Explanation?,
+  missing_data: List<Gap>,
+  coverage: Coverage,
+}
+
 Answer is Json { writes_null = true }
 
 fn investigate(caller: SignedIn<Text>, request: Request, question: Question) -> Answer {
@@ -50,7 +57,9 @@ fn investigate(caller: SignedIn<Text>, request: Request, question: Question) -> 
       none
     }
 
+    caveats = summary.caveats(compared.gaps, periods, compared.minutes_compared)
     Answer {
+      summary: caveats + (explained.map(summary.describe) else []),
       explanation: explained,
       missing_data: compared.gaps,
       coverage: coverage_of(periods, compared),

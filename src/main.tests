@@ -238,6 +238,13 @@ test "two overlapping faults are explained, each once, however often they're rep
     }
 
     expect answer.int_at("explanation.segments.size") == 2
+    expect json.decode<List<Text>>(answer.json_at("summary")) == [
+      "Earlier minutes with missing data from a are left out of the baseline.",
+      "Compared spending fell by 0.5: volume 0, win rate -0.4, price -0.1.",
+      "buyer=acme fell by 0.4: volume 0, win rate -0.4, price 0.",
+      "region=eu (apart from buyer=acme) fell by 0.1: volume 0, win rate 0, price -0.1.",
+      "The remainder didn't change: volume 0, win rate 0, price 0.",
+    ]
   })
 }
 

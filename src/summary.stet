@@ -1,0 +1,87 @@
+// Puts an answer into a few sentences, for someone who is in a hurry.
+import ./comparison { Gap }
+import ./explanation { Change, Explanation, Finding }
+import ./segments { Segment }
+
+const max_servers_named = 5
+
+type Money = Decimal(6)
+
+// What limits the answer. It goes before the figures, so that they aren't taken for the whole.
+pub fn caveats(gaps: [Gap], periods: comparison.Periods, minutes_compared: Int) -> List<Text> {
+  var lines = List<Text>()
+  if server_names(gaps.filter(gap => gap.first >= periods.from)) is some(names) {
+    lines.push("Missing data from {names}. It's left out, and isn't counted as a fall.")
+  }
+
+  if server_names(gaps.filter(gap => gap.first < periods.from)) is some(names) {
+    lines.push("Earlier minutes with missing data from {names} are left out of the baseline.")
+  }
+
+  if minutes_compared == 0 {
+    lines.push("No minute has enough reports to be compared, so the change is unknown.")
+  } else if minutes_compared < periods.minutes {
+    lines.push("Only {minutes_compared} of the {periods.minutes} minutes could be compared.")
+  }
+
+  lines
+}
+
+fn server_names(gaps: [Gap]) -> Text? {
+  names = Set.of(gaps.map(gap => gap.server)).keys().sorted()
+  if names.is_empty() { return none }
+
+  named = names.first_items(max_servers_named).join(", ")
+  if names.size > max_servers_named {
+    "{named} and {names.size - max_servers_named} more"
+  } else {
+    named
+  }
+}
+
+pub fn describe(explained: Explanation) -> List<Text> {
+  var lines: List<Text> = ["Compared spending {describe_change(explained.total.change_micros)}."]
+  for finding in explained.segments {
+    lines.push("{describe_traffic(finding)} {describe_change(finding.change())}.")
+  }
+
+  if explained.segments.is_empty() {
+    lines.push("No segment stands out from the rest.")
+  } else {
+    lines.push("The remainder {describe_change(explained.remainder.change_micros)}.")
+  }
+
+  lines
+}
+
+fn describe_traffic(finding: Finding) -> Text {
+  labels = describe_segment(finding.labels)
+  if finding.excluding.is_empty() { return labels }
+  "{labels} (apart from {finding.excluding.map(describe_segment).join(" and ")})"
+}
+
+fn describe_segment(segment: Segment) -> Text {
+  Segment { region, device, format, buyer } = segment
+  labels = [("region", region), ("device", device), ("format", format), ("buyer", buyer)]
+  labels.filter_map(((name, value)) => "{name}={try value}").join(" ")
+}
+
+fn describe_change(change: Change) -> Text {
+  amount = money(change.total)
+  direction = if change.total < 0 {
+    "fell by {amount.trim_prefix("-")}"
+  } else if change.total > 0 {
+    "rose by {amount}"
+  } else {
+    "didn't change"
+  }
+
+  "{direction}: volume {signed(change.volume)}, win rate {signed(change.win_rate)}, price {signed(change.price)}"
+}
+
+fn signed(micros: Int) -> Text {
+  if micros > 0 { "+{money(micros)}" } else { money(micros) }
+}
+
+// Nothing is rounded, so that the sentences add up as the figures do.
+fn money(micros: Int) -> Text { Money.units(micros).text().without_trailing_zeros() }

@@ -1,0 +1,35 @@
+import ./minutes { Minute }
+
+test "amounts are exact, and have their direction" {
+  expect describe_change(Change { total: 10_000_000, volume: 10_000_001, win_rate: 0, price: -1 })
+    == "rose by 10: volume +10.000001, win rate 0, price -0.000001"
+  expect describe_change(Change { total: Int.min_value(), volume: 0, win_rate: 0, price: 0 })
+    .starts_with("fell by 9223372036854.775808:")
+}
+
+const hour = comparison.Periods {
+  from: Minute { number: 60 },
+  minutes: 60,
+  step: :hour,
+  earlier: 1,
+}
+
+fn gap(server: Str, number: Int) -> Gap {
+  Gap { server, minutes: 1, first: Minute { number }, last: Minute { number } }
+}
+
+test "caveats name the silent servers, and say how much was compared" {
+  expect caveats([], hour, 60) == []
+  expect caveats([gap("b", 60), gap("a", 59)], hour, 59) == [
+    "Missing data from b. It's left out, and isn't counted as a fall.",
+    "Earlier minutes with missing data from a are left out of the baseline.",
+    "Only 59 of the 60 minutes could be compared.",
+  ]
+  expect caveats([], hour, 0)
+    == ["No minute has enough reports to be compared, so the change is unknown."]
+}
+
+test "a long list of servers is cut short" {
+  expect server_names(List.filled_by(14, i => gap("s{i % 7}", i)))
+    == "s0, s1, s2, s3, s4 and 2 more"
+}
