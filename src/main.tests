@@ -2,7 +2,10 @@
 // 2027-03-01T09:00:00Z.
 import json
 import tasks
+import server/access_test { Customer }
+import server/request_search
 import server/scenarios { Reply, TestClient, anonymous, as_user, kill, start }
+import server/two_worlds
 import ./traffic { Row }
 
 with scenarios
@@ -362,5 +365,84 @@ test "a period from before 1970 is refused, since its earlier ones might have no
         .get("/explanation?from=0000-01-01T00:00:00Z&until=0000-01-01T00:01:00Z")
         .status()
       == 400
+  })
+}
+
+test "an answer that races with a correction sees all of it or none" {
+  with_server(() => {
+    server = add_server_with("a", usual, usual)
+    client = engineer()
+    replies = simulate(only: [], () => tasks.map_index(3, i => {
+      if i == 0 { server.put("/reports", report(eight, troubled)) } else { client.get(why) }
+    }))
+
+    for answer in replies[1..] {
+      expect answer.int_at("explanation.total.change_micros.total") is 0 | -500_000
+    }
+
+    expect change_seen_by(client) == -500_000
+  })
+}
+
+// A customer is a buyer. Operators, engineers and auction servers serve them all.
+fn set_up_buyer(name: Str) -> Customer {
+  rows: List<Row> = [row("{name}-east", name), row("{name}-west", name)]
+  server = add_server_with("server-{name.size}", rows, copy rows[..1])
+
+  // Every buyer is told of a server's gaps, so the other buyer's answers would change if it had
+  // any.
+  for day in ["01", "08", "15"] {
+    expect server.post("/reports", report("2027-02-{day}T08:00:00Z", rows)).status() == 201
+  }
+
+  buyer = holder_of(issue_key("buyer", name))
+  expect change_seen_by(buyer) == -200_000
+  expect change_seen_by(buyer, "&buyer={name}") == -200_000
+
+  Customer {
+    people: [buyer],
+    staff: [operator(), engineer(), server],
+    staff_only: ["/servers/*", "/keys/*", "/reports"],
+  }
+}
+
+test "each route keeps buyers apart" {
+  set_time_limit(5m)
+  access_test.run(with_server, set_up_buyer)
+}
+
+// The search sends its requests as `people`, and only staff can write.
+fn set_up_everyone(name: Str) -> Customer {
+  customer = set_up_buyer(name)
+  Customer { people: customer.staff + customer.people }
+}
+
+test "no sequence of requests breaks a rule" (seed: request_search.Seed) {
+  request_search.run(with_server, seed, set_up_everyone)
+}
+
+test "a buyer can't tell that another's traffic changed" {
+  two_worlds.run(with_server, worlds => {
+    server = add_server_with("a", usual, troubled)
+    bolt = holder_of(issue_key("buyer", "bolt"))
+    _ = worlds.secretly(
+      owner: holder_of(issue_key("buyer", "acme")),
+      outsiders: [bolt, anonymous()],
+      () => server.put("/reports", report(eight, troubled + [row("asia", "acme")])),
+    )
+    worlds.also_get([why, "{why}&buyer=acme", "{why}&region=asia"])
+  })
+}
+
+test "a revoked key can't investigate or report" {
+  with_server(() => {
+    _ = add_server("a")
+    (buyer, server) = (issue_key("buyer", "acme"), issue_key("server", "a"))
+    expect holder_of(buyer).get(why).status() == 200
+    expect holder_of(server).put("/reports", report(eight, usual)).status() == 201
+
+    for key in [buyer, server] { _ = operator().delete("/keys/{key.text_at("id")}") }
+    expect holder_of(buyer).get(why).status() == 401
+    expect holder_of(server).put("/reports", report(eight, usual)).status() == 401
   })
 }
