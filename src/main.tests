@@ -353,7 +353,7 @@ test "a period has to have ended, and can't overlap the earlier ones" {
 
 test "a figure that's too large to send is refused, and not wrapped" {
   with_server(() => {
-    dear = row("eu", "acme", requests: 1, wins: 1, price: 1_000_000_000_000_000)
+    dear = row("eu", "acme", requests: 1, wins: 1, price: 10_000_000_000_000)
     _ = add_server_with("a", [dear], [row("eu", "acme", requests: 1_000_000_000)])
     expect engineer().get(why).text_at("error") == "too_large"
   })

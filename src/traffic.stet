@@ -6,7 +6,7 @@ pub type Label = Text
     "must be 1 to 64 bytes, with no control characters"
 
 pub type Count = Int where 0 <= it <= 1_000_000_000
-pub type Micros = Int where 0 <= it <= 1_000_000_000_000_000  // millionths of the currency's unit
+pub type Micros = Int where 0 <= it <= 10_000_000_000_000  // millionths of the currency's unit
 
 pub data Labels { region: Text, device: Text, format: Text, buyer: Text }
 pub Labels is Ordered
