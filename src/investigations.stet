@@ -12,7 +12,11 @@ import ./state { database }
 import ./summary
 import ./traffic { Label }
 
-pub fn add_routes(edit router: http.Router<Text>) { router.read("GET /explanation", investigate) }
+pub fn add_routes(edit router: http.Router<Text>) {
+  // A day of a large exchange is hundreds of millions of rows. On a busy server, reports go first.
+  options = http.Options { time_limit: 5m, memory: 1 << 30, priority: :low }
+  router.with(options, group => group.read("GET /explanation", investigate))
+}
 
 data Question is http.Query {
   from: Minute,

@@ -47,6 +47,7 @@ fn main() {
   operators = config.tokens_from_env("OPERATOR_TOKENS")
   http_config = http.Config {
     max_body: 65_536,
+    calls_per_tenant: 16,  // so that one buyer's investigations can't fill the server
     staff_role: operator_role,
     logged_params: ["name", "id"],
   }
