@@ -13,6 +13,7 @@ import server/saved_state
 import server/saved_state_disk
 import ./access
 import ./api_keys
+import ./cleanup
 import ./investigations
 import ./reports
 import ./servers
@@ -26,6 +27,7 @@ fn add_routes(edit router: http.Router<Text>) {
   api_keys.add_routes(edit router)
   reports.add_routes(edit router)
   investigations.add_routes(edit router)
+  cleanup.add_routes(edit router)
   router.health("/healthz", () => true)
 }
 

@@ -446,3 +446,18 @@ test "a revoked key can't investigate or report" {
     expect holder_of(server).put("/reports", report(eight, usual)).status() == 401
   })
 }
+
+test "an operator removes old reports, which are then missing data" {
+  with_server(() => {
+    server = add_server_with("a", usual, troubled)
+    expect server.delete("/reports?before={eight}").status() == 403
+    expect operator().delete("/reports?before=").status() == 400
+    expect operator().delete("/reports?before={eight}").body == `{"reports":1}`
+
+    answer = engineer().get("{why}&periods=1")
+    expect answer.json_at("explanation") == "null"
+    expect answer.int_at("missing_data.size") == 1
+    expect answer.text_at("missing_data.0.first") == week_ago
+    expect server.post("/reports", report(eight, troubled)).status() == 200
+  })
+}

@@ -83,12 +83,18 @@ pub State is saved_state.Stored {
     tx.guard_rule("only an operator changes the keys", keys_are_managed)
 
     sender = before.server_of_key(tx.user_id)
-    reports_are_own = receipts.all_changes(before.receipts, ((_, server), _, _) => sender == server)
-      and traffic.all_changes(before.traffic, ((_, server, _), _, _) => sender == server)
-    tx.guard_rule("only a server itself reports its traffic", reports_are_own)
+    receipts_are_own = receipts.all_changes(before.receipts, ((_, server), _, saved) => {
+      sender == server or (is_operator and saved is none)
+    })
 
-    reports_were_owed = receipts.all_changes(before.receipts, ((minute, name), _, _) => {
-      servers.get(name) is some(server) and server.owes(minute)
+    traffic_is_own = traffic.all_changes(before.traffic, ((_, server, _), _, saved) => {
+      sender == server or (is_operator and saved is none)
+    })
+
+    tx.guard_rule("only a server itself reports its traffic", receipts_are_own and traffic_is_own)
+
+    reports_were_owed = receipts.all_changes(before.receipts, ((minute, name), _, saved) => {
+      saved is none or (servers.get(name) is some(server) and server.owes(minute))
     })
 
     tx.guard_rule("a report is for a minute in service", reports_were_owed)

@@ -7,7 +7,6 @@ import os
 import random
 import subprocess
 import time
-from concurrent.futures import ThreadPoolExecutor
 
 OPERATOR = "a-long-token-for-the-script"
 WEEK = 7 * 24 * 60
@@ -127,6 +126,9 @@ def main():
         server.wait()
         server = start()
         assert investigate(*question) == answer
+
+        # There are 125 small reports and two large ones, which take several batches.
+        assert call(OPERATOR, "DELETE", f"/reports?before={stamp(NOW)}") == {"reports": 127}
 
         server.terminate()
         assert server.wait(60) == 0

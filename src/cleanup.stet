@@ -1,0 +1,39 @@
+// The route by which an operator removes old reports, which would otherwise fill the disk.
+import json { Json }
+import server/http { Staff }
+import server/verbs { Verbs }
+import ./minutes { Minute }
+import ./state { database, State }
+
+const rows_per_change = 5_000
+
+pub fn add_routes(edit router: http.Router<Text>) {
+  router.with(http.Options { time_limit: 10m }, group => group.write("DELETE /reports", remove_old))
+}
+
+data Cutoff is http.Query { before: Minute }
+data Removed is Json { reports: Int }
+
+// This makes many small changes, so that new reports don't wait for it. If it's cut short, the same
+// request finishes the job.
+fn remove_old(caller: Staff<Text>, cutoff: Cutoff) -> Removed {
+  var reports = 0
+  loop {
+    removed = database.change(caller, (state, _) => remove_oldest(edit state, cutoff.before))
+    if removed == 0 { return Removed { reports } }
+    reports += removed
+  }
+}
+
+// Removes a batch of whole reports, and returns how many.
+fn remove_oldest(edit state: State, before: Minute) -> Int {
+  var reports = 0, rows = 0
+  for report in state.receipts.all().before(before).limit(rows_per_change).keys() {
+    state.receipts.remove(report)
+    rows += 1 + state.traffic.remove_range(:under(report)).size
+    reports += 1
+    if rows >= rows_per_change { break }
+  }
+
+  reports
+}
