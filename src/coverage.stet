@@ -43,7 +43,11 @@ pub fn baseline_servers(now: [Status], earlier: [Status]) -> List<Int>? {
   }
 
   // Two complete minutes are always compared, in full.
-  claim if is_complete(now) and is_complete(earlier) { result == reporters(earlier) }
+  claim if now.has(:reported)
+      and earlier.has(:reported)
+      and not (now.has(:missing) or earlier.has(:missing)) {
+    result == reporters(earlier)
+  }
 
   // The other servers may have carried a silent one's load back then, and would now seem to have
   // fallen.

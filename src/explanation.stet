@@ -28,6 +28,14 @@ pub fn explain(cells: [Cell]) -> Explanation {
     result.total.change_micros.total == cells.sum(cell => segments.change_in(cell.traffic))
   }
 
+  // Each figure stands beside the labels that it's for.
+  claim if succeeds {
+    named = result.segments.map(finding => finding.labels)
+    every at, finding in result.segments {
+      finding.change().total == segments.change_owned_by(at, cells, named)
+    }
+  }
+
   found = search.find_segments(cells)
   breakdown = segments.break_down(cells, found)
 

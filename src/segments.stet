@@ -26,7 +26,7 @@ pub data Breakdown { total: Compared, parts: List<Compared>, remainder: Compared
 pub spec fn change_in(traffic: Compared) -> Int { traffic.current.spend - traffic.baseline.spend }
 
 // The change in the cells whose first segment is the one at `position`, or else that have none.
-spec fn change_owned_by(position: Int?, cells: [Cell], segments: [Segment]) -> Int {
+pub spec fn change_owned_by(position: Int?, cells: [Cell], segments: [Segment]) -> Int {
   cells.sum(cell => {
     if segments.find_where(segment => segment.has(cell.labels)) == position {
       change_in(cell.traffic)

@@ -39,7 +39,7 @@ pub data Split { volume: i128 = 0, win_rate: i128 = 0, price: i128 = 0 }
 pub fn Compared.split(self) -> Split {
   claim result.volume + result.win_rate + result.price == @current.spend - @baseline.spend
 
-  // What hasn't changed is never blamed.
+  // Volume is never blamed when there are as many requests as before.
   claim if @baseline.requests == @current.requests > 0 { result.volume == 0 }
 
   (before, now) = (@baseline, @current)
