@@ -18,3 +18,28 @@
 5. A buyer learns nothing about another buyer's traffic.
 6. A report that was accepted isn't lost, and counts once however often it's sent.
 7. An explanation is short: at most five segments, of one to three labels each.
+
+## Other rules
+- A minute is compared with the mean of its earlier matches in which every server in service reported.
+- A server that's silent in the chosen minute is left out of that minute's baseline too. Earlier
+  minutes with other servers in service are then left out, since traffic may have moved to the silent one.
+- A minute with no reports, or no earlier match, is left out of both sides. So the total change is that
+  of the compared traffic, and nothing is estimated.
+- If a dead server's traffic moves to the others, that shows as a rise, until it's retired or sends
+  empty reports.
+- A server's time in service can't be changed to leave out a report that it has sent.
+- A report may come 10 seconds before its minute ends, to allow for clocks, and any time later.
+- A report is refused whole if two rows have the same labels, or one has more wins than bids, bids
+  without requests or spending without wins. Labels are compared exactly, case included.
+- Removed reports count as missing data.
+- A period can't be longer than its step, begin before 1970 or end in the future.
+- The baseline's spending is rounded to a micro for each combination of four labels. Its counts are
+  rounded only as they're shown, so those may not add up exactly.
+- A change is split by moving volume first, then win rate, then price. New traffic is all volume, and
+  first wins on old traffic are all win rate.
+- The total and each part are split from their own sums. So a shift toward cheaper traffic shows as
+  price, and the parts' volumes needn't add up to the total's volume.
+- The search is greedy, and names rises as well as falls. A segment needs 2% of all rises and falls, 10%
+  of each earlier segment's change, and a fifth of its change beyond what the rest of the traffic did.
+  There's no test of significance, so a quiet period may have small segments that are just noise.
+- An answer with a figure that doesn't fit in 64 bits is refused with 422.

@@ -2,3 +2,97 @@
 
 An HTTP service that searches an ad exchange's auction totals for the few traffic segments that best
 explain a sudden change in revenue.
+
+Auction servers post their totals for each minute. Ask about a period, and it's compared with the same
+minutes of earlier weeks. The answer names up to five segments, splits each one's change into volume,
+win rate and price, and lists any servers that haven't reported.
+
+## Running it
+
+    stet build
+    OPERATOR=$(od -An -N16 -tx1 /dev/urandom | tr -d ' \n')
+    OPERATOR_TOKENS=olga:$OPERATOR tmp/main &
+
+`OPERATOR_TOKENS` is a list of `name:token`, with commas. `HOST` and `PORT` default to 127.0.0.1 and
+8080, and `DATA`, the folder for its data, to `data`. Set `HOSTS` to the names that it's called by.
+
+This puts a server in service, reports a minute in each of two weeks, and asks what changed:
+
+    api() { curl -s -H "authorization: Bearer $1" "127.0.0.1:8080$2" "${@:3}"; }
+    api $OPERATOR /servers/ams-1 -X PUT --json '{"from": "2026-12-01T00:00:00Z"}'
+    SERVER=$(api $OPERATOR /keys --json '{"role": "server", "name": "ams-1"}' | sed 's/.*"token":"\([^"]*\).*/\1/')
+    api $SERVER /reports --json '{"minute": "2026-12-07T09:00:00Z", "rows": [
+      {"region": "eu", "device": "phone", "format": "video", "buyer": "acme",
+       "requests": 90000, "bids": 40000, "wins": 20000, "spend_micros": 80000000},
+      {"region": "us", "device": "phone", "format": "video", "buyer": "acme",
+       "requests": 50000, "bids": 20000, "wins": 10000, "spend_micros": 50000000}]}'
+    api $SERVER /reports --json '{"minute": "2026-12-14T09:00:00Z", "rows": [
+      {"region": "eu", "device": "phone", "format": "video", "buyer": "acme",
+       "requests": 81000, "bids": 12000, "wins": 6000, "spend_micros": 27000000},
+      {"region": "us", "device": "phone", "format": "video", "buyer": "acme",
+       "requests": 50000, "bids": 20000, "wins": 10000, "spend_micros": 50500000}]}'
+    api $OPERATOR '/explanation?from=2026-12-14T09:00:00Z&until=2026-12-14T09:01:00Z&periods=1'
+
+The answer's summary is:
+
+> Compared spending fell by 52.5: volume -8.357143, win rate -52.309524, price +8.166667.
+> region=eu fell by 53: volume -8, win rate -48, price +3.
+> The remainder rose by 0.5: volume 0, win rate 0, price +0.5.
+
+## The API
+
+Send a token as a bearer. Times are whole minutes in RFC 3339, and `until` isn't included. Money is in
+micros, which are millionths of one currency's unit, except in the summary. An error is
+`{"error", "message"}`.
+
+| Route | Who | What it does |
+|-|-|-|
+| `PUT /servers/:name` | operator | Sets the time `{from, until?}` in which a server owes a report each minute. Give `until` to retire it |
+| `POST /keys` | operator | Issues a key for `{role, name}`, and shows its token once. The role is `server`, `engineer` or `buyer`, and a buyer's name is their label |
+| `GET /servers`, `GET /keys`, `DELETE /keys/:id` | operator | Lists them, or revokes a key |
+| `POST /reports` | server | Saves `{minute, rows}`, once the minute has ended. Send no rows for a minute with no traffic. A repeat gets 200, and different totals get 409 |
+| `PUT /reports` | server | The same, but replaces what was reported |
+| `DELETE /reports?before=` | operator | Removes old reports. Nothing else does |
+| `GET /explanation` | operator, engineer, buyer | Explains a period. A buyer gets only their own traffic |
+| `GET /healthz` | anyone | Says that it's up |
+
+`GET /explanation` takes `from` and `until`. The baseline is the mean of `periods` earlier ones (1 to
+8, or 4 if left out), each one `step` apart (`hour`, `day`, or by default `week`). `region`, `device`,
+`format` and `buyer` narrow the traffic. It answers with:
+
+- `summary`: the rest of the answer, in a few sentences.
+- `explanation`: the `total`, the `segments` and the `remainder`, or null if nothing could be compared.
+  Each has `baseline` and `current` totals, and `change_micros`, with its `total`, `volume`, `win_rate`
+  and `price`. A segment has its `labels`, and is `excluding` any earlier ones that it overlaps.
+- `missing_data`: for each `server` and period with gaps, how many `minutes`, and the `first` and `last`.
+- `coverage`: how many minutes were compared, and how many each earlier period gave to the baseline.
+
+A report may have 10,000 rows, a label 64 bytes, and a row 10⁹ of each count and 10¹³ micros. A key may
+have 16 requests under way. An investigation gets five minutes and 1 GiB. One of an hour and four
+earlier ones, on 20 servers with 2,000 rows a minute each, took 3 seconds, or 0.1 for one buyer.
+
+## What's proved, and what isn't
+
+Proved, for any traffic that has been added up for comparison, whenever it's explained:
+
+- The segments and the remainder add up exactly to the total change.
+- A segment's change is that of the traffic that matches it and no earlier segment, so overlaps count
+  once. Matching a segment's labels is only tested.
+- Volume, win rate and price add up exactly to each change. Which gets how much is only tested.
+- The search gives at most five segments, of one to three labels. That they're good ones is only tested,
+  on made-up exchanges with planted faults.
+
+Proved about missing data, and about buyers:
+
+- A server that's known to be silent in a minute is never chosen for that minute's baseline, and just the
+  same servers are then chosen for both sides. Finding the silent ones, listing them and adding up the
+  chosen reports are only tested, against a slow model.
+- Stored traffic can only be opened with a permission. The one that a buyer's key is given opens only
+  rows filed under that buyer. Signing in and filing are only tested, as is the whole answer's being
+  the same whatever other buyers do.
+
+Checked on every change: only an operator changes servers and keys, only a server itself writes its
+reports, and only for minutes in service.
+
+Only tested: reports survive crashes and count once, revoked keys stop working, and the JSON and the
+summary say what was worked out.
