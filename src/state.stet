@@ -105,5 +105,33 @@ pub State is saved_state.Stored {
     })
 
     tx.guard_rule("traffic is filed under its buyer, and has a receipt", traffic_is_filed)
+
+    reports_are_kept =
+      receipts.all_changes(before.receipts, (_, _, saved) => saved is not none or is_operator)
+    tx.guard_rule("only an operator removes a report", reports_are_kept)
+
+    // A receipt that outlived its traffic would read as a minute with no demand, and not as missing
+    // data. Only the server can say that, in a correction.
+    no_receipt_is_left = traffic.all_changes(before.traffic, ((minute, server, _), _, saved) => {
+      saved is not none or sender == server or not receipts.has((minute, server))
+    })
+
+    no_traffic_is_left = receipts.all_changes(before.receipts, (report, _, saved) => {
+      saved is not none or traffic.count_under(report) == 0
+    })
+
+    tx.guard_rule("a report is removed whole", no_receipt_is_left and no_traffic_is_left)
+
+    service_covers_reports =
+      servers.all_changes(before.servers, (name, _, _) => not after.has_unowed_reports(name))
+    tx.guard_rule("a server's time in service covers its reports", service_covers_reports)
   }
+}
+
+// Whether a server has reports outside its time in service, which no investigation would read.
+fn State.has_unowed_reports(self, name: Str) -> Bool {
+  reports = @receipts.all_by(it => it.server).under(name)
+  server = @servers.get(name) else return reports.first() is not none
+  reports.before((name, server.from)).first() is not none
+    or (server.until is some(end) and reports.from((name, end)).first() is not none)
 }
