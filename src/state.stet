@@ -75,6 +75,8 @@ pub State is saved_state.Stored {
     // A new table won't compile until it's listed here.
     State { servers, keys, receipts, traffic } = after
 
+    // The rules about who is asking are only guarded, since a proof doesn't know which role the
+    // router admits as Staff.
     is_operator = tx.role == operator_role
     fleet_is_managed = servers.all_changes(before.servers, (_, _, _) => is_operator)
     tx.guard_rule("only an operator changes the servers", fleet_is_managed)
@@ -97,14 +99,17 @@ pub State is saved_state.Stored {
       saved is none or (servers.get(name) is some(server) and server.owes(minute))
     })
 
-    tx.guard_rule("a report is for a minute in service", reports_were_owed)
+    kept_reports_were_owed = tx.keeps_rule("a report is for a minute in service", reports_were_owed)
+    proved require kept_reports_were_owed
 
     traffic_is_filed = traffic.all_changes(before.traffic, ((minute, server, buyer), _, saved) => {
       share = saved else return true
       share.owner == buyer and receipts.has((minute, server))
     })
 
-    tx.guard_rule("traffic is filed under its buyer, and has a receipt", traffic_is_filed)
+    kept_traffic_is_filed =
+      tx.keeps_rule("traffic is filed under its buyer, and has a receipt", traffic_is_filed)
+    proved require kept_traffic_is_filed
 
     reports_are_kept =
       receipts.all_changes(before.receipts, (_, _, saved) => saved is not none or is_operator)
@@ -120,7 +125,9 @@ pub State is saved_state.Stored {
       saved is not none or traffic.count_under(report) == 0
     })
 
-    tx.guard_rule("a report is removed whole", no_receipt_is_left and no_traffic_is_left)
+    kept_removed_whole =
+      tx.keeps_rule("a report is removed whole", no_receipt_is_left and no_traffic_is_left)
+    proved require kept_removed_whole
 
     service_covers_reports =
       servers.all_changes(before.servers, (name, _, _) => not after.has_unowed_reports(name))
