@@ -334,6 +334,24 @@ test "a buyer investigates only their own traffic, and a server none" {
   })
 }
 
+test "buyers with similar labels each get all of their own rows, however those were mixed" {
+  with_server(() => {
+    buyers = ["acme", "Acme", "acm", "acme ", "acme/x", "acmé"]
+    var rows = List<Row>()
+    for region in ["us", "eu", "asia"] {
+      for at, buyer in buyers { rows.push(row(region, buyer, wins: 1, price: 10.pow(at))) }
+    }
+
+    _ = add_server_with("a", [], rows)
+    for at, buyer in buyers {
+      client = as_user("buyer-{at}").with_login(issue_key("buyer", buyer))
+      expect change_seen_by(client) == 3 * 10.pow(at)
+    }
+
+    expect change_seen_by(engineer()) == 333_333
+  })
+}
+
 test "a period has to have ended, and can't overlap the earlier ones" {
   with_server(() => {
     client = engineer()

@@ -6,7 +6,7 @@ import server/private_rows { Private }
 import server/verbs { Verbs }
 import ./access
 import ./minutes { Minute }
-import ./state { database, Receipt, State }
+import ./state { database, has_only_owners_rows, Receipt, rows_in, Share, State }
 import ./traffic { Row }
 
 const max_rows = 10_000
@@ -59,7 +59,7 @@ fn receive(
     is_new = not state.receipts.has((minute, server))
     if is_new or may_replace {
       save(edit state, server, minute, shares)
-    } else if state.traffic.all().under((minute, server)).values() != shares {
+    } else if state.traffic.all().under((minute, server)).values() != shares.list {
       fail error.conflict(
         "That minute has other totals. Use PUT to correct them.",
         code: "already_reported",
@@ -87,15 +87,61 @@ fn check_is_due(state: State, name: Str, minute: Minute, now: Moment) {
   }
 }
 
+// A report's rows, ready to be saved.
+type Shares { list: List<Share> }
+  claim every share in @list { has_only_owners_rows(share) }
+  claim @list.all_distinct(share => share.owner)  // A second one would be saved over the first.
+
 // The rows are sorted, so that a repeat in another order is still the same report.
-pub fn shares_by_buyer(rows: [Row]) -> List<Private<List<Row>>> {
+fn shares_by_buyer(rows: [Row]) -> Shares {
+  // No row is lost or repeated.
+  claim is_permutation(result.list.flat_map(share => rows_in(share)), rows)
+
   sorted = rows.sorted_by(row => (row.buyer[..], row.region[..], row.device[..], row.format[..]))
-  sorted.chunks_by(row => row.buyer).map(share => Private(share[0].buyer, copy share))
+  runs = sorted.chunks_by(row => row.buyer)
+  list = runs.map(run => Private(run[0].buyer, copy run))
+  proof one_run_for_each_buyer(sorted)
+  prove list.flat_map(share => rows_in(share)) == sorted by {
+    flat_map_same(list, share => rows_in(share), runs, run => run)
+  }
+
+  Shares { list }
+}
+
+proof fn one_run_for_each_buyer(sorted: [Row]) {
+  require every j in 0..sorted.size {
+    every i in 0..j { sorted[i].buyer <= sorted[j].buyer }
+  }
+
+  decreases sorted.size
+
+  spec runs = sorted.chunks_by(row => row.buyer)
+  claim runs.all_distinct(run => run[0].buyer)
+  claim every run in runs { sorted[0].buyer <= run[0].buyer }
+
+  if runs.size > 1 {
+    rest = sorted[runs[0].size..]
+    prove runs[1..] == rest.chunks_by(row => row.buyer)
+    prove sorted[0].buyer < rest[0].buyer
+    one_run_for_each_buyer(rest)
+  }
 }
 
 // Replaces whatever the server had reported for this minute.
-pub fn save(edit state: State, server: Str, minute: Minute, shares: [Private<List<Row>>]) {
+fn save(edit state: State, server: Str, minute: Minute, shares: Shares) {
+  claim state.receipts.row((minute, server)) is not none
+  claim every share in shares.list { state.traffic.row((minute, server, share.owner)) == share }
+
+  // Nothing is left of an earlier version, and no other report is touched.
+  claim every key: (Minute, Text, Text) {
+    if key.0 == minute and key.1 == server {
+      if state.traffic.row(key) is some(share) { shares.list.has(share) and share.owner == key.2 }
+    } else {
+      state.traffic.row(key) == (old state).traffic.row(key)
+    }
+  }
+
   _ = state.traffic.remove_range(:under((minute, server)))
-  for share in shares { state.traffic.put((minute, server, share.owner), share) }
+  for share in shares.list { state.traffic.put((minute, server, share.owner), share) }
   state.receipts.put((minute, server), Receipt {})
 }

@@ -39,6 +39,17 @@ pub ReceiptIndexes is store.Indexes<(Minute, Text), Receipt> {
   fn add_keys(edit self, key: (Minute, Text), _receipt: Receipt) { @server.add((key.1, key.0)) }
 }
 
+// One buyer's rows of one report.
+pub type Share = Private<List<Row>>
+
+pub spec fn rows_in(share: Share) -> List<Row> {
+  share.read(private_rows.read_as(share.owner)) else []
+}
+
+pub spec fn has_only_owners_rows(share: Share) -> Bool {
+  every row in rows_in(share) { row.buyer == share.owner }
+}
+
 pub type State {
   pub servers: store.Table<Text, Server> = store.Table(),                           // by name
   pub keys: store.Table<Text, ApiKey, store.InMemory, KeyIndexes> = store.Table(),  // by id
@@ -53,6 +64,19 @@ pub type State {
 pub State is store.Tables
 
 pub const database = saved_state.Database<State>.new()
+
+pub spec fn State.rows_filed_under(self, minute: Minute, server: Str, buyer: Str) -> List<Row> {
+  if @traffic.row((minute, server, buyer)) is some(share) { rows_in(share) } else { [] }
+}
+
+// Each stored row is filed under the buyer whose label it has. `rules` proves that this stays true.
+pub spec fn State.is_filed_by_label(self) -> Bool {
+  every key: (Minute, Text, Text) {
+    if @traffic.row(key) is some(share) { share.owner == key.2 and has_only_owners_rows(share) }
+  }
+}
+
+pub proof fn new_state_is_filed_by_label() { claim State {}.is_filed_by_label() }
 
 // Returns the server's name, if this is the id of a server's key.
 pub fn State.server_of_key(self, id: Str) -> Text? {
@@ -110,6 +134,9 @@ pub State is saved_state.Stored {
     kept_traffic_is_filed =
       tx.keeps_rule("traffic is filed under its buyer, and has a receipt", traffic_is_filed)
     proved require kept_traffic_is_filed
+    if not tx.skips_proof {
+      proved require if before.is_filed_by_label() { after.is_filed_by_label() }
+    }
 
     reports_are_kept =
       receipts.all_changes(before.receipts, (_, _, saved) => saved is not none or is_operator)
