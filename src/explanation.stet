@@ -4,7 +4,7 @@ import format
 import json { Json }
 import ./search
 import ./segments { Segment }
-import ./totals { Cell, Compared, Totals }
+import ./totals { Cell, Compared, count_scale, is_rounded, Totals }
 
 pub data ShownTotals { requests: Int, bids: Int, wins: Int, spend_micros: Int }
 pub data Change { total: Int, volume: Int, win_rate: Int, price: Int }
@@ -36,6 +36,29 @@ pub fn explain(cells: [Cell]) -> Explanation {
     }
   }
 
+  // So do the baseline and current totals, and the split is made from those.
+  claim if succeeds {
+    named = result.segments.map(finding => finding.labels)
+    result.total.describes(cells)
+      and result.remainder.describes(segments.cells_owned_by(none, cells, named))
+      and every at, finding in result.segments {
+        finding.figures.value.describes(segments.cells_owned_by(at, cells, named))
+      }
+  }
+
+  // Volume, win rate and price add up to each change.
+  claim if succeeds {
+    result.total.adds_up()
+      and result.remainder.adds_up()
+      and every finding in result.segments { finding.figures.value.adds_up() }
+  }
+
+  // An explanation is short.
+  claim if succeeds {
+    result.segments.size <= 5
+      and every finding in result.segments { 1 <= search.label_count(finding.labels) <= 3 }
+  }
+
   found = search.find_segments(cells)
   breakdown = segments.break_down(cells, found)
 
@@ -52,13 +75,35 @@ pub fn explain(cells: [Cell]) -> Explanation {
   }
 }
 
+spec fn Figures.adds_up(self) -> Bool {
+  change = @change_micros
+  change.total == @current.spend_micros - @baseline.spend_micros
+    and change.total == change.volume + change.win_rate + change.price
+}
+
+spec fn Figures.describes(self, cells: [Cell]) -> Bool {
+  any traffic: Compared { traffic.is_sum_of(cells) and @shows(traffic) }
+}
+
+spec fn Figures.shows(self, traffic: Compared) -> Bool {
+  (change, split) = (@change_micros, traffic.split())
+  @baseline.shows(traffic.baseline)
+    and @current.shows(traffic.current)
+    and change.volume == split.volume
+    and change.win_rate == split.win_rate
+    and change.price == split.price
+}
+
+spec fn ShownTotals.shows(self, sums: Totals) -> Bool {
+  is_rounded(@requests, sums.requests, count_scale)
+    and is_rounded(@bids, sums.bids, count_scale)
+    and is_rounded(@wins, sums.wins, count_scale)
+    and @spend_micros == sums.spend
+}
+
 fn figures_of(traffic: Compared) -> Figures {
-  claim if succeeds {
-    change = result.change_micros
-    change.total == segments.change_in(traffic)
-      and change.total == result.current.spend_micros - result.baseline.spend_micros
-      and change.total == change.volume + change.win_rate + change.price
-  }
+  claim if succeeds { result.change_micros.total == segments.change_in(traffic) }
+  claim if succeeds { result.adds_up() and result.shows(traffic) }
 
   split = traffic.split()
   Figures {

@@ -35,7 +35,7 @@ pub fn find_segments(cells: [Cell]) -> List<Segment> {
   found
 }
 
-spec fn label_count(segment: Segment) -> Int {
+pub spec fn label_count(segment: Segment) -> Int {
   [segment.region, segment.device, segment.format, segment.buyer].count(label => label is not none)
 }
 

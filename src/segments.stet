@@ -14,6 +14,15 @@ pub data Segment {
 pub Segment is Json
 
 pub fn Segment.has(self, labels: Labels) -> Bool {
+  // The code and the claims both call this, so only this claim would notice a mistake in it.
+  claim result
+    == (labels == Labels {
+      region: @region else labels.region,
+      device: @device else labels.device,
+      format: @format else labels.format,
+      buyer: @buyer else labels.buyer,
+    })
+
   (@region is none or @region == labels.region)
     and (@device is none or @device == labels.device)
     and (@format is none or @format == labels.format)
@@ -36,6 +45,11 @@ pub spec fn change_owned_by(position: Int?, cells: [Cell], segments: [Segment]) 
   })
 }
 
+// Those cells themselves.
+pub spec fn cells_owned_by(position: Int?, cells: [Cell], segments: [Segment]) -> [Cell] {
+  cells.filter(cell => segments.find_where(segment => segment.has(cell.labels)) == position)
+}
+
 // Traffic that's in several segments goes to the first of them.
 pub fn break_down(cells: [Cell], segments: [Segment]) -> Breakdown {
   claim result.parts.size == segments.size
@@ -47,13 +61,45 @@ pub fn break_down(cells: [Cell], segments: [Segment]) -> Breakdown {
   claim result.parts.sum(part => change_in(part)) + change_in(result.remainder)
     == change_in(result.total)
 
+  claim result.total.is_sum_of(cells)
+  claim every at, part in result.parts { part.is_sum_of(cells_owned_by(at, cells, segments)) }
+  claim result.remainder.is_sum_of(cells_owned_by(none, cells, segments))
+
   var total = Compared {}, remainder = Compared {}
   var parts = List.filled(segments.size, Compared {})
-  for cell in cells {
+  for done, cell in cells {
+    invariant total.is_sum_of(cells[..done])
+    invariant change_in(total) == cells[..done].sum(each => change_in(each.traffic))
+    invariant parts.sum(part => change_in(part)) + change_in(remainder) == change_in(total)
+    invariant change_in(remainder) == change_owned_by(none, cells[..done], segments)
+    invariant every at, part in parts {
+      change_in(part) == change_owned_by(at, cells[..done], segments)
+    }
+
+    invariant every at, part in parts {
+      part.is_sum_of(cells_owned_by(at, cells[..done], segments))
+    }
+
+    invariant remainder.is_sum_of(cells_owned_by(none, cells[..done], segments))
+
     total.add(cell.traffic)
-    match segments.find_where(segment => segment.has(cell.labels)) {
+    owner = segments.find_where(segment => segment.has(cell.labels))
+    match owner {
       some(at) => parts[at].add(cell.traffic)
       none => remainder.add(cell.traffic)
+    }
+
+    prove every at in 0..parts.size {
+      cells_owned_by(at, cells[..done + 1], segments)
+        == if owner == at {
+          cells_owned_by(at, cells[..done], segments) + [cell]
+        } else {
+          cells_owned_by(at, cells[..done], segments)
+        }
+    }
+
+    prove if owner is some(at) {
+      parts[at].is_sum_of(cells_owned_by(at, cells[..done], segments) + [cell])
     }
   }
 

@@ -6,7 +6,14 @@ pub const count_scale = 840
 
 // Rounds a number of 840ths to the nearest whole.
 pub fn unscaled(amount: i128) -> i128 {
+  claim is_rounded(result, amount, count_scale)
+
   amount.div_round(count_scale, :half_even) else panic("the scale is positive")
+}
+
+// Whether no whole number is nearer to the fraction.
+pub spec fn is_rounded(whole: Int, numerator: Int, denominator: Int) -> Bool {
+  -denominator <= 2 * (whole * denominator - numerator) <= denominator
 }
 
 // `spend` is in micros. These are wide enough for any number of rows that a disk could hold.
@@ -32,6 +39,17 @@ pub fn Compared.change(self) -> i128 { @current.spend - @baseline.spend }
 // The traffic that has one combination of all four labels.
 pub data Cell { labels: Labels, traffic: Compared }
 
+pub spec fn Compared.is_sum_of(self, cells: [Cell]) -> Bool {
+  @baseline.requests == cells.sum(cell => cell.traffic.baseline.requests)
+    and @baseline.bids == cells.sum(cell => cell.traffic.baseline.bids)
+    and @baseline.wins == cells.sum(cell => cell.traffic.baseline.wins)
+    and @baseline.spend == cells.sum(cell => cell.traffic.baseline.spend)
+    and @current.requests == cells.sum(cell => cell.traffic.current.requests)
+    and @current.bids == cells.sum(cell => cell.traffic.current.bids)
+    and @current.wins == cells.sum(cell => cell.traffic.current.wins)
+    and @current.spend == cells.sum(cell => cell.traffic.current.spend)
+}
+
 pub data Split { volume: i128 = 0, win_rate: i128 = 0, price: i128 = 0 }
 
 // Spending is requests, times wins per request, times spending per win. This moves those three from
@@ -41,6 +59,14 @@ pub fn Compared.split(self) -> Split {
 
   // Volume is never blamed when there are as many requests as before.
   claim if @baseline.requests == @current.requests > 0 { result.volume == 0 }
+
+  // To the nearest micro, volume is the change in requests at the old spending per request, and
+  // price is what the new wins cost beyond the old price.
+  claim if @baseline.requests > 0 and @baseline.wins > 0 {
+    Totals { requests, wins, spend, .. } = @baseline
+    is_rounded(result.volume, (@current.requests - requests) * spend, requests)
+      and is_rounded(result.price, @current.spend * wins - @current.wins * spend, wins)
+  }
 
   (before, now) = (@baseline, @current)
 
