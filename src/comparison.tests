@@ -7,10 +7,14 @@ type Hour = Int where 0 <= it <= 3
 type Offset = Int where 0 <= it <= 1
 data Slot { host: Host, hour: Hour, offset: Offset }
 
+// Traffic on top of what's usual in a slot.
+data Extra { slot: Slot, buyer: Buyer, requests: u16, lost_bids: u8, wins: u8, spend: u16 }
+
 data World {
   service_of_c: (Hour, Hour) = (0, 3),  // its first and last hours, while a and b serve throughout
   unreported: List<Slot> = [],
-  sales: List<(Slot, Buyer, u16)> = [],
+  extras: List<Extra> = [],
+  idle: List<(Slot, Buyer)> = [],  // The slot's report has no row for that buyer.
 }
 
 fn Slot.minute(self) -> Minute { Minute { number: @hour * 60 + @offset } }
@@ -21,8 +25,21 @@ fn World.owes(self, slot: Slot) -> Bool {
 
 fn World.is_missing(self, slot: Slot) -> Bool { @owes(slot) and @unreported.has(slot) }
 
-fn World.spend(self, slot: Slot, buyer: Buyer) -> Int {
-  100 + @sales.sum(sale => if sale.0 == slot and sale.1 == buyer { Int(sale.2) } else { 0 })
+fn World.row(self, slot: Slot, buyer: Buyer) -> Row? {
+  if @idle.has((slot, buyer)) { return none }
+
+  extras = @extras.filter(extra => extra.slot == slot and extra.buyer == buyer)
+  size = 1 + 10 * Int(slot.host)  // so that one server's report can't pass for another's
+  Row {
+    region: "eu",
+    device: "tv",
+    format: "video",
+    buyer: buyer.name,
+    requests: 1000 * size + extras.sum(extra => Int(extra.requests)),
+    bids: 70 * size + extras.sum(extra => Int(extra.lost_bids) + extra.wins),
+    wins: 9 * size + extras.sum(extra => Int(extra.wins)),
+    spend_micros: 100 * size + extras.sum(extra => Int(extra.spend)),
+  }
 }
 
 fn slots(hour: Hour, offset: Offset) -> List<Slot> {
@@ -43,8 +60,7 @@ fn World.compare(self) -> Comparison {
     for slot in slots(hour, 0) + slots(hour, 1) {
       if not @owes(slot) or @is_missing(slot) { continue }
       state.receipts.put((slot.minute(), slot.host.name), Receipt {})
-      reports[(slot.minute(), slot.host.name)] =
-        Buyer.all.map(buyer => sale(buyer, @spend(slot, buyer)))
+      reports[(slot.minute(), slot.host.name)] = Buyer.all.filter_map(buyer => @row(slot, buyer))
     }
   }
 
@@ -56,52 +72,86 @@ fn World.compare(self) -> Comparison {
   )
 }
 
-fn sale(buyer: Buyer, spend_micros: Int) -> Row {
-  Row {
-    region: "eu",
-    device: "tv",
-    format: "video",
-    buyer: buyer.name,
-    requests: 1,
-    bids: 1,
-    wins: 1,
-    spend_micros,
-  }
+fn Comparison.traffic_of(self, buyer: Buyer) -> Compared {
+  @cells.first_where(cell => cell.labels.buyer == buyer.name)?.traffic else Compared {}
 }
 
-fn Comparison.spend_of(self, buyer: Buyer) -> (Int, Int) {
-  cell = @cells.first_where(cell => cell.labels.buyer == buyer.name) else return (0, 0)
-  (Int(cell.traffic.baseline.spend), Int(cell.traffic.current.spend))
+// The next four functions are a slow model, which shares no code with `compare`.
+fn World.silent_hosts(self, offset: Offset) -> List<Host> {
+  slots(3, offset).filter(slot => @is_missing(slot)).map(slot => slot.host)
 }
 
-// A slow model of a buyer's baseline and current spending, which shares no code with `compare`.
-fn World.expected_spend(self, buyer: Buyer) -> (Int, Int) {
-  var sixths_of_baseline = 0, current = 0
+fn World.is_in_baseline(self, hour: Hour, offset: Offset) -> Bool {
+  owed = slots(hour, offset).filter(slot => @owes(slot))
+  owed_now = slots(3, offset).count(slot => @owes(slot))
+  silent = @silent_hosts(offset).size
+  has_gap = owed.any(slot => @is_missing(slot))
+  not has_gap and silent < owed_now and (silent == 0 or owed.size == owed_now)
+}
+
+// Returns a buyer's baseline and current amounts of one measure, in sixths.
+fn World.sixths(self, buyer: Buyer, measure: fn(Row) -> Int) -> [Int; 2] {
+  var baseline = 0, current = 0
   for offset in 0..=1 {
-    silent = slots(3, offset).filter(slot => @is_missing(slot)).map(slot => slot.host)
-    var spends = List<Int>()
-    for hour in 0..=3 {
-      owed = slots(hour, offset).filter(slot => @owes(slot))
-      has_gap = owed.any(slot => @is_missing(slot))
-      fleet_differs = owed.size != slots(3, offset).count(slot => @owes(slot))
-      if hour < 3 and (has_gap or (fleet_differs and not silent.is_empty())) { continue }
-      spends.push(owed.filter(slot => not silent.has(slot.host)).sum(slot => @spend(slot, buyer)))
-    }
+    hours = [0, 1, 2].filter(hour => @is_in_baseline(hour, offset))
+    if hours.is_empty() { continue }
 
-    now = spends.pop() else panic("the chosen hour is never skipped")
-    if spends.is_empty() { continue }
-    current += now
-    sixths_of_baseline += spends.sum() * 6 / spends.size
+    by_hour = List.filled_by(4, hour => {
+      counted =
+        slots(hour, offset).filter(slot => @owes(slot) and not @silent_hosts(offset).has(slot.host))
+      counted.filter_map(slot => @row(slot, buyer)).sum(row => measure(row))
+    })
+
+    baseline += hours.sum(hour => by_hour[hour]) * 6 / hours.size
+    current += by_hour[3] * 6
   }
 
-  (sixths_of_baseline.mul_div(1, 6, :half_even) else panic("it's small"), current)
+  [baseline, current]
 }
 
-test "spending agrees with the model" (world: World) {
+fn World.expected_traffic(self, buyer: Buyer) -> Compared {
+  sides = List.filled_by(2, side => Totals {
+    requests: @sixths(buyer, row => row.requests)[side] * count_scale / 6,
+    bids: @sixths(buyer, row => row.bids)[side] * count_scale / 6,
+    wins: @sixths(buyer, row => row.wins)[side] * count_scale / 6,
+    spend: @sixths(buyer, row => row.spend_micros)[side].mul_div(1, 6, :half_even)
+      else panic("it's small"),
+  })
+
+  Compared { baseline: sides[0], current: sides[1] }
+}
+
+fn expect_agreement(world: World) {
   comparison = world.compare()
   for buyer in Buyer.all {
-    expect comparison.spend_of(buyer) == world.expected_spend(buyer)
+    expect comparison.traffic_of(buyer) == world.expected_traffic(buyer)
   }
+
+  (hours, offsets) = ([2, 1, 0], [0, 1])
+  expect comparison.minutes_used
+    == hours.map(hour => offsets.count(offset => world.is_in_baseline(hour, offset)))
+  expect comparison.minutes_compared
+    == offsets.count(offset => hours.any(hour => world.is_in_baseline(hour, offset)))
+}
+
+test "requests, bids, wins, spending and the minutes used agree with the model" (world: World) {
+  expect_agreement(world)
+}
+
+test "they agree whichever reports are missing from two matching minutes" {
+  all = slots(2, 0) + slots(3, 0)
+  expect_agreement(World {
+    service_of_c: (each(0, 3), each(2, 3)),
+    unreported: all.filter(_ => each(true, false)),
+    extras: all.map(slot => Extra {
+      slot,
+      buyer: :acme,
+      requests: 7,
+      lost_bids: 3,
+      wins: 1,
+      spend: 5,
+    }),
+  })
 }
 
 test "every missing report is listed, and no other" (world: World) {
@@ -132,5 +182,24 @@ test "steady traffic shows no change, whichever reports are missing" (unreported
 test "a gap in one earlier period leaves the others to compare with" {
   comparison = World { unreported: [Slot { host: :a, hour: 1, offset: 0 }] }.compare()
   expect comparison.minutes_compared == 2 and comparison.minutes_used == [2, 1, 2]
-  expect comparison.spend_of(:acme) == (600, 600)
+  Compared { baseline, current } = comparison.traffic_of(:acme)
+  expect baseline.spend == 6600 and current.spend == 6600
+}
+
+test "the baseline is the mean of any number of earlier periods" {
+  earlier = each(1..=8)
+  var state = State {}
+  state.servers.put("a", Server { from: Minute { number: 0 }, until: none })
+  for hour in 0..=8 {
+    state.receipts.put((Minute { number: hour * 60 }, "a"), Receipt {})
+  }
+
+  // Spending was 2 micros an hour ago, 4 the hour before, and so on.
+  usual = World {}.row(Slot { host: :a, hour: 0, offset: 0 }, :acme) else panic("nobody is idle")
+  periods = Periods { from: Minute { number: 480 }, minutes: 1, step: :hour, earlier }
+  comparison =
+    compare(state, periods, (minute, _) => [Row { ..usual, spend_micros: 16 - minute.number / 30 }])
+
+  Compared { baseline, current } = comparison.traffic_of(:acme)
+  expect baseline == Totals { ..current, spend: earlier + 1 }
 }
