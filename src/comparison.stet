@@ -1,8 +1,8 @@
 // Adds up the stored reports for a chosen period, and for the earlier ones that match it.
-import json { Json }
-import ./coverage { Status }
+import ./coverage
 import ./minutes { Minute }
-import ./state { Server, State }
+import ./roll_calls { are_complete, are_real, call_roll, Gap, Gaps, status_of }
+import ./state { State }
 import ./totals { Cell, Compared, count_scale, Totals }
 import ./traffic { Labels, Row }
 
@@ -21,12 +21,11 @@ claim every periods: EarlierCount { count_scale % periods == 0 }
 pub data Periods { from: Minute, minutes: Int, step: Step, earlier: EarlierCount }
 
 pub fn Periods.earlier_starts(self) -> List<Minute> {
+  claim result.size == @earlier
+  claim every at, start in result { @from.number - start.number == (at + 1) * @step.minutes }
+
   List.filled_by(@earlier, back => @from.plus(-(back + 1) * @step.minutes))
 }
-
-// The reports that one server still owes for one period. They needn't be consecutive.
-pub data Gap { server: Text, minutes: Int, first: Minute, last: Minute }
-pub Gap is Json
 
 // `minutes_used` says how many minutes each earlier period gave to the baseline.
 pub data Comparison {
@@ -44,14 +43,32 @@ pub fn compare(
   periods: Periods,
   rows_of: fn(Minute, Str) -> List<Row>,
 ) -> Comparison {
+  // Every report that's missing from any of the periods is named, and no server is named wrongly.
+  claim every start in [periods.from] + periods.earlier_starts() {
+    names_all_missing(result.gaps, state, start, periods.minutes)
+  }
+
+  claim every gap in result.gaps { gap.is_real(state) }
+
+  starts = periods.earlier_starts()
   fleet = state.servers.all().to_list()
   var gaps = Gaps(), sums = Map<Labels, Compared>()
   var minutes_compared = 0, minutes_used = List.filled(periods.earlier, 0)
 
   for offset in 0..periods.minutes {
+    invariant are_real(gaps, state, offset)
+    invariant are_complete(gaps, state, periods.from, offset)
+    invariant every start in starts { are_complete(gaps, state, start, offset) }
+
     now = call_roll(state, fleet, periods.from, offset, edit gaps)
     var matches = List<(Minute, List<Int>)>()
-    for period, start in periods.earlier_starts() {
+    for period, start in starts {
+      invariant are_real(gaps, state, offset)
+      invariant are_complete(gaps, state, periods.from, offset + 1)
+      invariant every at, each in starts {
+        are_complete(gaps, state, each, if at < period { offset + 1 } else { offset })
+      }
+
       earlier = call_roll(state, fleet, start, offset, edit gaps)
       matches.push((start.plus(offset), coverage.baseline_servers(now, earlier) else continue))
       minutes_used[period] += 1
@@ -85,40 +102,15 @@ pub fn compare(
   }
 }
 
-type Gaps = Map<(Minute, Text), Gap>  // by the period's start, and the server
-
-// Returns each server's status in one minute of a period, and adds the missing reports to `gaps`.
-fn call_roll(
-  state: State,
-  fleet: [(Text, Server)],
-  start: Minute,
-  offset: Int,
-  edit gaps: Gaps,
-) -> List<Status> {
-  minute = start.plus(offset)
-  reported = Set.of(state.receipts.all().under(minute).keys().map(((_, name)) => name))
-
-  var roll_call = List<Status>()
-  for (name, server) in fleet {
-    if not server.owes(minute) {
-      roll_call.push(:out_of_service)
-    } else if reported.has(name) {
-      roll_call.push(:reported)
-    } else {
-      roll_call.push(:missing)
-      edit gap = gaps.get_or_insert_by((start, name), () => Gap {
-        server: name,
-        minutes: 0,
-        first: minute,
-        last: minute,
-      })
-
-      gap.minutes += 1
-      gap.last = minute
+spec fn names_all_missing(gaps: [Gap], state: State, start: Minute, minutes: Int) -> Bool {
+  every minute: Minute {
+    every name: Text {
+      if 0 <= minute.number - start.number < minutes
+          and status_of(state, name, minute) is :missing {
+        any gap in gaps { gap.server == name and gap.spans(minute) }
+      }
     }
   }
-
-  roll_call
 }
 
 fn weighted(row: Row, weight: i128) -> Totals {

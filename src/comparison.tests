@@ -1,4 +1,4 @@
-import ./state { Receipt }
+import ./state { Receipt, Server }
 
 // A small world of three servers, and the first two minutes of four hours. The last hour is chosen.
 type Host = a | b | c

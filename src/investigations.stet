@@ -4,7 +4,8 @@ import json { Json }
 import server/http { Request, SignedIn }
 import server/verbs { Verbs }
 import ./access
-import ./comparison { EarlierCount, Gap, Periods, Step }
+import ./comparison { EarlierCount, Periods, Step }
+import ./roll_calls { Gap }
 import ./explanation { Explanation }
 import ./minutes { Minute }
 import ./segments { Segment }

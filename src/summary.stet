@@ -1,5 +1,6 @@
 // Puts an answer into a few sentences, for someone who is in a hurry.
-import ./comparison { Gap }
+import ./comparison
+import ./roll_calls { Gap }
 import ./explanation { Change, Explanation, Finding }
 import ./segments { Segment }
 
