@@ -15,6 +15,8 @@ pub fn reporting_server(state: State, tx: Tx) -> Text {
 // The right to read one buyer's traffic, or everyone's if `buyer` is none.
 pub check Viewer { buyer: Text? }
 
+pub spec fn Viewer.may_see(self, buyer: Str) -> Bool { @buyer is none or @buyer == buyer }
+
 // `wanted` is the buyer that the caller asked about, if any.
 pub fn viewer_for(state: State, caller: SignedIn<Text>, wanted: Text?) -> Viewer {
   claim if succeeds and caller.role != operator_role {

@@ -3,8 +3,8 @@ import ./coverage
 import ./minutes { Minute }
 import ./roll_calls { are_complete, are_real, call_roll, Gap, Gaps, status_of }
 import ./state { State }
-import ./totals { Cell, Compared, count_scale, Totals }
-import ./traffic { Labels, Row }
+import ./tallies { Reports, Scope, Tally }
+import ./totals { Cell, count_scale }
 
 // How far apart matching periods are.
 pub table Step | minutes: Int {
@@ -36,13 +36,8 @@ pub data Comparison {
 }
 
 // Sets each minute against the mean of the earlier minutes that it can be compared with, and leaves
-// it out if there are none. `rows_of` returns the part of a server's report that's being looked
-// into.
-pub fn compare(
-  state: State,
-  periods: Periods,
-  rows_of: fn(Minute, Str) -> List<Row>,
-) -> Comparison {
+// it out if there are none.
+pub fn compare(state: State, periods: Periods, scope: Scope) -> Comparison {
   // Every report that's missing from any of the periods is named, and no server is named wrongly.
   claim every start in [periods.from] + periods.earlier_starts() {
     names_all_missing(result.gaps, state, start, periods.minutes)
@@ -50,18 +45,24 @@ pub fn compare(
 
   claim every gap in result.gaps { gap.is_real(state) }
 
+  // A buyer's comparison has only their own labels.
+  claim if state.is_filed_by_label() {
+    every cell in result.cells { scope.has(cell.labels) }
+  }
+
   starts = periods.earlier_starts()
   fleet = state.servers.all().to_list()
-  var gaps = Gaps(), sums = Map<Labels, Compared>()
+  var gaps = Gaps(), tally = Tally()
   var minutes_compared = 0, minutes_used = List.filled(periods.earlier, 0)
 
   for offset in 0..periods.minutes {
     invariant are_real(gaps, state, offset)
     invariant are_complete(gaps, state, periods.from, offset)
     invariant every start in starts { are_complete(gaps, state, start, offset) }
+    invariant if state.is_filed_by_label() { tallies.is_within(tally, scope) }
 
     now = call_roll(state, fleet, periods.from, offset, edit gaps)
-    var matches = List<(Minute, List<Int>)>()
+    var matches = List<Reports>()
     for period, start in starts {
       invariant are_real(gaps, state, offset)
       invariant are_complete(gaps, state, periods.from, offset + 1)
@@ -70,32 +71,20 @@ pub fn compare(
       }
 
       earlier = call_roll(state, fleet, start, offset, edit gaps)
-      matches.push((start.plus(offset), coverage.baseline_servers(now, earlier) else continue))
+      servers = coverage.baseline_servers(now, earlier) else continue
+      matches.push(Reports { minute: start.plus(offset), servers })
       minutes_used[period] += 1
     }
 
     if matches.is_empty() { continue }
     minutes_compared += 1
 
-    for server in coverage.reporters(now) {
-      for row in rows_of(periods.from.plus(offset), fleet[server].0) {
-        sums.get_or_insert(row.labels(), Compared {}).current.add(weighted(row, count_scale))
-      }
-    }
-
-    weight = count_scale / matches.size
-    for (minute, servers) in matches {
-      for server in servers {
-        for row in rows_of(minute, fleet[server].0) {
-          sums.get_or_insert(row.labels(), Compared {}).baseline.add(weighted(row, weight))
-        }
-      }
-    }
+    chosen = Reports { minute: periods.from.plus(offset), servers: coverage.reporters(now) }
+    tallies.add_minute(edit tally, state, fleet, scope, chosen, matches)
   }
 
-  cells = sums.map((labels, sum) => Cell { labels, traffic: in_whole_micros(sum) })
   Comparison {
-    cells,
+    cells: tallies.cells_of(tally),
     gaps: gaps.values().sorted_by(gap => (-gap.first.number, gap.server[..])),
     minutes_compared,
     minutes_used,
@@ -110,22 +99,5 @@ spec fn names_all_missing(gaps: [Gap], state: State, start: Minute, minutes: Int
         any gap in gaps { gap.server == name and gap.spans(minute) }
       }
     }
-  }
-}
-
-fn weighted(row: Row, weight: i128) -> Totals {
-  Totals {
-    requests: row.requests * weight,
-    bids: row.bids * weight,
-    wins: row.wins * weight,
-    spend: row.spend_micros * weight,
-  }
-}
-
-// Spending is rounded here, once for each cell, so that every sum of cells is exact.
-fn in_whole_micros(sum: Compared) -> Compared {
-  Compared {
-    baseline: Totals { ..sum.baseline, spend: totals.unscaled(sum.baseline.spend) },
-    current: Totals { ..sum.current, spend: totals.unscaled(sum.current.spend) },
   }
 }

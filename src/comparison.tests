@@ -1,4 +1,9 @@
+import server/private_rows { Private }
+import ./access
+import ./segments { Segment }
 import ./state { Receipt, Server }
+import ./totals { Compared, Totals }
+import ./traffic { Row }
 
 // A small world of three servers, and the first two minutes of four hours. The last hour is chosen.
 type Host = a | b | c
@@ -46,8 +51,8 @@ fn slots(hour: Hour, offset: Offset) -> List<Slot> {
   Host.all.map(host => Slot { host, hour, offset })
 }
 
-fn World.compare(self) -> Comparison {
-  var state = State {}, reports = Map<(Minute, Text), List<Row>>()
+fn World.compare(self, asker: Buyer? = none) -> Comparison {
+  var state = State {}
   for host in Host.all {
     (first, last) = if host is :c { @service_of_c } else { (0, 3) }
     state.servers.put(host.name, Server {
@@ -59,17 +64,24 @@ fn World.compare(self) -> Comparison {
   for hour in 0..=3 {
     for slot in slots(hour, 0) + slots(hour, 1) {
       if not @owes(slot) or @is_missing(slot) { continue }
-      state.receipts.put((slot.minute(), slot.host.name), Receipt {})
-      reports[(slot.minute(), slot.host.name)] = Buyer.all.filter_map(buyer => @row(slot, buyer))
+      rows = Buyer.all.filter_map(buyer => @row(slot, buyer))
+      put_report(edit state, slot.minute(), slot.host.name, rows)
     }
   }
 
   periods = Periods { from: Minute { number: 180 }, minutes: 2, step: :hour, earlier: 3 }
-  compare(
-    state,
-    periods,
-    (minute, server) => reports.get((minute, server)) else panic("that wasn't reported"),
-  )
+  compare(state, periods, all_traffic_of(asker?.name))
+}
+
+fn all_traffic_of(buyer: Text?) -> Scope {
+  Scope { viewer: access.fake_viewer(buyer), wanted: Segment {} }
+}
+
+fn put_report(edit state: State, minute: Minute, server: Str, rows: [Row]) {
+  state.receipts.put((minute, server), Receipt {})
+  for row in rows {
+    state.traffic.insert((minute, server, row.buyer), Private(row.buyer, [row]))
+  }
 }
 
 fn Comparison.traffic_of(self, buyer: Buyer) -> Compared {
@@ -125,6 +137,9 @@ fn expect_agreement(world: World) {
   comparison = world.compare()
   for buyer in Buyer.all {
     expect comparison.traffic_of(buyer) == world.expected_traffic(buyer)
+
+    own_cells = comparison.cells.filter(cell => cell.labels.buyer == buyer.name)
+    expect world.compare(buyer) == Comparison { ..comparison, cells: own_cells }
   }
 
   (hours, offsets) = ([2, 1, 0], [0, 1])
@@ -196,9 +211,14 @@ test "the baseline is the mean of any number of earlier periods" {
 
   // Spending was 2 micros an hour ago, 4 the hour before, and so on.
   usual = World {}.row(Slot { host: :a, hour: 0, offset: 0 }, :acme) else panic("nobody is idle")
+  for hour in 0..=8 {
+    put_report(edit state, Minute { number: hour * 60 }, "a", [
+      Row { ..usual, spend_micros: 16 - 2 * hour },
+    ])
+  }
+
   periods = Periods { from: Minute { number: 480 }, minutes: 1, step: :hour, earlier }
-  comparison =
-    compare(state, periods, (minute, _) => [Row { ..usual, spend_micros: 16 - minute.number / 30 }])
+  comparison = compare(state, periods, all_traffic_of(none))
 
   Compared { baseline, current } = comparison.traffic_of(:acme)
   expect baseline == Totals { ..current, spend: earlier + 1 }

@@ -11,6 +11,7 @@ import ./minutes { Minute }
 import ./segments { Segment }
 import ./state { database }
 import ./summary
+import ./tallies { Scope }
 import ./traffic { Label }
 
 pub fn add_routes(edit router: http.Router<Text>) {
@@ -50,11 +51,7 @@ fn investigate(caller: SignedIn<Text>, request: Request, question: Question) -> 
 
   database.read(request, state => {
     viewer = access.viewer_for(state, caller, buyer)
-    compared = comparison.compare(state, periods, (minute, server) => {
-      var rows = access.visible_rows(state, viewer, minute, server)
-      rows.retain(row => wanted.has(row.labels()))
-      rows
-    })
+    compared = comparison.compare(state, periods, Scope { viewer, wanted })
 
     explained = if compared.minutes_compared > 0 {
       some(explanation.explain(compared.cells))

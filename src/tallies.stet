@@ -1,0 +1,100 @@
+// Adds up the reports that have been chosen for a comparison.
+import ./access { Viewer }
+import ./minutes { Minute }
+import ./segments { Segment }
+import ./state { Server, State }
+import ./totals { Cell, Compared, count_scale, Totals }
+import ./traffic { Labels, Row }
+
+// The traffic that's being looked into.
+pub data Scope { viewer: Viewer, wanted: Segment }
+
+pub spec fn Scope.has(self, labels: Labels) -> Bool {
+  @viewer.may_see(labels.buyer) and @wanted.has(labels)
+}
+
+// Some of a minute's reports. `servers` are positions in the fleet.
+pub data Reports { minute: Minute, servers: List<Int> }
+
+pub type Tally = Map<Labels, Compared>  // Here spending is in 840ths too.
+type Side = baseline | current
+
+pub spec fn is_within(tally: Tally, scope: Scope) -> Bool {
+  every labels, _ in tally { scope.has(labels) }
+}
+
+// Adds one of the chosen minutes, and the mean of its earlier matches.
+pub fn add_minute(
+  edit tally: Tally,
+  state: State,
+  fleet: [(Text, Server)],
+  scope: Scope,
+  chosen: Reports,
+  matches: [Reports],
+) {
+  claim if state.is_filed_by_label() and is_within(old tally, scope) { is_within(tally, scope) }
+
+  add_reports(edit tally, state, fleet, scope, chosen, :current, count_scale)
+
+  weight = count_scale / matches.size
+  for reports in matches {
+    add_reports(edit tally, state, fleet, scope, reports, :baseline, weight)
+  }
+}
+
+fn add_reports(
+  edit tally: Tally,
+  state: State,
+  fleet: [(Text, Server)],
+  scope: Scope,
+  reports: Reports,
+  side: Side,
+  weight: Int,
+) {
+  claim if state.is_filed_by_label() and is_within(old tally, scope) { is_within(tally, scope) }
+
+  for server in reports.servers {
+    rows = access.visible_rows(state, scope.viewer, reports.minute, fleet[server].0)
+    add_rows(edit tally, scope, rows, side, weight)
+  }
+}
+
+fn add_rows(edit tally: Tally, scope: Scope, rows: [Row], side: Side, weight: Int) {
+  claim if is_within(old tally, scope) and every row in rows { scope.viewer.may_see(row.buyer) } {
+    is_within(tally, scope)
+  }
+
+  for row in rows {
+    labels = row.labels()
+    if not scope.wanted.has(labels) { continue }
+
+    edit sum = tally.get_or_insert(labels, Compared {})
+    match side {
+      :baseline => sum.baseline.add(weighted(row, weight))
+      :current => sum.current.add(weighted(row, weight))
+    }
+  }
+}
+
+fn weighted(row: Row, weight: i128) -> Totals {
+  Totals {
+    requests: row.requests * weight,
+    bids: row.bids * weight,
+    wins: row.wins * weight,
+    spend: row.spend_micros * weight,
+  }
+}
+
+pub fn cells_of(tally: Tally) -> List<Cell> {
+  claim every cell in result { tally.has(cell.labels) }
+
+  tally.map((labels, sum) => Cell { labels, traffic: in_whole_micros(sum) })
+}
+
+// Spending is rounded here, once for each cell, so that every sum of cells is exact.
+fn in_whole_micros(sum: Compared) -> Compared {
+  Compared {
+    baseline: Totals { ..sum.baseline, spend: totals.unscaled(sum.baseline.spend) },
+    current: Totals { ..sum.current, spend: totals.unscaled(sum.current.spend) },
+  }
+}
