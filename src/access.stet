@@ -4,8 +4,8 @@ import server/http { SignedIn }
 import server/private_rows
 import server/saved_state { Tx }
 import ./minutes { Minute }
-import ./state { has_only_owners_rows, operator_role, Share, State }
-import ./traffic { Row }
+import ./state { has_only_owners_rows, operator_role, rows_in, Share, State }
+import ./traffic { Labels, Row, spend_on }
 
 // Returns the name of the server that a change is made for, and refuses anyone else.
 pub fn reporting_server(state: State, tx: Tx) -> Text {
@@ -66,18 +66,86 @@ pub fn visible_rows(state: State, viewer: Viewer, minute: Minute, server: Str) -
     every row in result { state.rows_filed_under(minute, server, row.buyer).has(row) }
   }
 
-  shares = match viewer.buyer {
-    some(buyer) => [state.traffic.get((minute, server, buyer)) else return []]
-    none => state.traffic.all().under((minute, server)).values()
-  }
-
-  prove if state.is_filed_by_label() {
-    every share in shares {
-      state.traffic.row((minute, server, share.owner)) == share and has_only_owners_rows(share)
+  // No spending comes twice.
+  claim every labels: Labels {
+    if state.is_filed_by_label() and viewer.may_see(labels.buyer) {
+      spend_on(result, labels) == state.reported_spend(minute, server, labels)
     }
   }
 
-  shares.flat_map(share => open(viewer, share) else panic("traffic is filed under its buyer"))
+  shares = visible_shares(state, viewer, minute, server)
+  rows =
+    shares.flat_map(share => open(viewer, share) else panic("traffic is filed under its buyer"))
+  prove rows == shares.flat_map(share => rows_in(share))
+  prove every labels: Labels {
+    if state.is_filed_by_label() and viewer.may_see(labels.buyer) {
+      spend_on(rows, labels) == state.reported_spend(minute, server, labels)
+    }
+  } by {
+    prove if state.traffic.row((minute, server, labels.buyer)) is some(share) { shares.has(share) }
+    spend_is_in_one_share(shares, labels)
+  }
+
+  rows
+}
+
+fn visible_shares(state: State, viewer: Viewer, minute: Minute, server: Str) -> List<Share> {
+  claim if viewer.buyer is some(buyer) {
+    result.size <= 1 and result.first() == state.traffic.row((minute, server, buyer))
+  }
+
+  claim if state.is_filed_by_label() { are_stored_once(result, state, minute, server) }
+  claim every buyer: Text {
+    if viewer.may_see(buyer) and state.traffic.row((minute, server, buyer)) is some(share) {
+      result.has(share)
+    }
+  }
+
+  if viewer.buyer is some(buyer) {
+    return [state.traffic.get((minute, server, buyer)) else return []]
+  }
+
+  // A proof wouldn't know that `values()` gives each share only once.
+  var shares = List<Share>()
+  for entry in state.traffic.all().under((minute, server)) {
+    invariant if state.is_filed_by_label() {
+      are_stored_once(shares, state, minute, server)
+        and every share in shares { _rest.rows_left().get((minute, server, share.owner)) is none }
+    }
+
+    invariant every buyer: Text {
+      if state.traffic.row((minute, server, buyer)) is some(share) {
+        shares.has(share) or _rest.rows_left().get((minute, server, buyer)) is not none
+      }
+    }
+
+    shares.push(entry.value())
+  }
+
+  shares
+}
+
+spec fn are_stored_once(shares: [Share], state: State, minute: Minute, server: Str) -> Bool {
+  shares.all_distinct(share => share.owner) and every share in shares {
+    state.traffic.row((minute, server, share.owner)) == share and has_only_owners_rows(share)
+  }
+}
+
+proof fn spend_is_in_one_share(shares: [Share], labels: Labels) {
+  require shares.all_distinct(share => share.owner)
+  require every share in shares { has_only_owners_rows(share) }
+
+  spec spend = spend_on(shares.flat_map(share => rows_in(share)), labels)
+  claim every share in shares {
+    if share.owner == labels.buyer { spend == spend_on(rows_in(share), labels) }
+  }
+
+  claim if every share in shares { share.owner != labels.buyer } { spend == 0 }
+
+  if shares.last() is some(last) {
+    prove if last.owner != labels.buyer { spend_on(rows_in(last), labels) == 0 }
+    spend_is_in_one_share(shares[..shares.size - 1], labels)
+  }
 }
 
 pub fn open(viewer: Viewer, share: Share) -> List<Row>? {

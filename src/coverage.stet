@@ -13,6 +13,9 @@ pub fn reporters(roll_call: [Status]) -> List<Int> {
     if status is :reported { result.has(server) }
   }
 
+  // None is there twice.
+  claim result == range_list(0, roll_call.size).filter(server => roll_call[server] is :reported)
+
   var servers = List<Int>()
   for server, status in roll_call {
     if status is :reported { servers.push(server) }

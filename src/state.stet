@@ -5,7 +5,7 @@ import server/private_rows { Private }
 import server/saved_state { Tx }
 import server/store
 import ./minutes { Minute }
-import ./traffic { Label, Row }
+import ./traffic { Label, Labels, Row, spend_on }
 
 const name_characters = ascii_set_where(c => c.is_letter() or c.is_digit() or c is '.' | '_' | '-')
 
@@ -67,6 +67,10 @@ pub const database = saved_state.Database<State>.new()
 
 pub spec fn State.rows_filed_under(self, minute: Minute, server: Str, buyer: Str) -> List<Row> {
   if @traffic.row((minute, server, buyer)) is some(share) { rows_in(share) } else { [] }
+}
+
+pub spec fn State.reported_spend(self, minute: Minute, server: Str, labels: Labels) -> Int {
+  spend_on(@rows_filed_under(minute, server, labels.buyer), labels)
 }
 
 // Each stored row is filed under the buyer whose label it has. `rules` proves that this stays true.

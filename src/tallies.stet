@@ -4,7 +4,7 @@ import ./minutes { Minute }
 import ./segments { Segment }
 import ./state { Server, State }
 import ./totals { Cell, Compared, count_scale, Totals }
-import ./traffic { Labels, Row }
+import ./traffic { Labels, Row, spend_on }
 
 // The traffic that's being looked into.
 pub data Scope { viewer: Viewer, wanted: Segment }
@@ -16,11 +16,41 @@ pub spec fn Scope.has(self, labels: Labels) -> Bool {
 // Some of a minute's reports. `servers` are positions in the fleet.
 pub data Reports { minute: Minute, servers: List<Int> }
 
+pub spec fn Reports.spend(self, state: State, fleet: [(Text, Server)], labels: Labels) -> Int {
+  claim result >= 0
+
+  @servers.sum(at => if fleet.get(at) is some((name, _)) {
+    state.reported_spend(@minute, name, labels)
+  } else {
+    0
+  })
+}
+
+pub spec fn Reports.spends_no_less_than(
+  self,
+  others: [Reports],
+  state: State,
+  fleet: [(Text, Server)],
+  labels: Labels,
+) -> Bool {
+  every other in others {
+    @spend(state, fleet, labels) >= other.spend(state, fleet, labels)
+  }
+}
+
 pub type Tally = Map<Labels, Compared>  // Here spending is in 840ths too.
 type Side = baseline | current
 
 pub spec fn is_within(tally: Tally, scope: Scope) -> Bool {
   every labels, _ in tally { scope.has(labels) }
+}
+
+pub spec fn change_at(tally: Tally, labels: Labels) -> Int {
+  if tally.get(labels) is some(sum) { segments.change_in(sum) } else { 0 }
+}
+
+spec fn Side.signed(self, amount: Int) -> Int {
+  if self is :current { amount } else { -amount }
 }
 
 // Adds one of the chosen minutes, and the mean of its earlier matches.
@@ -34,10 +64,32 @@ pub fn add_minute(
 ) {
   claim if state.is_filed_by_label() and is_within(old tally, scope) { is_within(tally, scope) }
 
+  // A minute adds no fall unless it has less spending than one of its matches.
+  claim every labels: Labels {
+    if state.is_filed_by_label()
+        and scope.has(labels)
+        and chosen.spends_no_less_than(matches, state, fleet, labels) {
+      change_at(tally, labels) >= change_at(old tally, labels)
+    }
+  }
+
   add_reports(edit tally, state, fleet, scope, chosen, :current, count_scale)
 
   weight = count_scale / matches.size
-  for reports in matches {
+  for done, reports in matches {
+    invariant if state.is_filed_by_label() and is_within(old tally, scope) {
+      is_within(tally, scope)
+    }
+
+    invariant every labels: Labels {
+      if state.is_filed_by_label()
+          and scope.has(labels)
+          and chosen.spends_no_less_than(matches, state, fleet, labels) {
+        change_at(tally, labels) - change_at(old tally, labels)
+          >= (count_scale - done * weight) * chosen.spend(state, fleet, labels)
+      }
+    }
+
     add_reports(edit tally, state, fleet, scope, reports, :baseline, weight)
   }
 }
@@ -52,6 +104,12 @@ fn add_reports(
   weight: Int,
 ) {
   claim if state.is_filed_by_label() and is_within(old tally, scope) { is_within(tally, scope) }
+  claim every labels: Labels {
+    if state.is_filed_by_label() and scope.has(labels) {
+      change_at(tally, labels) - change_at(old tally, labels)
+        == side.signed(weight) * reports.spend(state, fleet, labels)
+    }
+  }
 
   for server in reports.servers {
     rows = access.visible_rows(state, scope.viewer, reports.minute, fleet[server].0)
@@ -62,6 +120,13 @@ fn add_reports(
 fn add_rows(edit tally: Tally, scope: Scope, rows: [Row], side: Side, weight: Int) {
   claim if is_within(old tally, scope) and every row in rows { scope.viewer.may_see(row.buyer) } {
     is_within(tally, scope)
+  }
+
+  claim every labels: Labels {
+    if scope.has(labels) {
+      change_at(tally, labels) - change_at(old tally, labels)
+        == side.signed(weight) * spend_on(rows, labels)
+    }
   }
 
   for row in rows {
@@ -87,6 +152,11 @@ fn weighted(row: Row, weight: i128) -> Totals {
 
 pub fn cells_of(tally: Tally) -> List<Cell> {
   claim every cell in result { tally.has(cell.labels) }
+
+  // Rounding never makes a fall.
+  claim every cell in result {
+    if segments.change_in(cell.traffic) < 0 { change_at(tally, cell.labels) < 0 }
+  }
 
   tally.map((labels, sum) => Cell { labels, traffic: in_whole_micros(sum) })
 }

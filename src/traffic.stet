@@ -32,3 +32,9 @@ pub Row is Json
 pub fn Row.labels(self) -> Labels {
   Labels { region: @region, device: @device, format: @format, buyer: @buyer }
 }
+
+pub spec fn spend_on(rows: [Row], labels: Labels) -> Int {
+  claim result >= 0
+
+  rows.sum(row => if row.labels() == labels { row.spend_micros } else { 0 })
+}
