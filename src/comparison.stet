@@ -1,7 +1,11 @@
 // Adds up the stored reports for a chosen period, and for the earlier ones that match it.
-import ./coverage
+part proofs/comparison
+
+import ./coverage { Status }
 import ./minutes { Minute }
-import ./roll_calls { are_complete, are_real, call_roll, Gap, Gaps, status_of }
+import ./roll_calls { are_complete, are_real, call_roll, Gap, Gaps, is_roll_call, status_of }
+import ./segments
+import ./traffic { Labels }
 import ./state { State }
 import ./tallies { Reports, Scope, Tally }
 import ./totals { Cell, count_scale }
@@ -45,6 +49,13 @@ pub fn compare(state: State, periods: Periods, scope: Scope) -> Comparison {
 
   claim every gap in result.gaps { gap.is_real(state) }
 
+  // Missing reports never make a fall: any fall is backed by a server that isn't silent.
+  claim if state.is_filed_by_label() {
+    every cell in result.cells {
+      if segments.change_in(cell.traffic) < 0 { has_real_fall(state, periods, cell.labels) }
+    }
+  }
+
   // A buyer's comparison has only their own labels.
   claim if state.is_filed_by_label() {
     every cell in result.cells { scope.has(cell.labels) }
@@ -60,8 +71,16 @@ pub fn compare(state: State, periods: Periods, scope: Scope) -> Comparison {
     invariant are_complete(gaps, state, periods.from, offset)
     invariant every start in starts { are_complete(gaps, state, start, offset) }
     invariant if state.is_filed_by_label() { tallies.is_within(tally, scope) }
+    invariant every labels: Labels {
+      if state.is_filed_by_label()
+          and scope.has(labels)
+          and not has_real_fall(state, periods, labels) {
+        tallies.change_at(tally, labels) >= 0
+      }
+    }
 
     now = call_roll(state, fleet, periods.from, offset, edit gaps)
+    chosen = Reports { minute: periods.from.plus(offset), servers: coverage.reporters(now) }
     var matches = List<Reports>()
     for period, start in starts {
       invariant are_real(gaps, state, offset)
@@ -70,16 +89,29 @@ pub fn compare(state: State, periods: Periods, scope: Scope) -> Comparison {
         are_complete(gaps, state, each, if at < period { offset + 1 } else { offset })
       }
 
+      invariant every labels: Labels {
+        has_real_fall(state, periods, labels)
+          or chosen.spends_no_less_than(matches, state, fleet, labels)
+      }
+
       earlier = call_roll(state, fleet, start, offset, edit gaps)
       servers = coverage.baseline_servers(now, earlier) else continue
-      matches.push(Reports { minute: start.plus(offset), servers })
+      baseline = Reports { minute: start.plus(offset), servers }
+      prove periods.matches(chosen.minute, baseline.minute)
+      prove every labels: Labels {
+        has_real_fall(state, periods, labels)
+          or chosen.spend(state, fleet, labels) >= baseline.spend(state, fleet, labels)
+      } by {
+        less_spending_is_real(state, now, earlier, chosen, baseline, labels)
+      }
+
+      matches.push(baseline)
       minutes_used[period] += 1
     }
 
     if matches.is_empty() { continue }
     minutes_compared += 1
 
-    chosen = Reports { minute: periods.from.plus(offset), servers: coverage.reporters(now) }
     tallies.add_minute(edit tally, state, fleet, scope, chosen, matches)
   }
 
@@ -100,4 +132,37 @@ spec fn names_all_missing(gaps: [Gap], state: State, start: Minute, minutes: Int
       }
     }
   }
+}
+
+// Whether `now` is in the chosen period, and `earlier` is the same minute of an earlier one.
+spec fn Periods.matches(self, now: Minute, earlier: Minute) -> Bool {
+  0 <= now.number - @from.number < @minutes
+    and any back in 0..@earlier { now.number - earlier.number == (back + 1) * @step.minutes }
+}
+
+// Whether some server's spending on these labels is known to have fallen between matching minutes.
+spec fn has_real_fall(state: State, periods: Periods, labels: Labels) -> Bool {
+  any now: Minute {
+    any earlier: Minute {
+      periods.matches(now, earlier) and fell_between(state, earlier, now, labels)
+    }
+  }
+}
+
+spec fn fell_between(state: State, earlier: Minute, now: Minute, labels: Labels) -> Bool {
+  nobody_is_silent(state, earlier) and any name: Text { fell_on(state, name, earlier, now, labels) }
+}
+
+spec fn fell_on(state: State, server: Str, earlier: Minute, now: Minute, labels: Labels) -> Bool {
+  usual = state.reported_spend(earlier, server, labels)
+  status_of(state, server, earlier) is :reported and match status_of(state, server, now) {
+    :reported => state.reported_spend(now, server, labels) < usual
+    // A retired server's traffic is lost only if it can't have moved to a silent one.
+    :out_of_service => usual > 0 and nobody_is_silent(state, now)
+    :missing => false
+  }
+}
+
+spec fn nobody_is_silent(state: State, minute: Minute) -> Bool {
+  every name: Text { status_of(state, name, minute) is not :missing }
 }

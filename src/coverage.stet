@@ -14,7 +14,7 @@ pub fn reporters(roll_call: [Status]) -> List<Int> {
   }
 
   // None is there twice.
-  claim result == range_list(0, roll_call.size).filter(server => roll_call[server] is :reported)
+  claim result == positions_reported(roll_call)
 
   var servers = List<Int>()
   for server, status in roll_call {
@@ -22,6 +22,10 @@ pub fn reporters(roll_call: [Status]) -> List<Int> {
   }
 
   servers
+}
+
+pub spec fn positions_reported(roll_call: [Status]) -> [Int] {
+  range_list(0, roll_call.size).filter(server => roll_call[server] is :reported)
 }
 
 // Returns the servers whose earlier reports may be set against the reports that we have now, or

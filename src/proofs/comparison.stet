@@ -1,0 +1,54 @@
+// Lemmas for the claim that missing reports never make a fall.
+part of comparison
+
+// The two sides are compared server by server, so if the chosen one has less, some server has less.
+proof fn less_spending_is_real(
+  state: State,
+  now: [Status],
+  earlier: [Status],
+  chosen: Reports,
+  baseline: Reports,
+  labels: Labels,
+) {
+  require is_roll_call(now, state, chosen.minute), is_roll_call(earlier, state, baseline.minute)
+  require chosen.servers == coverage.positions_reported(now)
+  require baseline.servers
+    == coverage.positions_reported(if now.has(:missing) { now } else { earlier })
+  require not earlier.has(:missing), every at in baseline.servers { earlier[at] is :reported }
+
+  spec fleet = state.servers.entries()
+  claim fell_between(state, baseline.minute, chosen.minute, labels)
+    or chosen.spend(state, fleet, labels) >= baseline.spend(state, fleet, labels)
+
+  prove nobody_is_silent(state, baseline.minute)
+  prove now.has(:missing) or nobody_is_silent(state, chosen.minute)
+  if not fell_between(state, baseline.minute, chosen.minute, labels) {
+    counted = if now.has(:missing) { now } else { earlier }
+    prove every at in 0..fleet.size {
+      not fell_on(state, fleet[at].0, baseline.minute, chosen.minute, labels)
+    }
+
+    prove every at in 0..fleet.size {
+      if counted[at] is :reported { baseline.servers.has(at) }
+    }
+
+    sum_le(
+      range_list(0, fleet.size),
+      at => spend_at(state, counted, baseline.minute, labels, at),
+      at => spend_at(state, now, chosen.minute, labels, at),
+    )
+    spend_by_position(state, counted, baseline, labels)
+    spend_by_position(state, now, chosen, labels)
+  }
+}
+
+spec fn spend_at(state: State, statuses: [Status], minute: Minute, labels: Labels, at: Int) -> Int {
+  (name, _) = state.servers.entries().get(at) else return 0
+  if statuses.get(at) == :reported { state.reported_spend(minute, name, labels) } else { 0 }
+}
+
+proof fn spend_by_position(state: State, statuses: [Status], reports: Reports, labels: Labels) {
+  require reports.servers == coverage.positions_reported(statuses)
+  claim reports.spend(state, state.servers.entries(), labels)
+    == range_list(0, statuses.size).sum(at => spend_at(state, statuses, reports.minute, labels, at))
+}
