@@ -41,5 +41,6 @@
   price, and the parts' volumes needn't add up to the total's volume.
 - The search is greedy, and names rises as well as falls. A segment needs 2% of all rises and falls, 10%
   of each earlier segment's change, and a fifth of its change beyond what the rest of the traffic did.
+  For that, each change is taken as a share of the baseline and current spending together.
   There's no test of significance, so a quiet period may have small segments that are just noise.
 - An answer with a figure that doesn't fit in 64 bits is refused with 422.

@@ -14,7 +14,7 @@ const min_share = 0.02
 const min_share_of_earlier = 0.1
 
 // This much of a segment's change has to be beyond what happened to the traffic outside it.
-const min_concentration = 0.2
+const min_concentration_percent = 20
 
 // Repeatedly picks the best segment, and sets its traffic aside.
 pub fn find_segments(cells: [Cell]) -> List<Segment> {
@@ -101,10 +101,19 @@ fn score_of(segment: Movement, whole: Movement, min_change: F64) -> F64? {
 
   // A fall that's shared with everything else isn't this segment's. But moving against the rest
   // earns nothing extra, or traffic would stand out just for being spared.
-  rate_elsewhere = F64(whole.change - segment.change) / F64(whole.size - segment.size)
+  rest = Movement { change: whole.change - segment.change, size: whole.size - segment.size }
+  if not is_concentrated(segment, rest) { return none }
+
+  rate_elsewhere = F64(rest.change) / F64(rest.size)
   shared = max(rate_elsewhere * size / change, 0.0)
   concentration = 1.0 - shared
-  if concentration < min_concentration { return none }
-
   (change * concentration).powi(2) / size
+}
+
+// This uses whole numbers, since in floating point 1 - 0.8 is less than 0.2.
+fn is_concentrated(segment: Movement, rest: Movement) -> Bool {
+  alike = if segment.change > 0 { rest.change } else { -rest.change }
+  shared_hundredths = (100 * alike).mul_div(segment.size, rest.size, :ceiling)
+    else panic("the rest's change is no more than its size")
+  shared_hundredths <= (100 - min_concentration_percent) * segment.change.abs()
 }

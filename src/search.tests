@@ -91,3 +91,65 @@ test "a new buyer is named by that label alone" {
   labels = Labels { region: "eu", device: "tv", format: "video", buyer: "new" }
   expect find_segments(exchange(1, 0, []) + [cell_of(labels, 0, 500)]) == [Segment { buyer: "new" }]
 }
+
+// Cells that differ only in their buyer, each with its usual and its current spending.
+fn buyers_named(spending: [(Str, Int, Int)]) -> List<Text> {
+  cells = spending.map(((buyer, usual, spend)) => {
+    cell_of(Labels { region: "eu", device: "tv", format: "video", buyer }, usual, spend)
+  })
+
+  find_segments(cells).map(segment => segment.buyer else panic("only buyers differ"))
+}
+
+type Unit = Int where 1 <= it <= 1_000_000_000_000
+
+test "a segment needs 2% of all rises and falls" (unit: Unit) {
+  // The others move by 98 units, and none by enough to be named.
+  names = List.filled_by(98, i => "other-{i}")
+  others =
+    List.filled_by(98, i => (names[i][..], 100 * unit, (if i % 2 == 0 { 90 } else { 110 }) * unit))
+  for sign in [-1, 1] {
+    edge = 100 * unit + sign * 20 * unit
+    expect buyers_named(others + [("a", 100 * unit, edge)]) == ["a"]
+    expect buyers_named(others + [("a", 100 * unit, edge - sign)]) == []
+  }
+}
+
+test "a segment needs 10% of each earlier segment's change" (unit: Unit) {
+  others: List<(Str, Int, Int)> = [
+    ("a", 100 * unit, 0),
+    ("b", 50 * unit, 0),
+    ("steady", 9000 * unit, 9000 * unit),
+  ]
+  for sign in [-1, 1] {
+    edge = 100 * unit + sign * 10 * unit
+    expect buyers_named(others + [("c", 100 * unit, edge)]) == ["a", "b", "c"]
+    expect buyers_named(others + [("c", 100 * unit, edge - sign)]) == ["a", "b"]
+  }
+}
+
+test "a segment needs a fifth of its change beyond what the rest did" (unit: Unit) {
+  // A fall is measured against the spending of both periods: a's is 50%, and the rest's is 40%.
+  rest = ("rest", 700 * unit, 300 * unit)
+  expect buyers_named([rest, ("a", 75 * unit, 25 * unit - 1)]) == ["a"]
+  expect buyers_named([rest, ("a", 75 * unit, 25 * unit + 1)]) == []
+  expect buyers_named([rest, ("a", 75 * unit, 25 * unit)]) == ["a"]
+}
+
+test "just a fifth is enough, for a rise or a fall" {
+  expect buyers_named([("rest", 700, 300), ("a", 75, 25)]) == ["a"]
+  expect buyers_named([("rest", 300, 700), ("a", 25, 75)]) == ["a"]
+  expect buyers_named([("rest", 300, 700), ("a", 26, 75)]) == []
+}
+
+test "of six faults, the five largest are named" {
+  faults: List<(Str, Int, Int)> = [
+    ("a", 50, 0),
+    ("b", 90, 0),
+    ("c", 40, 0),
+    ("d", 70, 0),
+    ("e", 60, 0),
+    ("f", 80, 0),
+  ]
+  expect buyers_named(faults + [("steady", 9000, 9000)]) == ["b", "f", "d", "e", "a"]
+}
