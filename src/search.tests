@@ -2,16 +2,38 @@
 import random
 import ./totals { Compared, Totals }
 
+// Cells are within a factor of three of each other, or else differ by thousands. That may be
+// because some labels have most of the traffic, or for no reason.
+type Sizes = similar | by_label | scattered
+
+table weight_of(label: Str) -> Int {
+  "us" or "phone" or "video" or "acme"    => 10
+  "eu" or "desktop" or "banner" or "bolt" => 3
+  else                                    => 1
+}
+
 // Builds 180 cells of uneven sizes. Each fault multiplies its segment's spending by a percentage,
 // and then each cell moves by up to `noise` percent.
-fn exchange(seed: u64, noise: Int, faults: [(Segment, Int)]) -> List<Cell> {
+fn exchange(
+  seed: u64,
+  noise: Int,
+  faults: [(Segment, Int)],
+  sizes: Sizes = :similar,
+) -> List<Cell> {
   var rng = random.new(seed), cells = List<Cell>()
   for region in ["eu", "us", "asia", "africa"] {
     for device in ["phone", "desktop", "tv"] {
       for format in ["video", "banner", "native"] {
         for buyer in ["acme", "bolt", "core", "dash", "echo"] {
           labels = Labels { region, device, format, buyer }
-          usual = 1_000_000 * (2 + rng.below(5))
+          scale = match sizes {
+            :similar => 1
+            :by_label =>
+              weight_of(region) * weight_of(device) * weight_of(format) * weight_of(buyer)
+            :scattered => 1 << rng.below(13)
+          }
+
+          usual = scale * 1_000_000 * (2 + rng.below(5))
           var spend = usual * (100 - noise + rng.below(2 * noise + 1)) / 100
           for (segment, percent) in faults {
             if segment.has(labels) { spend = spend * percent / 100 }
@@ -90,6 +112,41 @@ test "a fall is found though a rise hides it from the total" {
 test "a new buyer is named by that label alone" {
   labels = Labels { region: "eu", device: "tv", format: "video", buyer: "new" }
   expect find_segments(exchange(1, 0, []) + [cell_of(labels, 0, 500)]) == [Segment { buyer: "new" }]
+}
+
+fn each_skew() -> Sizes { each(Sizes.by_label, Sizes.scattered) }
+
+// Under `:by_label`, these are the largest cell, a middling one and one of the smallest.
+const large = Labels { region: "us", device: "phone", format: "video", buyer: "acme" }
+const middling = Labels { region: "eu", device: "desktop", format: "banner", buyer: "bolt" }
+const small = Labels { region: "asia", device: "tv", format: "native", buyer: "core" }
+
+test "among cells that differ by thousands, a fault of any size is named, and nothing else" {
+  (sizes, fault) = (each_skew(), segment_of(each(large, middling, small), each(shapes)))
+  for percent in [0, 50, 99, 200] {
+    expect find_segments(exchange(1, 0, [(fault, percent)], sizes)) == [fault]
+  }
+}
+
+test "a large or middling outage comes first, though the largest cells are noisy" {
+  fault = segment_of(each(large, middling), each(shapes))
+  for seed in 0..3 {
+    expect find_segments(exchange(u64(seed), 3, [(fault, 0)], :by_label)).first() == fault
+  }
+}
+
+test "a large segment isn't blamed for a fall that's everywhere" {
+  expect find_segments(exchange(u64(each(0..10)), 3, [(everything, 70)], each_skew())) == []
+}
+
+test "among cells that differ by thousands, a fault stands out from a general fall" {
+  cells = exchange(u64(each(0..10)), 3, [(everything, 70), (us_phones, 30)], each_skew())
+  expect find_segments(cells) == [us_phones]
+}
+
+test "a large buyer's fault doesn't hide a smaller region's" {
+  cells = exchange(u64(each(0..10)), 3, [(acme, 50), (eu, 0)], :by_label)
+  expect find_segments(cells) == [eu, acme]
 }
 
 // Cells that differ only in their buyer, each with its usual and its current spending.
