@@ -452,6 +452,26 @@ test "a buyer can't tell that another's traffic changed" {
   })
 }
 
+test "a buyer can't tell whether another has any traffic, even if it's too large to explain" {
+  two_worlds.run(with_server, worlds => {
+    (earlier, now) =
+      (usual.filter(it => it.buyer == "bolt"), troubled.filter(it => it.buyer == "bolt"))
+    server = add_server_with("a", earlier, now)
+    bolt = holder_of(issue_key("buyer", "bolt"))
+    dear = row("eu", "acme", requests: 1, wins: 1, price: 10_000_000_000_000)
+    flood = row("eu", "acme", requests: 1_000_000_000)
+    _ = worlds.secretly(
+      owner: holder_of(issue_key("buyer", "acme")),
+      outsiders: [bolt, anonymous()],
+      () => {
+        expect server.put("/reports", report(week_ago, earlier + [dear])).status() == 200
+        server.put("/reports", report(eight, now + [flood]))
+      },
+    )
+    worlds.also_get([why, "{why}&buyer=acme", "{why}&buyer=bolt", "{why}&region=eu"])
+  })
+}
+
 test "a revoked key can't investigate or report" {
   with_server(() => {
     _ = add_server("a")
