@@ -4,7 +4,7 @@ import json
 import tasks
 import server/access_test { Customer }
 import server/request_search
-import server/scenarios { Reply, TestClient, anonymous, as_user, kill, start }
+import server/scenarios { Reply, TestClient, anonymous, as_user, kill, power_loss, start }
 import server/two_worlds
 import ./traffic { Row }
 
@@ -497,5 +497,88 @@ test "an operator removes old reports, which are then missing data" {
     expect answer.int_at("missing_data.size") == 1
     expect answer.text_at("missing_data.0.first") == week_ago
     expect server.post("/reports", report(eight, troubled)).status() == 200
+  })
+}
+
+// A plain model of the stored reports: two servers, in the chosen minute and a week before it.
+type Host = a | b
+data Slot { host: Host, is_now: Bool }
+data Spends { acme: u8?, bolt: u8? }
+type Action = post(Slot, Spends) | put(Slot, Spends) | repeat(Slot) | remove_old | crash
+type Actions = List<Action> where it.size <= 8
+
+fn Spends.body(self, slot: Slot) -> Text {
+  rows = [("bolt", @bolt), ("acme", @acme)].filter_map(
+    ((buyer, spend)) => row("eu", buyer, wins: 1, price: try spend)
+  )
+  report(if slot.is_now { eight } else { week_ago }, rows)
+}
+
+fn expect_answer(client: TestClient, model: Map<Slot, Spends>, visible: fn(Spends) -> Int) {
+  answer = client.get("{why}&periods=1")
+  expect answer.int_at("missing_data.size") == 4 - model.size
+
+  hosts = Host.all.filter(host => model.has(Slot { host, is_now: true }))
+  if hosts.is_empty() or model.count((slot, _) => not slot.is_now) < 2 {
+    expect answer.json_at("explanation") == "null"
+    return
+  }
+
+  for (side, is_now) in [("baseline", false), ("current", true)] {
+    expect answer.int_at("explanation.total.{side}.spend_micros")
+      == hosts.sum(host => visible(model[Slot { host, is_now }]))
+  }
+}
+
+test "after any reports, corrections, removals and crashes, each saved report counts once" (
+  actions: Actions,
+) {
+  set_time_limit(5m)
+  with_server(() => {
+    senders = Host.all.map(host => add_server(host.name))
+    (erin, bolt) = (engineer(), holder_of(issue_key("buyer", "bolt")))
+    first_reports = [
+      Slot { host: :a, is_now: false },
+      Slot { host: :b, is_now: false },
+      Slot { host: :a, is_now: true },
+    ].map(slot => Action.post(slot, Spends { acme: 100, bolt: 7 }))
+
+    var model = Map<Slot, Spends>()
+    for action in first_reports + actions {
+      match action {
+        :post(slot, spends) => {
+          expected = if not model.has(slot) {
+            201
+          } else if model[slot] == spends {
+            200
+          } else {
+            409
+          }
+
+          expect senders[Int(slot.host)].post("/reports", spends.body(slot)).status() == expected
+          if expected == 201 { model[slot] = spends }
+        }
+        :put(slot, spends) => {
+          expected = if model.has(slot) { 200 } else { 201 }
+          expect senders[Int(slot.host)].put("/reports", spends.body(slot)).status() == expected
+          model[slot] = spends
+        }
+        :repeat(slot) => if model.get(slot) is some(spends) {
+          expect senders[Int(slot.host)].post("/reports", spends.body(slot)).status() == 200
+        }
+        :remove_old => {
+          expect operator().delete("/reports?before={eight}").int_at("reports")
+            == model.count((slot, _) => not slot.is_now)
+          model.retain((slot, _) => slot.is_now)
+        }
+        :crash => {
+          power_loss()
+          start([])
+        }
+      }
+
+      expect_answer(erin, model, spends => Int(spends.acme else 0) + (spends.bolt else 0))
+      expect_answer(bolt, model, spends => spends.bolt else 0)
+    }
   })
 }
