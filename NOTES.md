@@ -14,7 +14,8 @@
 1. The named segments and the remainder add up exactly to the total change.
 2. Traffic that's in two named segments is counted once.
 3. A segment's volume, win rate and price add up exactly to its change.
-4. A server that hasn't reported is named as missing data, and never shown as a fall in demand.
+4. A server that hasn't reported is named as missing data, and never shown as a fall in demand. Load
+   that moves to it from the others does show as their fall (README.md has that limit).
 5. A buyer learns nothing about another buyer's traffic.
 6. A report that was accepted isn't lost, and counts once however often it's sent.
 7. An explanation is short: at most five segments, of one to three labels each.

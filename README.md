@@ -71,6 +71,15 @@ A report may have 10,000 rows, a label 64 bytes, and a row 10⁹ of each count a
 have 16 requests under way. An investigation gets five minutes and 1 GiB. One of an hour and four
 earlier ones, on 20 servers with 2,000 rows a minute each, took 3 seconds, or 0.1 for one buyer.
 
+## A limit while a server is silent
+
+A silent server's traffic is left out of both sides, and the others are compared with their own past.
+So steady demand never looks like a fall as long as the servers share the load evenly. But if load
+moves to the silent one, it does. Say that two servers each spent 100, and now one reports 50 while the
+other is silent and carries 150. The answer names the silent server, and says "fell by 50". The reports
+can't tell that from a real fall, so when an answer has missing data, check how the load is being
+shared. The answer is put right once the missing reports arrive.
+
 ## What's proved, and what isn't
 
 Proved, for any traffic that has been added up for comparison, whenever it's explained:

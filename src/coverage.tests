@@ -25,7 +25,7 @@ fn load(roll_call: [Status], silent_ones_work: Bool) -> Int {
   600 / roll_call.count(status => status is :reported or (silent_ones_work and status is :missing))
 }
 
-test "steady demand never looks like a fall, whatever three servers do" {
+test "steady demand that's shared evenly never looks like a fall, whatever three servers do" {
   now = [each(Status.all), each(Status.all), each(Status.all)]
   earlier = [each(Status.all), each(Status.all), each(Status.all)]
   servers = baseline_servers(now, earlier) else return

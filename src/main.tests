@@ -304,6 +304,22 @@ test "a silent server is missing data, until it reports that it had no traffic" 
   })
 }
 
+// If b is now carrying 150, demand hasn't fallen at all. Only its report can settle that.
+test "traffic that moves to a silent server reads as a fall, until that server reports" {
+  with_server(() => {
+    hundred: List<Row> = [row("eu", "acme", price: 1_000_000)]
+    _ = add_server_with("a", hundred, [row("eu", "acme", 500, 50, 1_000_000)])
+    silent = add_server_with("b", hundred, none)
+    client = engineer()
+    answer = client.get("{why}&periods=1")
+    expect answer.text_at("summary.0").starts_with("Missing data from b.")
+    expect answer.text_at("summary.1").starts_with("Compared spending fell by 50:")
+
+    _ = silent.post("/reports", report(eight, [row("eu", "acme", 1500, 150, 1_000_000)]))
+    expect change_seen_by(client) == 0
+  })
+}
+
 test "there's no explanation when nobody has reported" {
   with_server(() => {
     _ = add_server_with("a", usual, none)
