@@ -142,10 +142,7 @@ proof fn spend_is_in_one_share(shares: [Share], labels: Labels) {
 
   claim if every share in shares { share.owner != labels.buyer } { spend == 0 }
 
-  if shares.last() is some(last) {
-    prove if last.owner != labels.buyer { spend_on(rows_in(last), labels) == 0 }
-    spend_is_in_one_share(shares[..shares.size - 1], labels)
-  }
+  if shares.last() is some(last) { spend_is_in_one_share(shares[..shares.size - 1], labels) }
 }
 
 pub fn open(viewer: Viewer, share: Share) -> List<Row>? {

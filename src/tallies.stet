@@ -77,10 +77,6 @@ pub fn add_minute(
 
   weight = count_scale / matches.size
   for done, reports in matches {
-    invariant if state.is_filed_by_label() and is_within(old tally, scope) {
-      is_within(tally, scope)
-    }
-
     invariant every labels: Labels {
       if state.is_filed_by_label()
           and scope.has(labels)

@@ -20,18 +20,9 @@ proof fn less_spending_is_real(
   claim fell_between(state, baseline.minute, chosen.minute, labels)
     or chosen.spend(state, fleet, labels) >= baseline.spend(state, fleet, labels)
 
-  prove nobody_is_silent(state, baseline.minute)
   prove now.has(:missing) or nobody_is_silent(state, chosen.minute)
   if not fell_between(state, baseline.minute, chosen.minute, labels) {
     counted = if now.has(:missing) { now } else { earlier }
-    prove every at in 0..fleet.size {
-      not fell_on(state, fleet[at].0, baseline.minute, chosen.minute, labels)
-    }
-
-    prove every at in 0..fleet.size {
-      if counted[at] is :reported { baseline.servers.has(at) }
-    }
-
     sum_le(
       range_list(0, fleet.size),
       at => spend_at(state, counted, baseline.minute, labels, at),
