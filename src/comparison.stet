@@ -5,10 +5,10 @@ import ./coverage { Status }
 import ./minutes { Minute }
 import ./roll_calls { are_complete, are_real, call_roll, Gap, Gaps, is_roll_call, status_of }
 import ./segments
-import ./traffic { Labels }
 import ./state { State }
 import ./tallies { Reports, Scope, Tally }
 import ./totals { Cell, count_scale }
+import ./traffic { Labels }
 
 // How far apart matching periods are.
 pub table Step | minutes: Int {

@@ -5,9 +5,9 @@ import server/http { Request, SignedIn }
 import server/verbs { Verbs }
 import ./access
 import ./comparison { EarlierCount, Periods, Step }
-import ./roll_calls { Gap }
 import ./explanation { Explanation }
 import ./minutes { Minute }
+import ./roll_calls { Gap }
 import ./segments { Segment }
 import ./state { database }
 import ./summary

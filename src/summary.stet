@@ -1,7 +1,7 @@
 // Puts an answer into a few sentences, for someone who is in a hurry.
 import ./comparison
-import ./roll_calls { Gap }
 import ./explanation { Change, Explanation, Finding }
+import ./roll_calls { Gap }
 import ./segments { Segment }
 
 const max_servers_named = 5
