@@ -82,26 +82,59 @@ shared. The answer is put right once the missing reports arrive.
 
 ## What's proved, and what isn't
 
-Proved, for any traffic that has been added up for comparison, whenever it's explained:
+The proofs are about calls that finish, and take the store's word for reading and writing rows. They
+stop short of HTTP: signing in, handing each step's result to the next, the JSON and the summary are
+only tested. So is that a valid report or question is accepted.
+
+**The explanation.** Proved, for any traffic that has been added up for comparison:
 
 - The segments and the remainder add up exactly to the total change.
-- A segment's change is that of the traffic that matches it and no earlier segment, so overlaps count
-  once. Matching a segment's labels is only tested.
-- Volume, win rate and price add up exactly to each change. Which gets how much is only tested.
-- The search gives at most five segments, of one to three labels. That they're good ones is only tested,
-  on made-up exchanges with planted faults.
+- A segment's change, and its baseline and current requests, bids, wins and spending, are those of the
+  traffic that has its labels and is in no earlier segment. So overlaps count once. The remainder's are
+  those of the traffic in no segment, and the total's of all of it. Counts are rounded to the nearest.
+- Each change is split from those same totals, and its volume, win rate and price add up to it exactly.
+  To the nearest micro, volume is the change in requests at the old spending per request, and price is
+  what the wins cost beyond the old price. The split of traffic with no earlier wins adds up too, but
+  which part gets its change is only tested.
+- There are at most five segments, of one to three labels.
 
-Proved about missing data, and about buyers:
+That they're good segments is only tested, on made-up exchanges with planted faults, whose cells are
+alike in size or differ by thousands, and at the edge of each threshold in NOTES.md. A fault that's
+small beside the noise of the largest traffic can be missed. `excluding` is only tested.
 
-- A server that's known to be silent in a minute is never chosen for that minute's baseline, and just the
-  same servers are then chosen for both sides. Finding the silent ones, listing them and adding up the
-  chosen reports are only tested, against a slow model.
-- Stored traffic can only be opened with a permission. The one that a buyer's key is given opens only
-  rows filed under that buyer. Signing in and filing are only tested, as is the whole answer's being
-  the same whatever other buyers do.
+**Missing data.** Proved, from the stored servers and reports to the traffic that's added up:
 
-Checked on every change: only an operator changes servers and keys, only a server itself writes its
-reports, and only for minutes in service.
+- Each report that's owed for the chosen period or an earlier one, and hasn't come, is within a listed
+  gap of its server. Each gap's first and last minutes really are missing. Its count is only tested.
+- Missing reports alone never make spending fall. If any combination of labels shows a fall, some
+  server reported less for it than in a matching minute in which nobody was silent. Or else a server
+  that had that traffic has been retired, and nobody is silent in that minute either.
+- A server that's silent in a minute is never chosen for that minute's baseline, and just the same
+  servers are then chosen for both sides.
 
-Only tested: reports survive crashes and count once, revoked keys stop working, and the JSON and the
-summary say what was worked out.
+These don't say how large a fall is, or that a real one is shown. The sums of requests, bids, wins and
+spending, and the counts of compared minutes, are only tested, against a slow model.
+
+**Buyers.** Proved:
+
+- Splitting a report by buyer loses no row and repeats none. Saving it replaces just that report.
+- In a new store, and after any route's change to it, each row is filed under the buyer on its label.
+  The proofs about what's read rest on this, and nothing checks it of data that's already on disk.
+- Stored traffic can only be opened with a permission. The one that a buyer's key is given gets all of
+  a report's rows that have their label, and no others. So only their labels are in what's explained.
+
+That a buyer's whole answer, or refusal, is the same whatever other buyers do is only tested. How long
+it takes isn't covered.
+
+**Stored reports.** Proved for every route, and also checked on every change:
+
+- A report is saved only for a minute in service, and its traffic only with its receipt, which is the
+  record that the server has reported.
+- A report is removed whole, so a removal can't make a minute read as having had no traffic. Only a
+  server's own correction can take traffic out of a report.
+
+Checked on every change, but not proved: only an operator changes servers and keys or removes reports,
+only a server itself writes its reports, and a server's time in service covers all that it has sent.
+
+Only tested: reports survive crashes and count once however often they're sent, and revoked keys stop
+working.
