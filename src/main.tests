@@ -251,6 +251,21 @@ test "two overlapping faults are explained, each once, however often they're rep
   })
 }
 
+test "a region's large fall is named, though five small buyers came or went" {
+  with_server(() => {
+    small = List.filled_by(5, i => row("us", "small-{i}", price: 30))
+    (came, went) = each((small, List<Row>()), (List<Row>(), small))
+    steady = row("us", "acme", price: 34_000)
+    _ = add_server_with(
+      "a",
+      went + [steady, row("eu", "acme", price: 17_000)],
+      came + [steady, row("eu", "acme", price: 16_150)],
+    )
+
+    expect engineer().get(why).contains("region=eu fell by 0.085:")
+  })
+}
+
 fn change_seen_by(client: TestClient, query: Str = "") -> Int {
   client.get("{why}{query}").int_at("explanation.total.change_micros.total")
 }
