@@ -210,3 +210,28 @@ test "of six faults, the five largest are named" {
   ]
   expect buyers_named(faults + [("steady", 9000, 9000)]) == ["b", "f", "d", "e", "a"]
 }
+
+// One buyer's change. The higher `dilution` is, the smaller a share of their spending that is.
+data Shift { amount: Int where 1 <= it <= 1000, dilution: u8, is_rise: Bool }
+
+test "a buyer with a tenth of all rises and falls is left out only for five that are as large" (
+  shifts: [Shift; 9],
+) {
+  names = List.filled_by(shifts.size, at => "{at}")
+  var spending: List<(Str, Int, Int)> = [("steady", 1 << 40, 1 << 40)]
+  for at, shift in shifts {
+    low = shift.amount * shift.dilution
+    high = low + shift.amount
+    spending.push(
+      if shift.is_rise { (names[at][..], low, high) } else { (names[at][..], high, low) }
+    )
+  }
+
+  named = buyers_named(spending)
+  amounts = Map.of_pairs(List.filled_by(shifts.size, at => (names[at], shifts[at].amount)))
+  for name, amount in amounts {
+    if 10 * amount >= shifts.sum(shift => shift.amount) and not named.has(name) {
+      expect named.size == 5 and named.all(other => amounts[other] >= amount)
+    }
+  }
+}
