@@ -40,8 +40,12 @@
   first wins on old traffic are all win rate.
 - The total and each part are split from their own sums. So a shift toward cheaper traffic shows as
   price, and the parts' volumes needn't add up to the total's volume.
-- The search is greedy, and names rises as well as falls. A segment needs 2% of all rises and falls, 10%
-  of each earlier segment's change, and a fifth of its change beyond what the rest of the traffic did.
-  For that, each change is taken as a share of the baseline and current spending together.
+- The search is greedy, and names rises as well as falls. To be found, a segment needs 2% of all rises and
+  falls, 10% of each earlier segment's change, and a fifth of its change beyond what the rest of the
+  traffic did. For that, each change is taken as a share of the baseline and current spending together.
   There's no test of significance, so a quiet period may have small segments that are just noise.
+- Segments are listed as they're found, sharpest first. One with 10% of all rises and falls is a main
+  cause. If more than five are found, the last that aren't main causes are dropped, and then the smallest.
+  Their traffic passes to a later segment that overlaps them, or else to the remainder. A segment that's
+  then under the 2% is dropped too.
 - An answer with a figure that doesn't fit in 64 bits is refused with 422.

@@ -16,15 +16,45 @@ const min_share_of_earlier = 0.1
 // This much of a segment's change has to be beyond what happened to the traffic outside it.
 const min_concentration_percent = 20
 
-// Repeatedly picks the best segment, and sets its traffic aside.
+// A segment with this much of all rises and falls is a main cause, however thinly it's spread.
+const main_cause_percent = 10
+
+// The sharpest changes are found first, and needn't be the largest. So this finds them all, and
+// then drops the least important.
 pub fn find_segments(cells: [Cell]) -> List<Segment> {
   claim result.size <= 5
   claim every segment in result { 1 <= label_count(segment) <= 3 }
 
-  var min_change = F64(cells.sum(cell => cell.traffic.change().abs())) * min_share
-  var found = List<Segment>(), unexplained = copy cells
-  while found.size < max_segments {
-    segment = best_segment(unexplained, min_change) else break
+  all_movement = cells.sum(cell => cell.traffic.change().abs())
+  noise = F64(all_movement) * min_share
+  var found = concentrated_segments(cells, noise)
+  loop {
+    // A dropped segment's traffic passes to any later one that overlaps it, and may cancel its
+    // change.
+    changes = segments.break_down(cells, found).parts.map(part => part.change().abs())
+    if changes.find_where(change => F64(change) < noise) is some(canceled) {
+      _ = found.remove(canceled)
+    } else if found.size > max_segments {
+      _ = found.remove(least_important(changes, all_movement))
+    } else {
+      return found
+    }
+  }
+}
+
+// Size decides only among main causes, or the noise of large traffic would push out a small outage.
+fn least_important(changes: [i128], all_movement: i128) -> Int {
+  changes.find_last_where(change => 100 * change < main_cause_percent * all_movement)
+    else changes.find_min_by(change => change)
+    else panic("there's a segment to drop")
+}
+
+// Repeatedly picks the best segment, and sets its traffic aside. `min_share` leaves room for 50.
+fn concentrated_segments(cells: [Cell], noise: F64) -> List<Segment> {
+  claim every segment in result { 1 <= label_count(segment) <= 3 }
+
+  var found = List<Segment>(), unexplained = copy cells, min_change = noise
+  while best_segment(unexplained, min_change) is some(segment) {
     change =
       unexplained.sum(cell => if segment.has(cell.labels) { cell.traffic.change() } else { 0 })
     min_change = max(min_change, F64(change.abs()) * min_share_of_earlier)

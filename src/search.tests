@@ -235,3 +235,32 @@ test "a buyer with a tenth of all rises and falls is left out only for five that
     }
   }
 }
+
+test "a mild change needs 10% of all rises and falls to take the place of a sharper one" (
+  unit: Unit,
+) {
+  others: List<(Str, Int, Int)> = [
+    ("a", 30 * unit, 0),
+    ("b", 25 * unit, 0),
+    ("c", 20 * unit, 0),
+    ("d", 9 * unit, 0),
+    ("e", 6 * unit, 0),
+    ("steady", 90_000 * unit, 90_000 * unit),
+  ]
+  expect buyers_named(others + [("mild", 100 * unit, 90 * unit)]) == ["a", "b", "c", "d", "mild"]
+  expect buyers_named(others + [("mild", 100 * unit, 90 * unit + 1)]) == ["a", "b", "c", "d", "e"]
+}
+
+test "a segment isn't named if one that was dropped cancels its change" {
+  usual = Labels { region: "us", device: "tv", format: "video", buyer: "acme" }
+  var cells: List<Cell> = [
+    cell_of(usual, 90_000, 90_000),
+    cell_of(Labels { ..usual, region: "eu" }, 9000, 8948),
+    cell_of(Labels { ..usual, region: "eu", buyer: "new" }, 0, 48),
+  ]
+  expect find_segments(cells) == [Segment { buyer: "new" }, eu]
+
+  gone = ["a", "b", "c", "d"]
+  for buyer in gone { cells.push(cell_of(Labels { ..usual, buyer }, 100, 0)) }
+  expect find_segments(cells) == gone.map(buyer => Segment { buyer })
+}
