@@ -5,10 +5,13 @@ import server/verbs { Verbs }
 import ./minutes { Minute }
 import ./state { database, State }
 
+const time_limit = 10m
 const rows_per_change = 5_000
 
 pub fn add_routes(edit router: http.Router<Text>) {
-  router.with(http.Options { time_limit: 10m }, group => group.write("DELETE /reports", remove_old))
+  // A write may compute for 40 times its `cpu` in all, whatever its time limit is.
+  options = http.Options { time_limit, cpu: time_limit / 40 }
+  router.with(options, group => group.write("DELETE /reports", remove_old))
 }
 
 data Cutoff is http.Query { before: Minute }
