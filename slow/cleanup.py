@@ -5,7 +5,8 @@ import pathlib
 import socket
 import sys
 import tempfile
-from concurrent.futures import ProcessPoolExecutor
+import time
+from concurrent.futures import ProcessPoolExecutor, ThreadPoolExecutor
 
 PROJECT = pathlib.Path(__file__).resolve().parent.parent
 sys.path.insert(0, str(PROJECT / "test"))
@@ -30,26 +31,42 @@ def fill(buyers):
         list(pool.map(send_largest_reports, names, [buyers] * SERVERS))
 
 
-def remove_all():
-    removed = call(OPERATOR, "DELETE", f"/reports?before={stamp(CUTOFF)}")
-    assert removed == {"reports": SERVERS * MINUTES}, removed
+def remove_all_while_a_server_reports():
+    token = add_server("live", CUTOFF, NOW)
+    report(token, CUTOFF, [])
+    longest_wait = 0
+    with ThreadPoolExecutor() as pool:
+        removal = pool.submit(call, OPERATOR, "DELETE", f"/reports?before={stamp(CUTOFF)}")
+        while not removal.done():
+            sent = time.monotonic()
+            report(token, CUTOFF, [], status=200)
+            longest_wait = max(longest_wait, time.monotonic() - sent)
+            time.sleep(0.1)
+
+    assert removal.result() == {"reports": SERVERS * MINUTES}, removal.result()
+    assert longest_wait < 2, longest_wait
+
+
+def check_cleanup(buyers):
+    with tempfile.TemporaryDirectory() as folder:
+        os.chdir(folder)
+        server = start()
+        try:
+            fill(buyers)
+            remove_all_while_a_server_reports()
+        finally:
+            server.kill()
+            server.wait()
 
 
 def main():
     with socket.create_server(("127.0.0.1", 0)) as free:
         os.environ["PORT"] = str(free.getsockname()[1])
+    os.environ["DATA"] = "data"
     os.environ.setdefault("PROGRAM", str(PROJECT / "tmp" / "main"))
 
-    with tempfile.TemporaryDirectory() as folder:
-        os.chdir(folder)
-        os.environ["DATA"] = "data"
-        server = start()
-        try:
-            fill(buyers=500)
-            remove_all()
-        finally:
-            server.kill()
-            server.wait()
+    check_cleanup(buyers=1)
+    check_cleanup(buyers=500)
 
 
 if __name__ == "__main__":
