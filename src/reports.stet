@@ -9,7 +9,7 @@ import ./minutes { Minute }
 import ./state { database, has_only_owners_rows, Receipt, rows_in, Share, State }
 import ./traffic { Row }
 
-const max_rows = 10_000
+pub const max_rows = 10_000
 const clock_allowance = 10s  // how far a server's clock may run ahead of ours
 
 pub fn add_routes(edit router: http.Router<Text>) {
