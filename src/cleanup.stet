@@ -6,7 +6,10 @@ import ./minutes { Minute }
 import ./state { database, State }
 
 const time_limit = 10m
-const rows_per_change = 5_000
+
+// A change reads every row that it removes, and one buyer's share may have all of a report's rows.
+const reports_per_change = 10
+const shares_per_change = 5_000
 
 pub fn add_routes(edit router: http.Router<Text>) {
   // A write may compute for 40 times its `cpu` in all, whatever its time limit is.
@@ -30,12 +33,12 @@ fn remove_old(caller: Staff<Text>, cutoff: Cutoff) -> Removed {
 
 // Removes a batch of whole reports, and returns how many.
 fn remove_oldest(edit state: State, before: Minute) -> Int {
-  var reports = 0, rows = 0
-  for report in state.receipts.all().before(before).limit(rows_per_change).keys() {
+  var reports = 0, shares = 0
+  for report in state.receipts.all().before(before).limit(reports_per_change).keys() {
     state.receipts.remove(report)
-    rows += 1 + state.traffic.remove_range(:under(report)).size
+    shares += state.traffic.remove_range(:under(report)).size
     reports += 1
-    if rows >= rows_per_change { break }
+    if shares >= shares_per_change { break }
   }
 
   reports
