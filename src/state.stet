@@ -146,10 +146,10 @@ pub State is saved_state.Stored {
       receipts.all_changes(before.receipts, (_, _, saved) => saved is not none or is_operator)
     tx.guard_rule("only an operator removes a report", reports_are_kept)
 
-    // A receipt that outlived its traffic would read as a minute with no demand, and not as missing
+    // A receipt that outlived any of its rows would read as a fall in demand, and not as missing
     // data. Only the server can say that, in a correction.
     no_receipt_is_left = traffic.all_changes(before.traffic, ((minute, server, _), _, saved) => {
-      saved is not none or sender == server or not receipts.has((minute, server))
+      sender == server or (saved is none and not receipts.has((minute, server)))
     })
 
     no_traffic_is_left = receipts.all_changes(before.receipts, (report, _, saved) => {
