@@ -335,6 +335,28 @@ test "traffic that moves to a silent server reads as a fall, until that server r
   })
 }
 
+test "an answer counts scattered gaps, and the minutes that each earlier period gave" {
+  with_server(() => {
+    server = add_server("a")
+    for time in ["06:01", "07:01", "07:03", "08:01", "08:03"] {
+      expect server.post("/reports", report("2027-03-01T{time}:00Z", usual)).status() == 201
+    }
+
+    answer =
+      engineer().get("/explanation?from={eight}&until=2027-03-01T08:05:00Z&step=hour&periods=2")
+    expect answer.json_at("missing_data.0")
+      == `{"server":"a","minutes":3,"first":"2027-03-01T08:00:00Z","last":"2027-03-01T08:04:00Z"}`
+    for (path, expected) in [
+      ("minutes", "5"),
+      ("minutes_compared", "2"),
+      ("earlier_periods.0", `{"from":"2027-03-01T07:00:00Z","minutes_used":2}`),
+      ("earlier_periods.1", `{"from":"2027-03-01T06:00:00Z","minutes_used":1}`),
+    ] {
+      expect answer.json_at("coverage.{path}") == expected
+    }
+  })
+}
+
 test "there's no explanation when nobody has reported" {
   with_server(() => {
     _ = add_server_with("a", usual, none)
