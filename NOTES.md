@@ -9,6 +9,21 @@
 - **What's a matching period?** The same minutes of earlier weeks, days or hours, in UTC. Holidays and
   daylight saving aren't allowed for.
 - **May buyers see the names of silent servers?** They do here, since a name isn't anyone's traffic.
+- **Should one long silence stop all comparison?** It does: if a server is silent in every earlier period,
+  the change is unknown, even if the others fell by 90%. The alternative is to compare the servers that
+  reported on both sides, which shows a false fall if the silent one has taken its load back.
+- **Should a server that was idle, and is now silent, stop the comparison?** It doesn't. If it sent empty
+  reports then and carries half the load now, the others "fell" by half. Leaving such minutes out would
+  tell a buyer whether anyone had traffic on that server.
+- **Should a change of mix count as price?** It does, so losing many cheap requests can read as "fell by
+  1,000: volume -15,044, price +14,044" though no price rose. The alternative is to split each
+  combination of labels and add those up, which can't be checked against the totals shown.
+- **Should noise be named?** It is: with no fault and 3% noise, 40 answers of 40 named five segments. The
+  alternative is a least share of spending, or a test against how the earlier periods vary.
+- **Should a label that matches nothing be an error?** `region=EU` for `eu` gets "didn't change", with
+  zeros, and a misspelled parameter is ignored.
+- **May a buyer learn anything from timing?** The same answer took 1 ms alone, and 8 ms beside a million
+  rows of another buyer's. Hiding that would mean delaying answers, or storing buyers apart.
 
 ## Rules that must always hold
 1. The named segments and the remainder add up exactly to the total change.
@@ -32,7 +47,9 @@
 - A report may come 10 seconds before its minute ends, to allow for clocks, and any time later.
 - A report is refused whole if two rows have the same labels, or one has more wins than bids, bids
   without requests or spending without wins. Labels are compared exactly, case included.
-- Only an operator removes a report, and only all of it. It then counts as missing data.
+- A label may have any character from the space up, even DEL and the controls from U+0080 to U+009F.
+- Only an operator removes a report, and only all of it. It then counts as missing data. A cutoff in the
+  future removes every report.
 - A period can't be longer than its step, begin before 1970 or end in the future.
 - The baseline's spending is rounded to a micro for each combination of four labels. Its counts are
   rounded only as they're shown, so those may not add up exactly.

@@ -52,7 +52,7 @@ micros, which are millionths of one currency's unit, except in the summary. An e
 | `GET /servers`, `GET /keys`, `DELETE /keys/:id` | operator | Lists them, or revokes a key |
 | `POST /reports` | server | Saves `{minute, rows}`, once the minute has ended. Send no rows for a minute with no traffic. A repeat gets 200, and different totals get 409 |
 | `PUT /reports` | server | The same, but replaces what was reported |
-| `DELETE /reports?before=` | operator | Removes old reports. Nothing else does |
+| `DELETE /reports?before=` | operator | Removes old reports, which nothing else does. It stops after ten minutes, and a repeat carries on |
 | `GET /explanation` | operator, engineer, buyer | Explains a period. A buyer gets only their own traffic |
 | `GET /healthz` | anyone | Says that it's up |
 
@@ -67,9 +67,12 @@ micros, which are millionths of one currency's unit, except in the summary. An e
 - `missing_data`: for each `server` and period with gaps, how many `minutes`, and the `first` and `last`.
 - `coverage`: how many minutes were compared, and how many each earlier period gave to the baseline.
 
-A report may have 10,000 rows, a label 64 bytes, and a row 10⁹ of each count and 10¹³ micros. A key may
-have 16 requests under way. An investigation gets five minutes and 1 GiB. One of an hour and four
-earlier ones, on 20 servers with 2,000 rows a minute each, took 3 seconds, or 0.1 for one buyer.
+A report may have 10,000 rows in 8 MiB of JSON, a label 64 bytes, and a row 10⁹ of each count and 10¹³
+micros. A key may have 16 requests under way.
+
+An investigation gets five minutes and 1 GiB, which is enough for a million combinations of labels. One
+of an hour and four earlier ones, on 20 servers with 2,000 rows a minute each, took 3 seconds, or 0.1 for
+one buyer. One that takes over ten seconds may get 503 while the store compacts its files, so ask again.
 
 ## A limit while a server is silent
 
@@ -79,6 +82,10 @@ moves to the silent one, it does. Say that two servers each spent 100, and now o
 other is silent and carries 150. The answer names the silent server, and says "fell by 50". The reports
 can't tell that from a real fall, so when an answer has missing data, check how the load is being
 shared. The answer is put right once the missing reports arrive.
+
+A gap also changes what's compared. If two earlier weeks spent 50 and 150, then 100 is no change. But
+with a report missing from the first, the baseline is the second alone, and 100 is "fell by 50". The
+summary then says that earlier minutes were left out.
 
 ## What's proved, and what isn't
 
@@ -106,9 +113,9 @@ small beside the noise of the largest traffic can be missed. `excluding` is only
 
 - Each report that's owed for the chosen period or an earlier one, and hasn't come, is within a listed
   gap of its server. Each gap's first and last minutes really are missing. Its count is only tested.
-- Missing reports alone never make spending fall. If any combination of labels shows a fall, some
-  server reported less for it than in a matching minute in which nobody was silent. Or else a server
-  that had that traffic has been retired, and nobody is silent in that minute either.
+- If any combination of labels shows a fall, then in at least one minute some server reported less for
+  it than in a matching minute in which nobody was silent. Or else a server that had that traffic has
+  been retired, and nobody is silent in that minute either.
 - A server that's silent in a minute is never chosen for that minute's baseline, and just the same
   servers are then chosen for both sides.
 
@@ -124,7 +131,7 @@ spending, and the counts of compared minutes, are only tested, against a slow mo
   a report's rows that have their label, and no others. So only their labels are in what's explained.
 
 That a buyer's whole answer, or refusal, is the same whatever other buyers do is only tested. How long
-it takes isn't covered.
+it takes does depend on them (NOTES.md).
 
 **Stored reports.** Proved for every route, and also checked on every change:
 
@@ -136,5 +143,6 @@ it takes isn't covered.
 Checked on every change, but not proved: only an operator changes servers and keys or removes reports,
 only a server itself writes its reports, and a server's time in service covers all that it has sent.
 
-Only tested: reports survive crashes and count once however often they're sent, and revoked keys stop
-working.
+Only tested: reports survive crashes and count once however often they're sent, revoked keys stop
+working, and a cleanup removes just the old reports, in small batches. slow/cleanup.py tries that on 28
+million rows. It takes a few minutes, so `stet test --scripts` doesn't run it.

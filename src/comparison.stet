@@ -49,7 +49,7 @@ pub fn compare(state: State, periods: Periods, scope: Scope) -> Comparison {
 
   claim every gap in result.gaps { gap.is_real(state) }
 
-  // Missing reports never make a fall: any fall is backed by a server that isn't silent.
+  // A missing report never counts as no spending: any fall is backed by a server that isn't silent.
   claim if state.is_filed_by_label() {
     every cell in result.cells {
       if segments.change_in(cell.traffic) < 0 { has_real_fall(state, periods, cell.labels) }

@@ -1,4 +1,4 @@
-// Lemmas for the claim that missing reports never make a fall.
+// Lemmas for the claim that any fall is backed by a server that isn't silent.
 part of comparison
 
 // The two sides are compared server by server, so if the chosen one has less, some server has less.
