@@ -1,29 +1,14 @@
 # Notes
 
 ## Open questions
-- **Is the win rate wins per request, or per bid?** It's per request here, and volume is requests.
-  So a buyer who stops bidding shows as a fall in win rate. Each segment lists its bids too.
-- **How do we know that a server should have reported?** The spec doesn't say. An operator gives each
-  server a time in service, and it owes a report for each minute of that, even an empty one. Once
-  it's retired, traffic that didn't move to another server counts as a real fall.
-- **What's a matching period?** The same minutes of earlier weeks, days or hours, in UTC. Holidays and
-  daylight saving aren't allowed for.
-- **May buyers see the names of silent servers?** They do here, since a name isn't anyone's traffic.
 - **Should one long silence stop all comparison?** It does: if a server is silent in every earlier period,
   the change is unknown, even if the others fell by 90%. The alternative is to compare the servers that
   reported on both sides, which shows a false fall if the silent one has taken its load back.
-- **Should a server that was idle, and is now silent, stop the comparison?** It doesn't. If it sent empty
-  reports then and carries half the load now, the others "fell" by half. Leaving such minutes out would
-  tell a buyer whether anyone had traffic on that server.
 - **Should a change of mix count as price?** It does, so losing many cheap requests can read as "fell by
   1,000: volume -15,044, price +14,044" though no price rose. The alternative is to split each
   combination of labels and add those up, which can't be checked against the totals shown.
-- **Should noise be named?** It is: with no fault and 3% noise, 40 answers of 40 named five segments. The
-  alternative is a least share of spending, or a test against how the earlier periods vary.
 - **Should a label that matches nothing be an error?** `region=EU` for `eu` gets "didn't change", with
   zeros, and a misspelled parameter is ignored.
-- **May a buyer learn anything from timing?** The same answer took 1 ms alone, and 8 ms beside a million
-  rows of another buyer's. Hiding that would mean delaying answers, or storing buyers apart.
 
 ## Rules that must always hold
 1. The named segments and the remainder add up exactly to the total change.
@@ -31,14 +16,20 @@
 3. A segment's volume, win rate and price add up exactly to its change.
 4. A server that hasn't reported is named as missing data, and never shown as a fall in demand. Load
    that moves to it from the others does show as their fall (README.md has that limit).
-5. A buyer learns nothing about another buyer's traffic.
+5. A buyer's answer is the same whatever other buyers' traffic is. How long it takes isn't hidden.
 6. A report that was accepted isn't lost, and counts once however often it's sent.
 7. An explanation is short: at most five segments, of one to three labels each.
 
 ## Other rules
+- Matching periods are the same minutes of earlier weeks, days or hours, in UTC. Holidays and daylight
+  saving aren't allowed for.
+- A server owes a report for each minute of its time in service, even an empty one. Once it's retired,
+  traffic that didn't move to another server counts as a fall.
+- Buyers see the names of silent servers.
 - A minute is compared with the mean of its earlier matches in which every server in service reported.
 - A server that's silent in the chosen minute is left out of that minute's baseline too. Earlier
   minutes with other servers in service are then left out, since traffic may have moved to the silent one.
+- A server that sent empty reports then, and is silent now, doesn't stop a comparison.
 - A minute with no reports, or no earlier match, is left out of both sides. So the total change is that
   of the compared traffic, and nothing is estimated.
 - If a dead server's traffic moves to the others, that shows as a rise, until it's retired or sends
@@ -53,6 +44,8 @@
 - A period can't be longer than its step, begin before 1970 or end in the future.
 - The baseline's spending is rounded to a micro for each combination of four labels. Its counts are
   rounded only as they're shown, so those may not add up exactly.
+- Volume is requests, and win rate is wins per request. So a buyer who stops bidding shows as a fall in
+  win rate.
 - A change is split by moving volume first, then win rate, then price. New traffic is all volume, and
   first wins on old traffic are all win rate.
 - The total and each part are split from their own sums. So a shift toward cheaper traffic shows as
@@ -60,7 +53,7 @@
 - The search is greedy, and names rises as well as falls. To be found, a segment needs 2% of all rises and
   falls, 10% of each earlier segment's change, and a fifth of its change beyond what the rest of the
   traffic did. For that, each change is taken as a share of the baseline and current spending together.
-  There's no test of significance, so a quiet period may have small segments that are just noise.
+  There's no test of significance, so a quiet period may name five segments that are just noise.
 - Segments are listed as they're found, sharpest first. One with 10% of all rises and falls is a main
   cause. If more than five are found, the last that aren't main causes are dropped, and then the smallest.
   Their traffic passes to a later segment that overlaps them, or else to the remainder. A segment that's
