@@ -241,7 +241,7 @@ test "two overlapping faults are explained, each once, however often they're rep
     }
 
     expect answer.int_at("explanation.segments.size") == 2
-    expect json.decode<List<Text>>(answer.json_at("summary")) == [
+    expect summary_of(answer) == [
       "Earlier minutes with missing data from a are left out of the baseline.",
       "Compared spending fell by 0.5: volume 0, win rate -0.4, price -0.1.",
       "buyer=acme fell by 0.4: volume 0, win rate -0.4, price 0.",
@@ -263,6 +263,46 @@ test "a region's large fall is named, though five small buyers came or went" {
     )
 
     expect engineer().get(why).contains("region=eu fell by 0.085:")
+  })
+}
+
+// A row whose spending is in whole units.
+fn video(requests: Int, bids: Int, wins: Int, spend: Int) -> Row {
+  Row { ..row("eu", "acme"), device: "tv", requests, bids, wins, spend_micros: spend * 1_000_000 }
+}
+
+fn banner(requests: Int, bids: Int, wins: Int, spend: Int) -> Row {
+  Row { ..video(requests, bids, wins, spend), format: "banner" }
+}
+
+fn summary_of(answer: Reply) -> List<Text> { json.decode<List<Text>>(answer.json_at("summary")) }
+
+const dear_video = video(1000, 500, 100, 800)
+const cheap_banners = banner(9000, 4500, 900, 900)
+
+test "losing cheap requests is volume, though the mean price rises" {
+  with_server(() => {
+    _ = add_server_with("a", [dear_video, cheap_banners], [dear_video, banner(1000, 500, 100, 100)])
+    expect summary_of(engineer().get("{why}&periods=1")) == [
+      "Compared spending fell by 800: volume -800, win rate 0, price 0.",
+      "format=banner fell by 800: volume -800, win rate 0, price 0.",
+      "The remainder didn't change: volume 0, win rate 0, price 0.",
+    ]
+  })
+}
+
+test "losing dear wins is win rate, though the mean price falls" {
+  with_server(() => {
+    _ = add_server_with(
+      "a",
+      [dear_video, cheap_banners],
+      [video(1000, 250, 50, 450), cheap_banners],
+    )
+    expect summary_of(engineer().get("{why}&periods=1")) == [
+      "Compared spending fell by 350: volume 0, win rate -400, price +50.",
+      "format=video fell by 350: volume 0, win rate -400, price +50.",
+      "The remainder didn't change: volume 0, win rate 0, price 0.",
+    ]
   })
 }
 
