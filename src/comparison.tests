@@ -1,5 +1,6 @@
 import server/private_rows { Private }
 import ./access
+import ./explanation { Explanation }
 import ./segments { Segment }
 import ./state { Receipt, Server }
 import ./totals { Compared, Totals }
@@ -222,4 +223,44 @@ test "the baseline is the mean of any number of earlier periods" {
 
   Compared { baseline, current } = comparison.traffic_of(:acme)
   expect baseline == Totals { ..current, spend: earlier + 1 }
+}
+
+data Demand { lost: u16, wins: u8 }
+
+// The claims begin after the baseline's spending is rounded, which moves its price a little.
+test "while each buyer's price holds, any figure's price is only rounding" (
+  prices: [u32; 2],
+  hours: [[Demand; 2]; 4],
+) {
+  var state = State {}
+  state.servers.put("a", Server { from: Minute { number: 0 }, until: none })
+  for hour, demands in hours {
+    put_report(edit state, Minute { number: hour * 60 }, "a", Buyer.all.map(buyer => {
+      Demand { lost, wins } = demands[Int(buyer)]
+      Row {
+        region: "eu",
+        device: "tv",
+        format: "video",
+        buyer: buyer.name,
+        requests: Int(lost) + wins,
+        bids: wins,
+        wins,
+        spend_micros: Int(wins) * prices[Int(buyer)],
+      }
+    }))
+  }
+
+  periods = Periods { from: Minute { number: 180 }, minutes: 1, step: :hour, earlier: 3 }
+  cells = compare(state, periods, all_traffic_of(none)).cells
+
+  // Half a micro is lost in the split, and half in the baseline, which grows as the wins do.
+  half_micros = cells
+    .map(cell => cell.traffic)
+    .filter(traffic => traffic.baseline.wins > 0)
+    .sum(traffic => 1.0 + F64(traffic.current.wins) / F64(traffic.baseline.wins))
+
+  Explanation { total, segments: findings, remainder } = explanation.explain(cells)
+  for figures in findings.map(finding => finding.figures.value) + [total, remainder] {
+    expect F64(2 * figures.change_micros.price.abs()) <= half_micros
+  }
 }

@@ -53,6 +53,22 @@ pub fn explain(cells: [Cell]) -> Explanation {
       and every finding in result.segments { finding.figures.value.adds_up() }
   }
 
+  // The parts add up to the total in each of the three, too.
+  claim if succeeds {
+    (total, rest) = (result.total.change_micros, result.remainder.change_micros)
+    result.segments.sum(finding => finding.change().volume) + rest.volume == total.volume
+      and result.segments.sum(finding => finding.change().win_rate) + rest.win_rate
+        == total.win_rate
+      and result.segments.sum(finding => finding.change().price) + rest.price == total.price
+  }
+
+  // Price is never blamed unless one has moved, however the mix of traffic changes.
+  claim if succeeds and every cell in cells { cell.traffic.has_same_price() } {
+    result.total.change_micros.price == 0
+      and result.remainder.change_micros.price == 0
+      and every finding in result.segments { finding.change().price == 0 }
+  }
+
   // An explanation is short.
   claim if succeeds {
     result.segments.size <= 5

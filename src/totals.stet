@@ -36,6 +36,11 @@ pub fn Compared.add(edit self, other: Compared) {
 
 pub fn Compared.change(self) -> i128 { @current.spend - @baseline.spend }
 
+// Whether spending per win is the same on both sides. A side with no wins has no price to differ.
+pub spec fn Compared.has_same_price(self) -> Bool {
+  @current.spend * @baseline.wins == @baseline.spend * @current.wins
+}
+
 // The traffic that has one combination of all four labels.
 pub data Cell { labels: Labels, traffic: Compared }
 

@@ -58,7 +58,8 @@ def investigate(first, until, options):
 
 def check_sums(explanation):
     parts = [part["change_micros"] for part in explanation["segments"] + [explanation["remainder"]]]
-    assert sum(part["total"] for part in parts) == explanation["total"]["change_micros"]["total"]
+    for name, amount in explanation["total"]["change_micros"].items():
+        assert sum(part[name] for part in parts) == amount, name
     for part in parts:
         assert part["volume"] + part["win_rate"] + part["price"] == part["total"]
 
