@@ -4,16 +4,15 @@
 - **Should one long silence stop all comparison?** It does: if a server is silent in every earlier period,
   the change is unknown, even if the others fell by 90%. The alternative is to compare the servers that
   reported on both sides, which shows a false fall if the silent one has taken its load back.
-- **Should a change of mix count as price?** It does, so losing many cheap requests can read as "fell by
-  1,000: volume -15,044, price +14,044" though no price rose. The alternative is to split each
-  combination of labels and add those up, which can't be checked against the totals shown.
 - **Should a label that matches nothing be an error?** `region=EU` for `eu` gets "didn't change", with
   zeros, and a misspelled parameter is ignored.
 
 ## Rules that must always hold
-1. The named segments and the remainder add up exactly to the total change.
+1. The named segments and the remainder add up exactly to the total change, in spending and in each of
+   volume, win rate and price.
 2. Traffic that's in two named segments is counted once.
-3. A segment's volume, win rate and price add up exactly to its change.
+3. A segment's volume, win rate and price add up exactly to its change. If no combination's price changed,
+   no figure blames price, beyond rounding.
 4. A server that hasn't reported is named as missing data, and never shown as a fall in demand. Load
    that moves to it from the others does show as their fall (README.md has that limit).
 5. A buyer's answer is the same whatever other buyers' traffic is. How long it takes isn't hidden.
@@ -46,10 +45,8 @@
   rounded only as they're shown, so those may not add up exactly.
 - Volume is requests, and win rate is wins per request. So a buyer who stops bidding shows as a fall in
   win rate.
-- A change is split by moving volume first, then win rate, then price. New traffic is all volume, and
-  first wins on old traffic are all win rate.
-- The total and each part are split from their own sums. So a shift toward cheaper traffic shows as
-  price, and the parts' volumes needn't add up to the total's volume.
+- Each combination's change is split by moving volume first, then win rate, then price. A new
+  combination is all volume, and an old one's first wins are all win rate.
 - The search is greedy, and names rises as well as falls. To be found, a segment needs 2% of all rises and
   falls, 10% of each earlier segment's change, and a fifth of its change beyond what the rest of the
   traffic did. For that, each change is taken as a share of the baseline and current spending together.

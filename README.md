@@ -35,7 +35,7 @@ This puts a server in service, reports a minute in each of two weeks, and asks w
 
 The answer's summary is:
 
-> Compared spending fell by 52.5: volume -8.357143, win rate -52.309524, price +8.166667.
+> Compared spending fell by 52.5: volume -8, win rate -48, price +3.5.
 > region=eu fell by 53: volume -8, win rate -48, price +3.
 > The remainder rose by 0.5: volume 0, win rate 0, price +0.5.
 
@@ -67,6 +67,10 @@ micros, which are millionths of one currency's unit, except in the summary. An e
 - `missing_data`: for each `server` and period with gaps, how many `minutes`, and the `first` and `last`.
 - `coverage`: how many minutes were compared, and how many each earlier period gave to the baseline.
 
+Each combination of four labels is split by itself, and any volume, win rate or price that's shown is the
+sum over its combinations. So a shift toward cheaper traffic isn't price, and a split can't be worked out
+from the totals shown.
+
 A report may have 10,000 rows in 8 MiB of JSON, a label 64 bytes, and a row 10⁹ of each count and 10¹³
 micros. A key may have 16 requests under way.
 
@@ -95,14 +99,17 @@ only tested. So is that a valid report or question is accepted.
 
 **The explanation.** Proved, for any traffic that has been added up for comparison:
 
-- The segments and the remainder add up exactly to the total change.
+- The segments and the remainder add up exactly to the total, in spending, volume, win rate and price.
 - A segment's change, and its baseline and current requests, bids, wins and spending, are those of the
   traffic that has its labels and is in no earlier segment. So overlaps count once. The remainder's are
   those of the traffic in no segment, and the total's of all of it. Counts are rounded to the nearest.
-- Each change is split from those same totals, and its volume, win rate and price add up to it exactly.
-  To the nearest micro, volume is the change in requests at the old spending per request, and price is
-  what the wins cost beyond the old price. The split of traffic with no earlier wins adds up too, but
-  which part gets its change is only tested.
+- Each change's volume, win rate and price add up to it exactly, and are the sums over its combinations.
+  To the nearest micro, a combination's volume is the change in requests at the old spending per request,
+  and its price is what the wins cost beyond the old price. The split of one with no earlier wins adds up
+  too, but which part gets its change is only tested.
+- If each combination's spending per win is the same on both sides, every price figure is 0. That's after
+  its baseline spending is rounded to a micro. The rounding can leave half a micro of price in a
+  combination, plus half a micro times its wins now over its wins then. That bound is only tested.
 - There are at most five segments, of one to three labels.
 
 That they're good segments is only tested, on made-up exchanges with planted faults, whose cells are

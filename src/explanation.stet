@@ -4,7 +4,7 @@ import format
 import json { Json }
 import ./search
 import ./segments { Segment }
-import ./totals { Cell, Compared, count_scale, is_rounded, Totals }
+import ./totals { Cell, count_scale, is_rounded, Sum, Totals }
 
 pub data ShownTotals { requests: Int, bids: Int, wins: Int, spend_micros: Int }
 pub data Change { total: Int, volume: Int, win_rate: Int, price: Int }
@@ -36,7 +36,7 @@ pub fn explain(cells: [Cell]) -> Explanation {
     }
   }
 
-  // So do the baseline and current totals, and the split is made from those.
+  // So do the baseline and current totals, and the sums of the cells' own splits.
   claim if succeeds {
     named = result.segments.map(finding => finding.labels)
     result.total.describes(cells)
@@ -80,10 +80,18 @@ pub fn explain(cells: [Cell]) -> Explanation {
 
   var findings = List<Finding>()
   for at, part in breakdown.parts {
+    invariant findings.size == at
+    invariant every done, finding in findings {
+      finding.labels == found[done]
+        and finding.figures.value.shows(breakdown.parts[done])
+        and finding.figures.value.adds_up()
+    }
+
     excluding = segments.overlapping(cells, found, at)
     findings.push(Finding { labels: found[at], excluding, figures: format.Flat(figures_of(part)) })
   }
 
+  prove findings.map(finding => finding.labels) == found
   Explanation {
     total: figures_of(breakdown.total),
     segments: findings,
@@ -98,11 +106,12 @@ spec fn Figures.adds_up(self) -> Bool {
 }
 
 spec fn Figures.describes(self, cells: [Cell]) -> Bool {
-  any traffic: Compared { traffic.is_sum_of(cells) and @shows(traffic) }
+  any sum: Sum { sum.is_sum_of(cells) and @shows(sum) }
 }
 
-spec fn Figures.shows(self, traffic: Compared) -> Bool {
-  (change, split) = (@change_micros, traffic.split())
+spec fn Figures.shows(self, sum: Sum) -> Bool {
+  Sum { traffic, split } = sum
+  change = @change_micros
   @baseline.shows(traffic.baseline)
     and @current.shows(traffic.current)
     and change.volume == split.volume
@@ -117,11 +126,14 @@ spec fn ShownTotals.shows(self, sums: Totals) -> Bool {
     and @spend_micros == sums.spend
 }
 
-fn figures_of(traffic: Compared) -> Figures {
-  claim if succeeds { result.change_micros.total == segments.change_in(traffic) }
-  claim if succeeds { result.adds_up() and result.shows(traffic) }
+fn figures_of(sum: Sum) -> Figures {
+  claim if succeeds {
+    result.change_micros.total == segments.change_in(sum.traffic)
+  }
 
-  split = traffic.split()
+  claim if succeeds { result.adds_up() and result.shows(sum) }
+
+  Sum { traffic, split } = sum
   Figures {
     change_micros: Change {
       total: sendable(traffic.change()),

@@ -31,7 +31,7 @@ pub fn find_segments(cells: [Cell]) -> List<Segment> {
   loop {
     // A dropped segment's traffic passes to any later one that overlaps it, and may cancel its
     // change.
-    changes = segments.break_down(cells, found).parts.map(part => part.change().abs())
+    changes = segments.break_down(cells, found).parts.map(part => part.traffic.change().abs())
     if changes.find_where(change => F64(change) < noise) is some(canceled) {
       _ = found.remove(canceled)
     } else if found.size > max_segments {

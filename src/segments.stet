@@ -1,6 +1,6 @@
 // Segments of traffic, and how a change is shared among segments that may overlap.
 import json { Json }
-import ./totals { Cell, Compared }
+import ./totals { Cell, Compared, Sum }
 import ./traffic { Labels }
 
 // The traffic that has all of the labels that are given.
@@ -30,7 +30,7 @@ pub fn Segment.has(self, labels: Labels) -> Bool {
 }
 
 // `parts` has one entry for each segment, and `remainder` is the traffic that's in none of them.
-pub data Breakdown { total: Compared, parts: List<Compared>, remainder: Compared }
+pub data Breakdown { total: Sum, parts: List<Sum>, remainder: Sum }
 
 pub spec fn change_in(traffic: Compared) -> Int { traffic.current.spend - traffic.baseline.spend }
 
@@ -50,30 +50,50 @@ pub spec fn cells_owned_by(position: Int?, cells: [Cell], segments: [Segment]) -
   cells.filter(cell => segments.find_where(segment => segment.has(cell.labels)) == position)
 }
 
+spec fn add_up_to(total: Sum, parts: [Sum], rest: Sum) -> Bool {
+  parts.sum(part => change_in(part.traffic)) + change_in(rest.traffic) == change_in(total.traffic)
+    and parts.sum(part => part.split.volume) + rest.split.volume == total.split.volume
+    and parts.sum(part => part.split.win_rate) + rest.split.win_rate == total.split.win_rate
+    and parts.sum(part => part.split.price) + rest.split.price == total.split.price
+}
+
 // Traffic that's in several segments goes to the first of them.
 pub fn break_down(cells: [Cell], segments: [Segment]) -> Breakdown {
   claim result.parts.size == segments.size
-  claim change_in(result.total) == cells.sum(cell => change_in(cell.traffic))
-  claim every at, part in result.parts { change_in(part) == change_owned_by(at, cells, segments) }
-  claim change_in(result.remainder) == change_owned_by(none, cells, segments)
+  claim change_in(result.total.traffic) == cells.sum(cell => change_in(cell.traffic))
+  claim every at, part in result.parts {
+    change_in(part.traffic) == change_owned_by(at, cells, segments)
+  }
+
+  claim change_in(result.remainder.traffic) == change_owned_by(none, cells, segments)
 
   // Nothing is counted twice, and nothing is dropped.
-  claim result.parts.sum(part => change_in(part)) + change_in(result.remainder)
-    == change_in(result.total)
+  claim add_up_to(result.total, result.parts, result.remainder)
 
   claim result.total.is_sum_of(cells)
   claim every at, part in result.parts { part.is_sum_of(cells_owned_by(at, cells, segments)) }
   claim result.remainder.is_sum_of(cells_owned_by(none, cells, segments))
 
-  var total = Compared {}, remainder = Compared {}
-  var parts = List.filled(segments.size, Compared {})
+  claim if every cell in cells { cell.traffic.has_same_price() } {
+    result.total.split.price == 0
+      and result.remainder.split.price == 0
+      and every part in result.parts { part.split.price == 0 }
+  }
+
+  var total = Sum(), remainder = Sum()
+  var parts = List.filled(segments.size, Sum())
   for done, cell in cells {
     invariant total.is_sum_of(cells[..done])
-    invariant change_in(total) == cells[..done].sum(each => change_in(each.traffic))
-    invariant parts.sum(part => change_in(part)) + change_in(remainder) == change_in(total)
-    invariant change_in(remainder) == change_owned_by(none, cells[..done], segments)
+    invariant change_in(total.traffic) == cells[..done].sum(each => change_in(each.traffic))
+    invariant parts.sum(part => part.split.volume) + remainder.split.volume == total.split.volume
+    invariant parts.sum(part => part.split.win_rate) + remainder.split.win_rate
+      == total.split.win_rate
+    invariant parts.sum(part => part.split.price) + remainder.split.price == total.split.price
+    invariant parts.sum(part => change_in(part.traffic)) + change_in(remainder.traffic)
+      == change_in(total.traffic)
+    invariant change_in(remainder.traffic) == change_owned_by(none, cells[..done], segments)
     invariant every at, part in parts {
-      change_in(part) == change_owned_by(at, cells[..done], segments)
+      change_in(part.traffic) == change_owned_by(at, cells[..done], segments)
     }
 
     invariant every at, part in parts {
@@ -81,12 +101,17 @@ pub fn break_down(cells: [Cell], segments: [Segment]) -> Breakdown {
     }
 
     invariant remainder.is_sum_of(cells_owned_by(none, cells[..done], segments))
+    invariant if every each in cells { each.traffic.has_same_price() } {
+      total.split.price == 0
+        and remainder.split.price == 0
+        and every part in parts { part.split.price == 0 }
+    }
 
-    total.add(cell.traffic)
+    total.add(cell)
     owner = segments.find_where(segment => segment.has(cell.labels))
     match owner {
-      some(at) => parts[at].add(cell.traffic)
-      none => remainder.add(cell.traffic)
+      some(at) => parts[at].add(cell)
+      none => remainder.add(cell)
     }
 
     prove every at in 0..parts.size {

@@ -18,9 +18,9 @@ const acme = Segment { buyer: "acme" }
 
 test "traffic in two segments goes to the first" {
   breakdown = break_down(cells, [eu, acme])
-  expect breakdown.parts.map(part => part.change()) == [-21, -300]
-  expect breakdown.remainder.change() == -4000
-  expect breakdown.total.change() == -4321
+  expect breakdown.parts.map(part => part.traffic.change()) == [-21, -300]
+  expect breakdown.remainder.traffic.change() == -4000
+  expect breakdown.total.traffic.change() == -4321
 }
 
 test "a segment knows which earlier ones took from it" {

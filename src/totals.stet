@@ -38,7 +38,7 @@ pub fn Compared.change(self) -> i128 { @current.spend - @baseline.spend }
 
 // Whether spending per win is the same on both sides. A side with no wins has no price to differ.
 pub spec fn Compared.has_same_price(self) -> Bool {
-  @current.spend * @baseline.wins == @baseline.spend * @current.wins
+  @baseline.wins >= 0 and @current.spend * @baseline.wins == @baseline.spend * @current.wins
 }
 
 // The traffic that has one combination of all four labels.
@@ -57,6 +57,34 @@ pub spec fn Compared.is_sum_of(self, cells: [Cell]) -> Bool {
 
 pub data Split { volume: i128 = 0, win_rate: i128 = 0, price: i128 = 0 }
 
+// Some cells together. Each is split by itself, since in a split of their summed traffic, a shift
+// toward cheaper cells would read as a change in price.
+pub type Sum { pub readonly traffic: Compared, pub readonly split: Split }
+  claim @split.volume + @split.win_rate + @split.price
+    == @traffic.current.spend - @traffic.baseline.spend
+
+pub fn Sum.new() -> Sum { Sum { traffic: Compared {}, split: Split {} } }
+
+pub fn Sum.add(edit self, cell: Cell) {
+  claim every cells: [Cell] {
+    if (old self).is_sum_of(cells) { @is_sum_of(cells + [cell]) }
+  }
+
+  split = cell.traffic.split()
+  @traffic.add(cell.traffic)
+  @split.volume += split.volume
+  @split.win_rate += split.win_rate
+  @split.price += split.price
+}
+
+pub spec fn Sum.is_sum_of(self, cells: [Cell]) -> Bool {
+  opaque
+  @traffic.is_sum_of(cells)
+    and @split.volume == cells.sum(cell => cell.traffic.split().volume)
+    and @split.win_rate == cells.sum(cell => cell.traffic.split().win_rate)
+    and @split.price == cells.sum(cell => cell.traffic.split().price)
+}
+
 // Spending is requests, times wins per request, times spending per win. This moves those three from
 // the baseline to the present in that order, and gives each the difference that its move makes.
 pub fn Compared.split(self) -> Split {
@@ -64,6 +92,9 @@ pub fn Compared.split(self) -> Split {
 
   // Volume is never blamed when there are as many requests as before.
   claim if @baseline.requests == @current.requests > 0 { result.volume == 0 }
+
+  // Nor is price, when it's the same as before.
+  claim if @has_same_price() { result.price == 0 }
 
   // To the nearest micro, volume is the change in requests at the old spending per request, and
   // price is what the new wins cost beyond the old price.
@@ -81,6 +112,7 @@ pub fn Compared.split(self) -> Split {
 
   at_new_volume = rescaled(before.spend, now.requests, before.requests)
   at_new_wins = rescaled(before.spend, now.wins, before.wins)
+  proof zero_rounds_to_zero(now.spend - at_new_wins, before.wins)
   Split {
     volume: at_new_volume - before.spend,
     win_rate: at_new_wins - at_new_volume,
@@ -90,4 +122,8 @@ pub fn Compared.split(self) -> Split {
 
 fn rescaled(spend: i128, new_count: i128, old_count: i128) -> i128 {
   spend.mul_div(new_count, old_count, :half_even) else panic("a row's limits keep this in range")
+}
+
+proof fn zero_rounds_to_zero(whole: Int, denominator: Int) {
+  claim if denominator > 0 and is_rounded(whole, 0, denominator) { whole == 0 }
 }
