@@ -375,6 +375,58 @@ test "traffic that moves to a silent server reads as a fall, until that server r
   })
 }
 
+const two_weeks_ago = "2027-02-15T08:00:00Z"
+
+// Reports one row, with as many requests, bids and wins as units spent.
+fn report_spend(server: TestClient, minute: Str, spend: Int) {
+  expect server.post("/reports", report(minute, [video(spend, spend, spend, spend)])).status()
+    == 201
+}
+
+fn minutes_used(answer: Reply) -> List<Int> {
+  periods = answer.int_at("coverage.earlier_periods.size")
+  List.filled_by(periods, at => answer.int_at("coverage.earlier_periods.{at}.minutes_used"))
+}
+
+test "one long silence doesn't hide the others' fall, and a complete week is still preferred" {
+  with_server(() => {
+    (a, b, client) = (add_server("a"), add_server("b"), engineer())
+    for (minute, spend) in [(two_weeks_ago, 80), (week_ago, 120), (eight, 10)] {
+      report_spend(a, minute, spend)
+    }
+
+    var answer = client.get("{why}&periods=2")
+    expect summary_of(answer) == [
+      "Missing data from b. It's left out, and isn't counted as a fall.",
+      "Some minutes were compared with b silent on both sides.",
+      "Compared spending fell by 90: volume -90, win rate 0, price 0.",
+      "No segment stands out from the rest.",
+    ]
+    expect answer.int_at("coverage.minutes_compared") == 1 and minutes_used(answer) == [1, 1]
+    expect answer.int_at("missing_data.size") == 3
+    for at in 0..3 { expect answer.text_at("missing_data.{at}.server") == "b" }
+
+    report_spend(b, two_weeks_ago, 80)
+    answer = client.get("{why}&periods=2")
+    expect summary_of(answer) == [
+      "Missing data from b. It's left out, and isn't counted as a fall.",
+      "Earlier minutes with missing data from b are left out of the baseline.",
+      "Compared spending fell by 70: volume -70, win rate 0, price 0.",
+      "No segment stands out from the rest.",
+    ]
+    expect minutes_used(answer) == [0, 1]
+
+    // Now b was silent last week, but isn't in the chosen minute.
+    report_spend(b, eight, 110)
+    answer = client.get("{why}&periods=1")
+    expect answer.json_at("explanation") == "null"
+    expect summary_of(answer) == [
+      "Earlier minutes with missing data from b are left out of the baseline.",
+      "No minute has enough reports to be compared, so the change is unknown.",
+    ]
+  })
+}
+
 test "an answer counts scattered gaps, and the minutes that each earlier period gave" {
   with_server(() => {
     server = add_server("a")
