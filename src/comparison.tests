@@ -89,17 +89,32 @@ fn Comparison.traffic_of(self, buyer: Buyer) -> Compared {
   @cells.first_where(cell => cell.labels.buyer == buyer.name)?.traffic else Compared {}
 }
 
-// The next four functions are a slow model, which shares no code with `compare`.
+// The next six functions are a slow model, which shares no code with `compare`.
 fn World.silent_hosts(self, offset: Offset) -> List<Host> {
   slots(3, offset).filter(slot => @is_missing(slot)).map(slot => slot.host)
 }
 
-fn World.is_in_baseline(self, hour: Hour, offset: Offset) -> Bool {
+fn World.is_complete_match(self, hour: Hour, offset: Offset) -> Bool {
   owed = slots(hour, offset).filter(slot => @owes(slot))
   owed_now = slots(3, offset).count(slot => @owes(slot))
   silent = @silent_hosts(offset).size
   has_gap = owed.any(slot => @is_missing(slot))
   not has_gap and silent < owed_now and (silent == 0 or owed.size == owed_now)
+}
+
+fn World.is_partial_match(self, hour: Hour, offset: Offset) -> Bool {
+  (then, now) = (slots(hour, offset), slots(3, offset))
+  then.map(slot => @owes(slot)) == now.map(slot => @owes(slot))
+    and then.all(slot => not @is_missing(slot) or @silent_hosts(offset).has(slot.host))
+    and now.any(slot => @owes(slot) and not @is_missing(slot))
+}
+
+fn World.is_in_baseline(self, hour: Hour, offset: Offset) -> Bool {
+  if [0, 1, 2].any(other => @is_complete_match(other, offset)) {
+    @is_complete_match(hour, offset)
+  } else {
+    @is_partial_match(hour, offset)
+  }
 }
 
 // Returns a buyer's baseline and current amounts of one measure, in sixths.
@@ -166,6 +181,22 @@ test "they agree whichever reports are missing from two matching minutes" {
       lost_bids: 3,
       wins: 1,
       spend: 5,
+    }),
+  })
+}
+
+test "they agree whichever reports are missing from three, when the fourth has none" {
+  all = slots(1, 0) + slots(2, 0) + slots(3, 0)
+  expect_agreement(World {
+    service_of_c: each((0, 3), (2, 3), (0, 1)),
+    unreported: slots(0, 0) + all.filter(_ => each(true, false)),
+    extras: all.map(slot => Extra {
+      slot,
+      buyer: :acme,
+      requests: 7,
+      lost_bids: 3,
+      wins: 1,
+      spend: u16(5 * slot.hour),
     }),
   })
 }

@@ -427,6 +427,36 @@ test "one long silence doesn't hide the others' fall, and a complete week is sti
   })
 }
 
+test "whoever is silent, the summary names just those in the earlier minutes that it used or didn't" (
+  is_silent: [[Bool; 3]; 3],
+) {
+  with_server(() => {
+    names = ["a", "b", "c"]
+    senders = names.map(name => add_server(name))
+    for back, minute in [eight, week_ago, two_weeks_ago] {
+      for at, sender in senders {
+        if not is_silent[back][at] { report_spend(sender, minute, 1) }
+      }
+    }
+
+    answer = engineer().get("{why}&periods=2")
+    used = minutes_used(answer)
+    for (minutes, opening, ending) in [
+      (0, "Earlier minutes with missing data from", "are left out of the baseline."),
+      (1, "Some minutes were compared with", "silent on both sides."),
+    ] {
+      periods = [0, 1].filter(period => used[period] == minutes)
+      silent = [0, 1, 2].filter(at => periods.any(period => is_silent[period + 1][at]))
+      said = summary_of(answer).filter(line => line.starts_with(opening))
+      if silent.is_empty() {
+        expect said == []
+      } else {
+        expect said == ["{opening} {silent.map(at => names[at]).join(", ")} {ending}"]
+      }
+    }
+  })
+}
+
 test "an answer counts scattered gaps, and the minutes that each earlier period gave" {
   with_server(() => {
     server = add_server("a")
@@ -664,7 +694,7 @@ fn expect_answer(client: TestClient, model: Map<Slot, Spends>, visible: fn(Spend
   expect answer.int_at("missing_data.size") == 4 - model.size
 
   hosts = Host.all.filter(host => model.has(Slot { host, is_now: true }))
-  if hosts.is_empty() or model.count((slot, _) => not slot.is_now) < 2 {
+  if hosts.is_empty() or hosts.any(host => not model.has(Slot { host, is_now: false })) {
     expect answer.json_at("explanation") == "null"
     return
   }
