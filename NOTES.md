@@ -1,9 +1,6 @@
 # Notes
 
 ## Open questions
-- **Should one long silence stop all comparison?** It does: if a server is silent in every earlier period,
-  the change is unknown, even if the others fell by 90%. The alternative is to compare the servers that
-  reported on both sides, which shows a false fall if the silent one has taken its load back.
 - **Should a label that matches nothing be an error?** `region=EU` for `eu` gets "didn't change", with
   zeros, and a misspelled parameter is ignored.
 
@@ -28,6 +25,10 @@
 - A minute is compared with the mean of its earlier matches in which every server in service reported.
 - A server that's silent in the chosen minute is left out of that minute's baseline too. Earlier
   minutes with other servers in service are then left out, since traffic may have moved to the silent one.
+- If that leaves a minute no match, it's compared with each earlier one that had the same servers in
+  service, and whose silent servers are all silent now too. Just those that reported now are on both sides.
+- The summary names the servers that were silent in earlier minutes that were used, and then those silent
+  in ones that were left out. A server can be in both lists. Each names five, and counts the rest.
 - A server that sent empty reports then, and is silent now, doesn't stop a comparison.
 - A minute with no reports, or no earlier match, is left out of both sides. So the total change is that
   of the compared traffic, and nothing is estimated.

@@ -81,11 +81,15 @@ one buyer. One that takes over ten seconds may get 503 while the store compacts 
 ## A limit while a server is silent
 
 A silent server's traffic is left out of both sides, and the others are compared with their own past.
-So steady demand never looks like a fall as long as the servers share the load evenly. But if load
+So steady demand never looks like a fall as long as each server keeps its share of it. But if load
 moves to the silent one, it does. Say that two servers each spent 100, and now one reports 50 while the
 other is silent and carries 150. The answer names the silent server, and says "fell by 50". The reports
 can't tell that from a real fall, so when an answer has missing data, check how the load is being
 shared. The answer is put right once the missing reports arrive.
+
+The same goes for a server that's silent on both sides, which is allowed when a minute has no complete
+earlier match. If it was down then, and has since taken its load back without reporting, the others seem
+to have fallen. The summary names it as silent on both sides.
 
 A gap also changes what's compared. If two earlier weeks spent 50 and 150, then 100 is no change. But
 with a report missing from the first, the baseline is the second alone, and 100 is "fell by 50". The
@@ -121,13 +125,15 @@ small beside the noise of the largest traffic can be missed. `excluding` is only
 - Each report that's owed for the chosen period or an earlier one, and hasn't come, is within a listed
   gap of its server. Each gap's first and last minutes really are missing. Its count is only tested.
 - If any combination of labels shows a fall, then in at least one minute some server reported less for
-  it than in a matching minute in which nobody was silent. Or else a server that had that traffic has
-  been retired, and nobody is silent in that minute either.
-- A server that's silent in a minute is never chosen for that minute's baseline, and just the same
-  servers are then chosen for both sides.
+  it than in a matching minute, and any server that was silent then is silent now too. Or else a server
+  that had that traffic has been retired, and nobody is silent in either minute.
+- While a server is silent in a chosen minute, just the same servers are chosen for both sides of it. A
+  missing report is never chosen for either side, so it can't count as zero.
+- If a minute has complete earlier matches, they alone are chosen for its baseline.
 
 These don't say how large a fall is, or that a real one is shown. The sums of requests, bids, wins and
-spending, and the counts of compared minutes, are only tested, against a slow model.
+spending, and the counts of compared minutes, are only tested, against a slow model. So is just which
+minutes are used when there's no complete match.
 
 **Buyers.** Proved:
 

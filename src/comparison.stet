@@ -5,7 +5,7 @@ import ./coverage { Status }
 import ./minutes { Minute }
 import ./roll_calls { are_complete, are_real, call_roll, Gap, Gaps, is_roll_call, status_of }
 import ./segments
-import ./state { State }
+import ./state { Server, State }
 import ./tallies { Reports, Scope, Tally }
 import ./totals { Cell, count_scale }
 import ./traffic { Labels }
@@ -31,10 +31,21 @@ pub fn Periods.earlier_starts(self) -> List<Minute> {
   List.filled_by(@earlier, back => @from.plus(-(back + 1) * @step.minutes))
 }
 
+// The servers that were silent in earlier minutes, by whether the baseline has those minutes.
+pub data SilentEarlier { used: Set<Text> = Set(), left_out: Set<Text> = Set() }
+
+fn SilentEarlier.add(edit self, fleet: [(Text, Server)], roll_call: [Status], is_used: Bool) {
+  edit names = if is_used { @used } else { @left_out }
+  for at, status in roll_call {
+    if status is :missing { names.add(fleet[at].0) }
+  }
+}
+
 // `minutes_used` says how many minutes each earlier period gave to the baseline.
 pub data Comparison {
   cells: List<Cell>,
   gaps: List<Gap>,
+  silent_earlier: SilentEarlier,
   minutes_compared: Int,
   minutes_used: List<Int>,
 }
@@ -63,7 +74,7 @@ pub fn compare(state: State, periods: Periods, scope: Scope) -> Comparison {
 
   starts = periods.earlier_starts()
   fleet = state.servers.all().to_list()
-  var gaps = Gaps(), tally = Tally()
+  var gaps = Gaps(), silent_earlier = SilentEarlier {}, tally = Tally()
   var minutes_compared = 0, minutes_used = List.filled(periods.earlier, 0)
 
   for offset in 0..periods.minutes {
@@ -80,8 +91,7 @@ pub fn compare(state: State, periods: Periods, scope: Scope) -> Comparison {
     }
 
     now = call_roll(state, fleet, periods.from, offset, edit gaps)
-    chosen = Reports { minute: periods.from.plus(offset), servers: coverage.reporters(now) }
-    var matches = List<Reports>()
+    var earlier = List<List<Status>>()
     for period, start in starts {
       invariant are_real(gaps, state, offset)
       invariant are_complete(gaps, state, periods.from, offset + 1)
@@ -89,20 +99,29 @@ pub fn compare(state: State, periods: Periods, scope: Scope) -> Comparison {
         are_complete(gaps, state, each, if at < period { offset + 1 } else { offset })
       }
 
+      invariant earlier.size == period
+      invariant every at, then in earlier { is_roll_call(then, state, starts[at].plus(offset)) }
+
+      earlier.push(call_roll(state, fleet, start, offset, edit gaps))
+    }
+
+    chosen = Reports { minute: periods.from.plus(offset), servers: coverage.reporters(now) }
+    var matches = List<Reports>()
+    for period, choice in coverage.baselines(now, earlier) {
       invariant every labels: Labels {
         has_real_fall(state, periods, labels)
           or chosen.spends_no_less_than(matches, state, fleet, labels)
       }
 
-      earlier = call_roll(state, fleet, start, offset, edit gaps)
-      servers = coverage.baseline_servers(now, earlier) else continue
-      baseline = Reports { minute: start.plus(offset), servers }
+      silent_earlier.add(fleet, earlier[period], is_used: choice is not none)
+      servers = choice else continue
+      baseline = Reports { minute: starts[period].plus(offset), servers }
       prove periods.matches(chosen.minute, baseline.minute)
       prove every labels: Labels {
         has_real_fall(state, periods, labels)
           or chosen.spend(state, fleet, labels) >= baseline.spend(state, fleet, labels)
       } by {
-        less_spending_is_real(state, now, earlier, chosen, baseline, labels)
+        less_spending_is_real(state, now, earlier[period], chosen, baseline, labels)
       }
 
       matches.push(baseline)
@@ -118,6 +137,7 @@ pub fn compare(state: State, periods: Periods, scope: Scope) -> Comparison {
   Comparison {
     cells: tallies.cells_of(tally),
     gaps: gaps.values().sorted_by(gap => (-gap.first.number, gap.server[..])),
+    silent_earlier,
     minutes_compared,
     minutes_used,
   }
@@ -150,7 +170,8 @@ spec fn has_real_fall(state: State, periods: Periods, labels: Labels) -> Bool {
 }
 
 spec fn fell_between(state: State, earlier: Minute, now: Minute, labels: Labels) -> Bool {
-  nobody_is_silent(state, earlier) and any name: Text { fell_on(state, name, earlier, now, labels) }
+  silences_go_on(state, earlier, now)
+    and any name: Text { fell_on(state, name, earlier, now, labels) }
 }
 
 spec fn fell_on(state: State, server: Str, earlier: Minute, now: Minute, labels: Labels) -> Bool {
@@ -165,4 +186,10 @@ spec fn fell_on(state: State, server: Str, earlier: Minute, now: Minute, labels:
 
 spec fn nobody_is_silent(state: State, minute: Minute) -> Bool {
   every name: Text { status_of(state, name, minute) is not :missing }
+}
+
+spec fn silences_go_on(state: State, earlier: Minute, now: Minute) -> Bool {
+  every name: Text {
+    if status_of(state, name, earlier) is :missing { status_of(state, name, now) is :missing }
+  }
 }

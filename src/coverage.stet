@@ -28,8 +28,54 @@ pub spec fn positions_reported(roll_call: [Status]) -> [Int] {
   range_list(0, roll_call.size).filter(server => roll_call[server] is :reported)
 }
 
+// Returns the servers that each earlier minute gives to the baseline, or none if it's left out.
+pub fn baselines(now: [Status], earlier: [List<Status>]) -> List<List<Int>?> {
+  require every then in earlier { then.size == now.size }
+  claim result.size == earlier.size
+  claim every at, choice in result {
+    if choice is some(servers) { is_like_for_like(now, earlier[at], servers) }
+  }
+
+  // If there are complete matches, they alone are the baseline.
+  claim if any then in earlier { baseline_servers(now, then) is not none } {
+    every at, choice in result { choice == baseline_servers(now, earlier[at]) }
+  }
+
+  // However long a silence has lasted, the servers that report are still compared.
+  claim if now.has(:reported) and any then in earlier { then == now } {
+    any choice in result { choice is not none }
+  }
+
+  complete = earlier.map(then => baseline_servers(now, then))
+  if complete.any(choice => choice is not none) { return complete }
+
+  // These are second best, since a server may have been idle through one silence and busy through
+  // the other.
+  earlier.map(then => if is_partial_match(now, then) { some(reporters(now)) } else { none })
+}
+
+// No missing report counts as zero on either side. So while any server is silent, just the same
+// servers are on both.
+pub spec fn is_like_for_like(now: [Status], earlier: [Status], servers: [Int]) -> Bool {
+  now.size == earlier.size
+    and servers == positions_reported(if now.has(:missing) { now } else { earlier })
+    and every server in servers { earlier.get(server) == :reported }
+    and every server, status in earlier {
+      if status is :missing { now[server] is :missing }
+    }
+}
+
+// Whether the same servers were in service, some have reported now, and all of those did so then.
+fn is_partial_match(now: [Status], earlier: [Status]) -> Bool {
+  for server, status in now {
+    if status is :reported and earlier[server] is :missing { return false }
+  }
+
+  now.has(:reported) and has_same_service(now, earlier)
+}
+
 // Returns the servers whose earlier reports may be set against the reports that we have now, or
-// none if the two minutes can't be compared.
+// none if the earlier minute isn't a complete match.
 pub fn baseline_servers(now: [Status], earlier: [Status]) -> List<Int>? {
   require now.size == earlier.size
 
@@ -63,11 +109,17 @@ pub fn baseline_servers(now: [Status], earlier: [Status]) -> List<Int>? {
 
   // If servers have come or gone, traffic that the others used to have may now be on the silent
   // one.
-  for server, status in now {
-    if (status is :out_of_service) != (earlier[server] is :out_of_service) { return none }
-  }
+  if not has_same_service(now, earlier) { return none }
 
   if now.has(:reported) { reporters(now) } else { none }
+}
+
+fn has_same_service(now: [Status], earlier: [Status]) -> Bool {
+  for server, status in now {
+    if (status is :out_of_service) != (earlier[server] is :out_of_service) { return false }
+  }
+
+  true
 }
 
 fn is_complete(roll_call: [Status]) -> Bool {

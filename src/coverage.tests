@@ -34,3 +34,13 @@ test "steady demand that's shared evenly never looks like a fall, whatever three
   change = reporters(now).size * load(now, work_now) - servers.size * load(earlier, worked_earlier)
   if work_now { expect change == 0 } else { expect change >= 0 }
 }
+
+test "with a silence on both sides, steady demand falls only if the silent take their load back" {
+  now = [each(Status.all), each(Status.all), each(Status.all)]
+  earlier: List<Status> = [each(Status.all), each(Status.all), :missing]
+  servers = baselines(now, [earlier])[0] else return
+
+  (work_now, worked_earlier) = (each(true, false), each(true, false))
+  change = reporters(now).size * load(now, work_now) - servers.size * load(earlier, worked_earlier)
+  expect (change < 0) == (work_now and not worked_earlier)
+}

@@ -59,7 +59,7 @@ fn investigate(caller: SignedIn<Text>, request: Request, question: Question) -> 
       none
     }
 
-    caveats = summary.caveats(compared.gaps, periods, compared.minutes_compared)
+    caveats = summary.caveats(compared, periods)
     Answer {
       summary: caveats + (explained.map(summary.describe) else []),
       explanation: explained,

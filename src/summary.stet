@@ -1,7 +1,6 @@
 // Puts an answer into a few sentences, for someone who is in a hurry.
-import ./comparison
+import ./comparison { Comparison, Periods }
 import ./explanation { Change, Explanation, Finding }
-import ./roll_calls { Gap }
 import ./segments { Segment }
 
 const max_servers_named = 5
@@ -9,13 +8,20 @@ const max_servers_named = 5
 type Money = Decimal(6)
 
 // What limits the answer. It goes before the figures, so that they aren't taken for the whole.
-pub fn caveats(gaps: [Gap], periods: comparison.Periods, minutes_compared: Int) -> List<Text> {
+pub fn caveats(compared: Comparison, periods: Periods) -> List<Text> {
+  Comparison { gaps, silent_earlier, minutes_compared, .. } = compared
+  silent_now = Set.of(gaps.filter(gap => gap.first >= periods.from).map(gap => gap.server))
+
   var lines = List<Text>()
-  if server_names(gaps.filter(gap => gap.first >= periods.from)) is some(names) {
+  if server_names(silent_now) is some(names) {
     lines.push("Missing data from {names}. It's left out, and isn't counted as a fall.")
   }
 
-  if server_names(gaps.filter(gap => gap.first < periods.from)) is some(names) {
+  if server_names(silent_earlier.used) is some(names) {
+    lines.push("Some minutes were compared with {names} silent on both sides.")
+  }
+
+  if server_names(silent_earlier.left_out) is some(names) {
     lines.push("Earlier minutes with missing data from {names} are left out of the baseline.")
   }
 
@@ -28,8 +34,8 @@ pub fn caveats(gaps: [Gap], periods: comparison.Periods, minutes_compared: Int) 
   lines
 }
 
-fn server_names(gaps: [Gap]) -> Text? {
-  names = Set.of(gaps.map(gap => gap.server)).keys().sorted()
+fn server_names(servers: Set<Text>) -> Text? {
+  names = servers.keys().sorted()
   if names.is_empty() { return none }
 
   named = names.first_items(max_servers_named).join(", ")

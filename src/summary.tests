@@ -1,4 +1,6 @@
+import ./comparison { SilentEarlier }
 import ./minutes { Minute }
+import ./roll_calls { Gap }
 
 test "amounts are exact, and have their direction" {
   expect describe_change(Change { total: 10_000_000, volume: 10_000_001, win_rate: 0, price: -1 })
@@ -7,29 +9,40 @@ test "amounts are exact, and have their direction" {
     .starts_with("fell by 9223372036854.775808:")
 }
 
-const hour = comparison.Periods {
-  from: Minute { number: 60 },
-  minutes: 60,
-  step: :hour,
-  earlier: 1,
-}
+const hour = Periods { from: Minute { number: 60 }, minutes: 60, step: :hour, earlier: 1 }
 
 fn gap(server: Str, number: Int) -> Gap {
   Gap { server, minutes: 1, first: Minute { number }, last: Minute { number } }
 }
 
 test "caveats name the silent servers, and say how much was compared" {
-  expect caveats([], hour, 60) == []
-  expect caveats([gap("b", 60), gap("a", 59)], hour, 59) == [
+  whole = Comparison {
+    cells: [],
+    gaps: [],
+    silent_earlier: SilentEarlier {},
+    minutes_compared: 60,
+    minutes_used: [60],
+  }
+
+  patchy = Comparison {
+    ..whole,
+    gaps: [gap("b", 60), gap("a", 59), gap("b", 0)],
+    silent_earlier: SilentEarlier { used: Set.of(["b"]), left_out: Set.of(["a"]) },
+    minutes_compared: 59,
+  }
+
+  expect caveats(whole, hour) == []
+  expect caveats(patchy, hour) == [
     "Missing data from b. It's left out, and isn't counted as a fall.",
+    "Some minutes were compared with b silent on both sides.",
     "Earlier minutes with missing data from a are left out of the baseline.",
     "Only 59 of the 60 minutes could be compared.",
   ]
-  expect caveats([], hour, 0)
+  expect caveats(Comparison { ..whole, minutes_compared: 0 }, hour)
     == ["No minute has enough reports to be compared, so the change is unknown."]
 }
 
 test "a long list of servers is cut short" {
-  expect server_names(List.filled_by(14, i => gap("s{i % 7}", i)))
+  expect server_names(Set.of(List.filled_by(14, i => "s{i % 7}")))
     == "s0, s1, s2, s3, s4 and 2 more"
 }

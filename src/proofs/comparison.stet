@@ -12,9 +12,7 @@ proof fn less_spending_is_real(
 ) {
   require is_roll_call(now, state, chosen.minute), is_roll_call(earlier, state, baseline.minute)
   require chosen.servers == coverage.positions_reported(now)
-  require baseline.servers
-    == coverage.positions_reported(if now.has(:missing) { now } else { earlier })
-  require not earlier.has(:missing), every at in baseline.servers { earlier[at] is :reported }
+  require coverage.is_like_for_like(now, earlier, baseline.servers)
 
   spec fleet = state.servers.entries()
   claim fell_between(state, baseline.minute, chosen.minute, labels)
