@@ -675,6 +675,36 @@ test "an operator removes old reports, which are then missing data" {
   })
 }
 
+// Acme in the EU and zed in the US, each the same in both weeks.
+fn add_steady_server() {
+  acme = video(100, 100, 100, 100)
+  rows: List<Row> = [acme, Row { ..acme, region: "us", buyer: "zed" }]
+  _ = add_server_with("a", rows, rows)
+}
+
+// Returns the refusal, once it's sure that nothing was removed.
+fn refused_cleanup(query: Str) -> Reply {
+  answer = operator().get(why).body
+  reply = operator().delete("/reports?{query}")
+  expect reply.status() == 400
+  expect operator().get(why).body == answer
+  reply
+}
+
+test "a cleanup with a mistyped year removes nothing" {
+  with_server(() => {
+    add_steady_server()
+    _ = refused_cleanup("before=2062-12-01T00:00:00Z")
+  })
+}
+
+test "a cleanup that's meant for one server doesn't remove every server's reports" {
+  with_server(() => {
+    add_steady_server()
+    expect refused_cleanup("before={eight}&server=b").text_at("message").starts_with("server: ")
+  })
+}
+
 // A plain model of the stored reports: two servers, in the chosen minute and a week before it.
 type Host = a | b
 data Slot { host: Host, is_now: Bool }
