@@ -6,6 +6,7 @@ import server/access_test { Customer }
 import server/request_search
 import server/scenarios { Reply, TestClient, anonymous, as_user, kill, power_loss, start }
 import server/two_worlds
+import ./minutes { Minute }
 import ./traffic { Row }
 
 with scenarios
@@ -702,6 +703,33 @@ test "a cleanup that's meant for one server doesn't remove every server's report
   with_server(() => {
     add_steady_server()
     expect refused_cleanup("before={eight}&server=b").text_at("message").starts_with("server: ")
+  })
+}
+
+test "a cleanup's cutoff may be the present minute, and no later" (distance: u16) {
+  with_server(() => {
+    add_steady_server()
+    present = Minute.containing(Clock.now())
+    for minutes in [1, 1 + Int(distance)] { _ = refused_cleanup("before={present.plus(minutes)}") }
+    expect operator().delete("/reports?before={present}").int_at("reports") == 2
+  })
+}
+
+type Name = Text where 1 <= it.size <= 40
+
+// Ways to add a parameter to a query. The last has it in place of the ones that are needed.
+fn queries_with(name: Name, query: Str) -> List<Text> {
+  sent = name.percent_encode()
+  ["{query}&{sent}=b", "{sent}=b&{query}", "{query}&{sent}=", "{query}&{sent}", "{sent}={eight}"]
+}
+
+test "a cleanup with any other parameter is refused by its name" (name: Name) {
+  if name == "before" { return }
+  with_server(() => {
+    add_steady_server()
+    for query in queries_with(name, "before={eight}") {
+      expect refused_cleanup(query).text_at("message").starts_with("{name}: ")
+    }
   })
 }
 
