@@ -39,8 +39,7 @@
 - A report is refused whole if two rows have the same labels, or one has more wins than bids, bids
   without requests or spending without wins. Labels are compared exactly, case included.
 - A label may have any character from the space up, even DEL and the controls from U+0080 to U+009F.
-- Only an operator removes a report, and only all of it. It then counts as missing data. A cutoff in the
-  future removes every report.
+- Only an operator removes a report, and only all of it. It then counts as missing data.
 - A period can't be longer than its step, begin before 1970 or end in the future.
 - The baseline's spending is rounded to a micro for each combination of four labels. Its counts are
   rounded only as they're shown, so those may not add up exactly.

@@ -52,7 +52,7 @@ micros, which are millionths of one currency's unit, except in the summary. An e
 | `GET /servers`, `GET /keys`, `DELETE /keys/:id` | operator | Lists them, or revokes a key |
 | `POST /reports` | server | Saves `{minute, rows}`, once the minute has ended. Send no rows for a minute with no traffic. A repeat gets 200, and different totals get 409 |
 | `PUT /reports` | server | The same, but replaces what was reported |
-| `DELETE /reports?before=` | operator | Removes old reports, which nothing else does. It stops after ten minutes, and a repeat carries on |
+| `DELETE /reports?before=` | operator | Removes old reports, which nothing else does. A cutoff later than the present, or any other parameter, gets 400. It stops after ten minutes, and a repeat carries on |
 | `GET /explanation` | operator, engineer, buyer | Explains a period. A buyer gets only their own traffic |
 | `GET /healthz` | anyone | Says that it's up |
 
@@ -157,5 +157,6 @@ Checked on every change, but not proved: only an operator changes servers and ke
 only a server itself writes its reports, and a server's time in service covers all that it has sent.
 
 Only tested: reports survive crashes and count once however often they're sent, revoked keys stop
-working, and a cleanup removes just the old reports, in small batches. slow/cleanup.py tries that on 28
-million rows. It takes a few minutes, so `stet test --scripts` doesn't run it.
+working, a refused cleanup removes nothing, and any other removes just the old reports, in small batches.
+slow/cleanup.py tries that on 28 million rows. It takes a few minutes, so `stet test --scripts` doesn't
+run it.

@@ -1,8 +1,10 @@
 // The route by which an operator removes old reports, which would otherwise fill the disk.
+import error
 import json { Json }
-import server/http { Staff }
+import server/http { Later, Request, Staff }
 import server/verbs { Verbs }
 import ./minutes { Minute }
+import ./queries
 import ./state { database, State }
 
 const time_limit = 10m
@@ -22,7 +24,10 @@ data Removed is Json { reports: Int }
 
 // This makes many small changes, so that new reports don't wait for it. If it's cut short, the same
 // request finishes the job.
-fn remove_old(caller: Staff<Text>, cutoff: Cutoff) -> Removed {
+fn remove_old(caller: Staff<Text>, request: Request, query: Later<Cutoff>) -> Removed {
+  cutoff = queries.read_strictly(request, query)
+  error.check(cutoff.before.start() <= Clock.now(), "before can't be in the future")
+
   var reports = 0
   loop {
     removed = database.change(caller, (state, _) => remove_oldest(edit state, cutoff.before))
