@@ -733,6 +733,36 @@ test "a cleanup with any other parameter is refused by its name" (name: Name) {
   })
 }
 
+const no_traffic = "No compared traffic matches this question."
+
+test "a mistyped label matches no traffic, and nor does another buyer's" {
+  with_server(() => {
+    add_steady_server()
+    expect operator()
+      .get("{why}&periods=1&region=eu")
+      .text_at("summary.0")
+      .contains("didn't change")
+
+    answer = operator().get("{why}&periods=1&region=EU")
+    expect answer.status() == 200 and summary_of(answer) == [no_traffic]
+    expect answer.json_at("explanation") == "null"
+    expect answer.int_at("coverage.minutes_compared") == 1
+
+    acme = holder_of(issue_key("buyer", "acme"))
+    for region in ["us", "mars"] {
+      expect acme.get("{why}&periods=1&region={region}").body == answer.body
+    }
+  })
+}
+
+test "a question with a mistyped parameter is refused" {
+  with_server(() => {
+    add_steady_server()
+    reply = operator().get("{why}&periods=1&regoin=eu")
+    expect reply.status() == 400 and reply.text_at("message") == "regoin: isn't a known parameter"
+  })
+}
+
 // A plain model of the stored reports: two servers, in the chosen minute and a week before it.
 type Host = a | b
 data Slot { host: Host, is_now: Bool }
