@@ -1,5 +1,6 @@
 // These tests run the real server on a simulated network, disk and clock, which starts just after
 // 2027-03-01T09:00:00Z.
+import arrays
 import json
 import tasks
 import server/access_test { Customer }
@@ -760,6 +761,74 @@ test "a question with a mistyped parameter is refused" {
     add_steady_server()
     reply = operator().get("{why}&periods=1&regoin=eu")
     expect reply.status() == 400 and reply.text_at("message") == "regoin: isn't a known parameter"
+  })
+}
+
+test "a question with any unknown parameter is refused by its name" (name: Name) {
+  if name is "from" | "until" | "step" | "periods" | "region" | "device" | "format" | "buyer" {
+    return
+  }
+
+  with_server(() => {
+    for query in queries_with(name, why.trim_prefix("/explanation?")) {
+      reply = operator().get("/explanation?{query}")
+      expect reply.status() == 400 and reply.text_at("message").starts_with("{name}: ")
+    }
+  })
+}
+
+test "a known parameter still narrows the traffic if its name is escaped" {
+  with_server(() => {
+    _ = add_server_with("a", usual, troubled)
+    expect change_seen_by(engineer(), "&%62uyer=bolt&") == -100_000
+  })
+}
+
+type Presence = absent | all_zeros | busy
+
+test "a question is explained just when a compared row matches it, on either side" {
+  with_server(() => {
+    (earlier, now) = (each(Presence.all), each(Presence.all))
+    rare = Row { ..row("rare", "rare"), device: "rare", format: "rare" }
+    [then_rows, now_rows] = arrays.map([earlier, now], presence => match presence {
+      :absent => usual
+      :all_zeros => usual + [Row { ..rare, requests: 0, bids: 0, wins: 0, spend_micros: 0 }]
+      :busy => usual + [rare]
+    })
+
+    _ = add_server_with("a", then_rows, now_rows)
+    _ = add_server_with("silent", [rare], none)  // Its row matches, but isn't compared.
+    whole = operator().get(why)
+    for label in ["region", "device", "format", "buyer"] {
+      answer = operator().get("{why}&{label}=rare")
+      for field in ["missing_data", "coverage"] {
+        expect answer.json_at(field) == whole.json_at(field)
+      }
+
+      if earlier is :absent and now is :absent {
+        expect answer.json_at("explanation") == "null"
+        expect summary_of(answer) == [
+          "Missing data from silent. It's left out, and isn't counted as a fall.",
+          "Earlier minutes with missing data from a, silent are left out of the baseline.",
+          no_traffic,
+        ]
+      } else {
+        expect answer.json_at("explanation") != "null" and not answer.contains(no_traffic)
+      }
+    }
+  })
+}
+
+test "a buyer with no traffic gets the same answer, whether or not anyone else has some" {
+  with_server(() => {
+    server = add_server_with("a", [], [])
+    idle = engineer().get(why)
+    expect summary_of(idle).last() == no_traffic
+
+    core = holder_of(issue_key("buyer", "core"))
+    expect core.get(why).body == idle.body
+    expect server.put("/reports", report(each(week_ago, eight), usual)).status() == 200
+    expect core.get(why).body == idle.body
   })
 }
 
