@@ -1,8 +1,7 @@
 # Notes
 
 ## Open questions
-- **Should a label that matches nothing be an error?** `region=EU` for `eu` gets "didn't change", with
-  zeros, and a misspelled parameter is ignored.
+None.
 
 ## Rules that must always hold
 1. The named segments and the remainder add up exactly to the total change, in spending and in each of
@@ -40,6 +39,10 @@
   without requests or spending without wins. Labels are compared exactly, case included.
 - A label may have any character from the space up, even DEL and the controls from U+0080 to U+009F.
 - Only an operator removes a report, and only all of it. It then counts as missing data.
+- A row of zeros is traffic, so a question that matches one is explained. An empty label, as in `region=`,
+  narrows nothing.
+- An unknown query parameter is refused before any other fault in the query, and only the first is named.
+  Routes that take no query ignore one.
 - A period can't be longer than its step, begin before 1970 or end in the future.
 - The baseline's spending is rounded to a micro for each combination of four labels. Its counts are
   rounded only as they're shown, so those may not add up exactly.

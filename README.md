@@ -58,12 +58,14 @@ micros, which are millionths of one currency's unit, except in the summary. An e
 
 `GET /explanation` takes `from` and `until`. The baseline is the mean of `periods` earlier ones (1 to
 8, or 4 if left out), each one `step` apart (`hour`, `day`, or by default `week`). `region`, `device`,
-`format` and `buyer` narrow the traffic. It answers with:
+`format` and `buyer` narrow the traffic. Any other parameter gets 400. It answers with:
 
 - `summary`: the rest of the answer, in a few sentences.
 - `explanation`: the `total`, the `segments` and the `remainder`, or null if nothing could be compared.
   Each has `baseline` and `current` totals, and `change_micros`, with its `total`, `volume`, `win_rate`
   and `price`. A segment has its `labels`, and is `excluding` any earlier ones that it overlaps.
+  It's also null if minutes were compared, but neither side has a row that the caller may see and the
+  question matches. The summary then ends "No compared traffic matches this question."
 - `missing_data`: for each `server` and period with gaps, how many `minutes`, and the `first` and `last`.
 - `coverage`: how many minutes were compared, and how many each earlier period gave to the baseline.
 
@@ -99,7 +101,7 @@ summary then says that earlier minutes were left out.
 
 The proofs are about calls that finish, and take the store's word for reading and writing rows. They
 stop short of HTTP: signing in, handing each step's result to the next, the JSON and the summary are
-only tested. So is that a valid report or question is accepted.
+only tested. So is which reports and questions are accepted, and when no traffic is said to match.
 
 **The explanation.** Proved, for any traffic that has been added up for comparison:
 
@@ -144,7 +146,7 @@ minutes are used when there's no complete match.
   a report's rows that have their label, and no others. So only their labels are in what's explained.
 
 That a buyer's whole answer, or refusal, is the same whatever other buyers do is only tested. How long
-it takes does depend on them (NOTES.md).
+it takes does depend on them.
 
 **Stored reports.** Proved for every route, and also checked on every change:
 

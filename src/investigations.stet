@@ -1,12 +1,13 @@
 // The route by which an engineer or a buyer asks why revenue changed.
 import error
 import json { Json }
-import server/http { Request, SignedIn }
+import server/http { Later, Request, SignedIn }
 import server/verbs { Verbs }
 import ./access
 import ./comparison { EarlierCount, Periods, Step }
 import ./explanation { Explanation }
 import ./minutes { Minute }
+import ./queries
 import ./roll_calls { Gap }
 import ./segments { Segment }
 import ./state { database }
@@ -34,7 +35,7 @@ data Question is http.Query {
 data EarlierPeriod { from: Minute, minutes_used: Int }
 data Coverage { minutes: Int, minutes_compared: Int, earlier_periods: List<EarlierPeriod> }
 
-// There's no explanation if no minute could be compared, since zeros would say that all is well.
+// There's no explanation if no traffic was compared, since zeros would say that all is well.
 data Answer {
   summary: List<Text>,
   explanation: Explanation?,
@@ -44,7 +45,8 @@ data Answer {
 
 Answer is Json { writes_null = true }
 
-fn investigate(caller: SignedIn<Text>, request: Request, question: Question) -> Answer {
+fn investigate(caller: SignedIn<Text>, request: Request, query: Later<Question>) -> Answer {
+  question = queries.read_strictly(request, query)
   periods = periods_of(question, Clock.now())
   Question { region, device, format, buyer, .. } = question
   wanted = Segment { region, device, format }
@@ -53,15 +55,14 @@ fn investigate(caller: SignedIn<Text>, request: Request, question: Question) -> 
     viewer = access.viewer_for(state, caller, buyer)
     compared = comparison.compare(state, periods, Scope { viewer, wanted })
 
-    explained = if compared.minutes_compared > 0 {
-      some(explanation.explain(compared.cells))
-    } else {
+    explained = if compared.cells.is_empty() {
       none
+    } else {
+      some(explanation.explain(compared.cells))
     }
 
-    caveats = summary.caveats(compared, periods)
     Answer {
-      summary: caveats + (explained.map(summary.describe) else []),
+      summary: summary.caveats(compared, periods) + summary.conclusion(compared, explained),
       explanation: explained,
       missing_data: compared.gaps,
       coverage: coverage_of(periods, compared),

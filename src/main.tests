@@ -312,14 +312,21 @@ fn change_seen_by(client: TestClient, query: Str = "") -> Int {
   client.get("{why}{query}").int_at("explanation.total.change_micros.total")
 }
 
+const no_traffic = "No compared traffic matches this question."
+
+fn sees_no_traffic(client: TestClient, query: Str = "") -> Bool {
+  answer = client.get("{why}{query}")
+  answer.json_at("explanation") == "null" and summary_of(answer).last() == no_traffic
+}
+
 test "an investigation can be narrowed by any label" {
   with_server(() => {
     _ = add_server_with("a", usual, troubled)
     client = if each(true, false) { engineer() } else { operator() }
     expect change_seen_by(client, "&region=eu&device=phone&format=video") == -300_000
     expect change_seen_by(client, "&buyer=bolt") == -100_000
-    expect change_seen_by(client, "&device=tv") == 0
-    expect change_seen_by(client, "&format=banner") == 0
+    expect sees_no_traffic(client, "&device=tv")
+    expect sees_no_traffic(client, "&format=banner")
   })
 }
 
@@ -498,7 +505,7 @@ test "a buyer investigates only their own traffic, and a server none" {
     expect change_seen_by(bolt, each("", "&buyer=bolt", "&buyer=")) == -100_000
     expect bolt.get("{why}&buyer=acme").status() == 403
     expect bolt.get("{why}&buyer=nobody").status() == 403
-    expect change_seen_by(holder_of(issue_key("buyer", "acm"))) == 0
+    expect sees_no_traffic(holder_of(issue_key("buyer", "acm")))
     expect server.get(why).status() == 403
     expect anonymous().get(why).status() == 401
 
@@ -734,8 +741,6 @@ test "a cleanup with any other parameter is refused by its name" (name: Name) {
   })
 }
 
-const no_traffic = "No compared traffic matches this question."
-
 test "a mistyped label matches no traffic, and nor does another buyer's" {
   with_server(() => {
     add_steady_server()
@@ -846,7 +851,7 @@ fn Spends.body(self, slot: Slot) -> Text {
   report(if slot.is_now { eight } else { week_ago }, rows)
 }
 
-fn expect_answer(client: TestClient, model: Map<Slot, Spends>, visible: fn(Spends) -> Int) {
+fn expect_answer(client: TestClient, model: Map<Slot, Spends>, visible: fn(Spends) -> List<u8?>) {
   answer = client.get("{why}&periods=1")
   expect answer.int_at("missing_data.size") == 4 - model.size
 
@@ -856,9 +861,18 @@ fn expect_answer(client: TestClient, model: Map<Slot, Spends>, visible: fn(Spend
     return
   }
 
-  for (side, is_now) in [("baseline", false), ("current", true)] {
+  sides = [false, true].map(is_now => {
+    hosts.flat_map(host => visible(model[Slot { host, is_now }])).filter_map(spend => spend)
+  })
+
+  if sides.all(spends => spends.is_empty()) {
+    expect sees_no_traffic(client, "&periods=1")
+    return
+  }
+
+  for at, side in ["baseline", "current"] {
     expect answer.int_at("explanation.total.{side}.spend_micros")
-      == hosts.sum(host => visible(model[Slot { host, is_now }]))
+      == sides[at].sum(spend => Int(spend))
   }
 }
 
@@ -909,8 +923,8 @@ test "after any reports, corrections, removals and crashes, each saved report co
         }
       }
 
-      expect_answer(erin, model, spends => Int(spends.acme else 0) + (spends.bolt else 0))
-      expect_answer(bolt, model, spends => spends.bolt else 0)
+      expect_answer(erin, model, spends => [spends.acme, spends.bolt])
+      expect_answer(bolt, model, spends => [spends.bolt])
     }
   })
 }

@@ -46,7 +46,13 @@ fn server_names(servers: Set<Text>) -> Text? {
   }
 }
 
-pub fn describe(explained: Explanation) -> List<Text> {
+// What follows the caveats. If no minute was compared, they've said all that there is to say.
+pub fn conclusion(compared: Comparison, explained: Explanation?) -> List<Text> {
+  if compared.minutes_compared == 0 { return [] }
+  explained.map(describe) else ["No compared traffic matches this question."]
+}
+
+fn describe(explained: Explanation) -> List<Text> {
   var lines: List<Text> = ["Compared spending {describe_change(explained.total.change_micros)}."]
   for finding in explained.segments {
     lines.push("{describe_traffic(finding)} {describe_change(finding.change())}.")
