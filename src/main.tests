@@ -837,6 +837,22 @@ test "a buyer with no traffic gets the same answer, whether or not anyone else h
   })
 }
 
+test "a region with a control character above U+007E is refused, and its minute stays missing" {
+  with_server(() => {
+    server = add_server("a")
+    for region in ["e\u{7f}", "e\u{80}", "e\u{9f}"] {
+      expect server.post("/reports", report(eight, [row(region, "acme")])).status() == 400
+    }
+
+    for at, region in ["e~", "e\u{a0}", "eé"] {
+      minute = "2027-03-01T07:0{at}:00Z"
+      expect server.post("/reports", report(minute, [row(region, "acme")])).status() == 201
+    }
+
+    expect engineer().get(why).text_at("missing_data.0.first") == eight
+  })
+}
+
 // A plain model of the stored reports: two servers, in the chosen minute and a week before it.
 type Host = a | b
 data Slot { host: Host, is_now: Bool }
