@@ -853,6 +853,28 @@ test "a region with a control character above U+007E is refused, and its minute 
   })
 }
 
+test "in any label of a report or a correction, just the control characters are refused, all alike" {
+  with_server(() => {
+    server = add_server("a")
+    (method, label) = (each("POST", "PUT"), each("us", "tv", "banner", "bolt"))
+    rows: List<Row> = [row("eu", "acme"), Row { ..cheap_banners, region: "us", buyer: "bolt" }]
+    newline = server.call(method, "/reports", report(eight, rows).replace(label, `e\nu`))
+
+    // Many of those after U+009F have a byte from 0x80 to 0x9F in their UTF-8.
+    for code in 0..0x120 {
+      character = Char.of(u32(code)) else panic("it's below the surrogates")
+      minute = Minute.containing(Clock.now() - 24h).plus(code)
+      body = report("{minute}", rows).replace(json.quote(label), json.quote("e{character}u"))
+      reply = server.call(method, "/reports", body)
+      if code is 0..=0x1f | 0x7f..=0x9f {
+        expect reply.status() == 400 and reply.body == newline.body
+      } else {
+        expect reply.status() == 201
+      }
+    }
+  })
+}
+
 // A plain model of the stored reports: two servers, in the chosen minute and a week before it.
 type Host = a | b
 data Slot { host: Host, is_now: Bool }
