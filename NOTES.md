@@ -37,7 +37,8 @@ None.
 - A report may come 10 seconds before its minute ends, to allow for clocks, and any time later.
 - A report is refused whole if two rows have the same labels, or one has more wins than bids, bids
   without requests or spending without wins. Labels are compared exactly, case included.
-- A label may have any character from the space up, even DEL and the controls from U+0080 to U+009F.
+- A report that's sent with a control character in a label (up to U+001F, or U+007F to U+009F) is refused,
+  even as a repeat. Stored reports with the second kind still count, so a question or a key may have them.
 - Only an operator removes a report, and only all of it. It then counts as missing data.
 - A row of zeros is traffic, so a question that matches one is explained. An empty label, as in `region=`,
   narrows nothing.

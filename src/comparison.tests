@@ -295,3 +295,18 @@ test "while each buyer's price holds, any figure's price is only rounding" (
     expect F64(2 * figures.change_micros.price.abs()) <= half_micros
   }
 }
+
+test "a stored report still counts with a label that would now be refused" {
+  label = each("e\u{7f}", "e\u{80}", "e\u{9f}")
+  usual = World {}.row(Slot { host: :a, hour: 0, offset: 0 }, :acme) else panic("nobody is idle")
+  var state = State {}
+  state.servers.put("a", Server { from: Minute { number: 0 }, until: none })
+  put_report(edit state, Minute { number: 0 }, "a", [
+    Row { ..usual, region: label, device: label, format: label, buyer: label },
+  ])
+  put_report(edit state, Minute { number: 60 }, "a", [])
+
+  periods = Periods { from: Minute { number: 60 }, minutes: 1, step: :hour, earlier: 1 }
+  cells = compare(state, periods, all_traffic_of(label)).cells
+  expect cells.map(cell => cell.traffic.change()) == [-100]
+}

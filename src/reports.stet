@@ -45,6 +45,7 @@ fn receive(
   may_replace: Bool,
 ) -> Response {
   minute = report.minute
+  check_labels(report.rows)
   error.check(
     not repeats_labels(report.rows),
     "Two rows have the same labels.",
@@ -72,6 +73,24 @@ fn receive(
       rows: report.rows.size,
     })
   })
+}
+
+// Refuses the control characters that a Label admits, in the words that it has for the others.
+fn check_labels(rows: [Row]) {
+  for at, row in rows {
+    labels: [(Str, Str); 4] = [
+      ("region", row.region),
+      ("device", row.device),
+      ("format", row.format),
+      ("buyer", row.buyer),
+    ]
+    for (name, label) in labels {
+      if label.has_controls() {
+        refusal = error.bad_request("must be 1 to 64 bytes, with no control characters")
+        fail error.with_field(refusal, "rows[{at}].{name}")
+      }
+    }
+  }
 }
 
 fn repeats_labels(rows: [Row]) -> Bool { Set.of(rows.map(row => row.labels())).size < rows.size }

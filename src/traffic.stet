@@ -1,6 +1,8 @@
 // What auction servers count, and the labels that they count it under.
 import json { Json }
 
+// This admits U+007F to U+009F, since stored reports may have them, and have to open and be asked
+// about. reports.stet refuses them in a report that's sent.
 pub type Label = Text
   where 1 <= it.size <= 64 and it.bytes.all(c => c >= ' '),
     "must be 1 to 64 bytes, with no control characters"
