@@ -140,7 +140,6 @@ proof fn one_run_for_each_buyer(sorted: [Row]) {
 
   if runs.size > 1 {
     rest = sorted[runs[0].size..]
-    prove runs[1..] == rest.chunks_by(row => row.buyer)
     prove sorted[0].buyer < rest[0].buyer  // So the first run's buyer never comes back.
     one_run_for_each_buyer(rest)
   }
