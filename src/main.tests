@@ -1,6 +1,5 @@
 // These tests run the real server on a simulated network, disk and clock, which starts just after
 // 2027-03-01T09:00:00Z.
-import arrays
 import json
 import tasks
 import server/access_test { Customer }
@@ -795,13 +794,13 @@ test "a question is explained just when a compared row matches it, on either sid
   with_server(() => {
     (earlier, now) = (each(Presence.all), each(Presence.all))
     rare = Row { ..row("rare", "rare"), device: "rare", format: "rare" }
-    [then_rows, now_rows] = arrays.map([earlier, now], presence => match presence {
+    rows = [earlier, now].map(presence => match presence {
       :absent => usual
       :all_zeros => usual + [Row { ..rare, requests: 0, bids: 0, wins: 0, spend_micros: 0 }]
       :busy => usual + [rare]
     })
 
-    _ = add_server_with("a", then_rows, now_rows)
+    _ = add_server_with("a", rows[0], rows[1])
     _ = add_server_with("silent", [rare], none)  // Its row matches, but isn't compared.
     whole = operator().get(why)
     for label in ["region", "device", "format", "buyer"] {
