@@ -131,7 +131,8 @@ small beside the noise of the largest traffic can be missed. `excluding` is only
   that had that traffic has been retired, and nobody is silent in either minute.
 - While a server is silent in a chosen minute, just the same servers are chosen for both sides of it. A
   missing report is never chosen for either side, so it can't count as zero.
-- If a minute has complete earlier matches, they alone are chosen for its baseline.
+- If an earlier match has the same servers in service, and they all reported, then no minute with a gap
+  is chosen beside it or in its place.
 
 These don't say how large a fall is, or that a real one is shown. The sums of requests, bids, wins and
 spending, and the counts of compared minutes, are only tested, against a slow model. So is just which

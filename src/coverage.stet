@@ -37,8 +37,8 @@ pub fn baselines(now: [Status], earlier: [List<Status>]) -> List<List<Int>?> {
   }
 
   // If there are complete matches, they alone are the baseline.
-  claim if any then in earlier { baseline_servers(now, then) is not none } {
-    every at, choice in result { choice == baseline_servers(now, earlier[at]) }
+  claim if any then in earlier { complete_baseline(now, then) is not none } {
+    every at, choice in result { choice == complete_baseline(now, earlier[at]) }
   }
 
   // However long a silence has lasted, the servers that report are still compared.
@@ -46,7 +46,7 @@ pub fn baselines(now: [Status], earlier: [List<Status>]) -> List<List<Int>?> {
     any choice in result { choice is not none }
   }
 
-  complete = earlier.map(then => baseline_servers(now, then))
+  complete = earlier.map(then => complete_baseline(now, then))
   if complete.any(choice => choice is not none) { return complete }
 
   // These are second best, since a server may have been idle through one silence and busy through
@@ -58,6 +58,8 @@ pub fn baselines(now: [Status], earlier: [List<Status>]) -> List<List<Int>?> {
 // servers are on both.
 pub spec fn is_like_for_like(now: [Status], earlier: [Status], servers: [Int]) -> Bool {
   now.size == earlier.size
+    and now.has(:reported)
+    and earlier.has(:reported)
     and servers == positions_reported(if now.has(:missing) { now } else { earlier })
     and every server in servers { earlier.get(server) == :reported }
     and every server, status in earlier {
@@ -76,7 +78,7 @@ fn is_partial_match(now: [Status], earlier: [Status]) -> Bool {
 
 // Returns the servers whose earlier reports may be set against the reports that we have now, or
 // none if the earlier minute isn't a complete match.
-pub fn baseline_servers(now: [Status], earlier: [Status]) -> List<Int>? {
+fn complete_baseline(now: [Status], earlier: [Status]) -> List<Int>? {
   require now.size == earlier.size
 
   // A silent server's usual traffic is never in the baseline, where it would look like a fall.
@@ -100,6 +102,13 @@ pub fn baseline_servers(now: [Status], earlier: [Status]) -> List<Int>? {
       and earlier.has(:reported)
       and not (now.has(:missing) or earlier.has(:missing)) {
     result == reporters(earlier)
+  }
+
+  // A silence now doesn't rule out a complete minute that had the same servers.
+  claim if now.has(:reported) and every server, status in now {
+    earlier[server] == if status is :out_of_service { status } else { Status.reported }
+  } {
+    result is not none
   }
 
   // The other servers may have carried a silent one's load back then, and would now seem to have

@@ -1,14 +1,14 @@
 test "a silent server is left out of the baseline too" {
-  expect baseline_servers([:reported, :missing, :reported], [:reported, :reported, :reported])
+  expect complete_baseline([:reported, :missing, :reported], [:reported, :reported, :reported])
     == [0, 2]
 }
 
 test "a server is compared with the one that it replaced" {
-  expect baseline_servers([:out_of_service, :reported], [:reported, :out_of_service]) == [0]
+  expect complete_baseline([:out_of_service, :reported], [:reported, :out_of_service]) == [0]
 }
 
 test "a replacement that's silent doesn't make the old server's traffic look lost" {
-  expect baseline_servers(
+  expect complete_baseline(
     [:reported, :out_of_service, :missing],
     [:reported, :reported, :out_of_service],
   ) is none
@@ -16,8 +16,8 @@ test "a replacement that's silent doesn't make the old server's traffic look los
 
 test "nothing is compared with a minute that nobody reported" {
   nobody = each(Status.missing, Status.out_of_service)
-  expect baseline_servers([nobody], [:reported]) is none
-  expect baseline_servers([:reported], [nobody]) is none
+  expect complete_baseline([nobody], [:reported]) is none
+  expect complete_baseline([:reported], [nobody]) is none
 }
 
 // What each working server carries, when a steady demand is shared evenly.
@@ -28,7 +28,7 @@ fn load(roll_call: [Status], silent_ones_work: Bool) -> Int {
 test "steady demand that's shared evenly never looks like a fall, whatever three servers do" {
   now = [each(Status.all), each(Status.all), each(Status.all)]
   earlier = [each(Status.all), each(Status.all), each(Status.all)]
-  servers = baseline_servers(now, earlier) else return
+  servers = complete_baseline(now, earlier) else return
 
   (work_now, worked_earlier) = (each(true, false), each(true, false))
   change = reporters(now).size * load(now, work_now) - servers.size * load(earlier, worked_earlier)
