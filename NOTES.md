@@ -10,8 +10,11 @@ None.
 3. A segment's volume, win rate and price add up exactly to its change. If no combination's price changed,
    no figure blames price, beyond rounding.
 4. A server that hasn't reported is named as missing data, and never shown as a fall in demand. Load
-   that moves to it from the others does show as their fall (README.md has that limit).
-5. A buyer's answer is the same whatever other buyers' traffic is. How long it takes isn't hidden.
+   that moves to it from the others does show as their fall (README.md has that limit). While it's
+   silent in a chosen minute, just the same servers are on both sides, and a missing report never counts
+   as zero on either.
+5. A buyer learns nothing about another buyer's traffic: their answer, even "no traffic matches", is the
+   same whatever that is. How long it takes isn't hidden.
 6. A report that was accepted isn't lost, and counts once however often it's sent.
 7. An explanation is short: at most five segments, of one to three labels each.
 

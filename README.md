@@ -61,11 +61,11 @@ micros, which are millionths of one currency's unit, except in the summary. An e
 `format` and `buyer` narrow the traffic. Any other parameter gets 400. It answers with:
 
 - `summary`: the rest of the answer, in a few sentences.
-- `explanation`: the `total`, the `segments` and the `remainder`, or null if nothing could be compared.
-  Each has `baseline` and `current` totals, and `change_micros`, with its `total`, `volume`, `win_rate`
-  and `price`. A segment has its `labels`, and is `excluding` any earlier ones that it overlaps.
-  It's also null if minutes were compared, but neither side has a row that the caller may see and the
-  question matches. The summary then ends "No compared traffic matches this question."
+- `explanation`: the `total`, the `segments` and the `remainder`. Each has `baseline` and `current` totals,
+  and `change_micros`, with its `total`, `volume`, `win_rate` and `price`. A segment has its `labels`, and
+  is `excluding` any earlier ones that it overlaps. The explanation is null if no minute could be compared.
+  It's also null if neither side has a row that the caller may see and the question matches, and the
+  summary then ends "No compared traffic matches this question."
 - `missing_data`: for each `server` and period with gaps, how many `minutes`, and the `first` and `last`.
 - `coverage`: how many minutes were compared, and how many each earlier period gave to the baseline.
 
