@@ -13,10 +13,14 @@ None.
    that moves to it from the others does show as their fall (README.md has that limit). While it's
    silent in a chosen minute, just the same servers are on both sides, and a missing report never counts
    as zero on either.
-5. A buyer learns nothing about another buyer's traffic: their answer, even "no traffic matches", is the
-   same whatever that is. How long it takes isn't hidden.
+5. A buyer learns nothing about another buyer's traffic: their answer, with its timing and timeline, and
+   even "no traffic matches", is the same whatever that is. How long it takes isn't hidden.
 6. A report that was accepted isn't lost, and counts once however often it's sent.
 7. An explanation is short: at most five segments, of one to three labels each.
+8. The timeline adds up exactly both ways, in baseline and in current spending: each part's intervals to
+   its figure in the explanation, and each interval's segments and remainder to its total.
+9. A missing report never counts as zero spending in a spell or an interval. A spell's first and last
+   minutes are always judged and unusual.
 
 ## Other rules
 - Matching periods are the same minutes of earlier weeks, days or hours, in UTC. Holidays and daylight
@@ -57,9 +61,16 @@ None.
 - The search is greedy, and names rises as well as falls. To be found, a segment needs 2% of all rises and
   falls, 10% of each earlier segment's change, and a fifth of its change beyond what the rest of the
   traffic did. For that, each change is taken as a share of the baseline and current spending together.
-  There's no test of significance, so a quiet period may name five segments that are just noise.
+  Timing has no say in the search, so a quiet period may name five segments that are just noise. They're
+  marked as having no unusual spell.
 - Segments are listed as they're found, sharpest first. One with 10% of all rises and falls is a main
   cause. If more than five are found, the last that aren't main causes are dropped, and then the smallest.
   Their traffic passes to a later segment that overlaps them, or else to the remainder. A segment that's
   then under the 2% is dropped too.
+- A minute with one or two matches counts in the figures and the timeline. But it isn't judged, so it adds
+  nothing to the change of a spell that runs across it.
+- An interval's missing reports include those of minutes that couldn't be compared, and are the same for
+  every caller and filter.
+- An empty `interval=` gets 400, unlike an empty label. Too many intervals get 400 even if there would be
+  no explanation.
 - An answer with a figure that doesn't fit in 64 bits is refused with 422.
