@@ -1,0 +1,74 @@
+// Says whether one part's spending was unusual, and when.
+import ./minutes { Minute }
+import ./totals { count_scale }
+
+const min_matches = 3
+const min_spell_minutes = 3
+
+// An unusual minute is further from the mean than this many times the range of its matches, and
+// than this much of the mean.
+const ranges_allowed = 2
+const percent_allowed = 5
+
+// What a part spent in a compared minute, and in each of its matches, in micros.
+pub data Sample { minute: Minute, current: i128, matches: List<i128> }
+
+pub type Direction = low | high
+
+pub data Spell {
+  direction: Direction,
+  from: Minute,
+  until: Minute,
+  minutes: Int,
+  start_seen: Bool,
+  end_seen: Bool,
+}
+
+pub data Timing { minutes_judged: Int, minutes_unusual: Int, spells: Int, main: Spell? }
+
+// `change` is in 840ths of a micro, so that it's exact. A usual minute has no direction.
+data Judged { minute: Minute, change: i128, direction: Direction? }
+
+// The samples are in order. Returns none if too few can be judged for there to be a spell.
+pub fn timing_of(samples: [Sample]) -> Timing? {
+  judged = samples.filter(sample => sample.matches.size >= min_matches).map(judge)
+  if judged.size < min_spell_minutes { return none }
+
+  spells = judged.chunks_by(each => each.direction).filter(is_spell)
+  largest = spells.max_by(run => run.sum(each => each.change).abs())  // The first wins a tie.
+  Timing {
+    minutes_judged: judged.size,
+    minutes_unusual: judged.count(each => each.direction is not none),
+    spells: spells.size,
+    main: largest.map(run => spell_of(run, judged)),
+  }
+}
+
+fn judge(sample: Sample) -> Judged {
+  Sample { minute, current, matches } = sample
+  highest = matches.max() else panic("a judged minute has matches")
+  lowest = matches.min() else panic("a judged minute has matches")
+  mean = matches.sum() * (count_scale / matches.size)
+  change = current * count_scale - mean
+
+  is_unusual = change.abs() > ranges_allowed * (highest - lowest) * count_scale
+    and 100 * change.abs() > percent_allowed * mean
+  direction: Direction = if change < 0 { :low } else { :high }
+  Judged { minute, change, direction: if is_unusual { direction } else { none } }
+}
+
+fn is_spell(run: [Judged]) -> Bool {
+  run.size >= min_spell_minutes and run[0].direction is not none
+}
+
+fn spell_of(run: [Judged], judged: [Judged]) -> Spell {
+  (from, until) = (run[0].minute, run[run.size - 1].minute.plus(1))
+  Spell {
+    direction: run[0].direction else panic("a spell's minutes are unusual"),
+    from,
+    until,
+    minutes: run.size,
+    start_seen: judged.any(each => each.minute.number == from.number - 1),
+    end_seen: judged.any(each => each.minute == until),
+  }
+}
