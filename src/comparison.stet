@@ -6,7 +6,7 @@ import ./minutes { Minute }
 import ./roll_calls { are_complete, are_real, call_roll, Gap, Gaps, is_roll_call, status_of }
 import ./segments
 import ./state { Server, State }
-import ./tallies { Reports, Scope, Tally }
+import ./tallies { Pairing, Reports, Scope, Tally }
 import ./totals { Cell, count_scale }
 import ./traffic { Labels }
 
@@ -44,6 +44,7 @@ fn SilentEarlier.add(edit self, fleet: [(Text, Server)], roll_call: [Status], is
 // `minutes_used` says how many minutes each earlier period gave to the baseline.
 pub data Comparison {
   cells: List<Cell>,
+  pairings: List<Pairing>,  // one for each minute of the chosen period
   gaps: List<Gap>,
   silent_earlier: SilentEarlier,
   minutes_compared: Int,
@@ -76,6 +77,7 @@ pub fn compare(state: State, periods: Periods, scope: Scope) -> Comparison {
   fleet = state.servers.all().to_list()
   var gaps = Gaps(), silent_earlier = SilentEarlier {}, tally = Tally()
   var minutes_compared = 0, minutes_used = List.filled(periods.earlier, 0)
+  var pairings = List<Pairing>()
 
   for offset in 0..periods.minutes {
     invariant are_real(gaps, state, offset)
@@ -128,6 +130,7 @@ pub fn compare(state: State, periods: Periods, scope: Scope) -> Comparison {
       minutes_used[period] += 1
     }
 
+    pairings.push(Pairing { chosen, matches })
     if matches.is_empty() { continue }
     minutes_compared += 1
 
@@ -136,6 +139,7 @@ pub fn compare(state: State, periods: Periods, scope: Scope) -> Comparison {
 
   Comparison {
     cells: tallies.cells_of(tally),
+    pairings,
     gaps: gaps.values().sorted_by(gap => (-gap.first.number, gap.server[..])),
     silent_earlier,
     minutes_compared,

@@ -2,7 +2,9 @@ import server/private_rows { Private }
 import ./access
 import ./explanation { Explanation }
 import ./segments { Segment }
+import ./series
 import ./state { Receipt, Server }
+import ./timing { Sample }
 import ./totals { Compared, Totals }
 import ./traffic { Row }
 
@@ -52,7 +54,7 @@ fn slots(hour: Hour, offset: Offset) -> List<Slot> {
   Host.all.map(host => Slot { host, hour, offset })
 }
 
-fn World.compare(self, asker: Buyer? = none) -> Comparison {
+fn World.stored(self) -> State {
   var state = State {}
   for host in Host.all {
     (first, last) = if host is :c { @service_of_c } else { (0, 3) }
@@ -70,8 +72,12 @@ fn World.compare(self, asker: Buyer? = none) -> Comparison {
     }
   }
 
+  state
+}
+
+fn World.compare(self, asker: Buyer? = none) -> Comparison {
   periods = Periods { from: Minute { number: 180 }, minutes: 2, step: :hour, earlier: 3 }
-  compare(state, periods, all_traffic_of(asker?.name))
+  compare(@stored(), periods, all_traffic_of(asker?.name))
 }
 
 fn all_traffic_of(buyer: Text?) -> Scope {
@@ -149,8 +155,39 @@ fn World.expected_traffic(self, buyer: Buyer) -> Compared {
   Compared { baseline: sides[0], current: sides[1] }
 }
 
+// The same model, a minute at a time.
+fn World.expected_samples(self, buyers: [Buyer]) -> List<Sample> {
+  [0, 1].filter_map(offset => {
+    hours = [2, 1, 0].filter(hour => @is_in_baseline(hour, offset))
+    if hours.is_empty() { return none }
+
+    by_hour = List.filled_by(4, hour => {
+      counted =
+        slots(hour, offset).filter(slot => @owes(slot) and not @silent_hosts(offset).has(slot.host))
+      rows = counted.flat_map(slot => buyers.filter_map(buyer => @row(slot, buyer)))
+      rows.sum(row => i128(row.spend_micros))
+    })
+
+    Sample {
+      minute: Minute { number: 180 + offset },
+      current: by_hour[3],
+      matches: hours.map(hour => by_hour[hour]),
+    }
+  })
+}
+
+fn expect_samples(world: World, comparison: Comparison) {
+  named = [Segment { buyer: "bolt" }, Segment { region: "eu" }]
+  points = series.follow(world.stored(), all_traffic_of(none), comparison, named)
+  expect series.samples(points, :total) == world.expected_samples(Buyer.all)
+  expect series.samples(points, :segment(0)) == world.expected_samples([:bolt])
+  expect series.samples(points, :segment(1)) == world.expected_samples([:acme])
+  expect series.samples(points, :remainder) == world.expected_samples([])
+}
+
 fn expect_agreement(world: World) {
   comparison = world.compare()
+  expect_samples(world, comparison)
   for buyer in Buyer.all {
     expect comparison.traffic_of(buyer) == world.expected_traffic(buyer)
 

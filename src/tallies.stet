@@ -38,6 +38,9 @@ pub spec fn Reports.spends_no_less_than(
   }
 }
 
+// The reports that a chosen minute is compared on. It's left out if it has no matches.
+pub data Pairing { chosen: Reports, matches: List<Reports> }
+
 pub type Tally = Map<Labels, Compared>  // Here spending is in 840ths too.
 type Side = baseline | current
 
