@@ -4,11 +4,21 @@ import format
 import json { Json }
 import ./search
 import ./segments { Segment }
+import ./series { Point }
+import ./timing { Timing, timing_of }
 import ./totals { Cell, count_scale, is_rounded, Sum, Totals }
 
 pub data ShownTotals { requests: Int, bids: Int, wins: Int, spend_micros: Int }
 pub data Change { total: Int, volume: Int, win_rate: Int, price: Int }
-pub data Figures { change_micros: Change, baseline: ShownTotals, current: ShownTotals }
+
+pub data Figures {
+  change_micros: Change,
+  baseline: ShownTotals,
+  current: ShownTotals,
+  timing: Timing? = none,
+}
+
+pub Figures is Json { writes_null = true }
 
 // `excluding` has the earlier segments that overlap this one. Their traffic isn't in its figures.
 pub data Finding { labels: Segment, excluding: List<Segment>, figures: format.Flat<Figures> }
@@ -96,6 +106,14 @@ pub fn explain(cells: [Cell]) -> Explanation {
     total: figures_of(breakdown.total),
     segments: findings,
     remainder: figures_of(breakdown.remainder),
+  }
+}
+
+pub fn Explanation.add_timing(edit self, points: [Point]) {
+  @total.timing = timing_of(series.samples(points, :total))
+  @remainder.timing = timing_of(series.samples(points, :remainder))
+  for at in 0..@segments.size {
+    @segments[at].figures.value.timing = timing_of(series.samples(points, :segment(at)))
   }
 }
 

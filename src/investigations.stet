@@ -4,13 +4,14 @@ import json { Json }
 import server/http { Later, Request, SignedIn }
 import server/verbs { Verbs }
 import ./access
-import ./comparison { EarlierCount, Periods, Step }
+import ./comparison { Comparison, EarlierCount, Periods, Step }
 import ./explanation { Explanation }
 import ./minutes { Minute }
 import ./queries
 import ./roll_calls { Gap }
 import ./segments { Segment }
-import ./state { database }
+import ./series
+import ./state { database, State }
 import ./summary
 import ./tallies { Scope }
 import ./traffic { Label }
@@ -52,14 +53,9 @@ fn investigate(caller: SignedIn<Text>, request: Request, query: Later<Question>)
   wanted = Segment { region, device, format }
 
   database.read(request, state => {
-    viewer = access.viewer_for(state, caller, buyer)
-    compared = comparison.compare(state, periods, Scope { viewer, wanted })
-
-    explained = if compared.cells.is_empty() {
-      none
-    } else {
-      some(explanation.explain(compared.cells))
-    }
+    scope = Scope { viewer: access.viewer_for(state, caller, buyer), wanted }
+    compared = comparison.compare(state, periods, scope)
+    explained = explain_with_timing(state, scope, compared)
 
     Answer {
       summary: summary.caveats(compared, periods) + summary.conclusion(compared, explained),
@@ -68,6 +64,15 @@ fn investigate(caller: SignedIn<Text>, request: Request, query: Later<Question>)
       coverage: coverage_of(periods, compared),
     }
   })
+}
+
+fn explain_with_timing(state: State, scope: Scope, compared: Comparison) -> Explanation? {
+  if compared.cells.is_empty() { return none }
+
+  var explained = explanation.explain(compared.cells)
+  named = explained.segments.map(finding => finding.labels)
+  explained.add_timing(series.follow(state, scope, compared, named))
+  explained
 }
 
 fn periods_of(question: Question, now: Moment) -> Periods {
@@ -84,7 +89,7 @@ fn periods_of(question: Question, now: Moment) -> Periods {
   Periods { from, minutes, step, earlier: question.periods }
 }
 
-fn coverage_of(periods: Periods, compared: comparison.Comparison) -> Coverage {
+fn coverage_of(periods: Periods, compared: Comparison) -> Coverage {
   starts = periods.earlier_starts()
   Coverage {
     minutes: periods.minutes,

@@ -1,7 +1,8 @@
 // Puts an answer into a few sentences, for someone who is in a hurry.
 import ./comparison { Comparison, Periods }
-import ./explanation { Change, Explanation, Finding }
+import ./explanation { Change, Explanation, Figures, Finding }
 import ./segments { Segment }
+import ./timing { Timing }
 
 const max_servers_named = 5
 
@@ -53,15 +54,15 @@ pub fn conclusion(compared: Comparison, explained: Explanation?) -> List<Text> {
 }
 
 fn describe(explained: Explanation) -> List<Text> {
-  var lines: List<Text> = ["Compared spending {describe_change(explained.total.change_micros)}."]
+  var lines: List<Text> = ["Compared spending {describe_part(explained.total)}"]
   for finding in explained.segments {
-    lines.push("{describe_traffic(finding)} {describe_change(finding.change())}.")
+    lines.push("{describe_traffic(finding)} {describe_part(finding.figures.value)}")
   }
 
   if explained.segments.is_empty() {
     lines.push("No segment stands out from the rest.")
   } else {
-    lines.push("The remainder {describe_change(explained.remainder.change_micros)}.")
+    lines.push("The remainder {describe_part(explained.remainder)}")
   }
 
   lines
@@ -77,6 +78,22 @@ fn describe_segment(segment: Segment) -> Text {
   Segment { region, device, format, buyer } = segment
   labels = [("region", region), ("device", device), ("format", format), ("buyer", buyer)]
   labels.filter_map(((name, value)) => "{name}={try value}").join(" ")
+}
+
+fn describe_part(figures: Figures) -> Text {
+  change = describe_change(figures.change_micros)
+  timing = figures.timing else return "{change}."
+  "{change}. {describe_timing(timing)}"
+}
+
+fn describe_timing(timing: Timing) -> Text {
+  Timing { minutes_judged, minutes_unusual, main, .. } = timing
+  spell = main
+    else return "No unusual spell: {minutes_unusual} of {minutes_judged} judged minutes were unusual."
+
+  or_earlier = if spell.start_seen { "" } else { " or earlier" }
+  or_later = if spell.end_seen { "" } else { " or later" }
+  "Unusually {spell.direction} from {spell.from}{or_earlier} until {spell.until}{or_later}."
 }
 
 fn describe_change(change: Change) -> Text {

@@ -1,4 +1,5 @@
 // Says whether one part's spending was unusual, and when.
+import json { Json }
 import ./minutes { Minute }
 import ./totals { count_scale }
 
@@ -25,6 +26,7 @@ pub data Spell {
 }
 
 pub data Timing { minutes_judged: Int, minutes_unusual: Int, spells: Int, main: Spell? }
+pub Timing is Json { writes_null = true }
 
 // `change` is in 840ths of a micro, so that it's exact. A usual minute has no direction.
 data Judged { minute: Minute, change: i128, direction: Direction? }
