@@ -183,6 +183,12 @@ fn expect_samples(world: World, comparison: Comparison) {
   expect series.samples(points, :segment(0)) == world.expected_samples([:bolt])
   expect series.samples(points, :segment(1)) == world.expected_samples([:acme])
   expect series.samples(points, :remainder) == world.expected_samples([])
+
+  spendings = points.filter_map(point => point.spending)
+  for at, buyer in [Buyer.bolt, Buyer.acme] {
+    expect spendings.sum(spending => spending.baseline.segments[at])
+      == world.expected_traffic(buyer).baseline.spend
+  }
 }
 
 fn expect_agreement(world: World) {

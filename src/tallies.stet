@@ -42,7 +42,7 @@ pub spec fn Reports.spends_no_less_than(
 pub data Pairing { chosen: Reports, matches: List<Reports> }
 
 pub type Tally = Map<Labels, Compared>  // Here spending is in 840ths too.
-type Side = baseline | current
+pub type Side = baseline | current
 
 pub spec fn is_within(tally: Tally, scope: Scope) -> Bool {
   every labels, _ in tally { scope.has(labels) }
