@@ -43,53 +43,55 @@ pub fn viewer_for(state: State, caller: SignedIn<Text>, wanted: Text?) -> Viewer
   }
 }
 
-// Returns the rows of one report that the viewer may see.
-pub fn visible_rows(state: State, viewer: Viewer, minute: Minute, server: Str) -> List<Row> {
-  claim if viewer.buyer is some(buyer) { result == state.rows_filed_under(minute, server, buyer) }
+// Returns the shares of one report that the viewer may see. `read_rows` lends each one's rows,
+// since copying them into one list would add a quarter to an investigation's time.
+pub fn visible_shares(state: State, viewer: Viewer, minute: Minute, server: Str) -> List<Share> {
+  claim if viewer.buyer is some(buyer) {
+    all_rows(result) == state.rows_filed_under(minute, server, buyer)
+  }
 
   // A buyer gets only rows that have their label.
   claim if state.is_filed_by_label() and viewer.buyer is some(buyer) {
-    every row in result { row.buyer == buyer }
+    every row in all_rows(result) { row.buyer == buyer }
   }
 
   // They get all such rows, wherever those are in the report, and other viewers get every row.
   claim if state.is_filed_by_label() {
     every owner: Text {
       every row in state.rows_filed_under(minute, server, owner) {
-        if viewer.buyer is none or viewer.buyer == row.buyer { result.has(row) }
+        if viewer.buyer is none or viewer.buyer == row.buyer { all_rows(result).has(row) }
       }
     }
   }
 
   // No row comes from another report.
   claim if state.is_filed_by_label() {
-    every row in result { state.rows_filed_under(minute, server, row.buyer).has(row) }
+    every row in all_rows(result) { state.rows_filed_under(minute, server, row.buyer).has(row) }
   }
 
   // No spending comes twice.
   claim every labels: Labels {
     if state.is_filed_by_label() and viewer.may_see(labels.buyer) {
-      spend_on(result, labels) == state.reported_spend(minute, server, labels)
+      spend_on(all_rows(result), labels) == state.reported_spend(minute, server, labels)
     }
   }
 
-  shares = visible_shares(state, viewer, minute, server)
-  rows =
-    shares.flat_map(share => open(viewer, share) else panic("traffic is filed under its buyer"))
-  prove rows == shares.flat_map(share => rows_in(share))
+  shares = load_shares(state, viewer, minute, server)
   prove every labels: Labels {
     if state.is_filed_by_label() and viewer.may_see(labels.buyer) {
-      spend_on(rows, labels) == state.reported_spend(minute, server, labels)
+      spend_on(all_rows(shares), labels) == state.reported_spend(minute, server, labels)
     }
   } by {
     prove if state.traffic.row((minute, server, labels.buyer)) is some(share) { shares.has(share) }
     spend_is_in_one_share(shares, labels)
   }
 
-  rows
+  shares
 }
 
-fn visible_shares(state: State, viewer: Viewer, minute: Minute, server: Str) -> List<Share> {
+pub spec fn all_rows(shares: [Share]) -> [Row] { shares.flat_map(share => rows_in(share)) }
+
+fn load_shares(state: State, viewer: Viewer, minute: Minute, server: Str) -> List<Share> {
   claim if viewer.buyer is some(buyer) {
     result.size <= 1 and result.first() == state.traffic.row((minute, server, buyer))
   }
@@ -135,7 +137,7 @@ proof fn spend_is_in_one_share(shares: [Share], labels: Labels) {
   require shares.all_distinct(share => share.owner)
   require every share in shares { has_only_owners_rows(share) }
 
-  spec spend = spend_on(shares.flat_map(share => rows_in(share)), labels)
+  spec spend = spend_on(all_rows(shares), labels)
   claim every share in shares {
     if share.owner == labels.buyer { spend == spend_on(rows_in(share), labels) }
   }
@@ -145,7 +147,13 @@ proof fn spend_is_in_one_share(shares: [Share], labels: Labels) {
   if shares.last() is some(last) { spend_is_in_one_share(shares[..shares.size - 1], labels) }
 }
 
-pub fn open(viewer: Viewer, share: Share) -> List<Row>? {
+pub fn read_rows(viewer: Viewer, share: Share) -> [Row] {
+  claim result == rows_in(share)
+
+  open(viewer, share) else panic("traffic is filed under its buyer")
+}
+
+pub fn open(viewer: Viewer, share: Share) -> [Row]? {
   claim (result is not none) == (viewer.buyer is none or viewer.buyer == share.owner)
 
   share.read(private_rows.read_as(viewer.buyer else share.owner))

@@ -58,8 +58,9 @@ fn Ledger.add_reports(
 ) -> Entry {
   var entry = Entry { spent: Amounts.zero(@segment_count), added: Amounts.zero(@segment_count) }
   for server in reports.servers {
-    rows = access.visible_rows(state, scope.viewer, reports.minute, fleet[server].0)
-    @add_rows(scope, rows, side, weight, edit entry)
+    for share in access.visible_shares(state, scope.viewer, reports.minute, fleet[server].0) {
+      @add_rows(scope, access.read_rows(scope.viewer, share), side, weight, edit entry)
+    }
   }
 
   entry

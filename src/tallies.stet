@@ -111,8 +111,9 @@ fn add_reports(
   }
 
   for server in reports.servers {
-    rows = access.visible_rows(state, scope.viewer, reports.minute, fleet[server].0)
-    add_rows(edit tally, scope, rows, side, weight)
+    for share in access.visible_shares(state, scope.viewer, reports.minute, fleet[server].0) {
+      add_rows(edit tally, scope, access.read_rows(scope.viewer, share), side, weight)
+    }
   }
 }
 
