@@ -130,7 +130,8 @@ pub fn compare(state: State, periods: Periods, scope: Scope) -> Comparison {
       minutes_used[period] += 1
     }
 
-    pairings.push(Pairing { chosen, matches })
+    missing_reports = now.count(status => status is :missing)
+    pairings.push(Pairing { chosen, matches, missing_reports })
     if matches.is_empty() { continue }
     minutes_compared += 1
 

@@ -14,6 +14,7 @@ import ./series
 import ./state { database, State }
 import ./summary
 import ./tallies { Scope }
+import ./timeline { Interval, IntervalMinutes }
 import ./traffic { Label }
 
 pub fn add_routes(edit router: http.Router<Text>) {
@@ -27,6 +28,7 @@ data Question is http.Query {
   until: Minute,
   step: Step = :week,
   periods: EarlierCount = 4,
+  interval: IntervalMinutes??,  // so that an empty one can be refused
   region: Label?,
   device: Label?,
   format: Label?,
@@ -40,6 +42,7 @@ data Coverage { minutes: Int, minutes_compared: Int, earlier_periods: List<Earli
 data Answer {
   summary: List<Text>,
   explanation: Explanation?,
+  timeline: List<Interval>?,
   missing_data: List<Gap>,
   coverage: Coverage,
 }
@@ -49,30 +52,38 @@ Answer is Json { writes_null = true }
 fn investigate(caller: SignedIn<Text>, request: Request, query: Later<Question>) -> Answer {
   question = queries.read_strictly(request, query)
   periods = periods_of(question, Clock.now())
+  interval = interval_of(question, periods)
   Question { region, device, format, buyer, .. } = question
   wanted = Segment { region, device, format }
 
   database.read(request, state => {
     scope = Scope { viewer: access.viewer_for(state, caller, buyer), wanted }
     compared = comparison.compare(state, periods, scope)
-    explained = explain_with_timing(state, scope, compared)
+    (explained, intervals) = analyze(state, scope, compared, interval)
 
     Answer {
       summary: summary.caveats(compared, periods) + summary.conclusion(compared, explained),
       explanation: explained,
+      timeline: intervals,
       missing_data: compared.gaps,
       coverage: coverage_of(periods, compared),
     }
   })
 }
 
-fn explain_with_timing(state: State, scope: Scope, compared: Comparison) -> Explanation? {
-  if compared.cells.is_empty() { return none }
+fn analyze(
+  state: State,
+  scope: Scope,
+  compared: Comparison,
+  interval: IntervalMinutes?,
+) -> (Explanation?, List<Interval>?) {
+  if compared.cells.is_empty() { return (none, none) }
 
   var explained = explanation.explain(compared.cells)
   named = explained.segments.map(finding => finding.labels)
-  explained.add_timing(series.follow(state, scope, compared, named))
-  explained
+  points = series.follow(state, scope, compared, named)
+  explained.add_timing(points)
+  (explained, interval.map(minutes => timeline.intervals(points, minutes, named.size)))
 }
 
 fn periods_of(question: Question, now: Moment) -> Periods {
@@ -87,6 +98,16 @@ fn periods_of(question: Question, now: Moment) -> Periods {
     code: "too_long",
   )
   Periods { from, minutes, step, earlier: question.periods }
+}
+
+fn interval_of(question: Question, periods: Periods) -> IntervalMinutes? {
+  minutes = error.check_field("interval", try question.interval, "can't be empty")
+  error.check(
+    periods.minutes <= timeline.max_intervals * minutes,
+    "The period would have more than {timeline.max_intervals} intervals.",
+    code: "too_many_intervals",
+  )
+  minutes
 }
 
 fn coverage_of(periods: Periods, compared: Comparison) -> Coverage {

@@ -7,6 +7,7 @@ import server/request_search
 import server/scenarios { Reply, TestClient, anonymous, as_user, kill, power_loss, start }
 import server/two_worlds
 import ./minutes { Minute }
+import ./timeline { Interval, Spend }
 import ./traffic { Row }
 
 with scenarios
@@ -769,9 +770,8 @@ test "a question with a mistyped parameter is refused" {
 }
 
 test "a question with any unknown parameter is refused by its name" (name: Name) {
-  if name is "from" | "until" | "step" | "periods" | "region" | "device" | "format" | "buyer" {
-    return
-  }
+  if name is "from" | "until" | "step" | "periods" | "interval" { return }
+  if name is "region" | "device" | "format" | "buyer" { return }
 
   with_server(() => {
     for query in queries_with(name, why.trim_prefix("/explanation?")) {
@@ -1154,5 +1154,117 @@ test "a segment is timed apart from an earlier one that it overlaps" {
       "buyer=zed (apart from region=eu) fell by 360: volume 0, win rate 0, price -360. "
         + "Unusually low from 2026-12-14T09:05:00Z until 2026-12-14T09:08:00Z or later.",
     ]
+  })
+}
+
+fn timeline_in(answer: Reply) -> List<Interval> {
+  json.decode<List<Interval>>(answer.json_at("timeline"))
+}
+
+fn first_segment(interval: Interval) -> Spend? { (try interval.segments)[0] }
+
+fn went(baseline: Int, current: Int) -> Spend? {
+  Spend { baseline_micros: units(baseline), current_micros: units(current) }
+}
+
+test "an interval adds a timeline, whose last entry may be shorter, and changes nothing else" {
+  with_server(() => {
+    add_history("a", (back, offset) => dip(back, offset))
+    answer = operator().get(ask("&interval=3"))
+    intervals = timeline_in(answer)
+    expect intervals.map(it => it.from) == [0, 3, 6].map(past_nine)
+    expect intervals.map(first_segment) == [went(300, 300), went(300, 120), went(200, 140)]
+    expect intervals.map(it => it.total) == [went(600, 600), went(600, 420), went(400, 340)]
+    expect answer.json_at("timeline.2")
+      == `{"from":"2026-12-14T09:06:00Z","minutes_compared":2,"missing_reports":0,`
+        + `"total":{"baseline_micros":400000000,"current_micros":340000000},`
+        + `"segments":[{"baseline_micros":200000000,"current_micros":140000000}],`
+        + `"remainder":{"baseline_micros":200000000,"current_micros":200000000}}`
+
+    expect operator().get(ask()).body == answer.body.replace(answer.json_at("timeline"), "null")
+  })
+}
+
+test "an interval with no reports has no figures" {
+  with_server(() => {
+    add_dip_with_gaps(weeks_back: 0)
+    answer = operator().get(ask("&interval=1"))
+    for at in [4, 7] {
+      expect answer.json_at("timeline.{at}").ends_with(
+        `"minutes_compared":0,"missing_reports":1,"total":null,"segments":null,"remainder":null}`
+      )
+    }
+  })
+}
+
+test "an interval with a gap in an earlier week is compared with the other weeks" {
+  with_server(() => {
+    add_dip_with_gaps(weeks_back: 1)
+    intervals = timeline_in(operator().get(ask("&interval=1")))
+    for at in [4, 7] {
+      expect intervals[at].minutes_compared == 1 and intervals[at].missing_reports == 0
+      expect first_segment(intervals[at])?.baseline_micros == units(101)
+    }
+  })
+}
+
+test "a server that goes silent leaves both sides of an interval" {
+  with_server(() => {
+    add_steady_pair_until_one_is_silent()
+    intervals = timeline_in(operator().get(ask("&interval=4")))
+    expect intervals.map(it => it.total) == [went(800, 800), went(400, 400)]
+    expect intervals.map(it => it.missing_reports) == [0, 4]
+  })
+}
+
+test "a baseline is rounded from the start of the period, for each combination by itself" {
+  with_server(() => {
+    regions = each(1, 2)
+    add_history("a", (back, _) => {
+      List.filled_by(regions, at => spent(if back == 1 { 1 } else { 0 }, "region-{at}"))
+    })
+
+    intervals = timeline_in(operator().get(ask("&interval=1", until: 3)))
+    expect intervals.filter_map(it => it.total?.baseline_micros) == [0, regions, 0]
+  })
+}
+
+test "a buyer's timing and timeline are their own" {
+  with_server(() => {
+    add_history("a", (back, offset) => two_falls(back, offset).filter(it => it.buyer == "acme"))
+    acme = holder_of(issue_key("buyer", "acme"))
+    alone = acme.get(ask("&interval=4"))
+    expect alone.json_at("explanation.segments.0.labels") == `{"region":"eu"}`
+    expect timeline_in(alone).map(first_segment) == [went(400, 240), went(400, 80)]
+
+    add_history("a", (back, offset) => two_falls(back, offset))
+    expect acme.get(ask("&interval=4")).body == alone.body
+  })
+}
+
+test "an interval is 1 to 10,080 minutes, and a period has at most 1,440 of them" {
+  with_server(() => {
+    add_history("a", (back, offset) => dip(back, offset))
+    for value in ["0", "-1", "1.5", "x", "10081", "", "1e1", "1&interval=2"] {
+      expect operator().get(ask("&interval={value}")).status() == 400
+    }
+
+    for minutes in [60, 10_080] {
+      expect operator().get(ask("&interval={minutes}")).int_at("timeline.size") == 1
+    }
+
+    for minutes in [1, 2] {
+      query = "&interval={minutes}"
+      expect operator().get(ask(query, until: 1440 * minutes)).int_at("timeline.size") == 1440
+      expect operator().get(ask(query, until: 1440 * minutes + 1)).status() == 400
+    }
+  })
+}
+
+test "there's no timeline without an explanation" {
+  with_server(() => {
+    add_history("a", (back, offset) => dip(back, offset))
+    answer = operator().get(ask("&interval=1&region=mars"))
+    expect answer.json_at("explanation") == "null" and answer.json_at("timeline") == "null"
   })
 }

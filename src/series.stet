@@ -10,7 +10,7 @@ import ./tallies { Scope }
 import ./timing { Sample }
 
 // One minute of the chosen period. It has no spending, not even zero, unless it was compared.
-pub data Point { minute: Minute, spending: Spending? }
+pub data Point { minute: Minute, missing_reports: Int, spending: Spending? }
 
 pub fn follow(state: State, scope: Scope, compared: Comparison, named: [Segment]) -> List<Point> {
   fleet = state.servers.all().to_list()
@@ -22,7 +22,11 @@ pub fn follow(state: State, scope: Scope, compared: Comparison, named: [Segment]
       some(ledger.add_minute(state, fleet, scope, pairing))
     }
 
-    points.push(Point { minute: pairing.chosen.minute, spending })
+    points.push(Point {
+      minute: pairing.chosen.minute,
+      missing_reports: pairing.missing_reports,
+      spending,
+    })
   }
 
   points

@@ -39,7 +39,7 @@ pub spec fn Reports.spends_no_less_than(
 }
 
 // The reports that a chosen minute is compared on. It's left out if it has no matches.
-pub data Pairing { chosen: Reports, matches: List<Reports> }
+pub data Pairing { chosen: Reports, matches: List<Reports>, missing_reports: Int }
 
 pub type Tally = Map<Labels, Compared>  // Here spending is in 840ths too.
 pub type Side = baseline | current
