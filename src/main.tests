@@ -632,7 +632,7 @@ test "a buyer can't tell that another's traffic changed" {
       outsiders: [bolt, anonymous()],
       () => server.put("/reports", report(eight, troubled + [row("asia", "acme")])),
     )
-    worlds.also_get([why, "{why}&buyer=acme", "{why}&region=asia"])
+    worlds.also_get([why, "{why}&buyer=acme", "{why}&region=asia", "{why}&interval=1"])
   })
 }
 
@@ -1266,5 +1266,20 @@ test "there's no timeline without an explanation" {
     add_history("a", (back, offset) => dip(back, offset))
     answer = operator().get(ask("&interval=1&region=mars"))
     expect answer.json_at("explanation") == "null" and answer.json_at("timeline") == "null"
+  })
+}
+
+test "a timeline that races with a correction is of the same reports as its explanation" {
+  with_server(() => {
+    server = add_server_with("a", usual, usual)
+    (client, question) = (engineer(), "{why}&interval=1")
+    before = client.get(question).body
+    correction = report(eight, troubled + [row("asia", "core")])
+    replies = simulate(only: [], () => tasks.map_index(3, i => {
+      if i == 0 { server.put("/reports", correction) } else { client.get(question) }
+    }))
+
+    after = client.get(question).body
+    for answer in replies[1..] { expect answer.body == before or answer.body == after }
   })
 }
