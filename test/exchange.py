@@ -64,6 +64,18 @@ def check_sums(explanation):
         assert part["volume"] + part["win_rate"] + part["price"] == part["total"]
 
 
+def check_timeline(answer):
+    def parts_of(whole):
+        return [whole["total"], *whole["segments"], whole["remainder"]]
+
+    compared = [interval for interval in answer["timeline"] if interval["minutes_compared"]]
+    for side in ["baseline", "current"]:
+        table = [[part[f"{side}_micros"] for part in parts_of(interval)] for interval in compared]
+        figures = [part[side]["spend_micros"] for part in parts_of(answer["explanation"])]
+        assert [sum(column) for column in zip(*table)] == figures, side
+        assert all(total == sum(rest) for total, *rest in table), side
+
+
 def find_a_fault_beside_a_silent_server():
     first = NOW - 20
     cells = list(itertools.product(["eu", "us", "asia"], ["phone", "tv"], ["video", "banner"], "abcde"))
@@ -80,9 +92,10 @@ def find_a_fault_beside_a_silent_server():
                 rows.append(row(labels, 1000, wins, noise.randint(1900, 2100)))
             report(token, first - 60 * hours_ago + offset, rows)
 
-    question = (first, first + 15, "step=hour")
+    question = (first, first + 15, "step=hour&interval=4")
     answer = investigate(*question)
     check_sums(answer["explanation"])
+    check_timeline(answer)
     found = [segment["labels"] for segment in answer["explanation"]["segments"]]
     assert found == [{"region": "eu", "format": "video", "buyer": "c"}], found
     assert [(gap["server"], gap["minutes"]) for gap in answer["missing_data"]] == [("silent", 10)]
@@ -111,8 +124,8 @@ def list_gaps_over_the_longest_period():
     for number in range(50):
         add_server(f"idle-{number}", first - 8 * WEEK, first + WEEK)
 
-    answer = investigate(first, first + WEEK, "periods=8")
-    assert answer["explanation"] is None
+    answer = investigate(first, first + WEEK, "periods=8&interval=7")
+    assert answer["explanation"] is None and answer["timeline"] is None
     assert [gap["minutes"] for gap in answer["missing_data"]] == [WEEK] * 50 * 9
 
 

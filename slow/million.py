@@ -1,0 +1,63 @@
+#!/usr/bin/env python3
+"""Asks about a million combinations of labels in 1,440 intervals. Run `stet build`, and then this."""
+import os
+import pathlib
+import socket
+import sys
+import tempfile
+import time
+
+PROJECT = pathlib.Path(__file__).resolve().parent.parent
+sys.path.insert(0, str(PROJECT / "test"))
+from exchange import NOW, add_server, check_sums, check_timeline, investigate, report, row, stamp, start
+
+DAY = 24 * 60
+FIRST = NOW - DAY
+FALL = FIRST + 600
+ROWS = 700  # Each minute has combinations of its own.
+
+
+def fill():
+    token = add_server("one", FIRST - 3 * DAY, NOW)
+    for minute in range(FIRST - 3 * DAY, NOW):
+        rows = []
+        for n in range(minute % DAY * ROWS, (minute % DAY + 1) * ROWS):
+            labels = (f"region-{n % 50}", f"device-{n // 50 % 100}", "video", f"buyer-{n // 5000}")
+            wins = 31 if minute >= FALL and labels[0] == "region-1" else 101
+            rows.append(row(labels, 1000, wins, 2000 + (n + minute // DAY) % 7))
+        report(token, minute, rows)
+
+
+def find_the_fall():
+    began = time.monotonic()
+    answer = investigate(FIRST, NOW, "step=day&periods=3&interval=1")
+    print(f"answered in {time.monotonic() - began:.1f} s")
+
+    check_sums(answer["explanation"])
+    check_timeline(answer)
+    assert len(answer["timeline"]) == DAY
+    [segment] = answer["explanation"]["segments"]
+    assert segment["labels"] == {"region": "region-1"}
+    assert segment["timing"]["main"]["from"] == stamp(FALL)
+    assert answer["explanation"]["remainder"]["timing"]["minutes_unusual"] == 0
+
+
+def main():
+    with socket.create_server(("127.0.0.1", 0)) as free:
+        os.environ["PORT"] = str(free.getsockname()[1])
+    os.environ["DATA"] = "data"
+    os.environ.setdefault("PROGRAM", str(PROJECT / "tmp" / "main"))
+
+    with tempfile.TemporaryDirectory() as folder:
+        os.chdir(folder)
+        server = start()
+        try:
+            fill()
+            find_the_fall()
+        finally:
+            server.kill()
+            server.wait()
+
+
+if __name__ == "__main__":
+    main()
