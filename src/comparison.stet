@@ -68,6 +68,9 @@ pub fn compare(state: State, periods: Periods, scope: Scope) -> Comparison {
     }
   }
 
+  // No minute is paired with a report that hasn't come.
+  claim every pairing in result.pairings { has_only_received(pairing, state) }
+
   // A buyer's comparison has only their own labels.
   claim if state.is_filed_by_label() {
     every cell in result.cells { scope.has(cell.labels) }
@@ -83,6 +86,7 @@ pub fn compare(state: State, periods: Periods, scope: Scope) -> Comparison {
     invariant are_real(gaps, state, offset)
     invariant are_complete(gaps, state, periods.from, offset)
     invariant every start in starts { are_complete(gaps, state, start, offset) }
+    invariant every pairing in pairings { has_only_received(pairing, state) }
     invariant if state.is_filed_by_label() { tallies.is_within(tally, scope) }
     invariant every labels: Labels {
       if state.is_filed_by_label()
@@ -110,6 +114,7 @@ pub fn compare(state: State, periods: Periods, scope: Scope) -> Comparison {
     chosen = Reports { minute: periods.from.plus(offset), servers: coverage.reporters(now) }
     var matches = List<Reports>()
     for period, choice in coverage.baselines(now, earlier) {
+      invariant every reports in matches { were_received(reports, state) }
       invariant every labels: Labels {
         has_real_fall(state, periods, labels)
           or chosen.spends_no_less_than(matches, state, fleet, labels)
@@ -156,6 +161,19 @@ spec fn names_all_missing(gaps: [Gap], state: State, start: Minute, minutes: Int
         any gap in gaps { gap.server == name and gap.spans(minute) }
       }
     }
+  }
+}
+
+spec fn has_only_received(pairing: Pairing, state: State) -> Bool {
+  opaque
+  were_received(pairing.chosen, state)
+    and every reports in pairing.matches { were_received(reports, state) }
+}
+
+spec fn were_received(reports: Reports, state: State) -> Bool {
+  every at in reports.servers {
+    state.servers.entries().get(at) is some((name, _))
+      and status_of(state, name, reports.minute) is :reported
   }
 }
 

@@ -2,7 +2,7 @@
 import ./access { Viewer }
 import ./minutes { Minute }
 import ./segments { Segment }
-import ./state { Server, State }
+import ./state { Server, Share, State }
 import ./totals { Cell, Compared, count_scale, Totals }
 import ./traffic { Labels, Row, spend_on }
 
@@ -111,9 +111,34 @@ fn add_reports(
   }
 
   for server in reports.servers {
-    for share in access.visible_shares(state, scope.viewer, reports.minute, fleet[server].0) {
-      add_rows(edit tally, scope, access.read_rows(scope.viewer, share), side, weight)
+    shares = access.visible_shares(state, scope.viewer, reports.minute, fleet[server].0)
+    add_shares(edit tally, scope, shares, side, weight)
+  }
+}
+
+fn add_shares(edit tally: Tally, scope: Scope, shares: [Share], side: Side, weight: Int) {
+  spec rows = access.all_rows(shares)
+  claim if is_within(old tally, scope) and every row in rows { scope.viewer.may_see(row.buyer) } {
+    is_within(tally, scope)
+  }
+
+  claim every labels: Labels {
+    if scope.has(labels) {
+      change_at(tally, labels) - change_at(old tally, labels)
+        == side.signed(weight) * spend_on(rows, labels)
     }
+  }
+
+  for done, share in shares {
+    invariant every labels: Labels {
+      if scope.has(labels) {
+        change_at(tally, labels) - change_at(old tally, labels)
+          == side.signed(weight) * spend_on(access.all_rows(shares[..done]), labels)
+      }
+    }
+
+    proof access.next_share_adds_its_spend(shares, done)
+    add_rows(edit tally, scope, access.read_rows(scope.viewer, share), side, weight)
   }
 }
 

@@ -31,13 +31,45 @@ pub Timing is Json { writes_null = true }
 // `change` is in 840ths of a micro, so that it's exact. A usual minute has no direction.
 data Judged { minute: Minute, change: i128, direction: Direction? }
 
+spec fn Sample.is_judged(self) -> Bool { @matches.size >= 3 }
+
+// Both sides are multiplied by the number of matches, so that the mean is exact.
+spec fn Sample.is_unusual(self, direction: Direction) -> Bool {
+  rise = @current * @matches.size - @matches.sum()
+  distance = if direction is :high { rise } else { -rise }
+  range = (@matches.max() else 0) - (@matches.min() else 0)
+  @is_judged() and distance > 2 * range * @matches.size and 20 * distance > @matches.sum()
+}
+
 // The samples are in order. Returns none if too few can be judged for there to be a spell.
 pub fn timing_of(samples: [Sample]) -> Timing? {
+  claim (result is none) == (samples.count(sample => sample.is_judged()) < 3)
+
+  // A spell never begins or ends on a minute that's missing, unjudged or usual.
+  claim if result is some(timing) and timing.main is some(spell) {
+    is_unusual_at(samples, spell.from.number, spell.direction)
+      and is_unusual_at(samples, spell.until.number - 1, spell.direction)
+  }
+
   judged = samples.filter(sample => sample.matches.size >= min_matches).map(judge)
   if judged.size < min_spell_minutes { return none }
 
+  prove every each in judged {
+    if each.direction is some(direction) { is_unusual_at(samples, each.minute.number, direction) }
+  }
+
   spells = judged.chunks_by(each => each.direction).filter(is_spell)
   largest = spells.max_by(run => run.sum(each => each.change).abs())  // The first wins a tie.
+  prove if largest is some(run) {
+    any other in spells { other == run }
+  }
+
+  prove if largest is some(run) { judged.has(run[0]) and judged.has(run[run.size - 1]) }
+  prove if largest is some(run) {
+    run.map(each => each.direction)[run.size - 1] == run.map(each => each.direction)[0]
+  }
+
+  prove if largest is some(run) { run[run.size - 1].direction == run[0].direction }
   Timing {
     minutes_judged: judged.size,
     minutes_unusual: judged.count(each => each.direction is not none),
@@ -46,7 +78,21 @@ pub fn timing_of(samples: [Sample]) -> Timing? {
   }
 }
 
+spec fn is_unusual_at(samples: [Sample], minute: Int, direction: Direction) -> Bool {
+  any sample in samples {
+    sample.minute.number == minute and sample.is_unusual(direction)
+  }
+}
+
 fn judge(sample: Sample) -> Judged {
+  require min_matches <= sample.matches.size <= 8
+  claim result.minute == sample.minute
+  claim every direction: Direction {
+    (result.direction == direction) == sample.is_unusual(direction)
+  } by {
+    cases sample.matches.size
+  }
+
   Sample { minute, current, matches } = sample
   highest = matches.max() else panic("a judged minute has matches")
   lowest = matches.min() else panic("a judged minute has matches")
