@@ -6,7 +6,7 @@ import ./minutes { Minute }
 import ./roll_calls { are_complete, are_real, call_roll, Gap, Gaps, is_roll_call, status_of }
 import ./segments
 import ./state { Server, State }
-import ./tallies { Pairing, Reports, Scope, Tally }
+import ./tallies { Pairing, Reports, Scope, Side, Tally }
 import ./totals { Cell, count_scale }
 import ./traffic { Labels }
 
@@ -51,6 +51,16 @@ pub data Comparison {
   minutes_used: List<Int>,
 }
 
+// Whether each combination has one cell, whose spending is that of the pairings, rounded once.
+pub spec fn Comparison.is_sum_of_pairings(self, state: State, scope: Scope) -> Bool {
+  @cells.all_distinct(cell => cell.labels) and every cell in @cells {
+    scope.has(cell.labels) and every side: Side {
+      side.spend_in(cell.traffic)
+        == totals.nearest_whole(tallies.paired_spend(@pairings, state, side, cell.labels))
+    }
+  }
+}
+
 // Sets each minute against the mean of the earlier minutes that it can be compared with, and leaves
 // it out if there are none.
 pub fn compare(state: State, periods: Periods, scope: Scope) -> Comparison {
@@ -67,6 +77,8 @@ pub fn compare(state: State, periods: Periods, scope: Scope) -> Comparison {
       if segments.change_in(cell.traffic) < 0 { has_real_fall(state, periods, cell.labels) }
     }
   }
+
+  claim if state.is_filed_by_label() { result.is_sum_of_pairings(state, scope) }
 
   // No minute is paired with a report that hasn't come.
   claim every pairing in result.pairings { has_only_received(pairing, state) }
@@ -93,6 +105,15 @@ pub fn compare(state: State, periods: Periods, scope: Scope) -> Comparison {
           and scope.has(labels)
           and not has_real_fall(state, periods, labels) {
         tallies.change_at(tally, labels) >= 0
+      }
+    }
+
+    invariant every labels: Labels {
+      every side: Side {
+        if state.is_filed_by_label() and scope.has(labels) {
+          tallies.spend_at(tally, side, labels)
+            == tallies.paired_spend(pairings, state, side, labels)
+        }
       }
     }
 
@@ -136,11 +157,12 @@ pub fn compare(state: State, periods: Periods, scope: Scope) -> Comparison {
     }
 
     missing_reports = now.count(status => status is :missing)
-    pairings.push(Pairing { chosen, matches, missing_reports })
+    pairing = Pairing { chosen, matches, missing_reports }
+    pairings.push(pairing)
     if matches.is_empty() { continue }
     minutes_compared += 1
 
-    tallies.add_minute(edit tally, state, fleet, scope, chosen, matches)
+    tallies.add_minute(edit tally, state, fleet, scope, pairing)
   }
 
   Comparison {

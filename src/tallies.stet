@@ -41,6 +41,24 @@ pub spec fn Reports.spends_no_less_than(
 // The reports that a chosen minute is compared on. It's left out if it has no matches.
 pub data Pairing { chosen: Reports, matches: List<Reports>, missing_reports: Int }
 
+// What the minute gives to one side of a combination, in 840ths of a micro.
+pub spec fn Pairing.spend(
+  self,
+  state: State,
+  fleet: [(Text, Server)],
+  side: Side,
+  labels: Labels,
+) -> Int {
+  opaque
+  if @matches.is_empty() { return 0 }
+  if side is :current { return count_scale * @chosen.spend(state, fleet, labels) }
+  count_scale / @matches.size * @matches.sum(reports => reports.spend(state, fleet, labels))
+}
+
+pub spec fn paired_spend(pairings: [Pairing], state: State, side: Side, labels: Labels) -> Int {
+  pairings.sum(pairing => pairing.spend(state, state.servers.entries(), side, labels))
+}
+
 pub type Tally = Map<Labels, Compared>  // Here spending is in 840ths too.
 pub type Side = baseline | current
 
@@ -52,8 +70,19 @@ pub spec fn change_at(tally: Tally, labels: Labels) -> Int {
   if tally.get(labels) is some(sum) { segments.change_in(sum) } else { 0 }
 }
 
-spec fn Side.signed(self, amount: Int) -> Int {
-  if self is :current { amount } else { -amount }
+pub spec fn spend_at(tally: Tally, side: Side, labels: Labels) -> Int {
+  if tally.get(labels) is some(sum) { side.spend_in(sum) } else { 0 }
+}
+
+pub spec fn Side.spend_in(self, traffic: Compared) -> Int {
+  if self is :current { traffic.current.spend } else { traffic.baseline.spend }
+}
+
+// Whether one side's spending on the labels grew by `amount`, and the other's stayed the same.
+spec fn has_gained(tally: Tally, before: Tally, labels: Labels, side: Side, amount: Int) -> Bool {
+  baseline = spend_at(tally, :baseline, labels) - spend_at(before, :baseline, labels)
+  current = spend_at(tally, :current, labels) - spend_at(before, :current, labels)
+  (baseline, current) == if side is :baseline { (amount, 0) } else { (0, amount) }
 }
 
 // Adds one of the chosen minutes, and the mean of its earlier matches.
@@ -62,24 +91,41 @@ pub fn add_minute(
   state: State,
   fleet: [(Text, Server)],
   scope: Scope,
-  chosen: Reports,
-  matches: [Reports],
+  pairing: Pairing,
 ) {
   claim if state.is_filed_by_label() and is_within(old tally, scope) { is_within(tally, scope) }
+  claim every labels: Labels {
+    every side: Side {
+      if state.is_filed_by_label() and scope.has(labels) {
+        spend_at(tally, side, labels) - spend_at(old tally, side, labels)
+          == pairing.spend(state, fleet, side, labels)
+      }
+    }
+  }
 
   // A minute adds no fall unless it has less spending than one of its matches.
   claim every labels: Labels {
     if state.is_filed_by_label()
         and scope.has(labels)
-        and chosen.spends_no_less_than(matches, state, fleet, labels) {
+        and pairing.chosen.spends_no_less_than(pairing.matches, state, fleet, labels) {
       change_at(tally, labels) >= change_at(old tally, labels)
     }
   }
 
+  Pairing { chosen, matches, .. } = pairing
   add_reports(edit tally, state, fleet, scope, chosen, :current, count_scale)
 
   weight = count_scale / matches.size
   for done, reports in matches {
+    invariant every labels: Labels {
+      if state.is_filed_by_label() and scope.has(labels) {
+        spend_at(tally, :current, labels) - spend_at(old tally, :current, labels)
+            == count_scale * chosen.spend(state, fleet, labels)
+          and spend_at(tally, :baseline, labels) - spend_at(old tally, :baseline, labels)
+            == weight * matches[..done].sum(each => each.spend(state, fleet, labels))
+      }
+    }
+
     invariant every labels: Labels {
       if state.is_filed_by_label()
           and scope.has(labels)
@@ -105,12 +151,18 @@ fn add_reports(
   claim if state.is_filed_by_label() and is_within(old tally, scope) { is_within(tally, scope) }
   claim every labels: Labels {
     if state.is_filed_by_label() and scope.has(labels) {
-      change_at(tally, labels) - change_at(old tally, labels)
-        == side.signed(weight) * reports.spend(state, fleet, labels)
+      has_gained(tally, old tally, labels, side, weight * reports.spend(state, fleet, labels))
     }
   }
 
-  for server in reports.servers {
+  for done, server in reports.servers {
+    invariant every labels: Labels {
+      if state.is_filed_by_label() and scope.has(labels) {
+        so_far = Reports { ..reports, servers: reports.servers[..done] }
+        has_gained(tally, old tally, labels, side, weight * so_far.spend(state, fleet, labels))
+      }
+    }
+
     shares = access.visible_shares(state, scope.viewer, reports.minute, fleet[server].0)
     add_shares(edit tally, scope, shares, side, weight)
   }
@@ -124,16 +176,20 @@ fn add_shares(edit tally: Tally, scope: Scope, shares: [Share], side: Side, weig
 
   claim every labels: Labels {
     if scope.has(labels) {
-      change_at(tally, labels) - change_at(old tally, labels)
-        == side.signed(weight) * spend_on(rows, labels)
+      has_gained(tally, old tally, labels, side, weight * spend_on(rows, labels))
     }
   }
 
   for done, share in shares {
     invariant every labels: Labels {
       if scope.has(labels) {
-        change_at(tally, labels) - change_at(old tally, labels)
-          == side.signed(weight) * spend_on(access.all_rows(shares[..done]), labels)
+        has_gained(
+          tally,
+          old tally,
+          labels,
+          side,
+          weight * spend_on(access.all_rows(shares[..done]), labels),
+        )
       }
     }
 
@@ -149,8 +205,7 @@ fn add_rows(edit tally: Tally, scope: Scope, rows: [Row], side: Side, weight: In
 
   claim every labels: Labels {
     if scope.has(labels) {
-      change_at(tally, labels) - change_at(old tally, labels)
-        == side.signed(weight) * spend_on(rows, labels)
+      has_gained(tally, old tally, labels, side, weight * spend_on(rows, labels))
     }
   }
 
@@ -177,6 +232,12 @@ fn weighted(row: Row, weight: i128) -> Totals {
 
 pub fn cells_of(tally: Tally) -> List<Cell> {
   claim every cell in result { tally.has(cell.labels) }
+  claim result.all_distinct(cell => cell.labels)
+  claim every cell in result {
+    every side: Side {
+      side.spend_in(cell.traffic) == totals.nearest_whole(spend_at(tally, side, cell.labels))
+    }
+  }
 
   // Rounding never makes a fall.
   claim every cell in result {

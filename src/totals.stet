@@ -7,8 +7,16 @@ pub const count_scale = 840
 // Rounds a number of 840ths to the nearest whole.
 pub fn unscaled(amount: i128) -> i128 {
   claim is_rounded(result, amount, count_scale)
+  claim result == nearest_whole(amount)
 
   amount.div_round(count_scale, :half_even) else panic("the scale is positive")
+}
+
+// A half goes to the even side.
+pub spec fn nearest_whole(amount: Int) -> Int {
+  opaque
+  (below, rest) = (amount.floor_div(840), amount.floor_mod(840))
+  if rest < 420 or (rest == 420 and below.floor_mod(2) == 0) { below } else { below + 1 }
 }
 
 // Whether no whole number is nearer to the fraction.
