@@ -1,11 +1,11 @@
 // Shares the spending of compared minutes among an explanation's parts.
 import ./access
-import ./parts { Amounts }
+import ./parts { Amounts, Part }
 import ./segments { Segment }
-import ./state { Server, State }
+import ./state { Server, Share, State }
 import ./tallies { Pairing, Reports, Scope, Side }
-import ./totals { Cell, count_scale }
-import ./traffic { Labels, Row }
+import ./totals { Cell, count_scale, nearest_whole }
+import ./traffic { Labels, Row, spend_on }
 
 // One minute's spending. `baseline` is the mean of `matches`, rounded so that the minutes add up.
 pub data Spending { baseline: Amounts, current: Amounts, matches: List<Amounts> }
@@ -13,12 +13,105 @@ pub data Spending { baseline: Amounts, current: Amounts, matches: List<Amounts> 
 // A combination's first segment, and its spending since the period began, in 840ths of a micro.
 data Account { owner: Int?, baseline: i128 = 0, current: i128 = 0 }
 
-pub type Ledger { accounts: Map<Labels, Account>, segment_count: Size }
+pub type Ledger { accounts: Map<Labels, Account>, pub readonly segment_count: Size }
 
 // What some reports spent, and what that added to their side once it was weighted and rounded.
 data Entry { spent: Amounts, added: Amounts }
 
+pub spec fn Spending.micros(self, side: Side, part: Part) -> Int {
+  if side is :baseline { @baseline.micros(part) } else { @current.micros(part) }
+}
+
+pub spec fn Spending.has_segments(self, count: Int) -> Bool {
+  @baseline.segments.size == count and @current.segments.size == count
+}
+
+spec fn Account.sum(self, side: Side) -> Int {
+  if side is :baseline { @baseline } else { @current }
+}
+
+// A part's spending so far, in micros, with each combination rounded by itself.
+pub spec fn Ledger.micros(self, side: Side, part: Part) -> Int {
+  @accounts.values()
+    .sum(account => if part.includes(account.owner) { nearest_whole(account.sum(side)) } else { 0 })
+}
+
+pub spec fn Ledger.spend_at(self, side: Side, labels: Labels) -> Int {
+  if @accounts.get(labels) is some(account) { account.sum(side) } else { 0 }
+}
+
+pub spec fn Ledger.has_same_accounts(self, before: Ledger) -> Bool {
+  @segment_count == before.segment_count
+    and identical(@accounts.keys(), before.accounts.keys())
+    and every labels: Labels {
+      @accounts.get(labels).map(it => it.owner) == before.accounts.get(labels).map(it => it.owner)
+    }
+}
+
+// Whether one side's spending on the labels grew by `amount`, and the other's stayed the same.
+spec fn Ledger.has_gained(self, before: Ledger, labels: Labels, side: Side, amount: Int) -> Bool {
+  baseline = @spend_at(:baseline, labels) - before.spend_at(:baseline, labels)
+  current = @spend_at(:current, labels) - before.spend_at(:current, labels)
+  (baseline, current) == if side is :baseline { (amount, 0) } else { (0, amount) }
+}
+
+// The same, for a part.
+spec fn Ledger.part_has_gained(self, before: Ledger, part: Part, side: Side, amount: Int) -> Bool {
+  baseline = @micros(:baseline, part) - before.micros(:baseline, part)
+  current = @micros(:current, part) - before.micros(:current, part)
+  (baseline, current) == if side is :baseline { (amount, 0) } else { (0, amount) }
+}
+
+pub spec fn Ledger.is_for(self, cells: [Cell], named: [Segment]) -> Bool {
+  @segment_count == named.size
+    and @accounts.keys() == cells.map(cell => cell.labels)
+    and every cell in cells {
+      @accounts.get(cell.labels) is some(account)
+        and account.owner == named.find_where(segment => segment.has(cell.labels))
+    }
+}
+
+pub proof fn agrees_with_cells(
+  ledger: Ledger,
+  cells: [Cell],
+  named: [Segment],
+  side: Side,
+  part: Part,
+) {
+  require ledger.is_for(cells, named)
+  require every cell in cells {
+    side.spend_in(cell.traffic) == nearest_whole(ledger.spend_at(side, cell.labels))
+  }
+
+  claim ledger.micros(side, part) == part.spend_in(cells, named, side)
+
+  prove every at, account in ledger.accounts.values() {
+    ledger.accounts.get(cells[at].labels) == account
+  }
+
+  prove ledger.accounts.values().map(account => if part.includes(account.owner) {
+    nearest_whole(account.sum(side))
+  } else {
+    0
+  })
+    == cells.map(cell => if part.includes(named.find_where(segment => segment.has(cell.labels))) {
+      side.spend_in(cell.traffic)
+    } else {
+      0
+    })
+}
+
 pub fn Ledger.new(cells: [Cell], named: [Segment]) -> Ledger {
+  claim result.segment_count == named.size
+  claim if cells.all_distinct(cell => cell.labels) { result.is_for(cells, named) }
+  claim every side: Side {
+    every labels: Labels { result.spend_at(side, labels) == 0 }
+  }
+
+  claim every side: Side {
+    every part: Part { result.micros(side, part) == 0 }
+  }
+
   accounts = Map.of(cells, cell => {
     (cell.labels, Account { owner: named.find_where(segment => segment.has(cell.labels)) })
   })
@@ -34,11 +127,40 @@ pub fn Ledger.add_minute(
   scope: Scope,
   pairing: Pairing,
 ) -> Spending {
+  claim @has_same_accounts(old self) and result.has_segments(@segment_count)
+  claim every part: Part {
+    every side: Side {
+      @micros(side, part) == (old self).micros(side, part) + result.micros(side, part)
+    }
+  }
+
+  claim every labels: Labels {
+    every side: Side {
+      if state.is_filed_by_label() and scope.has(labels) {
+        @spend_at(side, labels) - (old self).spend_at(side, labels)
+          == pairing.spend(state, fleet, side, labels)
+      }
+    }
+  }
+
   current = @add_reports(state, fleet, scope, pairing.chosen, :current, count_scale).added
 
   weight = count_scale / pairing.matches.size
   var baseline = Amounts.zero(@segment_count), matches = List<Amounts>()
-  for reports in pairing.matches {
+  spec before = self
+  for done, reports in pairing.matches {
+    invariant @has_same_accounts(old self) and baseline.segments.size == @segment_count
+    invariant every part: Part {
+      @part_has_gained(before, part, :baseline, baseline.micros(part))
+    }
+
+    invariant every labels: Labels {
+      if state.is_filed_by_label() and scope.has(labels) {
+        spend = pairing.matches[..done].sum(each => each.spend(state, fleet, labels))
+        @has_gained(before, labels, :baseline, weight * spend)
+      }
+    }
+
     entry = @add_reports(state, fleet, scope, reports, :baseline, weight)
     baseline.add_all(entry.added)
     matches.push(entry.spent)
@@ -56,14 +178,83 @@ fn Ledger.add_reports(
   side: Side,
   weight: Int,
 ) -> Entry {
-  var entry = Entry { spent: Amounts.zero(@segment_count), added: Amounts.zero(@segment_count) }
-  for server in reports.servers {
-    for share in access.visible_shares(state, scope.viewer, reports.minute, fleet[server].0) {
-      @add_rows(scope, access.read_rows(scope.viewer, share), side, weight, edit entry)
+  claim @has_same_accounts(old self) and result.added.segments.size == @segment_count
+  claim every part: Part {
+    @part_has_gained(old self, part, side, result.added.micros(part))
+  }
+
+  claim every labels: Labels {
+    if state.is_filed_by_label() and scope.has(labels) {
+      @has_gained(old self, labels, side, weight * reports.spend(state, fleet, labels))
     }
   }
 
+  var entry = Entry { spent: Amounts.zero(@segment_count), added: Amounts.zero(@segment_count) }
+  for done, server in reports.servers {
+    invariant @has_same_accounts(old self) and entry.added.segments.size == @segment_count
+    invariant every part: Part {
+      @part_has_gained(old self, part, side, entry.added.micros(part))
+    }
+
+    invariant every labels: Labels {
+      if state.is_filed_by_label() and scope.has(labels) {
+        so_far = Reports { ..reports, servers: reports.servers[..done] }
+        @has_gained(old self, labels, side, weight * so_far.spend(state, fleet, labels))
+      }
+    }
+
+    shares = access.visible_shares(state, scope.viewer, reports.minute, fleet[server].0)
+    @add_shares(scope, shares, side, weight, edit entry)
+  }
+
   entry
+}
+
+fn Ledger.add_shares(
+  edit self,
+  scope: Scope,
+  shares: [Share],
+  side: Side,
+  weight: Int,
+  edit entry: Entry,
+) {
+  claim @is_in_step(old self, entry, old entry, side)
+  claim every labels: Labels {
+    if scope.has(labels) {
+      @has_gained(old self, labels, side, weight * spend_on(access.all_rows(shares), labels))
+    }
+  }
+
+  for done, share in shares {
+    invariant @is_in_step(old self, entry, old entry, side)
+    invariant every labels: Labels {
+      spend = spend_on(access.all_rows(shares[..done]), labels)
+      if scope.has(labels) { @has_gained(old self, labels, side, weight * spend) }
+    }
+
+    proof access.next_share_adds_its_spend(shares, done)
+    @add_rows(scope, access.read_rows(scope.viewer, share), side, weight, edit entry)
+  }
+}
+
+// Whether the entry has gained just what the ledger has, in every part.
+spec fn Ledger.is_in_step(
+  self,
+  before: Ledger,
+  entry: Entry,
+  entry_before: Entry,
+  side: Side,
+) -> Bool {
+  @has_same_accounts(before)
+    and entry.added.segments.size == entry_before.added.segments.size
+    and every part: Part {
+      @part_has_gained(
+        before,
+        part,
+        side,
+        entry.added.micros(part) - entry_before.added.micros(part),
+      )
+    }
 }
 
 fn Ledger.add_rows(
@@ -74,7 +265,21 @@ fn Ledger.add_rows(
   weight: i128,
   edit entry: Entry,
 ) {
-  for row in rows {
+  claim @is_in_step(old self, entry, old entry, side)
+  claim every labels: Labels {
+    if scope.has(labels) {
+      @has_gained(old self, labels, side, weight * spend_on(rows, labels))
+    }
+  }
+
+  for done, row in rows {
+    invariant @is_in_step(old self, entry, old entry, side)
+    invariant every labels: Labels {
+      if scope.has(labels) {
+        @has_gained(old self, labels, side, weight * spend_on(rows[..done], labels))
+      }
+    }
+
     labels = row.labels()
     if not scope.wanted.has(labels) { continue }
 
@@ -86,6 +291,8 @@ fn Ledger.add_rows(
 
 // Returns how much that adds to the side's sum, when it's rounded as a cell's is.
 fn Account.add(edit self, side: Side, amount: i128) -> i128 {
+  claim result == nearest_whole(@sum(side)) - nearest_whole((old self).sum(side))
+
   edit sum = if side is :baseline { @baseline } else { @current }
   before = totals.unscaled(sum)
   sum += amount
