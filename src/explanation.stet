@@ -1,10 +1,14 @@
 // Turns compared traffic into the figures that a caller is sent.
+part proofs/explanation
+
 import error
 import format
 import json { Json }
+import ./parts { Part }
 import ./search
 import ./segments { Segment }
 import ./series { Point }
+import ./tallies { Side }
 import ./timing { Timing, timing_of }
 import ./totals { Cell, count_scale, is_rounded, Sum, Totals }
 
@@ -110,11 +114,39 @@ pub fn explain(cells: [Cell]) -> Explanation {
 }
 
 pub fn Explanation.add_timing(edit self, points: [Point]) {
+  // Nothing else changes, so all that `explain` claims still holds.
+  claim @total.untimed() == (old @total).untimed()
+  claim @remainder.untimed() == (old @remainder).untimed()
+  claim @segments.size == old @segments.size
+  claim every at, finding in @segments { finding.untimed() == (old @segments)[at].untimed() }
+
   @total.timing = timing_of(series.samples(points, :total))
   @remainder.timing = timing_of(series.samples(points, :remainder))
   for at in 0..@segments.size {
     @segments[at].figures.value.timing = timing_of(series.samples(points, :segment(at)))
   }
+}
+
+spec fn Figures.untimed(self) -> Figures { Figures { ..self, timing: none } }
+
+spec fn Finding.untimed(self) -> Finding {
+  Finding { ..self, figures: format.Flat(@figures.value.untimed()) }
+}
+
+pub spec fn Explanation.micros(self, side: Side, part: Part) -> Int {
+  match part {
+    :total => @total.micros(side)
+    :segment(at) => if @segments.get(at) is some(found) {
+      found.figures.value.micros(side)
+    } else {
+      0
+    }
+    :remainder => @remainder.micros(side)
+  }
+}
+
+spec fn Figures.micros(self, side: Side) -> Int {
+  if side is :baseline { @baseline.spend_micros } else { @current.spend_micros }
 }
 
 spec fn Figures.adds_up(self) -> Bool {

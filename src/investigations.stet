@@ -7,13 +7,14 @@ import ./access
 import ./comparison { Comparison, EarlierCount, Periods, Step }
 import ./explanation { Explanation }
 import ./minutes { Minute }
+import ./parts { Part }
 import ./queries
 import ./roll_calls { Gap }
 import ./segments { Segment }
 import ./series
 import ./state { database, State }
 import ./summary
-import ./tallies { Scope }
+import ./tallies { Scope, Side }
 import ./timeline { Interval, IntervalMinutes }
 import ./traffic { Label }
 
@@ -77,10 +78,37 @@ fn analyze(
   compared: Comparison,
   interval: IntervalMinutes?,
 ) -> (Explanation?, List<Interval>?) {
+  claim if succeeds { (result.0 is none) == compared.cells.is_empty() }
+  claim if succeeds { (result.1 is none) == (result.0 is none or interval is none) }
+
+  // The timeline adds up both ways.
+  claim if succeeds and result.1 is some(intervals) {
+    every each in intervals { each.adds_up() }
+  }
+
+  claim if succeeds
+      and state.is_filed_by_label()
+      and compared.is_sum_of_pairings(state, scope)
+      and result is (some(explained), some(intervals)) {
+    every side: Side {
+      every part: Part {
+        intervals.sum(each => each.micros(side, part)) == explained.micros(side, part)
+      }
+    }
+  }
+
   if compared.cells.is_empty() { return (none, none) }
 
   var explained = explanation.explain(compared.cells)
   named = explained.segments.map(finding => finding.labels)
+  prove every side: Side {
+    every part: Part {
+      explained.micros(side, part) == part.spend_in(compared.cells, named, side)
+    }
+  } by {
+    explanation.spend_is_the_cells(explained, compared.cells, side, part)
+  }
+
   points = series.follow(state, scope, compared, named)
   explained.add_timing(points)
   (explained, interval.map(minutes => timeline.intervals(points, minutes, named.size)))
