@@ -82,7 +82,6 @@ pub fn visible_shares(state: State, viewer: Viewer, minute: Minute, server: Str)
       spend_on(all_rows(shares), labels) == state.reported_spend(minute, server, labels)
     }
   } by {
-    prove if state.traffic.row((minute, server, labels.buyer)) is some(share) { shares.has(share) }
     spend_is_in_one_share(shares, labels)
   }
 
@@ -153,8 +152,6 @@ pub proof fn next_share_adds_its_spend(shares: [Share], done: Int) {
     spend_on(all_rows(shares[..done + 1]), labels)
       == spend_on(all_rows(shares[..done]), labels) + spend_on(rows_in(shares[done]), labels)
   }
-
-  prove all_rows(shares[..done + 1]) == all_rows(shares[..done]) + rows_in(shares[done])
 }
 
 pub fn read_rows(viewer: Viewer, share: Share) -> [Row] {

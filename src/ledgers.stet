@@ -84,21 +84,6 @@ pub proof fn agrees_with_cells(
   }
 
   claim ledger.micros(side, part) == part.spend_in(cells, named, side)
-
-  prove every at, account in ledger.accounts.values() {
-    ledger.accounts.get(cells[at].labels) == account
-  }
-
-  prove ledger.accounts.values().map(account => if part.includes(account.owner) {
-    nearest_whole(account.sum(side))
-  } else {
-    0
-  })
-    == cells.map(cell => if part.includes(named.find_where(segment => segment.has(cell.labels))) {
-      side.spend_in(cell.traffic)
-    } else {
-      0
-    })
 }
 
 pub fn Ledger.new(cells: [Cell], named: [Segment]) -> Ledger {
@@ -226,7 +211,6 @@ fn Ledger.add_shares(
   }
 
   for done, share in shares {
-    invariant @is_in_step(old self, entry, old entry, side)
     invariant every labels: Labels {
       spend = spend_on(access.all_rows(shares[..done]), labels)
       if scope.has(labels) { @has_gained(old self, labels, side, weight * spend) }

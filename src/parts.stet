@@ -56,14 +56,7 @@ pub fn Amounts.add_all(edit self, other: Amounts) {
     @micros(part) == (old self).micros(part) + other.micros(part)
   }
 
-  for at, amount in other.segments {
-    invariant @segments.sum() == (old @segments).sum() + other.segments[..at].sum()
-    invariant every i, sum in @segments {
-      sum == (old @segments)[i] + if i < at { other.segments[i] } else { 0 }
-    }
-
-    @segments[at] += amount
-  }
+  for at, amount in other.segments { @segments[at] += amount }
 
   @remainder += other.remainder
 }

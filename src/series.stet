@@ -38,11 +38,7 @@ pub fn follow(state: State, scope: Scope, compared: Comparison, named: [Segment]
 
   fleet = state.servers.all().to_list()
   var ledger = Ledger(compared.cells, named), points = List<Point>()
-  spec empty = ledger
   for done, pairing in compared.pairings {
-    invariant points.size == done and have_segments(points, named.size)
-    invariant every at, point in points { point.stands_for(compared.pairings[at]) }
-    invariant ledger.has_same_accounts(empty)
     invariant every side: Side {
       every part: Part {
         points.sum(point => point.micros(side, part)) == ledger.micros(side, part)

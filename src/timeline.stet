@@ -58,15 +58,6 @@ pub fn intervals(points: [Point], minutes: IntervalMinutes, segment_count: Size)
 
   var timeline = List<Interval>(), from = 0
   while from < points.size {
-    invariant 0 <= from <= points.size
-    invariant every interval in timeline { interval.adds_up() }
-    invariant every side: Side {
-      every part: Part {
-        timeline.sum(interval => interval.micros(side, part))
-          == points[..from].sum(point => point.micros(side, part))
-      }
-    }
-
     until = min(from + minutes, points.size)
     timeline.push(interval_of(points[from..until], segment_count))
     from = until

@@ -61,15 +61,12 @@ pub fn timing_of(samples: [Sample]) -> Timing? {
   spells = judged.chunks_by(each => each.direction).filter(is_spell)
   largest = spells.max_by(run => run.sum(each => each.change).abs())  // The first wins a tie.
   prove if largest is some(run) {
-    any other in spells { other == run }
+    directions = run.map(each => each.direction)
+    judged.has(run[0])
+      and judged.has(run[run.size - 1])
+      and directions[run.size - 1] == directions[0]
   }
 
-  prove if largest is some(run) { judged.has(run[0]) and judged.has(run[run.size - 1]) }
-  prove if largest is some(run) {
-    run.map(each => each.direction)[run.size - 1] == run.map(each => each.direction)[0]
-  }
-
-  prove if largest is some(run) { run[run.size - 1].direction == run[0].direction }
   Timing {
     minutes_judged: judged.size,
     minutes_unusual: judged.count(each => each.direction is not none),

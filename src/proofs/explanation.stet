@@ -13,10 +13,7 @@ pub proof fn spend_is_the_cells(explained: Explanation, cells: [Cell], side: Sid
   claim explained.micros(side, part) == part.spend_in(cells, named, side)
 
   match part {
-    :total => {
-      figures_have_spend(explained.total, cells, side)
-      prove part.spend_in(cells, named, side) == cells.sum(cell => side.spend_in(cell.traffic))
-    }
+    :total => figures_have_spend(explained.total, cells, side)
     :segment(at) => if 0 <= at < named.size {
       figures_have_spend(
         explained.segments[at].figures.value,
@@ -29,14 +26,14 @@ pub proof fn spend_is_the_cells(explained: Explanation, cells: [Cell], side: Sid
     }
     :remainder => {
       figures_have_spend(explained.remainder, segments.cells_owned_by(none, cells, named), side)
-      owned_cells_have_spend(none, part, cells, named, side)
+      owned_cells_have_spend(none, part, cells, named, side)  // It's like a segment, with no owner.
     }
   }
 }
 
 proof fn figures_have_spend(figures: Figures, cells: [Cell], side: Side) {
   require figures.describes(cells)
-  claim figures.micros(side) == cells.sum(cell => side.spend_in(cell.traffic)) by { cases side }
+  claim figures.micros(side) == cells.sum(cell => side.spend_in(cell.traffic))
 }
 
 proof fn owned_cells_have_spend(
