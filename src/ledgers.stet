@@ -1,4 +1,6 @@
 // Shares the spending of compared minutes among an explanation's parts.
+part proofs/ledgers
+
 import ./access
 import ./parts { Amounts, Part }
 import ./segments { Segment }
@@ -48,20 +50,6 @@ pub spec fn Ledger.has_same_accounts(self, before: Ledger) -> Bool {
     }
 }
 
-// Whether one side's spending on the labels grew by `amount`, and the other's stayed the same.
-spec fn Ledger.has_gained(self, before: Ledger, labels: Labels, side: Side, amount: Int) -> Bool {
-  baseline = @spend_at(:baseline, labels) - before.spend_at(:baseline, labels)
-  current = @spend_at(:current, labels) - before.spend_at(:current, labels)
-  (baseline, current) == if side is :baseline { (amount, 0) } else { (0, amount) }
-}
-
-// The same, for a part.
-spec fn Ledger.part_has_gained(self, before: Ledger, part: Part, side: Side, amount: Int) -> Bool {
-  baseline = @micros(:baseline, part) - before.micros(:baseline, part)
-  current = @micros(:current, part) - before.micros(:current, part)
-  (baseline, current) == if side is :baseline { (amount, 0) } else { (0, amount) }
-}
-
 pub spec fn Ledger.is_for(self, cells: [Cell], named: [Segment]) -> Bool {
   @segment_count == named.size
     and @accounts.keys() == cells.map(cell => cell.labels)
@@ -69,21 +57,6 @@ pub spec fn Ledger.is_for(self, cells: [Cell], named: [Segment]) -> Bool {
       @accounts.get(cell.labels) is some(account)
         and account.owner == named.find_where(segment => segment.has(cell.labels))
     }
-}
-
-pub proof fn agrees_with_cells(
-  ledger: Ledger,
-  cells: [Cell],
-  named: [Segment],
-  side: Side,
-  part: Part,
-) {
-  require ledger.is_for(cells, named)
-  require every cell in cells {
-    side.spend_in(cell.traffic) == nearest_whole(ledger.spend_at(side, cell.labels))
-  }
-
-  claim ledger.micros(side, part) == part.spend_in(cells, named, side)
 }
 
 pub fn Ledger.new(cells: [Cell], named: [Segment]) -> Ledger {
@@ -219,26 +192,6 @@ fn Ledger.add_shares(
     proof access.next_share_adds_its_spend(shares, done)
     @add_rows(scope, access.read_rows(scope.viewer, share), side, weight, edit entry)
   }
-}
-
-// Whether the entry has gained just what the ledger has, in every part.
-spec fn Ledger.is_in_step(
-  self,
-  before: Ledger,
-  entry: Entry,
-  entry_before: Entry,
-  side: Side,
-) -> Bool {
-  @has_same_accounts(before)
-    and entry.added.segments.size == entry_before.added.segments.size
-    and every part: Part {
-      @part_has_gained(
-        before,
-        part,
-        side,
-        entry.added.micros(part) - entry_before.added.micros(part),
-      )
-    }
 }
 
 fn Ledger.add_rows(
