@@ -5,7 +5,8 @@ explain a sudden change in revenue.
 
 Auction servers post their totals for each minute. Ask about a period, and it's compared with the same
 minutes of earlier weeks. The answer names up to five segments, splits each one's change into volume,
-win rate and price, and lists any servers that haven't reported.
+win rate and price, says whether it's unusual and when it began, and lists any servers that haven't
+reported.
 
 ## Running it
 
@@ -39,6 +40,34 @@ The answer's summary is:
 > region=eu fell by 53: volume -8, win rate -48, price +3.
 > The remainder rose by 0.5: volume 0, win rate 0, price +0.5.
 
+With three earlier weeks, it also says when. Here the EU usually spends about 100 a minute, and spends 40
+from 10:03 until 10:07:
+
+    report() { api $SERVER /reports --json '{"minute": "'$1'", "rows": [
+      {"region": "eu", "device": "tv", "format": "video", "buyer": "acme",
+       "requests": 100, "bids": 100, "wins": 100, "spend_micros": '$2'000000}]}'; }
+    for m in 0 1 2 3 4 5 6 7; do
+      report 2026-11-23T10:0$m:00Z 102
+      report 2026-11-30T10:0$m:00Z 100
+      report 2026-12-07T10:0$m:00Z 98
+      report 2026-12-14T10:0$m:00Z $((m >= 3 && m < 7 ? 40 : 100))
+    done
+    api $OPERATOR '/explanation?from=2026-12-14T10:00:00Z&until=2026-12-14T10:08:00Z&periods=3&interval=3'
+
+> Compared spending fell by 240: volume 0, win rate 0, price -240. Unusually low from
+> 2026-12-14T10:03:00Z until 2026-12-14T10:07:00Z.
+> No segment stands out from the rest.
+
+The total's `timing`, and the second of the `timeline`'s three intervals, are:
+
+    {"minutes_judged": 8, "minutes_unusual": 4, "spells": 1,
+     "main": {"direction": "low", "from": "2026-12-14T10:03:00Z", "until": "2026-12-14T10:07:00Z",
+              "minutes": 4, "start_seen": true, "end_seen": true}}
+
+    {"from": "2026-12-14T10:03:00Z", "minutes_compared": 3, "missing_reports": 0,
+     "total": {"baseline_micros": 300000000, "current_micros": 120000000}, "segments": [],
+     "remainder": {"baseline_micros": 300000000, "current_micros": 120000000}}
+
 ## The API
 
 Send a token as a bearer. Times are whole minutes in RFC 3339, and `until` isn't included. Money is in
@@ -58,14 +87,16 @@ micros, which are millionths of one currency's unit, except in the summary. An e
 
 `GET /explanation` takes `from` and `until`. The baseline is the mean of `periods` earlier ones (1 to
 8, or 4 if left out), each one `step` apart (`hour`, `day`, or by default `week`). `region`, `device`,
-`format` and `buyer` narrow the traffic. Any other parameter gets 400. It answers with:
+`format` and `buyer` narrow the traffic. `interval` asks for a timeline. Any other parameter gets 400. It
+answers with:
 
 - `summary`: the rest of the answer, in a few sentences.
 - `explanation`: the `total`, the `segments` and the `remainder`. Each has `baseline` and `current` totals,
-  and `change_micros`, with its `total`, `volume`, `win_rate` and `price`. A segment has its `labels`, and
-  is `excluding` any earlier ones that it overlaps. The explanation is null if no minute could be compared.
-  It's also null if neither side has a row that the caller may see and the question matches, and the
-  summary then ends "No compared traffic matches this question."
+  `timing`, and `change_micros`, with its `total`, `volume`, `win_rate` and `price`. A segment has its
+  `labels`, and is `excluding` any earlier ones that it overlaps. The explanation is null if no minute could
+  be compared. It's also null if neither side has a row that the caller may see and the question matches,
+  and the summary then ends "No compared traffic matches this question."
+- `timeline`: each part's spending in each interval. It's null without `interval` or an explanation.
 - `missing_data`: for each `server` and period with gaps, how many `minutes`, and the `first` and `last`.
 - `coverage`: how many minutes were compared, and how many each earlier period gave to the baseline.
 
@@ -77,8 +108,32 @@ A report may have 10,000 rows in 8 MiB of JSON, a label 64 bytes, and a row 10‚Å
 micros. A key may have 16 requests under way.
 
 An investigation gets five minutes and 1 GiB, which is enough for a million combinations of labels. One
-of an hour and four earlier ones, on 20 servers with 2,000 rows a minute each, took 3 seconds, or 0.1 for
+of an hour and four earlier ones, on 20 servers with 2,000 rows a minute each, took 8 seconds, or 0.5 for
 one buyer. One that takes over ten seconds may get 503 while the store compacts its files, so ask again.
+
+## Timing and the timeline
+
+A *part* is the total, a segment apart from earlier ones, or the remainder. Each of its minutes uses just
+the matches, servers and traffic that the explanation does.
+
+A compared minute is *judged* if it has at least three matches. It's *unusual* for a part, low or high, if
+the part's spending differs from the matches' mean by more than twice their range, and by more than 5% of
+that mean. **"Unusual" is a rule of thumb,** and not a test of significance. An incident in an earlier
+period can blunt it: that widens the range, so that a real fall at the same time of day may pass as usual.
+
+A *spell* is a whole run of three or more judged minutes, all low or all high. Minutes that aren't judged
+neither count nor break it. A part's `timing` is null if fewer than three minutes were judged. Otherwise
+it has `minutes_judged`, `minutes_unusual`, the number of `spells`, and the `main` one or null. That's the
+one with the largest change in spending, and the earliest wins a tie. Its `minutes` counts the judged ones.
+`start_seen` and `end_seen` say whether the minute before `from`, and the minute `until`, are judged minutes
+of the chosen period. If not, the summary adds "or earlier" or "or later". With no spell, the part's line
+ends like this: "No unusual spell: 1 of 30 judged minutes were unusual."
+
+`interval` is 1 to 10,080 minutes. It cuts the period into intervals, starting at `from`, and the last may
+be shorter. More than 1,440 of them gets 400. Each has its `from`, its `minutes_compared`, and the
+`missing_reports` that are owed for its chosen minutes. Its `total`, `segments` and `remainder` are null if
+no minute was compared. Each combination's baseline is rounded from the start of the period to the end of
+each interval, and an interval gets the difference. So the intervals add up exactly to the explanation.
 
 ## A limit while a server is silent
 
@@ -138,6 +193,20 @@ These don't say how large a fall is, or that a real one is shown. The sums of re
 spending, and the counts of compared minutes, are only tested, against a slow model. So is just which
 minutes are used when there's no complete match.
 
+**Timing and the timeline.** Proved:
+
+- In baseline and in current spending, each part's intervals add up exactly to its figure in the
+  explanation, and each interval's segments and remainder add up exactly to its total.
+- Only reports that were received are chosen for a minute and its matches. An interval's parts are null,
+  and not zero, just when it has no compared minute.
+- Given what a part spent in each compared minute and its matches, the main spell's first and last minutes
+  are judged, and unusual in its direction. Timing is null just when fewer than three minutes are judged.
+- Adding timing changes nothing else in an explanation.
+
+Only tested, against slow models: what each part spent in a single minute, match or interval, where the
+intervals are cut, all the counts, that every spell is found, which is the main one, and whether its ends
+were seen. slow/million.py asks for 1,440 intervals of a million combinations, and takes about a minute.
+
 **Buyers.** Proved:
 
 - Splitting a report by buyer loses no row and repeats none. Saving it replaces just that report.
@@ -146,8 +215,8 @@ minutes are used when there's no complete match.
 - Stored traffic can only be opened with a permission. The one that a buyer's key is given gets all of
   a report's rows that have their label, and no others. So only their labels are in what's explained.
 
-That a buyer's whole answer, or refusal, is the same whatever other buyers do is only tested. How long
-it takes does depend on them.
+That a buyer's whole answer, with its timing and timeline, or their refusal, is the same whatever other
+buyers do is only tested. How long it takes does depend on them.
 
 **Stored reports.** Proved for every route, and also checked on every change:
 
