@@ -20,7 +20,7 @@ reported.
 This puts a server in service, reports a minute in each of two weeks, and asks what changed:
 
     api() { curl -s -H "authorization: Bearer $1" "127.0.0.1:8080$2" "${@:3}"; }
-    api $OPERATOR /servers/ams-1 -X PUT --json '{"from": "2026-12-01T00:00:00Z"}'
+    api $OPERATOR /servers/ams-1 -X PUT --json '{"from": "2026-11-01T00:00:00Z"}'
     SERVER=$(api $OPERATOR /keys --json '{"role": "server", "name": "ams-1"}' | sed 's/.*"token":"\([^"]*\).*/\1/')
     api $SERVER /reports --json '{"minute": "2026-12-07T09:00:00Z", "rows": [
       {"region": "eu", "device": "phone", "format": "video", "buyer": "acme",
@@ -108,7 +108,7 @@ A report may have 10,000 rows in 8 MiB of JSON, a label 64 bytes, and a row 10‚Å
 micros. A key may have 16 requests under way.
 
 An investigation gets five minutes and 1 GiB, which is enough for a million combinations of labels. One
-of an hour and four earlier ones, on 20 servers with 2,000 rows a minute each, took 8 seconds, or 0.5 for
+of an hour and four earlier ones, on 20 servers with 2,000 rows a minute each, took 10 seconds, or 0.8 for
 one buyer. One that takes over ten seconds may get 503 while the store compacts its files, so ask again.
 
 ## Timing and the timeline
