@@ -12,22 +12,25 @@ None.
 4. A server that hasn't reported is named as missing data, and never shown as a fall in demand. Load
    that moves to it from the others does show as their fall (README.md has that limit). While it's
    silent in a chosen minute, just the same servers are on both sides, and a missing report never counts
-   as zero on either.
-5. A buyer learns nothing about another buyer's traffic: their answer, with its timing and timeline, and
-   even "no traffic matches", is the same whatever that is. How long it takes isn't hidden.
+   as zero on either. That goes for its own figures in the list of servers too.
+5. A buyer learns nothing about another buyer's traffic: their answer, with its timing, timeline and
+   servers, and even "no traffic matches", is the same whatever that is. How long it takes isn't hidden.
 6. A report that was accepted isn't lost, and counts once however often it's sent.
 7. An explanation is short: at most five segments, of one to three labels each.
 8. The timeline adds up exactly both ways, in baseline and in current spending: each part's intervals to
    its figure in the explanation, and each interval's segments and remainder to its total.
 9. A missing report never counts as zero spending in a spell or an interval. A spell's first and last
    minutes are always judged and unusual.
+10. The servers' current spending adds up exactly to the total's.
+11. Apart from the list of servers and the summary's last line, `by` changes nothing in the answer.
 
 ## Other rules
 - Matching periods are the same minutes of earlier weeks, days or hours, in UTC. Holidays and daylight
   saving aren't allowed for.
 - A server owes a report for each minute of its time in service, even an empty one. Once it's retired,
   traffic that didn't move to another server counts as a fall.
-- Buyers see the names of silent servers.
+- Buyers see the names of silent servers. With `by=server`, they see every server that's in service, even
+  one that has none of their traffic.
 - A minute is compared with the mean of its earlier matches in which every server in service reported.
 - A server that's silent in the chosen minute is left out of that minute's baseline too. Earlier
   minutes with other servers in service are then left out, since traffic may have moved to the silent one.
@@ -71,6 +74,10 @@ None.
   nothing to the change of a spell that runs across it.
 - An interval's missing reports include those of minutes that couldn't be compared, and are the same for
   every caller and filter.
-- An empty `interval=` gets 400, unlike an empty label. Too many intervals get 400 even if there would be
-  no explanation.
+- An empty `interval=` or `by=` gets 400, unlike an empty label. Too many intervals get 400 even if there
+  would be no explanation.
+- A minute in which a server is silent is left out of both of its figures, by rule 4. So one that's silent
+  throughout is listed with zeros, and the summary may name it as missing data and end "No server fell."
+- A server that's out of service in a match spent nothing there, and that match still counts in its mean.
+  So a retired server shows as a fall, even if its traffic moved to the others.
 - An answer with a figure that doesn't fit in 64 bits is refused with 422.
