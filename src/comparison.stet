@@ -6,7 +6,7 @@ import ./minutes { Minute }
 import ./roll_calls { are_complete, are_real, call_roll, Gap, Gaps, is_roll_call, status_of }
 import ./segments
 import ./state { Server, State }
-import ./tallies { Pairing, Reports, Scope, Side, Tally }
+import ./tallies { Pairing, Reports, Scope, ServerSpend, Side, Tally }
 import ./totals { Cell, count_scale }
 import ./traffic { Labels }
 
@@ -44,7 +44,8 @@ fn SilentEarlier.add(edit self, fleet: [(Text, Server)], roll_call: [Status], is
 // `minutes_used` says how many minutes each earlier period gave to the baseline.
 pub data Comparison {
   cells: List<Cell>,
-  pairings: List<Pairing>,  // one for each minute of the chosen period
+  servers: List<ServerSpend>,  // those in service in any minute of any of the periods
+  pairings: List<Pairing>,     // one for each minute of the chosen period
   gaps: List<Gap>,
   silent_earlier: SilentEarlier,
   minutes_compared: Int,
@@ -90,7 +91,7 @@ pub fn compare(state: State, periods: Periods, scope: Scope) -> Comparison {
 
   starts = periods.earlier_starts()
   fleet = state.servers.all().to_list()
-  var gaps = Gaps(), silent_earlier = SilentEarlier {}, tally = Tally()
+  var gaps = Gaps(), silent_earlier = SilentEarlier {}, tally = Tally(fleet)
   var minutes_compared = 0, minutes_used = List.filled(periods.earlier, 0)
   var pairings = List<Pairing>()
 
@@ -167,12 +168,29 @@ pub fn compare(state: State, periods: Periods, scope: Scope) -> Comparison {
 
   Comparison {
     cells: tallies.cells_of(tally),
+    servers: servers_in_service(tally, fleet, periods),
     pairings,
     gaps: gaps.values().sorted_by(gap => (-gap.first.number, gap.server[..])),
     silent_earlier,
     minutes_compared,
     minutes_used,
   }
+}
+
+fn servers_in_service(
+  tally: Tally,
+  fleet: [(Text, Server)],
+  periods: Periods,
+) -> List<ServerSpend> {
+  starts = [periods.from] + periods.earlier_starts()
+  var servers = List<ServerSpend>()
+  for at, (_, server) in fleet {
+    if starts.any(start => server.owes_any(start, periods.minutes)) {
+      servers.push(tally.servers[at].in_whole_micros())
+    }
+  }
+
+  servers
 }
 
 spec fn names_all_missing(gaps: [Gap], state: State, start: Minute, minutes: Int) -> Bool {

@@ -176,6 +176,34 @@ fn World.expected_samples(self, buyers: [Buyer]) -> List<Sample> {
   })
 }
 
+// The same model, a server at a time.
+fn World.expected_servers(self, buyers: [Buyer]) -> List<ServerSpend> {
+  in_service =
+    Host.all.filter(host => [0, 1, 2, 3].any(hour => @owes(Slot { host, hour, offset: 0 })))
+  in_service.map(host => {
+    var sixths = 0, current = 0
+    for offset in 0..=1 {
+      hours = [0, 1, 2].filter(hour => @is_in_baseline(hour, offset))
+      if hours.is_empty() or @silent_hosts(offset).has(host) { continue }
+
+      by_hour = List.filled_by(4, hour => {
+        slot = Slot { host, hour, offset }
+        if @owes(slot) {
+          buyers.sum(buyer => Int(@row(slot, buyer)?.spend_micros else 0))
+        } else {
+          0
+        }
+      })
+
+      sixths += hours.sum(hour => by_hour[hour]) * 6 / hours.size
+      current += by_hour[3]
+    }
+
+    baseline = sixths.mul_div(1, 6, :half_even) else panic("it's small")
+    ServerSpend { server: host.name, baseline, current }
+  })
+}
+
 fn expect_samples(world: World, comparison: Comparison) {
   named = [Segment { buyer: "bolt" }, Segment { region: "eu" }]
   points = series.follow(world.stored(), all_traffic_of(none), comparison, named)
@@ -194,11 +222,16 @@ fn expect_samples(world: World, comparison: Comparison) {
 fn expect_agreement(world: World) {
   comparison = world.compare()
   expect_samples(world, comparison)
+  expect comparison.servers == world.expected_servers(Buyer.all)
+  expect comparison.servers.sum(it => it.current)
+    == comparison.cells.sum(it => it.traffic.current.spend)
   for buyer in Buyer.all {
     expect comparison.traffic_of(buyer) == world.expected_traffic(buyer)
 
     own_cells = comparison.cells.filter(cell => cell.labels.buyer == buyer.name)
-    expect world.compare(buyer) == Comparison { ..comparison, cells: own_cells }
+    own_servers = world.expected_servers([buyer])
+    expect world.compare(buyer)
+      == Comparison { ..comparison, cells: own_cells, servers: own_servers }
   }
 
   (hours, offsets) = ([2, 1, 0], [0, 1])
@@ -267,6 +300,27 @@ test "every missing report is listed, and no other" (world: World) {
 test "steady traffic shows no change, whichever reports are missing" (unreported: List<Slot>) {
   comparison = World { unreported }.compare()
   for cell in comparison.cells { expect cell.traffic.baseline == cell.traffic.current }
+  for server in comparison.servers { expect server.baseline == server.current }
+}
+
+test "a server is listed just if it's in service in some minute of one of the periods" {
+  edges = [-1, 0, 1, 2, 59, 60, 61, 62, 119, 120, 121, 122, 123]
+  var state = State {}, expected = List<Text>()
+  for from in edges {
+    for until in edges.filter(end => end >= from).map(end => some(end)) + [none] {
+      name = "{from} until {until else 999}"
+      state.servers.put(name, Server {
+        from: Minute { number: from },
+        until: until.map(number => Minute { number }),
+      })
+
+      if [0, 1, 60, 61, 120, 121].any(it => from <= it < (until else 999)) { expected.push(name) }
+    }
+  }
+
+  periods = Periods { from: Minute { number: 120 }, minutes: 2, step: :hour, earlier: 2 }
+  expect compare(state, periods, all_traffic_of(none)).servers.map(it => it.server)
+    == expected.sorted()
 }
 
 test "a gap in one earlier period leaves the others to compare with" {

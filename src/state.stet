@@ -20,6 +20,11 @@ pub fn Server.owes(self, minute: Minute) -> Bool {
   @from <= minute and not (@until is some(end) and end <= minute)
 }
 
+pub fn Server.owes_any(self, start: Minute, minutes: Int) -> Bool {
+  first = max(@from, start)
+  first.number - start.number < minutes and @owes(first)
+}
+
 pub type Role = server | engineer | buyer
 pub Role is Json
 

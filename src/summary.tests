@@ -18,6 +18,7 @@ fn gap(server: Str, number: Int) -> Gap {
 test "caveats name the silent servers, and say how much was compared" {
   whole = Comparison {
     cells: [],
+    servers: [],
     pairings: [],
     gaps: [],
     silent_earlier: SilentEarlier {},

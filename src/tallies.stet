@@ -59,19 +59,27 @@ pub spec fn paired_spend(pairings: [Pairing], state: State, side: Side, labels: 
   pairings.sum(pairing => pairing.spend(state, state.servers.entries(), side, labels))
 }
 
-pub type Tally = Map<Labels, Compared>  // Here spending is in 840ths too.
+pub data ServerSpend { server: Text, baseline: i128 = 0, current: i128 = 0 }
+
+// The same traffic, by its labels and by its server's position in the fleet. Here spending is in
+// 840ths too.
+pub data Tally { cells: Map<Labels, Compared>, servers: List<ServerSpend> }
 pub type Side = baseline | current
 
+pub fn Tally.new(fleet: [(Text, Server)]) -> Tally {
+  Tally { cells: Map(), servers: fleet.map(((name, _)) => ServerSpend { server: name }) }
+}
+
 pub spec fn is_within(tally: Tally, scope: Scope) -> Bool {
-  every labels, _ in tally { scope.has(labels) }
+  every labels, _ in tally.cells { scope.has(labels) }
 }
 
 pub spec fn change_at(tally: Tally, labels: Labels) -> Int {
-  if tally.get(labels) is some(sum) { segments.change_in(sum) } else { 0 }
+  if tally.cells.get(labels) is some(sum) { segments.change_in(sum) } else { 0 }
 }
 
 pub spec fn spend_at(tally: Tally, side: Side, labels: Labels) -> Int {
-  if tally.get(labels) is some(sum) { side.spend_in(sum) } else { 0 }
+  if tally.cells.get(labels) is some(sum) { side.spend_in(sum) } else { 0 }
 }
 
 pub spec fn Side.spend_in(self, traffic: Compared) -> Int {
@@ -164,11 +172,16 @@ fn add_reports(
     }
 
     shares = access.visible_shares(state, scope.viewer, reports.minute, fleet[server].0)
-    add_shares(edit tally, scope, shares, side, weight)
+    spent = add_shares(edit tally, scope, shares, side, weight)
+    match side {
+      :baseline => tally.servers[server].baseline += spent * weight
+      :current => tally.servers[server].current += spent * weight
+    }
   }
 }
 
-fn add_shares(edit tally: Tally, scope: Scope, shares: [Share], side: Side, weight: Int) {
+// This and `add_rows` return the micros that were spent in the scope, before they're weighted.
+fn add_shares(edit tally: Tally, scope: Scope, shares: [Share], side: Side, weight: Int) -> i128 {
   spec rows = access.all_rows(shares)
   claim if is_within(old tally, scope) and every row in rows { scope.viewer.may_see(row.buyer) } {
     is_within(tally, scope)
@@ -180,6 +193,7 @@ fn add_shares(edit tally: Tally, scope: Scope, shares: [Share], side: Side, weig
     }
   }
 
+  var spent: i128 = 0
   for done, share in shares {
     invariant every labels: Labels {
       if scope.has(labels) {
@@ -194,11 +208,13 @@ fn add_shares(edit tally: Tally, scope: Scope, shares: [Share], side: Side, weig
     }
 
     proof access.next_share_adds_its_spend(shares, done)
-    add_rows(edit tally, scope, access.read_rows(scope.viewer, share), side, weight)
+    spent += add_rows(edit tally, scope, access.read_rows(scope.viewer, share), side, weight)
   }
+
+  spent
 }
 
-fn add_rows(edit tally: Tally, scope: Scope, rows: [Row], side: Side, weight: Int) {
+fn add_rows(edit tally: Tally, scope: Scope, rows: [Row], side: Side, weight: Int) -> i128 {
   claim if is_within(old tally, scope) and every row in rows { scope.viewer.may_see(row.buyer) } {
     is_within(tally, scope)
   }
@@ -209,16 +225,20 @@ fn add_rows(edit tally: Tally, scope: Scope, rows: [Row], side: Side, weight: In
     }
   }
 
+  var spent: i128 = 0
   for row in rows {
     labels = row.labels()
     if not scope.wanted.has(labels) { continue }
 
-    edit sum = tally.get_or_insert(labels, Compared {})
+    spent += row.spend_micros
+    edit sum = tally.cells.get_or_insert(labels, Compared {})
     match side {
       :baseline => sum.baseline.add(weighted(row, weight))
       :current => sum.current.add(weighted(row, weight))
     }
   }
+
+  spent
 }
 
 fn weighted(row: Row, weight: i128) -> Totals {
@@ -231,7 +251,7 @@ fn weighted(row: Row, weight: i128) -> Totals {
 }
 
 pub fn cells_of(tally: Tally) -> List<Cell> {
-  claim every cell in result { tally.has(cell.labels) }
+  claim every cell in result { tally.cells.has(cell.labels) }
   claim result.all_distinct(cell => cell.labels)
   claim every cell in result {
     every side: Side {
@@ -244,7 +264,7 @@ pub fn cells_of(tally: Tally) -> List<Cell> {
     if segments.change_in(cell.traffic) < 0 { change_at(tally, cell.labels) < 0 }
   }
 
-  tally.map((labels, sum) => Cell { labels, traffic: in_whole_micros(sum) })
+  tally.cells.map((labels, sum) => Cell { labels, traffic: in_whole_micros(sum) })
 }
 
 // Spending is rounded here, once for each cell, so that every sum of cells is exact.
@@ -253,4 +273,9 @@ fn in_whole_micros(sum: Compared) -> Compared {
     baseline: Totals { ..sum.baseline, spend: totals.unscaled(sum.baseline.spend) },
     current: Totals { ..sum.current, spend: totals.unscaled(sum.current.spend) },
   }
+}
+
+// A server's spending is rounded once, so the servers' baselines needn't add up to the cells'.
+pub fn ServerSpend.in_whole_micros(self) -> ServerSpend {
+  ServerSpend { ..self, baseline: totals.unscaled(@baseline), current: totals.unscaled(@current) }
 }
