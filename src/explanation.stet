@@ -205,6 +205,6 @@ fn shown(sums: Totals) -> ShownTotals {
   }
 }
 
-fn sendable(number: i128) -> Int {
+pub fn sendable(number: i128) -> Int {
   Int.of(number) else fail error.new(422, "A figure doesn't fit in 64 bits.", code: "too_large")
 }

@@ -12,6 +12,7 @@ import ./queries
 import ./roll_calls { Gap }
 import ./segments { Segment }
 import ./series
+import ./server_changes { ServerChange }
 import ./state { database, State }
 import ./summary
 import ./tallies { Scope, Side }
@@ -24,12 +25,15 @@ pub fn add_routes(edit router: http.Router<Text>) {
   router.with(options, group => group.read("GET /explanation", investigate))
 }
 
+type Grouping = server
+
 data Question is http.Query {
   from: Minute,
   until: Minute,
   step: Step = :week,
   periods: EarlierCount = 4,
   interval: IntervalMinutes??,  // so that an empty one can be refused
+  by: Grouping??,               // likewise
   region: Label?,
   device: Label?,
   format: Label?,
@@ -44,6 +48,7 @@ data Answer {
   summary: List<Text>,
   explanation: Explanation?,
   timeline: List<Interval>?,
+  servers: List<ServerChange>?,
   missing_data: List<Gap>,
   coverage: Coverage,
 }
@@ -54,6 +59,7 @@ fn investigate(caller: SignedIn<Text>, request: Request, query: Later<Question>)
   question = queries.read_strictly(request, query)
   periods = periods_of(question, Clock.now())
   interval = interval_of(question, periods)
+  by = question.by.map(given => error.check_field("by", given, "can't be empty"))
   Question { region, device, format, buyer, .. } = question
   wanted = Segment { region, device, format }
 
@@ -61,11 +67,13 @@ fn investigate(caller: SignedIn<Text>, request: Request, query: Later<Question>)
     scope = Scope { viewer: access.viewer_for(state, caller, buyer), wanted }
     compared = comparison.compare(state, periods, scope)
     (explained, intervals) = analyze(state, scope, compared, interval)
+    servers = list_servers(compared, by)
 
     Answer {
       summary: summary.caveats(compared, periods) + summary.conclusion(compared, explained),
       explanation: explained,
       timeline: intervals,
+      servers,
       missing_data: compared.gaps,
       coverage: coverage_of(periods, compared),
     }
@@ -112,6 +120,11 @@ fn analyze(
   points = series.follow(state, scope, compared, named)
   explained.add_timing(points)
   (explained, interval.map(minutes => timeline.intervals(points, minutes, named.size)))
+}
+
+fn list_servers(compared: Comparison, by: Grouping?) -> List<ServerChange>? {
+  if by is none or compared.cells.is_empty() { return none }
+  server_changes.ranked(compared.servers)
 }
 
 fn periods_of(question: Question, now: Moment) -> Periods {

@@ -7,6 +7,7 @@ import server/request_search
 import server/scenarios { Reply, TestClient, anonymous, as_user, kill, power_loss, start }
 import server/two_worlds
 import ./minutes { Minute }
+import ./server_changes { ServerChange }
 import ./timeline { Interval, Spend }
 import ./traffic { Row }
 
@@ -770,7 +771,7 @@ test "a question with a mistyped parameter is refused" {
 }
 
 test "a question with any unknown parameter is refused by its name" (name: Name) {
-  if name is "from" | "until" | "step" | "periods" | "interval" { return }
+  if name is "from" | "until" | "step" | "periods" | "interval" | "by" { return }
   if name is "region" | "device" | "format" | "buyer" { return }
 
   with_server(() => {
@@ -1281,5 +1282,175 @@ test "a timeline that races with a correction is of the same reports as its expl
 
     after = client.get(question).body
     for answer in replies[1..] { expect answer.body == before or answer.body == after }
+  })
+}
+
+// Reports two minutes of this week and of two before it, as far as the server is in service.
+// `rows_in` is as for `add_history`.
+fn add_server_between(name: Str, from: Str, until: Text?, rows_in: fn(Int, Int) -> List<Row>?) {
+  service = json.object().put("from", from).put("until", until).finish()
+  expect operator().put("/servers/{name}", service).status() == 200
+  server = holder_of(issue_key("server", name))
+  for back in 0..=2 {
+    for offset in 0..2 {
+      minute = "{past_nine(offset - back * week)}"
+      if minute < from or (until is some(end) and minute >= end) { continue }
+      rows = rows_in(back, offset) else continue
+      expect server.put("/reports", report(minute, rows)).status() is 200 | 201
+    }
+  }
+}
+
+const long_ago = "2026-01-01T00:00:00Z"
+
+// Each server spent 100 in every earlier minute, and is given what it spends now.
+fn add_fleet(fleet: [(Str, Int)]) {
+  for (name, now) in fleet {
+    add_server_between(name, long_ago, none, (back, _) => [
+      spent(units(if back == 0 { now } else { 100 })),
+    ])
+  }
+}
+
+fn ask_briefly(query: Str = "") -> Text { ask(query, until: 2, periods: 2) }
+
+fn ask_by_server(query: Str = "") -> Text { ask_briefly("&by=server{query}") }
+
+fn servers_in(answer: Reply) -> List<ServerChange> {
+  json.decode<List<ServerChange>>(answer.json_at("servers"))
+}
+
+fn moved(server: Str, baseline: Int, current: Int, change: Int) -> ServerChange {
+  ServerChange {
+    server,
+    baseline_micros: units(baseline),
+    current_micros: units(current),
+    change_micros: units(change),
+  }
+}
+
+// The answer's body, as it should be without `by`.
+fn without_servers(answer: Reply) -> Text { answer.body.replace(answer.json_at("servers"), "null") }
+
+test "servers are listed from the largest fall to the largest rise, and nothing else changes" {
+  with_server(() => {
+    add_fleet([("a", 100), ("b", 110), ("c", 40)])
+    query = each("", "&interval=1")
+    answer = operator().get(ask_by_server(query))
+    expect servers_in(answer)
+      == [moved("c", 200, 80, -120), moved("a", 200, 200, 0), moved("b", 200, 220, 20)]
+    expect answer.json_at("servers.0")
+      == `{"server":"c","current_micros":80000000,"baseline_micros":200000000,"change_micros":-120000000}`
+
+    plain = operator().get(ask_briefly(query))
+    expect plain.json_at("servers") == "null" and plain.body == without_servers(answer)
+  })
+}
+
+test "servers that changed alike are listed by name" {
+  with_server(() => {
+    add_fleet([("c", 70), ("b", 100), ("a", 70)])
+    var answer = operator().get(ask_by_server())
+    expect servers_in(answer).map(it => it.server) == ["a", "c", "b"]
+
+    add_fleet([("c", 100), ("a", 100)])
+    answer = operator().get(ask_by_server())
+    expect servers_in(answer).map(it => it.server) == ["a", "b", "c"]
+  })
+}
+
+test "a server spends nothing while it's out of service, and isn't listed if it always was" {
+  with_server(() => {
+    (began, baseline) = each((long_ago, 200), ("2026-12-01T00:00:00Z", 100))
+    swap_day = "2026-12-10T00:00:00Z"
+    add_fleet([("a", 100)])
+    add_server_between("old", began, swap_day, (_, _) => [spent(units(100))])
+    add_server_between("new", swap_day, none, (_, _) => [spent(units(100))])
+    add_server_between("gone", long_ago, "2026-11-01T00:00:00Z", (_, _) => none)
+
+    answer = operator().get(ask_by_server())
+    expect answer.int_at("explanation.total.change_micros.total") == units(200 - baseline)
+    expect servers_in(answer)
+      == [moved("old", baseline, 0, -baseline), moved("a", 200, 200, 0), moved("new", 0, 200, 200)]
+  })
+}
+
+// Acme buys in the EU, and zed in the US. Each is given what it spends now.
+fn add_server_with_buyers(name: Str, acme: Int, zed: Int) {
+  add_server_between(name, long_ago, none, (back, _) => {
+    spends = if back == 0 { (acme, zed) } else { (100, 100) }
+    [spent(units(spends.0)), spent(units(spends.1), "us", "zed")]
+  })
+}
+
+test "a filter or a buyer's key narrows the servers' figures" {
+  with_server(() => {
+    add_server_with_buyers("a", acme: 100, zed: 10)
+    add_server_with_buyers("b", acme: 70, zed: 100)
+    expect servers_in(operator().get(ask_by_server()))
+      == [moved("a", 400, 220, -180), moved("b", 400, 340, -60)]
+
+    acme = holder_of(issue_key("buyer", "acme"))
+    for answer in [operator().get(ask_by_server("&region=eu")), acme.get(ask_by_server())] {
+      expect servers_in(answer) == [moved("b", 200, 140, -60), moved("a", 200, 200, 0)]
+    }
+
+    nowhere = operator().get(ask_by_server("&region=mars"))
+    expect nowhere.json_at("servers") == "null" and summary_of(nowhere).last() == no_traffic
+  })
+}
+
+test "each server's baseline is rounded by itself, with a half going to the even micro" {
+  with_server(() => {
+    (micros, each_baseline) = each((3, 2), (1, 0))
+    for name in ["a", "b"] {
+      add_server_between(name, long_ago, none, (back, _) => [
+        spent(if back == 1 { micros } else { 0 }),
+      ])
+    }
+
+    answer = operator().get(ask("&by=server", until: 1, periods: 2))
+    expect servers_in(answer).map(it => it.baseline_micros) == [each_baseline, each_baseline]
+    expect answer.int_at("explanation.total.baseline.spend_micros") == micros
+
+    // Two minutes' halves are added up before they're rounded.
+    expect servers_in(operator().get(ask_by_server())).map(it => it.baseline_micros)
+      == [micros, micros]
+  })
+}
+
+test "a server's silent minutes are left out of both of its figures, so they aren't a fall" {
+  with_server(() => {
+    reported = each(0, 1)
+    add_fleet([("a", 100)])
+    add_server_between("b", long_ago, none, (back, offset) => {
+      if back == 0 and offset >= reported { none } else { [spent(units(100))] }
+    })
+
+    answer = operator().get(ask_by_server())
+    expect servers_in(answer)
+      == [moved("a", 200, 200, 0), moved("b", 100 * reported, 100 * reported, 0)]
+    expect answer.text_at("summary.0").starts_with("Missing data from b.")
+  })
+}
+
+test "there's no list of servers if no minute was compared" {
+  with_server(() => {
+    add_server_between("a", long_ago, none, (back, _) => if back == 0 { none } else { usual })
+    answer = operator().get(ask_by_server())
+    expect answer.json_at("servers") == "null" and answer.body == operator().get(ask_briefly()).body
+  })
+}
+
+test "by has to be server" {
+  with_server(() => {
+    add_fleet([("a", 100), ("b", 110), ("c", 40)])
+    for query in [
+      "by=region", "by=Server", "by=", "by", "by=server%20", "by=0", "by=server&by=region",
+      "by=&by=server",
+    ] {
+      reply = operator().get(ask_briefly("&{query}"))
+      expect reply.status() == 400 and reply.text_at("message").starts_with("by: ")
+    }
   })
 }
