@@ -70,7 +70,8 @@ fn investigate(caller: SignedIn<Text>, request: Request, query: Later<Question>)
     servers = list_servers(compared, by)
 
     Answer {
-      summary: summary.caveats(compared, periods) + summary.conclusion(compared, explained),
+      summary: summary.caveats(compared, periods)
+        + summary.conclusion(compared, explained, servers),
       explanation: explained,
       timeline: intervals,
       servers,

@@ -1330,7 +1330,12 @@ fn moved(server: Str, baseline: Int, current: Int, change: Int) -> ServerChange 
 }
 
 // The answer's body, as it should be without `by`.
-fn without_servers(answer: Reply) -> Text { answer.body.replace(answer.json_at("servers"), "null") }
+fn without_servers(answer: Reply) -> Text {
+  lines = summary_of(answer)
+  answer.body
+    .replace(answer.json_at("servers"), "null")
+    .replace(answer.json_at("summary"), json.encode(copy lines[..lines.size - 1]))
+}
 
 test "servers are listed from the largest fall to the largest rise, and nothing else changes" {
   with_server(() => {
@@ -1341,6 +1346,8 @@ test "servers are listed from the largest fall to the largest rise, and nothing 
       == [moved("c", 200, 80, -120), moved("a", 200, 200, 0), moved("b", 200, 220, 20)]
     expect answer.json_at("servers.0")
       == `{"server":"c","current_micros":80000000,"baseline_micros":200000000,"change_micros":-120000000}`
+    expect summary_of(answer).last_items(2)
+      == ["No segment stands out from the rest.", "Server c fell most, from 200 to 80."]
 
     plain = operator().get(ask_briefly(query))
     expect plain.json_at("servers") == "null" and plain.body == without_servers(answer)
@@ -1352,10 +1359,12 @@ test "servers that changed alike are listed by name" {
     add_fleet([("c", 70), ("b", 100), ("a", 70)])
     var answer = operator().get(ask_by_server())
     expect servers_in(answer).map(it => it.server) == ["a", "c", "b"]
+    expect summary_of(answer).last() == "Server a fell most, from 200 to 140."
 
     add_fleet([("c", 100), ("a", 100)])
     answer = operator().get(ask_by_server())
     expect servers_in(answer).map(it => it.server) == ["a", "b", "c"]
+    expect summary_of(answer).last() == "No server fell."
   })
 }
 
@@ -1372,6 +1381,7 @@ test "a server spends nothing while it's out of service, and isn't listed if it 
     expect answer.int_at("explanation.total.change_micros.total") == units(200 - baseline)
     expect servers_in(answer)
       == [moved("old", baseline, 0, -baseline), moved("a", 200, 200, 0), moved("new", 0, 200, 200)]
+    expect summary_of(answer).last() == "Server old fell most, from {baseline} to 0."
   })
 }
 
@@ -1402,7 +1412,8 @@ test "a filter or a buyer's key narrows the servers' figures" {
 
 test "each server's baseline is rounded by itself, with a half going to the even micro" {
   with_server(() => {
-    (micros, each_baseline) = each((3, 2), (1, 0))
+    (micros, each_baseline, line) =
+      each((3, 2, "Server a fell most, from 0.000002 to 0."), (1, 0, "No server fell."))
     for name in ["a", "b"] {
       add_server_between(name, long_ago, none, (back, _) => [
         spent(if back == 1 { micros } else { 0 }),
@@ -1412,6 +1423,7 @@ test "each server's baseline is rounded by itself, with a half going to the even
     answer = operator().get(ask("&by=server", until: 1, periods: 2))
     expect servers_in(answer).map(it => it.baseline_micros) == [each_baseline, each_baseline]
     expect answer.int_at("explanation.total.baseline.spend_micros") == micros
+    expect summary_of(answer).last() == line
 
     // Two minutes' halves are added up before they're rounded.
     expect servers_in(operator().get(ask_by_server())).map(it => it.baseline_micros)
@@ -1431,6 +1443,7 @@ test "a server's silent minutes are left out of both of its figures, so they are
     expect servers_in(answer)
       == [moved("a", 200, 200, 0), moved("b", 100 * reported, 100 * reported, 0)]
     expect answer.text_at("summary.0").starts_with("Missing data from b.")
+    expect summary_of(answer).last() == "No server fell."
   })
 }
 

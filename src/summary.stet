@@ -2,6 +2,7 @@
 import ./comparison { Comparison, Periods }
 import ./explanation { Change, Explanation, Figures, Finding }
 import ./segments { Segment }
+import ./server_changes { ServerChange }
 import ./timing { Timing }
 
 const max_servers_named = 5
@@ -48,9 +49,16 @@ fn server_names(servers: Set<Text>) -> Text? {
 }
 
 // What follows the caveats. If no minute was compared, they've said all that there is to say.
-pub fn conclusion(compared: Comparison, explained: Explanation?) -> List<Text> {
+pub fn conclusion(
+  compared: Comparison,
+  explained: Explanation?,
+  servers: List<ServerChange>?,
+) -> List<Text> {
   if compared.minutes_compared == 0 { return [] }
-  explained.map(describe) else ["No compared traffic matches this question."]
+
+  var lines = explained.map(describe) else ["No compared traffic matches this question."]
+  if servers is some(ranked) { lines.push(describe_servers(ranked)) }
+  lines
 }
 
 fn describe(explained: Explanation) -> List<Text> {
@@ -66,6 +74,14 @@ fn describe(explained: Explanation) -> List<Text> {
   }
 
   lines
+}
+
+fn describe_servers(ranked: [ServerChange]) -> Text {
+  if ranked.first() is some(first) and first.change_micros < 0 {
+    "Server {first.server} fell most, from {money(first.baseline_micros)} to {money(first.current_micros)}."
+  } else {
+    "No server fell."
+  }
 }
 
 fn describe_traffic(finding: Finding) -> Text {
