@@ -633,7 +633,13 @@ test "a buyer can't tell that another's traffic changed" {
       outsiders: [bolt, anonymous()],
       () => server.put("/reports", report(eight, troubled + [row("asia", "acme")])),
     )
-    worlds.also_get([why, "{why}&buyer=acme", "{why}&region=asia", "{why}&interval=1"])
+    worlds.also_get([
+      why,
+      "{why}&buyer=acme",
+      "{why}&region=asia",
+      "{why}&interval=1",
+      "{why}&by=server",
+    ])
   })
 }
 
@@ -653,7 +659,13 @@ test "a buyer can't tell whether another has any traffic, even if it's too large
         server.put("/reports", report(eight, now + [flood]))
       },
     )
-    worlds.also_get([why, "{why}&buyer=acme", "{why}&buyer=bolt", "{why}&region=eu"])
+    worlds.also_get([
+      why,
+      "{why}&buyer=acme",
+      "{why}&buyer=bolt",
+      "{why}&region=eu",
+      "{why}&by=server",
+    ])
   })
 }
 
@@ -1465,5 +1477,62 @@ test "by has to be server" {
       reply = operator().get(ask_briefly("&{query}"))
       expect reply.status() == 400 and reply.text_at("message").starts_with("by: ")
     }
+  })
+}
+
+test "a buyer's list is their own, and doesn't show which servers carry other buyers' traffic" {
+  with_server(() => {
+    add_fleet([("a", 70)])
+    add_server_between("b", long_ago, none, (_, _) => [])
+    acme = holder_of(issue_key("buyer", "acme"))
+    alone = acme.get(ask_by_server())
+    expect servers_in(alone) == [moved("a", 200, 140, -60), moved("b", 0, 0, 0)]
+
+    add_server_with_buyers("a", acme: 70, zed: 10)
+    add_server_between("b", long_ago, none, (back, _) => [spent(units(back), "eu", "zed")])
+    expect acme.get(ask_by_server()).body == alone.body
+  })
+}
+
+// What acme and zed spent on each of two servers, in each of three weeks.
+type Spent = [[[u8; 2]; 3]; 2]
+
+test "whatever was reported, the servers add up to the total, and by changes nothing else" (
+  micros: Spent,
+  unreported: List<u8>,
+) {
+  with_server(() => {
+    for at, name in ["a", "b"] {
+      add_server_between(name, long_ago, none, (back, offset) => {
+        if unreported.any(slot => slot % 12 == at * 6 + back * 2 + offset) { return none }
+        [acme, zed] = micros[at][back]
+        [spent(acme), spent(zed, "us", "zed")]
+      })
+    }
+
+    for query in ["", "&interval=1", "&region=eu", "&buyer=zed"] {
+      (answer, plain) = (operator().get(ask_by_server(query)), operator().get(ask_briefly(query)))
+      if plain.json_at("explanation") == "null" {
+        expect answer.body == plain.body
+      } else {
+        expect without_servers(answer) == plain.body
+        expect servers_in(answer).sum(it => it.current_micros)
+          == answer.int_at("explanation.total.current.spend_micros")
+      }
+    }
+  })
+}
+
+test "a list of servers that races with a correction is of the same reports as its explanation" {
+  with_server(() => {
+    server = add_server_with("a", usual, usual)
+    (client, question) = (engineer(), "{why}&by=server")
+    before = client.get(question).body
+    replies = simulate(only: [], () => tasks.map_index(3, i => {
+      if i == 0 { server.put("/reports", report(eight, troubled)) } else { client.get(question) }
+    }))
+
+    after = client.get(question).body
+    for answer in replies[1..] { expect answer.body == before or answer.body == after }
   })
 }
