@@ -9,7 +9,8 @@ import time
 
 PROJECT = pathlib.Path(__file__).resolve().parent.parent
 sys.path.insert(0, str(PROJECT / "test"))
-from exchange import NOW, add_server, check_sums, check_timeline, investigate, report, row, stamp, start
+from exchange import NOW, add_server, investigate, report, row, stamp, start
+from exchange import check_servers, check_sums, check_timeline
 
 DAY = 24 * 60
 FIRST = NOW - DAY
@@ -30,11 +31,12 @@ def fill():
 
 def find_the_fall():
     began = time.monotonic()
-    answer = investigate(FIRST, NOW, "step=day&periods=3&interval=1")
+    answer = investigate(FIRST, NOW, "step=day&periods=3&interval=1&by=server")
     print(f"answered in {time.monotonic() - began:.1f} s")
 
     check_sums(answer["explanation"])
     check_timeline(answer)
+    check_servers(answer)
     assert len(answer["timeline"]) == DAY
     [segment] = answer["explanation"]["segments"]
     assert segment["labels"] == {"region": "region-1"}

@@ -76,6 +76,13 @@ def check_timeline(answer):
         assert all(total == sum(rest) for total, *rest in table), side
 
 
+def check_servers(answer):
+    servers = answer["servers"]
+    total = answer["explanation"]["total"]["current"]["spend_micros"]
+    assert sum(server["current_micros"] for server in servers) == total
+    assert servers == sorted(servers, key=lambda server: (server["change_micros"], server["server"]))
+
+
 def find_a_fault_beside_a_silent_server():
     first = NOW - 20
     cells = list(itertools.product(["eu", "us", "asia"], ["phone", "tv"], ["video", "banner"], "abcde"))
@@ -92,10 +99,12 @@ def find_a_fault_beside_a_silent_server():
                 rows.append(row(labels, 1000, wins, noise.randint(1900, 2100)))
             report(token, first - 60 * hours_ago + offset, rows)
 
-    question = (first, first + 15, "step=hour&interval=4")
+    question = (first, first + 15, "step=hour&interval=4&by=server")
     answer = investigate(*question)
     check_sums(answer["explanation"])
     check_timeline(answer)
+    check_servers(answer)
+    assert [server["server"] for server in answer["servers"]][2:] == ["silent"]
     found = [segment["labels"] for segment in answer["explanation"]["segments"]]
     assert found == [{"region": "eu", "format": "video", "buyer": "c"}], found
     assert [(gap["server"], gap["minutes"]) for gap in answer["missing_data"]] == [("silent", 10)]
@@ -113,8 +122,11 @@ def explain_the_largest_reports():
     report(token, first, rows[1:])
     call(token, "PUT", "/reports", {"minute": stamp(first), "rows": rows[7:10_000]})
 
-    explanation = investigate(first, first + 1, "step=hour")["explanation"]
+    answer = investigate(first, first + 1, "step=hour&by=server")
+    explanation = answer["explanation"]
     check_sums(explanation)
+    check_servers(answer)
+    assert answer["summary"][-1] == "Server large fell most, from 100000000000 to 99930000000."
     assert len(explanation["segments"]) == 5
     assert explanation["remainder"]["change_micros"]["volume"] == -2 * rows[0]["spend_micros"]
 
@@ -124,8 +136,8 @@ def list_gaps_over_the_longest_period():
     for number in range(50):
         add_server(f"idle-{number}", first - 8 * WEEK, first + WEEK)
 
-    answer = investigate(first, first + WEEK, "periods=8&interval=7")
-    assert answer["explanation"] is None and answer["timeline"] is None
+    answer = investigate(first, first + WEEK, "periods=8&interval=7&by=server")
+    assert answer["explanation"] is None and answer["timeline"] is None and answer["servers"] is None
     assert [gap["minutes"] for gap in answer["missing_data"]] == [WEEK] * 50 * 9
 
 
