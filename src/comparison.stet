@@ -89,6 +89,10 @@ pub fn compare(state: State, periods: Periods, scope: Scope) -> Comparison {
     every cell in result.cells { scope.has(cell.labels) }
   }
 
+  // The servers' current spending adds up to the cells'.
+  claim result.servers.sum(spend => spend.current)
+    == result.cells.sum(cell => cell.traffic.current.spend)
+
   starts = periods.earlier_starts()
   fleet = state.servers.all().to_list()
   var gaps = Gaps(), silent_earlier = SilentEarlier {}, tally = Tally(fleet)
@@ -101,6 +105,7 @@ pub fn compare(state: State, periods: Periods, scope: Scope) -> Comparison {
     invariant every start in starts { are_complete(gaps, state, start, offset) }
     invariant every pairing in pairings { has_only_received(pairing, state) }
     invariant if state.is_filed_by_label() { tallies.is_within(tally, scope) }
+    invariant tallies.is_balanced(tally) and follows_fleet(tally, fleet, periods)
     invariant every labels: Labels {
       if state.is_filed_by_label()
           and scope.has(labels)
@@ -134,6 +139,10 @@ pub fn compare(state: State, periods: Periods, scope: Scope) -> Comparison {
     }
 
     chosen = Reports { minute: periods.from.plus(offset), servers: coverage.reporters(now) }
+    prove every at in chosen.servers { periods.is_served_by(fleet[at].1) } by {
+      reporter_is_in_service(state, periods, chosen.minute, at)
+    }
+
     var matches = List<Reports>()
     for period, choice in coverage.baselines(now, earlier) {
       invariant every reports in matches { were_received(reports, state) }
@@ -182,15 +191,36 @@ fn servers_in_service(
   fleet: [(Text, Server)],
   periods: Periods,
 ) -> List<ServerSpend> {
-  starts = [periods.from] + periods.earlier_starts()
+  claim if tallies.is_balanced(tally) and follows_fleet(tally, fleet, periods) {
+    count_scale * result.sum(spend => spend.current) == tally.servers.sum(spend => spend.current)
+  }
+
   var servers = List<ServerSpend>()
   for at, (_, server) in fleet {
-    if starts.any(start => server.owes_any(start, periods.minutes)) {
-      servers.push(tally.servers[at].in_whole_micros())
-    }
+    if periods.has_in_service(server) { servers.push(tally.servers[at].in_whole_micros()) }
   }
 
   servers
+}
+
+fn Periods.has_in_service(self, server: Server) -> Bool {
+  claim result == @is_served_by(server)
+
+  for back in 0..=@earlier {
+    if server.owes_any(@from.plus(-back * @step.minutes), @minutes) { return true }
+  }
+
+  false
+}
+
+// Whether the server is in service in some minute of the chosen period, or of an earlier one.
+spec fn Periods.is_served_by(self, server: Server) -> Bool {
+  opaque
+  any back in 0..=@earlier {
+    start = @from.number - back * @step.minutes
+    end = server.until?.number else (start + @minutes)
+    max(server.from.number, start) < min(end, start + @minutes)
+  }
 }
 
 spec fn names_all_missing(gaps: [Gap], state: State, start: Minute, minutes: Int) -> Bool {

@@ -15,6 +15,10 @@ pub ServerChange is Json
 
 // The largest fall comes first, and ties go by name.
 pub fn ranked(servers: [ServerSpend]) -> List<ServerChange> {
+  claim if succeeds {
+    result.sum(change => change.current_micros) == servers.sum(spend => spend.current)
+  }
+
   servers.map(change_of).sorted_by(change => (change.change_micros, change.server[..]))
 }
 

@@ -67,6 +67,8 @@ pub data Tally { cells: Map<Labels, Compared>, servers: List<ServerSpend> }
 pub type Side = baseline | current
 
 pub fn Tally.new(fleet: [(Text, Server)]) -> Tally {
+  claim is_balanced(result)
+
   Tally { cells: Map(), servers: fleet.map(((name, _)) => ServerSpend { server: name }) }
 }
 
@@ -93,6 +95,34 @@ spec fn has_gained(tally: Tally, before: Tally, labels: Labels, side: Side, amou
   (baseline, current) == if side is :baseline { (amount, 0) } else { (0, amount) }
 }
 
+spec fn current_in_cells(tally: Tally) -> Int { tally.cells.values().sum(sum => sum.current.spend) }
+
+spec fn has_whole_cells(tally: Tally) -> Bool {
+  every _, sum in tally.cells { sum.current.spend % count_scale == 0 }
+}
+
+// Whether the servers have the same current spending as the cells, and rounding won't change it.
+pub spec fn is_balanced(tally: Tally) -> Bool {
+  opaque
+  tally.servers.sum(spend => spend.current) == current_in_cells(tally)
+    and has_whole_cells(tally)
+    and every spend in tally.servers { spend.current % count_scale == 0 }
+}
+
+// Whether the cells' current spending grew by `micros`, if it's that side's, and is still whole.
+spec fn has_gained_in_all(
+  tally: Tally,
+  before: Tally,
+  side: Side,
+  weight: Int,
+  micros: Int,
+) -> Bool {
+  gain = if side is :current { count_scale * micros } else { 0 }
+  if (side is :baseline or weight == count_scale) and has_whole_cells(before) {
+    has_whole_cells(tally) and current_in_cells(tally) == current_in_cells(before) + gain
+  }
+}
+
 // Adds one of the chosen minutes, and the mean of its earlier matches.
 pub fn add_minute(
   edit tally: Tally,
@@ -109,6 +139,17 @@ pub fn add_minute(
           == pairing.spend(state, fleet, side, labels)
       }
     }
+  }
+
+  claim if is_balanced(old tally) { is_balanced(tally) }
+
+  // A server gets nothing on a side that has none of its reports.
+  claim tally.servers.size == old tally.servers.size
+  claim every at, spend in tally.servers {
+    before = (old tally.servers)[at]
+    spend.server == before.server
+      and (spend.current == before.current or pairing.chosen.servers.has(at))
+      and (spend.baseline == before.baseline or pairing.matches.any(it => it.servers.has(at)))
   }
 
   // A minute adds no fall unless it has less spending than one of its matches.
@@ -163,6 +204,18 @@ fn add_reports(
     }
   }
 
+  claim if is_balanced(old tally) and (side is :baseline or weight == count_scale) {
+    is_balanced(tally)
+  }
+
+  claim tally.servers.size == old tally.servers.size
+  claim every at, spend in tally.servers {
+    before = (old tally.servers)[at]
+    spend.server == before.server
+      and (spend.current == before.current or (side is :current and reports.servers.has(at)))
+      and (spend.baseline == before.baseline or (side is :baseline and reports.servers.has(at)))
+  }
+
   for done, server in reports.servers {
     invariant every labels: Labels {
       if state.is_filed_by_label() and scope.has(labels) {
@@ -192,6 +245,8 @@ fn add_shares(edit tally: Tally, scope: Scope, shares: [Share], side: Side, weig
       has_gained(tally, old tally, labels, side, weight * spend_on(rows, labels))
     }
   }
+
+  claim has_gained_in_all(tally, old tally, side, weight, result)
 
   var spent: i128 = 0
   for done, share in shares {
@@ -225,6 +280,8 @@ fn add_rows(edit tally: Tally, scope: Scope, rows: [Row], side: Side, weight: In
     }
   }
 
+  claim has_gained_in_all(tally, old tally, side, weight, result)
+
   var spent: i128 = 0
   for row in rows {
     labels = row.labels()
@@ -257,6 +314,11 @@ pub fn cells_of(tally: Tally) -> List<Cell> {
     every side: Side {
       side.spend_in(cell.traffic) == totals.nearest_whole(spend_at(tally, side, cell.labels))
     }
+  }
+
+  claim if is_balanced(tally) {
+    count_scale * result.sum(cell => cell.traffic.current.spend)
+      == tally.servers.sum(spend => spend.current)
   }
 
   // Rounding never makes a fall.

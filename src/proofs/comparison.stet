@@ -41,3 +41,19 @@ proof fn spend_by_position(state: State, statuses: [Status], reports: Reports, l
   claim reports.spend(state, state.servers.entries(), labels)
     == range_list(0, statuses.size).sum(at => spend_at(state, statuses, reports.minute, labels, at))
 }
+
+// Whether the tally has the fleet's servers, and those that won't be listed have spent nothing now.
+spec fn follows_fleet(tally: Tally, fleet: [(Text, Server)], periods: Periods) -> Bool {
+  tally.servers.size == fleet.size and every at, spend in tally.servers {
+    spend.server == fleet[at].0 and (spend.current == 0 or periods.is_served_by(fleet[at].1))
+  }
+}
+
+proof fn reporter_is_in_service(state: State, periods: Periods, minute: Minute, at: Int) {
+  spec fleet = state.servers.entries()
+
+  require 0 <= at < fleet.size and status_of(state, fleet[at].0, minute) is :reported
+  require 0 <= minute.number - periods.from.number < periods.minutes
+
+  claim periods.is_served_by(fleet[at].1)
+}
