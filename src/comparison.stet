@@ -93,6 +93,13 @@ pub fn compare(state: State, periods: Periods, scope: Scope) -> Comparison {
   claim result.servers.sum(spend => spend.current)
     == result.cells.sum(cell => cell.traffic.current.spend)
 
+  // Just the servers that are in service are listed, once each.
+  claim result.servers.map(spend => spend.server)
+    == periods.names_in_service(state.servers.entries())
+
+  // A server that's silent throughout has nothing on either side, so it can't seem to have fallen.
+  claim leaves_out_the_silent(result.servers, state, periods)
+
   starts = periods.earlier_starts()
   fleet = state.servers.all().to_list()
   var gaps = Gaps(), silent_earlier = SilentEarlier {}, tally = Tally(fleet)
@@ -106,6 +113,7 @@ pub fn compare(state: State, periods: Periods, scope: Scope) -> Comparison {
     invariant every pairing in pairings { has_only_received(pairing, state) }
     invariant if state.is_filed_by_label() { tallies.is_within(tally, scope) }
     invariant tallies.is_balanced(tally) and follows_fleet(tally, fleet, periods)
+    invariant leaves_out_the_silent(tally.servers, state, periods)
     invariant every labels: Labels {
       if state.is_filed_by_label()
           and scope.has(labels)
@@ -146,6 +154,10 @@ pub fn compare(state: State, periods: Periods, scope: Scope) -> Comparison {
     var matches = List<Reports>()
     for period, choice in coverage.baselines(now, earlier) {
       invariant every reports in matches { were_received(reports, state) }
+      invariant every reports in matches {
+        every at in reports.servers { now.get(at) != :missing }
+      }
+
       invariant every labels: Labels {
         has_real_fall(state, periods, labels)
           or chosen.spends_no_less_than(matches, state, fleet, labels)
@@ -195,6 +207,16 @@ fn servers_in_service(
     count_scale * result.sum(spend => spend.current) == tally.servers.sum(spend => spend.current)
   }
 
+  claim if follows_fleet(tally, fleet, periods) {
+    result.map(spend => spend.server) == periods.names_in_service(fleet)
+  }
+
+  claim every state: State {
+    if leaves_out_the_silent(tally.servers, state, periods) {
+      leaves_out_the_silent(result, state, periods)
+    }
+  }
+
   var servers = List<ServerSpend>()
   for at, (_, server) in fleet {
     if periods.has_in_service(server) { servers.push(tally.servers[at].in_whole_micros()) }
@@ -220,6 +242,26 @@ spec fn Periods.is_served_by(self, server: Server) -> Bool {
     start = @from.number - back * @step.minutes
     end = server.until?.number else (start + @minutes)
     max(server.from.number, start) < min(end, start + @minutes)
+  }
+}
+
+spec fn Periods.names_in_service(self, fleet: [(Text, Server)]) -> [Text] {
+  fleet.filter(((_, server)) => @is_served_by(server)).map(((name, _)) => name)
+}
+
+spec fn leaves_out_the_silent(servers: [ServerSpend], state: State, periods: Periods) -> Bool {
+  every spend in servers {
+    if is_silent_throughout(state, periods, spend.server) {
+      spend.baseline == 0 and spend.current == 0
+    }
+  }
+}
+
+spec fn is_silent_throughout(state: State, periods: Periods, name: Str) -> Bool {
+  every minute: Minute {
+    if 0 <= minute.number - periods.from.number < periods.minutes {
+      status_of(state, name, minute) is :missing
+    }
   }
 }
 

@@ -19,7 +19,23 @@ pub fn ranked(servers: [ServerSpend]) -> List<ServerChange> {
     result.sum(change => change.current_micros) == servers.sum(spend => spend.current)
   }
 
+  claim if succeeds {
+    result.size == servers.size
+      and every spend in servers { result.any(change => change.shows(spend)) }
+  }
+
+  claim if succeeds {
+    every change in result { result[0].change_micros <= change.change_micros }
+  }
+
   servers.map(change_of).sorted_by(change => (change.change_micros, change.server[..]))
+}
+
+spec fn ServerChange.shows(self, spend: ServerSpend) -> Bool {
+  @server == spend.server
+    and @current_micros == spend.current
+    and @baseline_micros == spend.baseline
+    and @change_micros == spend.current - spend.baseline
 }
 
 fn change_of(spend: ServerSpend) -> ServerChange {
