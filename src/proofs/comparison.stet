@@ -1,4 +1,5 @@
-// Lemmas for the claim that any fall is backed by a server that isn't silent.
+// Lemmas for the claims that any fall is backed by a server that isn't silent, and that the list of
+// servers leaves out no current spending.
 part of comparison
 
 // The two sides are compared server by server, so if the chosen one has less, some server has less.

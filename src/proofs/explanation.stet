@@ -25,6 +25,7 @@ pub proof fn spend_is_the_cells(explained: Explanation, cells: [Cell], side: Sid
       prove part.spend_in(cells, named, side) == 0
     }
     :remainder => {
+      // As for a segment, the figures are those of some cells, and those cells are the part's.
       figures_have_spend(explained.remainder, segments.cells_owned_by(none, cells, named), side)
       owned_cells_have_spend(none, part, cells, named, side)  // It's like a segment, with no owner.
     }
