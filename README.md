@@ -6,7 +6,7 @@ explain a sudden change in revenue.
 Auction servers post their totals for each minute. Ask about a period, and it's compared with the same
 minutes of earlier weeks. The answer names up to five segments, splits each one's change into volume,
 win rate and price, says whether it's unusual and when it began, and lists any servers that haven't
-reported.
+reported. It can also show the change server by server.
 
 ## Running it
 
@@ -68,6 +68,30 @@ The total's `timing`, and the second of the `timeline`'s three intervals, are:
      "total": {"baseline_micros": 300000000, "current_micros": 120000000}, "segments": [],
      "remainder": {"baseline_micros": 300000000, "current_micros": 120000000}}
 
+To find a bad server, add `by=server`. Here two more are put in service, and one of them spends 40 where
+it spent 100:
+
+    SERVERS=(ams-2 ams-3) NOW=(110 40)
+    report 2026-12-07T11:00:00Z 100
+    report 2026-12-14T11:00:00Z 100
+    for i in 0 1; do
+      api $OPERATOR /servers/${SERVERS[i]} -X PUT --json '{"from": "2026-12-07T11:00:00Z"}'
+      SERVER=$(api $OPERATOR /keys --json '{"role": "server", "name": "'${SERVERS[i]}'"}' | sed 's/.*"token":"\([^"]*\).*/\1/')
+      report 2026-12-07T11:00:00Z 100
+      report 2026-12-14T11:00:00Z ${NOW[i]}
+    done
+    api $OPERATOR '/explanation?from=2026-12-14T11:00:00Z&until=2026-12-14T11:01:00Z&periods=1&by=server'
+
+> Compared spending fell by 50: volume 0, win rate 0, price -50.
+> No segment stands out from the rest.
+> Server ams-3 fell most, from 100 to 40.
+
+Its `servers` are:
+
+    [{"server": "ams-3", "current_micros": 40000000, "baseline_micros": 100000000, "change_micros": -60000000},
+     {"server": "ams-1", "current_micros": 100000000, "baseline_micros": 100000000, "change_micros": 0},
+     {"server": "ams-2", "current_micros": 110000000, "baseline_micros": 100000000, "change_micros": 10000000}]
+
 ## The API
 
 Send a token as a bearer. Times are whole minutes in RFC 3339, and `until` isn't included. Money is in
@@ -87,8 +111,8 @@ micros, which are millionths of one currency's unit, except in the summary. An e
 
 `GET /explanation` takes `from` and `until`. The baseline is the mean of `periods` earlier ones (1 to
 8, or 4 if left out), each one `step` apart (`hour`, `day`, or by default `week`). `region`, `device`,
-`format` and `buyer` narrow the traffic. `interval` asks for a timeline. Any other parameter gets 400. It
-answers with:
+`format` and `buyer` narrow the traffic. `interval` asks for a timeline, and `by=server` for a list of
+servers. Any other parameter, or value of `by`, gets 400. It answers with:
 
 - `summary`: the rest of the answer, in a few sentences.
 - `explanation`: the `total`, the `segments` and the `remainder`. Each has `baseline` and `current` totals,
@@ -97,6 +121,7 @@ answers with:
   be compared. It's also null if neither side has a row that the caller may see and the question matches,
   and the summary then ends "No compared traffic matches this question."
 - `timeline`: each part's spending in each interval. It's null without `interval` or an explanation.
+- `servers`: each server's spending. It's null without `by` or an explanation.
 - `missing_data`: for each `server` and period with gaps, how many `minutes`, and the `first` and `last`.
 - `coverage`: how many minutes were compared, and how many each earlier period gave to the baseline.
 
@@ -134,6 +159,23 @@ be shorter. More than 1,440 of them gets 400. Each has its `from`, its `minutes_
 `missing_reports` that are owed for its chosen minutes. Its `total`, `segments` and `remainder` are null if
 no minute was compared. Each combination's baseline is rounded from the start of the period to the end of
 each interval, and an interval gets the difference. So the intervals add up exactly to the explanation.
+
+## Server by server
+
+`servers` has every server that's in service in any minute of the chosen period or an earlier one, from
+the largest fall to the largest rise. Ties go by name, in byte order. A server's `current_micros` is what
+it spent in the compared minutes, and its `baseline_micros` is the mean of what it spent in each one's
+matches, added up. `change_micros` is the difference. Filters and a buyer's key narrow them as they do the
+rest. The summary gains a last line, which names the first server if it fell, and is otherwise "No server
+fell."
+
+A server spends nothing while it's out of service. A minute in which it's silent is left out of both of its
+figures, so one that's silent throughout has zeros, and is in `missing_data`.
+
+The servers' current spending adds up exactly to the total's. But **rounding can make their baselines
+differ from the total's by a few micros.** Each server's is rounded once, with a half going to the even
+micro, while the total's is rounded for each combination of labels. That's at most half a micro for each
+server and each combination.
 
 ## A limit while a server is silent
 
@@ -207,6 +249,17 @@ Only tested, against slow models: what each part spent in a single minute, match
 intervals are cut, all the counts, that every spell is found, which is the main one, and whether its ends
 were seen. slow/million.py asks for 1,440 intervals of a million combinations, and takes about a minute.
 
+**Servers.** Proved:
+
+- The servers' current spending adds up exactly to the total's.
+- Just the servers that are in service in some minute of the periods are listed, once each.
+- A server that's silent for the whole chosen period has zeros, so it's never shown as a fall.
+- Each change is current less baseline, and no server fell further than the first.
+
+Only tested: what each server spent, against a slow model, and so what's left out for one that's silent
+for part of the period. So are the order of the rest of the list, when it's null, and that `by` changes
+nothing else in the answer.
+
 **Buyers.** Proved:
 
 - Splitting a report by buyer loses no row and repeats none. Saving it replaces just that report.
@@ -215,8 +268,8 @@ were seen. slow/million.py asks for 1,440 intervals of a million combinations, a
 - Stored traffic can only be opened with a permission. The one that a buyer's key is given gets all of
   a report's rows that have their label, and no others. So only their labels are in what's explained.
 
-That a buyer's whole answer, with its timing and timeline, or their refusal, is the same whatever other
-buyers do is only tested. How long it takes does depend on them.
+That a buyer's whole answer, with its timing, timeline and servers, or their refusal, is the same whatever
+other buyers do is only tested. How long it takes does depend on them.
 
 **Stored reports.** Proved for every route, and also checked on every change:
 
