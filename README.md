@@ -210,9 +210,9 @@ only tested. So is which reports and questions are accepted, and when no traffic
   To the nearest micro, a combination's volume is the change in requests at the old spending per request,
   and its price is what the wins cost beyond the old price. The split of one with no earlier wins adds up
   too, but which part gets its change is only tested.
-- If each combination's spending per win is the same on both sides, every price figure is 0. That's after
-  its baseline spending is rounded to a micro. The rounding can leave half a micro of price in a
-  combination, plus half a micro times its wins now over its wins then. That bound is only tested.
+- If no combination's spending per win has changed, every price figure is 0. But each one's baseline spending
+  is first rounded to a micro, which can itself change its price. A combination can then show a price of up
+  to (1 + wins now ÷ wins then) ÷ 2 micros. That bound is only tested.
 - There are at most five segments, of one to three labels.
 
 That they're good segments is only tested, on made-up exchanges with planted faults, whose cells are
@@ -223,24 +223,26 @@ small beside the noise of the largest traffic can be missed. `excluding` is only
 
 - Each report that's owed for the chosen period or an earlier one, and hasn't come, is within a listed
   gap of its server. Each gap's first and last minutes really are missing. Its count is only tested.
-- If any combination of labels shows a fall, then in at least one minute some server reported less for
-  it than in a matching minute, and any server that was silent then is silent now too. Or else a server
-  that had that traffic has been retired, and nobody is silent in either minute.
-- While a server is silent in a chosen minute, just the same servers are chosen for both sides of it. A
-  missing report is never chosen for either side, so it can't count as zero.
-- If an earlier match has the same servers in service, and they all reported, then no minute with a gap
-  is chosen beside it or in its place.
+- A missing report is never used on either side, so it can't count as zero.
+- A combination of labels shows a fall only if there's evidence, in some chosen minute and an earlier match:
+  - A server reported less for it now than then, and any server that was silent then is silent now too.
+  - Or a server that had that traffic then has been retired, and nobody is silent in either minute.
+
+Proved of the step that chooses a minute's matches, while the use of its choice is only tested:
+
+- While a server is silent in a chosen minute, just the same servers are on both sides of it.
+- If an earlier minute had the same servers in service, and they all reported, then no earlier minute with
+  a gap is used.
 
 These don't say how large a fall is, or that a real one is shown. The sums of requests, bids, wins and
-spending, and the counts of compared minutes, are only tested, against a slow model. So is just which
-minutes are used when there's no complete match.
+spending, and the counts of compared minutes, are only tested, against a slow model. So is the choice of
+minutes when every earlier one has a gap or other servers.
 
 **Timing and the timeline.** Proved:
 
 - In baseline and in current spending, each part's intervals add up exactly to its figure in the
   explanation, and each interval's segments and remainder add up exactly to its total.
-- Only reports that were received are chosen for a minute and its matches. An interval's parts are null,
-  and not zero, just when it has no compared minute.
+- An interval's parts are null, and not zero, just when it has no compared minute.
 - Given what a part spent in each compared minute and its matches, the main spell's first and last minutes
   are judged, and unusual in its direction. Timing is null just when fewer than three minutes are judged.
 - Adding timing changes nothing else in an explanation.
@@ -253,7 +255,9 @@ were seen. slow/million.py asks for 1,440 intervals of a million combinations, a
 
 - The servers' current spending adds up exactly to the total's.
 - Just the servers that are in service in some minute of the periods are listed, once each.
-- A server that's silent for the whole chosen period has zeros, so it's never shown as a fall.
+- A server that owes a report for every chosen minute, and has sent none, has zeros, so it isn't shown as
+  a fall. That doesn't cover one that's retired before the period ends. It spends nothing from then on, so
+  it can be named both as missing data and as the server that fell most.
 - Each change is current less baseline, and no server fell further than the first.
 
 Only tested: what each server spent, against a slow model, and so what's left out for one that's silent
@@ -262,21 +266,22 @@ nothing else in the answer.
 
 **Buyers.** Proved:
 
-- Splitting a report by buyer loses no row and repeats none. Saving it replaces just that report.
-- In a new store, and after any route's change to it, each row is filed under the buyer on its label.
-  The proofs about what's read rest on this, and nothing checks it of data that's already on disk.
-- Stored traffic can only be opened with a permission. The one that a buyer's key is given gets all of
-  a report's rows that have their label, and no others. So only their labels are in what's explained.
+- A report is stored buyer by buyer, with no row lost or repeated. Saving it changes no other report's rows.
+- Every route keeps each row stored under the buyer on its label. The proofs about what's read rest on
+  this, and nothing checks it of data that's already on disk.
+- A buyer's key reads all of a report's rows that have their label, and no others. So only their labels are
+  in what's explained. No route reads traffic except through the code that checks this.
 
 That a buyer's whole answer, with its timing, timeline and servers, or their refusal, is the same whatever
 other buyers do is only tested. How long it takes does depend on them.
 
 **Stored reports.** Proved for every route, and also checked on every change:
 
-- A report is saved only for a minute in service, and its traffic only with its receipt, which is the
-  record that the server has reported.
-- A report is removed whole, so a removal can't make a minute read as having had no traffic. Only a
-  server's own correction can take traffic out of a report.
+- A report is saved only for a minute in service, and its rows only along with the record that the server
+  has reported.
+- A report is removed whole, so a removal can't make a minute read as having had no traffic.
+- Short of removing a report, only the server that sent it can take rows out of it. Telling which server a
+  key belongs to is only tested. So is the rule that a correction needs `PUT`.
 
 Checked on every change, but not proved: only an operator changes servers and keys or removes reports,
 only a server itself writes its reports, and a server's time in service covers all that it has sent.
