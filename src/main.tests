@@ -1536,3 +1536,79 @@ test "a list of servers that races with a correction is of the same reports as i
     for answer in replies[1..] { expect answer.body == before or answer.body == after }
   })
 }
+
+// Reports five minutes of this week and of four before it, as far as the server is in service.
+// `rows_in` is given how many weeks back, and returns none for a report that's missing.
+fn add_five_weeks(name: Str, from: Str, until: Text?, rows_in: fn(Int) -> List<Row>?) {
+  service = json.object().put("from", from).put("until", until).finish()
+  expect operator().put("/servers/{name}", service).status() == 200
+  server = holder_of(issue_key("server", name))
+  for back in 0..=4 {
+    for offset in 0..5 {
+      minute = "{past_nine(offset - back * week)}"
+      if minute < from or (until is some(end) and minute >= end) { continue }
+      rows = rows_in(back) else continue
+      expect server.put("/reports", report(minute, rows)).status() is 200 | 201
+    }
+  }
+}
+
+// The server spent 100 in each earlier minute of its service. It's silent now if `now` is none.
+fn add_spender(name: Str, now: Int?, from: Str = long_ago, until: Text? = none) {
+  add_five_weeks(name, from, until, back => [spent(units(if back == 0 { try now } else { 100 }))])
+}
+
+fn left_service(names: Str) -> Text {
+  "Some of the baseline is from before {names} left service. That can look like a fall."
+}
+
+fn began_service(names: Str) -> Text {
+  "Some of the baseline is from before {names} began service. That can look like a rise."
+}
+
+test "a fall that reads as a rise, since servers were registered late, comes with a warning" {
+  with_server(() => {
+    add_spender("a", 70)
+    for name in ["b", "c", "d"] { add_spender(name, 70, from: "2026-11-30T00:00:00Z") }
+
+    lines = summary_of(operator().get(ask(until: 5, periods: 4)))
+    expect lines[0] == began_service("b, c, d")
+    expect lines[1].starts_with("Compared spending rose by 150:")
+    expect summary_of(operator().get(ask(until: 5, periods: 2)))[0]
+      .starts_with("Compared spending fell by 600:")
+  })
+}
+
+test "a retired server's traffic reads as a fall only with a warning" {
+  with_server(() => {
+    silent = "Missing data from b. It's left out, and isn't counted as a fall."
+    cases: List<(Text, List<Text>, Text)> = [
+      ("2026-12-14T09:01:00Z", [silent, left_service("b")], "fell by 100"),
+      ("2026-12-14T09:00:00Z", [left_service("b")], "fell by 200"),
+      ("2026-11-01T00:00:00Z", [], "didn't change"),
+    ]
+    (retired, warnings, change) = each(cases)
+    add_spender("a", 100)
+    add_spender("b", none, until: retired)
+
+    lines = summary_of(operator().get(ask(until: 2, periods: 4)))
+    expect lines[..warnings.size] == warnings
+    expect lines[warnings.size].starts_with("Compared spending {change}:")
+  })
+}
+
+test "a replaced server gets both warnings, for every caller and filter" {
+  with_server(() => {
+    swap_day = "2026-12-10T00:00:00Z"
+    add_spender("a", 100)
+    add_spender("old", none, until: swap_day)
+    add_spender("new", 100, from: swap_day)
+
+    question = ask(until: 5, periods: 4)
+    warnings: List<Text> = [left_service("old"), began_service("new")]
+    lines = summary_of(operator().get(question))
+    expect lines[..2] == warnings and lines[2].starts_with("Compared spending didn't change:")
+    expect summary_of(holder_of(issue_key("buyer", "acme")).get(question)) == lines
+    expect summary_of(operator().get("{question}&region=mars")) == warnings + [no_traffic]
+  })
+}
