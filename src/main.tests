@@ -1612,3 +1612,61 @@ test "a replaced server gets both warnings, for every caller and filter" {
     expect summary_of(operator().get("{question}&region=mars")) == warnings + [no_traffic]
   })
 }
+
+// One of the first two minutes of this week, or of the two before it.
+data Tick { back: Int where 0 <= it <= 2, is_second: Bool }
+
+fn Tick.minute(self) -> Minute { past_nine(Int(@is_second) - @back * week) }
+
+// A server's time in service runs from the earlier of two minutes until the later, or has no end.
+data Career { one_end: Tick, other_end: Tick?, silent_in: Tick? }
+
+fn Career.from(self) -> Minute { min(@one_end.minute(), (@other_end else @one_end).minute()) }
+
+fn Career.until(self) -> Minute? { max(@one_end.minute(), (try @other_end).minute()) }
+
+fn Career.covers(self, minute: Minute) -> Bool {
+  @from() <= minute and minute < (@until() else past_nine(2))
+}
+
+test "whenever servers come, go or are silent, the summary names just those on one side of a match" (
+  careers: [Career; 3],
+) {
+  with_server(() => {
+    names = ["b", "c", "d"]
+    add_fleet([("a", 100)])
+    for at, career in careers {
+      until = career.until().map(end => "{end}")
+      add_server_between(names[at], "{career.from()}", until, (back, offset) => {
+        if career.silent_in == Tick { back, is_second: offset == 1 } { none } else { [spent(1)] }
+      })
+    }
+
+    // A question about one minute says which of its matches are used.
+    var matches = List<(Minute, Minute)>()
+    for offset in 0..2 {
+      answer = operator().get(ask(from: offset, until: offset + 1, periods: 2))
+      for at, used in minutes_used(answer) {
+        if used == 1 {
+          matches.push((past_nine(offset), past_nine(offset - (at + 1) * week)))
+        }
+      }
+    }
+
+    var left = List<Str>(), began = List<Str>(), expected = List<Text>()
+    for at, career in careers {
+      sides = matches.map(((now, then)) => (career.covers(then), career.covers(now)))
+      if sides.has((true, false)) { left.push(names[at]) }
+      if sides.has((false, true)) { began.push(names[at]) }
+    }
+
+    if not left.is_empty() { expected.push(left_service(left.join(", "))) }
+    if not began.is_empty() { expected.push(began_service(began.join(", "))) }
+
+    lines = summary_of(operator().get(ask_briefly()))
+    expect lines.filter(line => line.contains(" service.")) == expected
+    if lines.find_where(line => line.starts_with("Compared spending")) is some(figures) {
+      expect lines[..figures].last_items(expected.size) == expected
+    }
+  })
+}
