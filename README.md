@@ -177,6 +177,18 @@ differ from the total's by a few micros.** Each server's is rounded once, with a
 micro, while the total's is rounded for each combination of labels. That's at most half a micro for each
 server and each combination.
 
+## When servers come and go
+
+A minute may be compared with an earlier one that had other servers in service. The reports can't tell
+whether traffic moved, so the figures are left alone, and the summary warns:
+
+> Some of the baseline is from before old left service. That can look like a fall.
+> Some of the baseline is from before new began service. That can look like a rise.
+
+The first names each server that's in service in a match that was used, but not in that match's chosen
+minute, and the second each one for which it's the other way round. They follow the other warnings, for
+every caller and filter, and each names five servers and counts the rest.
+
 ## A limit while a server is silent
 
 A silent server's traffic is left out of both sides, and the others are compared with their own past.

@@ -41,6 +41,20 @@ fn SilentEarlier.add(edit self, fleet: [(Text, Server)], roll_call: [Status], is
   }
 }
 
+// The servers that were in service on just one side of a match that was used.
+pub data FleetChanges { left: Set<Text> = Set(), began: Set<Text> = Set() }
+
+// Such a match has no silent server on either side, so only those that reported need a look.
+fn FleetChanges.add(edit self, fleet: [(Text, Server)], chosen: Reports, baseline: Reports) {
+  for at in baseline.servers {
+    if not fleet[at].1.owes(chosen.minute) { @left.add(fleet[at].0) }
+  }
+
+  for at in chosen.servers {
+    if not fleet[at].1.owes(baseline.minute) { @began.add(fleet[at].0) }
+  }
+}
+
 // `minutes_used` says how many minutes each earlier period gave to the baseline.
 pub data Comparison {
   cells: List<Cell>,
@@ -48,6 +62,7 @@ pub data Comparison {
   pairings: List<Pairing>,     // one for each minute of the chosen period
   gaps: List<Gap>,
   silent_earlier: SilentEarlier,
+  fleet_changes: FleetChanges,
   minutes_compared: Int,
   minutes_used: List<Int>,
 }
@@ -104,7 +119,7 @@ pub fn compare(state: State, periods: Periods, scope: Scope) -> Comparison {
   fleet = state.servers.all().to_list()
   var gaps = Gaps(), silent_earlier = SilentEarlier {}, tally = Tally(fleet)
   var minutes_compared = 0, minutes_used = List.filled(periods.earlier, 0)
-  var pairings = List<Pairing>()
+  var pairings = List<Pairing>(), fleet_changes = FleetChanges {}
 
   for offset in 0..periods.minutes {
     invariant are_real(gaps, state, offset)
@@ -174,6 +189,7 @@ pub fn compare(state: State, periods: Periods, scope: Scope) -> Comparison {
         less_spending_is_real(state, now, earlier[period], chosen, baseline, labels)
       }
 
+      fleet_changes.add(fleet, chosen, baseline)
       matches.push(baseline)
       minutes_used[period] += 1
     }
@@ -193,6 +209,7 @@ pub fn compare(state: State, periods: Periods, scope: Scope) -> Comparison {
     pairings,
     gaps: gaps.values().sorted_by(gap => (-gap.first.number, gap.server[..])),
     silent_earlier,
+    fleet_changes,
     minutes_compared,
     minutes_used,
   }

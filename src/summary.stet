@@ -11,7 +11,7 @@ type Money = Decimal(6)
 
 // What limits the answer. It goes before the figures, so that they aren't taken for the whole.
 pub fn caveats(compared: Comparison, periods: Periods) -> List<Text> {
-  Comparison { gaps, silent_earlier, minutes_compared, .. } = compared
+  Comparison { gaps, silent_earlier, fleet_changes, minutes_compared, .. } = compared
   silent_now = Set.of(gaps.filter(gap => gap.first >= periods.from).map(gap => gap.server))
 
   var lines = List<Text>()
@@ -31,6 +31,18 @@ pub fn caveats(compared: Comparison, periods: Periods) -> List<Text> {
     lines.push("No minute has enough reports to be compared, so the change is unknown.")
   } else if minutes_compared < periods.minutes {
     lines.push("Only {minutes_compared} of the {periods.minutes} minutes could be compared.")
+  }
+
+  if server_names(fleet_changes.left) is some(names) {
+    lines.push(
+      "Some of the baseline is from before {names} left service. That can look like a fall."
+    )
+  }
+
+  if server_names(fleet_changes.began) is some(names) {
+    lines.push(
+      "Some of the baseline is from before {names} began service. That can look like a rise."
+    )
   }
 
   lines

@@ -1,4 +1,4 @@
-import ./comparison { SilentEarlier }
+import ./comparison { FleetChanges, SilentEarlier }
 import ./minutes { Minute }
 import ./roll_calls { Gap }
 
@@ -15,13 +15,14 @@ fn gap(server: Str, number: Int) -> Gap {
   Gap { server, minutes: 1, first: Minute { number }, last: Minute { number } }
 }
 
-test "caveats name the silent servers, and say how much was compared" {
+test "caveats name the silent servers and those that came or went, and say how much was compared" {
   whole = Comparison {
     cells: [],
     servers: [],
     pairings: [],
     gaps: [],
     silent_earlier: SilentEarlier {},
+    fleet_changes: FleetChanges {},
     minutes_compared: 60,
     minutes_used: [60],
   }
@@ -30,6 +31,10 @@ test "caveats name the silent servers, and say how much was compared" {
     ..whole,
     gaps: [gap("b", 60), gap("a", 59), gap("b", 0)],
     silent_earlier: SilentEarlier { used: Set.of(["b"]), left_out: Set.of(["a"]) },
+    fleet_changes: FleetChanges {
+      left: Set.of(["c"]),
+      began: Set.of(List.filled_by(6, i => "n{5 - i}")),
+    },
     minutes_compared: 59,
   }
 
@@ -39,6 +44,9 @@ test "caveats name the silent servers, and say how much was compared" {
     "Some minutes were compared with b silent on both sides.",
     "Earlier minutes with missing data from a are left out of the baseline.",
     "Only 59 of the 60 minutes could be compared.",
+    "Some of the baseline is from before c left service. That can look like a fall.",
+    "Some of the baseline is from before n0, n1, n2, n3, n4 and 1 more began service. "
+      + "That can look like a rise.",
   ]
   expect caveats(Comparison { ..whole, minutes_compared: 0 }, hour)
     == ["No minute has enough reports to be compared, so the change is unknown."]
