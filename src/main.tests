@@ -1670,3 +1670,70 @@ test "whenever servers come, go or are silent, the summary names just those on o
     }
   })
 }
+
+// A row's labels, and what it spent in each earlier minute and spends now.
+data Shift { labels: Row, before: Int, now: Int }
+
+fn shift(region: Str, before: Int, now: Int, buyer: Str = "acme") -> Shift {
+  Shift { labels: spent(0, region, buyer), before, now }
+}
+
+fn add_shifts(shifts: [Shift]) {
+  add_five_weeks("a", long_ago, none, back => shifts.map(it => {
+    Row { ..it.labels, spend_micros: units(if back == 0 { it.now } else { it.before }) }
+  }))
+}
+
+test "a large fall is named after a smaller, sharper rise" {
+  with_server(() => {
+    idle = Shift { labels: Row { ..spent(0, "ap"), bids: 0, wins: 0 }, before: 0, now: 0 }
+    var shifts: List<Shift> = [
+      shift("eu", 10_000, 9000),
+      shift("us", 100, 300, each("acme", "zed")),
+    ]
+    if each(false, true) { shifts.push(idle) }
+    add_shifts(shifts)
+    expect summary_of(operator().get(ask(until: 1, periods: 4))) == [
+      "Compared spending fell by 800: volume 0, win rate 0, price -800.",
+      "region=us rose by 200: volume 0, win rate 0, price +200.",
+      "region=eu fell by 1000: volume 0, win rate 0, price -1000.",
+      "The remainder didn't change: volume 0, win rate 0, price 0.",
+    ]
+  })
+}
+
+test "the remainder isn't named if it's no larger, has no one label, or is all that there is" {
+  with_server(() => {
+    rise = shift("us", 100, 300)
+    us = "region=us rose by 200"
+    cases: List<(List<Shift>, List<Text>)> = [
+      ([shift("eu", 10_000, 9800), rise], [us, "The remainder fell by 200"]),
+      (
+        [shift("eu", 5000, 4500), shift("ap", 5000, 4500), rise],
+        [us, "The remainder fell by 1000"],
+      ),
+      ([shift("eu", 10_000, 9000), shift("us", 100, 90)], ["No segment stands out from the rest."]),
+    ]
+    (shifts, expected) = each(cases)
+    add_shifts(shifts)
+    lines = summary_of(operator().get(ask(until: 1, periods: 4)))
+    expect lines[1..].map(line => copy line.cut(':').0) == expected
+  })
+}
+
+test "the segment that names the remainder has its overlaps, timing and timeline" {
+  with_server(() => {
+    add_shifts([
+      shift("eu", 10_000, 9000),
+      shift("eu", 50, 150, "zed"),
+      shift("us", 50, 150, "zed"),
+    ])
+
+    answer = operator().get(ask("&interval=3", until: 5, periods: 4))
+    expect answer.text_at("summary.2")
+      == "region=eu (apart from buyer=zed) fell by 5000: volume 0, win rate 0, price -5000. "
+        + "Unusually low from 2026-12-14T09:00:00Z or earlier until 2026-12-14T09:05:00Z or later."
+    expect timeline_in(answer).map(interval => some((try interval.segments)[1]))
+      == [went(30_000, 27_000), went(20_000, 18_000)]
+  })
+}
