@@ -1,6 +1,7 @@
 // These tests plant a fault in a made-up exchange, and expect the search to name just that.
 import random
-import ./totals { Compared, Totals }
+import ./segments { Breakdown }
+import ./totals { Compared, Sum, Totals }
 
 // Cells are within a factor of three of each other, or else differ by thousands. That may be
 // because some labels have most of the traffic, or for no reason.
@@ -263,4 +264,54 @@ test "a segment isn't named if one that was dropped cancels its change" {
   gone = ["a", "b", "c", "d"]
   for buyer in gone { cells.push(cell_of(Labels { ..usual, buyer }, 100, 0)) }
   expect find_segments(cells) == gone.map(buyer => Segment { buyer })
+}
+
+// One combination's spending. A large one changes more than a small one, but less sharply.
+data Drawn { labels: [Choice; 4], before: u8, now: u8, kind: Kind }
+type Choice = Int where 0 <= it <= 2
+type Kind = small | large | idle
+
+fn cells_from(drawn: [Drawn]) -> List<Cell> {
+  var cells = Map<Labels, Cell>()
+  for each in drawn {
+    [region, device, format, buyer] = each.labels
+    labels = Labels { region: "{region}", device: "{device}", format: "{format}", buyer: "{buyer}" }
+    cells[labels] = match each.kind {
+      :small => cell_of(labels, each.before, each.now)
+      :large => cell_of(labels, 10_000 + 4 * Int(each.before), 10_000 + 4 * Int(each.now))
+      :idle => cell_of(labels, 0, 0)
+    }
+  }
+
+  cells.values()
+}
+
+// A slow model of when a last segment is due, which tries each label of each cell.
+fn expected_last(cells: [Cell], named: [Segment]) -> Segment? {
+  Breakdown { parts, remainder, .. } = segments.break_down(cells, named)
+  if not (1 <= named.size <= 4) { return none }
+  if parts.any(part => part.traffic.change().abs() >= remainder.traffic.change().abs()) {
+    return none
+  }
+
+  labels = cells.map(cell => Segment { region: cell.labels.region })
+    + cells.map(cell => Segment { device: cell.labels.device })
+    + cells.map(cell => Segment { format: cell.labels.format })
+    + cells.map(cell => Segment { buyer: cell.labels.buyer })
+  labels.first_where(label => {
+    within = segments.break_down(cells.filter(cell => label.has(cell.labels)), named)
+    spending_of(within.remainder) == spending_of(remainder)
+      and within.parts.map(spending_of) != parts.map(spending_of)
+  })
+}
+
+fn spending_of(sum: Sum) -> (i128, i128) { (sum.traffic.baseline.spend, sum.traffic.current.spend) }
+
+test "the largest change is never left as the remainder, if one label would name it" (
+  drawn: [Drawn; 7],
+) {
+  for count in 0..=drawn.size {
+    cells = cells_from(drawn[..count])
+    expect expected_last(cells, find_segments(cells)) is none
+  }
 }
