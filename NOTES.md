@@ -71,6 +71,10 @@ None.
   cause. If more than five are found, the last that aren't main causes are dropped, and then the smallest.
   Their traffic passes to a later segment that overlaps them, or else to the remainder. A segment that's
   then under the 2% is dropped too.
+- If that leaves one to four segments, and the remainder's change is larger in size than each of theirs, a
+  last segment of one label may name it. All of the remainder's spending has that label, on both sides,
+  and some of the others' spending doesn't. It's the first of region, device, format and buyer that would
+  do. A baseline that's rounded to 0 micros isn't spending.
 - A minute with one or two matches counts in the figures and the timeline. But it isn't judged, so it adds
   nothing to the change of a spell that runs across it.
 - An interval's missing reports include those of minutes that couldn't be compared, and are the same for

@@ -1,6 +1,6 @@
 // The search for the segments in which a change is concentrated. It only chooses them. Their
 // amounts come from segments.stet, so the floating point here can't affect a sum.
-import ./segments { Segment }
+import ./segments { Breakdown, Segment }
 import ./totals { Cell }
 import ./traffic { Labels }
 
@@ -19,9 +19,51 @@ const min_concentration_percent = 20
 // A segment with this much of all rises and falls is a main cause, however thinly it's spread.
 const main_cause_percent = 10
 
+pub fn find_segments(cells: [Cell]) -> List<Segment> {
+  claim result.size <= 5
+  claim every segment in result { 1 <= label_count(segment) <= 3 }
+
+  var found = standouts(cells)
+  if 1 <= found.size < max_segments and label_for_remainder(cells, found) is some(label) {
+    found.push(label)
+  }
+
+  found
+}
+
+// A segment stands out from the traffic that's left, so all that's left never does, however much it
+// changed. This names it, if it changed most and one label sets it apart from some of the rest.
+fn label_for_remainder(cells: [Cell], named: [Segment]) -> Segment? {
+  claim if result is some(label) { 1 <= label_count(label) <= 3 }
+
+  Breakdown { parts, remainder, .. } = segments.break_down(cells, named)
+  change = remainder.traffic.change().abs()
+  if parts.any(part => part.traffic.change().abs() >= change) { return none }
+
+  sample = cells.first_where(cell => is_unnamed_spending(cell, named))
+    else panic("the remainder changed, so it has spending")
+  for shape in one_label_shapes {
+    label = segment_of(sample.labels, shape)
+    if cells.all(cell => label.has(cell.labels) or not is_unnamed_spending(cell, named))
+        and cells.any(cell => has_spending(cell) and not label.has(cell.labels)) {
+      return label
+    }
+  }
+
+  none
+}
+
+fn has_spending(cell: Cell) -> Bool {
+  cell.traffic.baseline.spend > 0 or cell.traffic.current.spend > 0
+}
+
+fn is_unnamed_spending(cell: Cell, named: [Segment]) -> Bool {
+  has_spending(cell) and not named.any(segment => segment.has(cell.labels))
+}
+
 // The sharpest changes are found first, and needn't be the largest. So this finds them all, and
 // then drops the least important.
-pub fn find_segments(cells: [Cell]) -> List<Segment> {
+fn standouts(cells: [Cell]) -> List<Segment> {
   claim result.size <= 5
   claim every segment in result { 1 <= label_count(segment) <= 3 }
 
@@ -96,9 +138,10 @@ fn best_segment(cells: [Cell], min_change: F64) -> Segment? {
 // Which labels a segment has. From the highest, the bits are region, device, format and buyer.
 type Shape = Int where 0b0001 <= it <= 0b1110
 
+const one_label_shapes: List<Shape> = [0b1000, 0b0100, 0b0010, 0b0001]
+
 // The shortest come first, and so win ties. A label that narrows nothing is then left out.
-const shapes: List<Shape> = [
-  0b1000, 0b0100, 0b0010, 0b0001,
+const shapes: List<Shape> = one_label_shapes + [
   0b1100, 0b1010, 0b1001, 0b0110, 0b0101, 0b0011,
   0b1110, 0b1101, 0b1011, 0b0111,
 ]

@@ -1,6 +1,5 @@
 // These tests plant a fault in a made-up exchange, and expect the search to name just that.
 import random
-import ./segments { Breakdown }
 import ./totals { Compared, Sum, Totals }
 
 // Cells are within a factor of three of each other, or else differ by thousands. That may be
@@ -189,14 +188,14 @@ test "a segment needs 10% of each earlier segment's change" (unit: Unit) {
 test "a segment needs a fifth of its change beyond what the rest did" (unit: Unit) {
   // A fall is measured against the spending of both periods: a's is 50%, and the rest's is 40%.
   rest = ("rest", 700 * unit, 300 * unit)
-  expect buyers_named([rest, ("a", 75 * unit, 25 * unit - 1)]) == ["a"]
+  expect buyers_named([rest, ("a", 75 * unit, 25 * unit - 1)]) == ["a", "rest"]
   expect buyers_named([rest, ("a", 75 * unit, 25 * unit + 1)]) == []
-  expect buyers_named([rest, ("a", 75 * unit, 25 * unit)]) == ["a"]
+  expect buyers_named([rest, ("a", 75 * unit, 25 * unit)]) == ["a", "rest"]
 }
 
 test "just a fifth is enough, for a rise or a fall" {
-  expect buyers_named([("rest", 700, 300), ("a", 75, 25)]) == ["a"]
-  expect buyers_named([("rest", 300, 700), ("a", 25, 75)]) == ["a"]
+  expect buyers_named([("rest", 700, 300), ("a", 75, 25)]) == ["a", "rest"]
+  expect buyers_named([("rest", 300, 700), ("a", 25, 75)]) == ["a", "rest"]
   expect buyers_named([("rest", 300, 700), ("a", 26, 75)]) == []
 }
 
@@ -314,4 +313,22 @@ test "the largest change is never left as the remainder, if one label would name
     cells = cells_from(drawn[..count])
     expect expected_last(cells, find_segments(cells)) is none
   }
+}
+
+test "a last segment is added just when the model says, and the others stay as they are" (
+  drawn: [Drawn; 7],
+) {
+  for count in 0..=drawn.size {
+    cells = cells_from(drawn[..count])
+    var expected = standouts(cells)
+    if expected_last(cells, expected) is some(last) { expected.push(last) }
+    expect find_segments(cells) == expected
+  }
+}
+
+test "the remainder may be the fifth segment, but not a sixth" {
+  gone: List<(Str, Int, Int)> = [("a", 50, 0), ("b", 40, 0), ("c", 30, 0), ("d", 20, 0)]
+  rest: List<(Str, Int, Int)> = [("rest", 9000, 8900)]
+  expect buyers_named(gone + rest) == ["a", "b", "c", "d", "rest"]
+  expect buyers_named(gone + [("e", 10, 0)] + rest) == ["a", "b", "c", "d", "e"]
 }
