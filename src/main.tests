@@ -1737,3 +1737,21 @@ test "the segment that names the remainder has its overlaps, timing and timeline
       == [went(30_000, 27_000), went(20_000, 18_000)]
   })
 }
+
+test "an outage is a low spell, though one earlier week was quiet" {
+  with_server(() => {
+    low = "Unusually low from 2026-12-14T09:00:00Z or earlier until 2026-12-14T09:05:00Z or later."
+    no_spell = "No unusual spell: 0 of 5 judged minutes were unusual."
+    (quiet, now, ending) = each(
+      (units(55), 0, low),
+      (units(55), units(27), low),
+      (units(55), 27_499_999, low),
+      (units(55), 27_500_000, no_spell),
+      (0, 0, no_spell),
+    )
+    add_five_weeks("a", long_ago, none, back => [
+      spent([now, units(100), quiet, units(100), units(100)][back]),
+    ])
+    expect operator().get(ask(until: 5, periods: 4)).text_at("summary.0").ends_with(ending)
+  })
+}
