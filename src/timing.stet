@@ -90,6 +90,11 @@ fn judge(sample: Sample) -> Judged {
     cases sample.matches.size
   }
 
+  // However uneven the matches are, spending nothing isn't usual unless one of them did so too.
+  claim if sample.current == 0 and every spent in sample.matches { spent > 0 } {
+    result.direction == :low
+  }
+
   Sample { minute, current, matches } = sample
   highest = matches.max() else panic("a judged minute has matches")
   lowest = matches.min() else panic("a judged minute has matches")
