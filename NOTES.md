@@ -24,6 +24,7 @@ None.
 10. The servers' current spending adds up exactly to the total's.
 11. Apart from the list of servers and the summary's last line, `by` changes nothing in the answer.
 12. An answer that compares minutes with different servers in service always says so, and names them.
+13. A judged minute in which a part spent nothing is unusually low, unless it spent nothing in a match too.
 
 ## Other rules
 - Matching periods are the same minutes of earlier weeks, days or hours, in UTC. Holidays and daylight

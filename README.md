@@ -143,8 +143,12 @@ the matches, servers and traffic that the explanation does.
 
 A compared minute is *judged* if it has at least three matches. It's *unusual* for a part, low or high, if
 the part's spending differs from the matches' mean by more than twice their range, and by more than 5% of
-that mean. **"Unusual" is a rule of thumb,** and not a test of significance. An incident in an earlier
-period can blunt it: that widens the range, so that a real fall at the same time of day may pass as usual.
+that mean. It's also unusually low if the part spent less than half of what it did in its lowest match.
+
+**"Unusual" is a rule of thumb,** and not a test of significance. An incident in an earlier period widens
+the range, and so can still hide a rise at the same time of day, or a fall that leaves at least half of the
+lowest match. After 100, 55, 100 and 100, anything from 27.5 to 178.75 is usual. And if the part spent
+nothing in one of its matches, even a total outage is usual.
 
 A *spell* is a whole run of three or more judged minutes, all low or all high. Minutes that aren't judged
 neither count nor break it. A part's `timing` is null if fewer than three minutes were judged. Otherwise

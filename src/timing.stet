@@ -11,6 +11,10 @@ const min_spell_minutes = 3
 const ranges_allowed = 2
 const percent_allowed = 5
 
+// One quiet match can widen the range until it hides an outage. So a minute is also unusually low
+// if it's under this much of its lowest match.
+const percent_of_lowest = 50
+
 // What a part spent in a compared minute, and in each of its matches, in micros.
 pub data Sample { minute: Minute, current: i128, matches: List<i128> }
 
@@ -38,7 +42,11 @@ spec fn Sample.is_unusual(self, direction: Direction) -> Bool {
   rise = @current * @matches.size - @matches.sum()
   distance = if direction is :high { rise } else { -rise }
   range = (@matches.max() else 0) - (@matches.min() else 0)
-  @is_judged() and distance > 2 * range * @matches.size and 20 * distance > @matches.sum()
+  is_far = distance > 2 * range * @matches.size and 20 * distance > @matches.sum()
+  is_under_half = direction is :low
+    and rise < 0
+    and every spent in @matches { 2 * @current < spent }
+  @is_judged() and (is_far or is_under_half)
 }
 
 // The samples are in order. Returns none if too few can be judged for there to be a spell.
@@ -101,9 +109,10 @@ fn judge(sample: Sample) -> Judged {
   mean = matches.sum() * (count_scale / matches.size)
   change = current * count_scale - mean
 
-  is_unusual = change.abs() > ranges_allowed * (highest - lowest) * count_scale
+  is_far = change.abs() > ranges_allowed * (highest - lowest) * count_scale
     and 100 * change.abs() > percent_allowed * mean
   direction: Direction = if change < 0 { :low } else { :high }
+  is_unusual = is_far or (direction is :low and 100 * current < percent_of_lowest * lowest)
   Judged { minute, change, direction: if is_unusual { direction } else { none } }
 }
 

@@ -26,6 +26,14 @@ test "it's also more than 5% from their mean" {
   }
 }
 
+test "a minute is also low under half of its lowest match, however wide their range" {
+  for (current, direction) in [(0, some(Direction.low)), (27, :low), (28, none), (200, none)] {
+    expect direction_at(current, [100, each(55, 56), 1000]) == direction
+  }
+
+  expect direction_at(0, [100, 0, 100]) is none
+}
+
 test "the mean isn't rounded, and anything is unusual after nothing" {
   expect direction_at(3, [1, 1, 0]) == :high
   expect direction_at(8, [10, 10, 11]) == :low
