@@ -203,9 +203,10 @@ pub fn compare(state: State, periods: Periods, scope: Scope) -> Comparison {
     tallies.add_minute(edit tally, state, fleet, scope, pairing)
   }
 
+  servers = servers_in_service(tally, fleet, periods)
   Comparison {
     cells: tallies.cells_of(tally),
-    servers: servers_in_service(tally, fleet, periods),
+    servers,
     pairings,
     gaps: gaps.values().sorted_by(gap => (-gap.first.number, gap.server[..])),
     silent_earlier,

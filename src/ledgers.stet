@@ -15,7 +15,8 @@ pub data Spending { baseline: Amounts, current: Amounts, matches: List<Amounts> 
 // A combination's first segment, and its spending since the period began, in 840ths of a micro.
 data Account { owner: Int?, baseline: i128 = 0, current: i128 = 0 }
 
-pub type Ledger { accounts: Map<Labels, Account>, pub readonly segment_count: Size }
+// The labels are the cells' own, since there's no room for a second copy of them.
+pub type Ledger { accounts: Map<read Labels, Account>, pub readonly segment_count: Size }
 
 // What some reports spent, and what that added to their side once it was weighted and rounded.
 data Entry { spent: Amounts, added: Amounts }
@@ -70,9 +71,12 @@ pub fn Ledger.new(cells: [Cell], named: [Segment]) -> Ledger {
     every part: Part { result.micros(side, part) == 0 }
   }
 
-  accounts = Map.of(cells, cell => {
-    (cell.labels, Account { owner: named.find_where(segment => segment.has(cell.labels)) })
-  })
+  var accounts = Map<read Labels, Account>()
+  for cell in cells {
+    accounts.put(cell.labels, Account {
+      owner: named.find_where(segment => segment.has(cell.labels)),
+    })
+  }
 
   Ledger { accounts, segment_count: named.size }
 }

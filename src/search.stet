@@ -95,12 +95,12 @@ fn least_important(changes: [i128], all_movement: i128) -> Int {
 fn concentrated_segments(cells: [Cell], noise: F64) -> List<Segment> {
   claim every segment in result { 1 <= label_count(segment) <= 3 }
 
-  var found = List<Segment>(), unexplained = copy cells, min_change = noise
+  var found = List<Segment>(), unexplained = items_of(cells), min_change = noise
   while best_segment(unexplained, min_change) is some(segment) {
     change =
-      unexplained.sum(cell => if segment.has(cell.labels) { cell.traffic.change() } else { 0 })
+      unexplained.sum(it => if segment.has(it.cell.labels) { it.cell.traffic.change() } else { 0 })
     min_change = max(min_change, F64(change.abs()) * min_share_of_earlier)
-    unexplained.retain(cell => not segment.has(cell.labels))
+    unexplained.retain(it => not segment.has(it.cell.labels))
     found.push(segment)
   }
 
@@ -111,28 +111,58 @@ pub spec fn label_count(segment: Segment) -> Int {
   [segment.region, segment.device, segment.format, segment.buyer].count(label => label is not none)
 }
 
-fn best_segment(cells: [Cell], min_change: F64) -> Segment? {
+fn best_segment(items: [Item], min_change: F64) -> Segment? {
   claim if result is some(segment) { 1 <= label_count(segment) <= 3 }
 
   var whole = Movement {}
-  for cell in cells { whole.add(cell) }
+  for item in items { whole.add(item.cell) }
 
-  var best: Segment? = none, best_score = 0.0
+  var best: (Shape, Key)? = none, best_score = 0.0
   for shape in shapes {
-    var candidates = Map<Segment, Movement>()
-    for cell in cells {
-      candidates.get_or_insert(segment_of(cell.labels, shape), Movement {}).add(cell)
+    var candidates = Map<Key, Movement>()
+    for item in items {
+      candidates.get_or_insert(item.key_in(shape), Movement {}).add(item.cell)
     }
 
-    for segment, movement in candidates {
+    for key, movement in candidates {
       if score_of(movement, whole, min_change) is some(score) and score > best_score {
-        best = segment
+        best = (shape, key)
         best_score = score
       }
     }
   }
 
-  best
+  (shape, key) = try best
+  sample = items.first_where(item => item.key_in(shape) == key) else panic("a candidate has a cell")
+  segment_of(sample.cell.labels, shape)
+}
+
+// A number for each of the four labels, so that a million candidates need no copies of their text.
+type Key = [u32; 4]
+
+data Item { cell: read Cell, key: Key }
+
+fn items_of(cells: [Cell]) -> List<Item> {
+  var numbers = Map<Str, ()>(), items = List<Item>()
+  for cell in cells {
+    Labels { region, device, format, buyer } = cell.labels
+    labels: [Str; 4] = [region, device, format, buyer]
+    var key: Key = [0; 4]
+    for at, label in labels { key[at] = u32(numbers.position_or_insert(label, ())) }
+    items.push(Item { cell, key })
+  }
+
+  items
+}
+
+// Two items have the same key in a shape just if they're in the same segment of that shape.
+fn Item.key_in(self, shape: Shape) -> Key {
+  var key = @key
+  for at in 0..4 {
+    if (shape & (0b1000 >> at)) == 0 { key[at] = 0 }
+  }
+
+  key
 }
 
 // Which labels a segment has. From the highest, the bits are region, device, format and buyer.

@@ -307,7 +307,8 @@ fn weighted(row: Row, weight: i128) -> Totals {
   }
 }
 
-pub fn cells_of(tally: Tally) -> List<Cell> {
+// This moves the labels, since there's no room for a second copy of them.
+pub fn cells_of(take tally: Tally) -> List<Cell> {
   claim every cell in result { tally.cells.has(cell.labels) }
   claim result.all_distinct(cell => cell.labels)
   claim every cell in result {
@@ -326,7 +327,13 @@ pub fn cells_of(tally: Tally) -> List<Cell> {
     if segments.change_in(cell.traffic) < 0 { change_at(tally, cell.labels) < 0 }
   }
 
-  tally.cells.map((labels, sum) => Cell { labels, traffic: in_whole_micros(sum) })
+  var cells = List<Cell>()
+  cells.reserve(tally.cells.size)
+  for (labels, sum) in take tally.cells.into_list() {
+    cells.push(Cell { labels, traffic: in_whole_micros(sum) })
+  }
+
+  cells
 }
 
 // Spending is rounded here, once for each cell, so that every sum of cells is exact.
