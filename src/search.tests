@@ -332,3 +332,83 @@ test "the remainder may be the fifth segment, but not a sixth" {
   expect buyers_named(gone + rest) == ["a", "b", "c", "d", "rest"]
   expect buyers_named(gone + [("e", 10, 0)] + rest) == ["a", "b", "c", "d", "e"]
 }
+
+// The next two functions are a slow model of the search, which adds up all of the traffic again at
+// each step. It takes the scores and the choice of what to drop from the code.
+fn expected_sharpest(cells: [Cell], min_change: F64) -> Segment? {
+  var whole = Movement {}
+  for cell in cells { whole.add(cell) }
+
+  var best: Segment? = none, best_score = 0.0
+  for shape in shapes {
+    var candidates = Map<Segment, Movement>()
+    for cell in cells {
+      candidates.get_or_insert(segment_of(cell.labels, shape), Movement {}).add(cell)
+    }
+
+    for segment, movement in candidates {
+      if score_of(movement, whole, min_change) is some(score) and score > best_score {
+        best = segment
+        best_score = score
+      }
+    }
+  }
+
+  best
+}
+
+fn expected_standouts(cells: [Cell]) -> List<Segment> {
+  all_movement = cells.sum(cell => cell.traffic.change().abs())
+  noise = F64(all_movement) * 0.02
+  var found = List<Segment>(), left = copy cells, min_change = noise
+  while expected_sharpest(left, min_change) is some(segment) {
+    change = left.filter(cell => segment.has(cell.labels)).sum(cell => cell.traffic.change())
+    min_change = max(min_change, F64(change.abs()) * 0.1)
+    left.retain(cell => not segment.has(cell.labels))
+    found.push(segment)
+  }
+
+  loop {
+    changes = segments.break_down(cells, found).parts.map(part => part.traffic.change().abs())
+    canceled = changes.find_where(change => F64(change) < noise)
+    if canceled is none and found.size <= 5 { return found }
+    _ = found.remove(canceled else least_important(changes, all_movement))
+  }
+}
+
+type Variety = Int where 1 <= it <= 7
+type Percent = Int where 0 <= it <= 100
+
+// The cells come in no order, and have so few amounts that many segments tie.
+test "the search agrees with the model, through ties, overlaps and dropped segments" (
+  seed: u64,
+  variety: [Variety; 4],
+  count: u8,
+  percent_steady: Percent,
+) {
+  var rng = random.new(seed), cells = Map<Labels, Cell>()
+  for _ in 0..count {
+    names = variety.map(kinds => "{rng.below(kinds)}")
+    labels = Labels { region: names[0], device: names[1], format: names[2], buyer: names[3] }
+    usual = 100 * rng.below(3)
+    cells[labels] = cell_of(
+      labels,
+      usual,
+      if rng.below(100) < percent_steady { usual } else { 100 * rng.below(3) },
+    )
+  }
+
+  expect standouts(cells.values()) == expected_standouts(cells.values())
+}
+
+test "it agrees on exchanges with many faults" (seed: u64, sizes: Sizes) {
+  var rng = random.new(seed)
+  steady = exchange(seed, 0, [])
+  faults = List.filled_by(rng.below(12), _ => {
+    labels = steady[rng.below(steady.size)].labels
+    (segment_of(labels, shapes[rng.below(shapes.size)]), 50 * rng.below(5))
+  })
+
+  cells = exchange(seed, rng.below(4), faults, sizes)
+  expect standouts(cells) == expected_standouts(cells)
+}
