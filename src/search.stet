@@ -71,16 +71,30 @@ fn standouts(cells: [Cell]) -> List<Segment> {
   noise = F64(all_movement) * min_share
   var found = concentrated_segments(cells, noise)
   loop {
-    // A dropped segment's traffic passes to any later one that overlaps it, and may cancel its
-    // change.
-    changes = segments.break_down(cells, found).parts.map(part => part.traffic.change().abs())
+    // The traffic of one that was dropped may have canceled a later one's change.
+    changes = found.map(it => it.change.abs())
     if changes.find_where(change => F64(change) < noise) is some(canceled) {
-      _ = found.remove(canceled)
+      drop_segment(edit found, canceled)
     } else if found.size > max_segments {
-      _ = found.remove(least_important(changes, all_movement))
+      drop_segment(edit found, least_important(changes, all_movement))
     } else {
-      return found
+      return found.map(it => it.segment())
     }
+  }
+}
+
+// A segment, with the traffic that's in it and in no earlier one.
+data Found { candidate: Candidate, sample: read Cell, items: List<Item>, change: i128 }
+
+fn Found.segment(self) -> Segment { segment_of(@sample.labels, @candidate.shape) }
+
+// Its traffic passes to the first later segment that overlaps it, or else to the remainder.
+fn drop_segment(edit found: List<Found>, position: Int) {
+  dropped = found.remove(position)
+  for item in dropped.items {
+    edit heir = found[position..].first_where(it => it.candidate.has(item)) else continue
+    heir.items.push(item)
+    heir.change += item.cell.traffic.change()
   }
 }
 
@@ -92,16 +106,13 @@ fn least_important(changes: [i128], all_movement: i128) -> Int {
 }
 
 // Repeatedly picks the best segment, and sets its traffic aside. `min_share` leaves room for 50.
-fn concentrated_segments(cells: [Cell], noise: F64) -> List<Segment> {
-  claim every segment in result { 1 <= label_count(segment) <= 3 }
-
-  var found = List<Segment>(), unexplained = items_of(cells), min_change = noise
-  while best_segment(unexplained, min_change) is some(segment) {
-    change =
-      unexplained.sum(it => if segment.has(it.cell.labels) { it.cell.traffic.change() } else { 0 })
+fn concentrated_segments(cells: [Cell], noise: F64) -> List<Found> {
+  var found = List<Found>(), unexplained = Unexplained(cells, noise), min_change = noise
+  while unexplained.best_candidate(min_change) is some(candidate) {
+    items = unexplained.set_aside(candidate)
+    change = items.sum(item => item.cell.traffic.change())
     min_change = max(min_change, F64(change.abs()) * min_share_of_earlier)
-    unexplained.retain(it => not segment.has(it.cell.labels))
-    found.push(segment)
+    found.push(Found { candidate, sample: items[0].cell, items, change })
   }
 
   found
@@ -111,30 +122,69 @@ pub spec fn label_count(segment: Segment) -> Int {
   [segment.region, segment.device, segment.format, segment.buyer].count(label => label is not none)
 }
 
-fn best_segment(items: [Item], min_change: F64) -> Segment? {
-  claim if result is some(segment) { 1 <= label_count(segment) <= 3 }
+// The traffic that's in no segment yet. It's added up once, and each segment's is then taken away,
+// so that fifty segments cost little more than one. The candidates are in the order of `shapes`.
+type Unexplained { items: List<Item>, whole: Movement, candidates: Map<Candidate, Movement> }
 
+fn Unexplained.new(cells: [Cell], noise: F64) -> Unexplained {
+  items = items_of(cells)
   var whole = Movement {}
-  for item in items { whole.add(item.cell) }
+  for cell in cells { whole.add(cell) }
 
-  var best: (Shape, Key)? = none, best_score = 0.0
+  var candidates = Map<Candidate, Movement>()
   for shape in shapes {
-    var candidates = Map<Key, Movement>()
+    var sums = Map<Key, Movement>()
     for item in items {
-      candidates.get_or_insert(item.key_in(shape), Movement {}).add(item.cell)
+      sums.get_or_insert(item.key_in(shape), Movement {}).add(item.cell)
     }
 
-    for key, movement in candidates {
-      if score_of(movement, whole, min_change) is some(score) and score > best_score {
-        best = (shape, key)
-        best_score = score
+    // Whatever is set aside, a change can't exceed its rises and falls. That leaves at most 50.
+    for key, movement in sums {
+      if is_large_enough(movement.rises_and_falls, noise) {
+        candidates[Candidate { shape, key }] = movement
       }
     }
   }
 
-  (shape, key) = try best
-  sample = items.first_where(item => item.key_in(shape) == key) else panic("a candidate has a cell")
-  segment_of(sample.cell.labels, shape)
+  Unexplained { items, whole, candidates }
+}
+
+// A tie goes to the first shape, and then to the candidate that has the first item.
+fn Unexplained.best_candidate(self, min_change: F64) -> Candidate? {
+  var best_shape: Shape? = none, best_score = 0.0, tied = Set<Key>()
+  for candidate, movement in @candidates {
+    score = score_of(movement, @whole, min_change) else continue
+    if score > best_score {
+      best_shape = candidate.shape
+      best_score = score
+      tied.clear()
+    }
+
+    if score == best_score and candidate.shape == best_shape { tied.add(candidate.key) }
+  }
+
+  shape = try best_shape
+  first = @items.first_where(item => tied.has(item.key_in(shape)))
+    else panic("a candidate that changed has traffic")
+  first.candidate(shape)
+}
+
+// Removes the candidate's traffic, and returns it.
+fn Unexplained.set_aside(edit self, candidate: Candidate) -> List<Item> {
+  from self
+
+  taken = @items.filter(item => candidate.has(item))
+  @items.retain(item => not candidate.has(item))
+  for item in taken {
+    @whole.remove(item.cell)
+    for shape in shapes {
+      if edit @candidates.get(item.candidate(shape)) is some(movement) {
+        movement.remove(item.cell)
+      }
+    }
+  }
+
+  taken
 }
 
 // A number for each of the four labels, so that a million candidates need no copies of their text.
@@ -165,6 +215,13 @@ fn Item.key_in(self, shape: Shape) -> Key {
   key
 }
 
+// A segment, in numbers.
+data Candidate { shape: Shape, key: Key }
+
+fn Item.candidate(self, shape: Shape) -> Candidate { Candidate { shape, key: @key_in(shape) } }
+
+fn Candidate.has(self, item: Item) -> Bool { item.key_in(@shape) == @key }
+
 // Which labels a segment has. From the highest, the bits are region, device, format and buyer.
 type Shape = Int where 0b0001 <= it <= 0b1110
 
@@ -188,11 +245,22 @@ fn segment_of(labels: Labels, shape: Shape) -> Segment {
 }
 
 // `size` is the spending of both periods together, so that new traffic has a size too.
-data Movement { change: i128 = 0, size: i128 = 0 }
+data Movement { change: i128 = 0, size: i128 = 0, rises_and_falls: i128 = 0 }
 
 fn Movement.add(edit self, cell: Cell) {
   @change += cell.traffic.change()
   @size += cell.traffic.baseline.spend + cell.traffic.current.spend
+  @rises_and_falls += cell.traffic.change().abs()
+}
+
+fn Movement.remove(edit self, cell: Cell) {
+  @change -= cell.traffic.change()
+  @size -= cell.traffic.baseline.spend + cell.traffic.current.spend
+  @rises_and_falls -= cell.traffic.change().abs()
+}
+
+fn is_large_enough(change: i128, min_change: F64) -> Bool {
+  change != 0 and F64(change.abs()) >= min_change
 }
 
 // Returns none if the segment isn't worth naming. Otherwise the score is its excess change,
@@ -200,7 +268,7 @@ fn Movement.add(edit self, cell: Cell) {
 // for the same change, and a narrower one loses change.
 fn score_of(segment: Movement, whole: Movement, min_change: F64) -> F64? {
   (change, size) = (F64(segment.change), F64(segment.size))
-  if segment.change == 0 or change.abs() < min_change or segment.size == whole.size { return none }
+  if not is_large_enough(segment.change, min_change) or segment.size == whole.size { return none }
 
   // A fall that's shared with everything else isn't this segment's. But moving against the rest
   // earns nothing extra, or traffic would stand out just for being spared.
