@@ -401,7 +401,7 @@ test "the search agrees with the model, through ties, overlaps and dropped segme
   expect standouts(cells.values()) == expected_standouts(cells.values())
 }
 
-test "it agrees on exchanges with many faults" (seed: u64, sizes: Sizes) {
+fn exchange_with_faults(seed: u64, sizes: Sizes) -> List<Cell> {
   var rng = random.new(seed)
   steady = exchange(seed, 0, [])
   faults = List.filled_by(rng.below(12), _ => {
@@ -409,6 +409,22 @@ test "it agrees on exchanges with many faults" (seed: u64, sizes: Sizes) {
     (segment_of(labels, shapes[rng.below(shapes.size)]), 50 * rng.below(5))
   })
 
-  cells = exchange(seed, rng.below(4), faults, sizes)
+  exchange(seed, rng.below(4), faults, sizes)
+}
+
+test "it agrees on exchanges with many faults" (seed: u64, sizes: Sizes) {
+  cells = exchange_with_faults(seed, sizes)
   expect standouts(cells) == expected_standouts(cells)
+}
+
+test "whichever segments are dropped, the rest have the changes that the answer would show" (
+  seed: u64,
+) {
+  cells = exchange_with_faults(seed, :similar)
+  var rng = random.new(seed), found = concentrated_segments(cells, 0.0)
+  while not found.is_empty() {
+    drop_segment(edit found, rng.below(found.size))
+    parts = segments.break_down(cells, found.map(it => it.segment())).parts
+    expect found.map(it => it.change) == parts.map(part => part.traffic.change())
+  }
 }
