@@ -257,6 +257,10 @@ These don't say how large a fall is, or that a real one is shown. The sums of re
 spending, and the counts of compared minutes, are only tested, against a slow model. So is the choice of
 minutes when every earlier one has a gap or other servers.
 
+**Servers that come and go.** Proved: every server that's in service on just one side of a match that was
+used is among those that the comparison says have left, or begun. That no others are, and the warnings
+that are made from those names, are only tested.
+
 **Timing and the timeline.** Proved:
 
 - In baseline and in current spending, each part's intervals add up exactly to its figure in the

@@ -46,6 +46,11 @@ pub data FleetChanges { left: Set<Text> = Set(), began: Set<Text> = Set() }
 
 // Such a match has no silent server on either side, so only those that reported need a look.
 fn FleetChanges.add(edit self, fleet: [(Text, Server)], chosen: Reports, baseline: Reports) {
+  claim @has_all_of(old self)
+  claim every at in baseline.servers { fleet[at].1.owes(chosen.minute) or @left.has(fleet[at].0) }
+
+  claim every at in chosen.servers { fleet[at].1.owes(baseline.minute) or @began.has(fleet[at].0) }
+
   for at in baseline.servers {
     if not fleet[at].1.owes(chosen.minute) { @left.add(fleet[at].0) }
   }
@@ -99,6 +104,9 @@ pub fn compare(state: State, periods: Periods, scope: Scope) -> Comparison {
   // No minute is paired with a report that hasn't come.
   claim every pairing in result.pairings { has_only_received(pairing, state) }
 
+  // Every server that's in service on just one side of a match is named.
+  claim every pairing in result.pairings { result.fleet_changes.names_all_in(pairing, state) }
+
   // A buyer's comparison has only their own labels.
   claim if state.is_filed_by_label() {
     every cell in result.cells { scope.has(cell.labels) }
@@ -126,6 +134,7 @@ pub fn compare(state: State, periods: Periods, scope: Scope) -> Comparison {
     invariant are_complete(gaps, state, periods.from, offset)
     invariant every start in starts { are_complete(gaps, state, start, offset) }
     invariant every pairing in pairings { has_only_received(pairing, state) }
+    invariant every pairing in pairings { fleet_changes.names_all_in(pairing, state) }
     invariant if state.is_filed_by_label() { tallies.is_within(tally, scope) }
     invariant tallies.is_balanced(tally) and follows_fleet(tally, fleet, periods)
     invariant leaves_out_the_silent(tally.servers, state, periods)
@@ -169,6 +178,11 @@ pub fn compare(state: State, periods: Periods, scope: Scope) -> Comparison {
     var matches = List<Reports>()
     for period, choice in coverage.baselines(now, earlier) {
       invariant every reports in matches { were_received(reports, state) }
+      invariant every pairing in pairings { fleet_changes.names_all_in(pairing, state) }
+      invariant every reports in matches {
+        fleet_changes.names_all_between(state, reports.minute, chosen.minute)
+      }
+
       invariant every reports in matches {
         every at in reports.servers { now.get(at) != :missing }
       }
@@ -190,6 +204,14 @@ pub fn compare(state: State, periods: Periods, scope: Scope) -> Comparison {
       }
 
       fleet_changes.add(fleet, chosen, baseline)
+      proof reporters_show_every_change(
+        fleet_changes,
+        state,
+        now,
+        earlier[period],
+        chosen,
+        baseline,
+      )
       matches.push(baseline)
       minutes_used[period] += 1
     }
@@ -291,6 +313,20 @@ spec fn names_all_missing(gaps: [Gap], state: State, start: Minute, minutes: Int
         any gap in gaps { gap.server == name and gap.spans(minute) }
       }
     }
+  }
+}
+
+spec fn FleetChanges.names_all_in(self, pairing: Pairing, state: State) -> Bool {
+  every reports in pairing.matches {
+    @names_all_between(state, reports.minute, pairing.chosen.minute)
+  }
+}
+
+spec fn FleetChanges.names_all_between(self, state: State, earlier: Minute, now: Minute) -> Bool {
+  every name: Text {
+    was_serving = status_of(state, name, earlier) is not :out_of_service
+    is_serving = status_of(state, name, now) is not :out_of_service
+    was_serving == is_serving or if was_serving { @left.has(name) } else { @began.has(name) }
   }
 }
 

@@ -62,6 +62,9 @@ pub spec fn is_like_for_like(now: [Status], earlier: [Status], servers: [Int]) -
     and earlier.has(:reported)
     and servers == positions_reported(if now.has(:missing) { now } else { earlier })
     and every server in servers { earlier.get(server) == :reported }
+    and (not now.has(:missing) or every server, status in now {
+      (status is :out_of_service) == (earlier[server] is :out_of_service)
+    })
     and every server, status in earlier {
       if status is :missing { now[server] is :missing }
     }

@@ -1,5 +1,5 @@
-// Lemmas for the claims that any fall is backed by a server that isn't silent, and that the list of
-// servers leaves out no current spending.
+// Lemmas for the claims that any fall is backed by a server that isn't silent, that the list of
+// servers leaves out no current spending, and that every server that came or went is named.
 part of comparison
 
 // The two sides are compared server by server, so if the chosen one has less, some server has less.
@@ -57,4 +57,36 @@ proof fn reporter_is_in_service(state: State, periods: Periods, minute: Minute, 
   require 0 <= minute.number - periods.from.number < periods.minutes
 
   claim periods.is_served_by(fleet[at].1)
+}
+
+spec fn FleetChanges.has_all_of(self, before: FleetChanges) -> Bool {
+  every name: Text {
+    (@left.has(name) or not before.left.has(name))
+      and (@began.has(name) or not before.began.has(name))
+  }
+}
+
+// A match with other servers in service has no silent one, so whichever came or went has reported.
+proof fn reporters_show_every_change(
+  changes: FleetChanges,
+  state: State,
+  now: [Status],
+  earlier: [Status],
+  chosen: Reports,
+  baseline: Reports,
+) {
+  spec fleet = state.servers.entries()
+
+  require is_roll_call(now, state, chosen.minute), is_roll_call(earlier, state, baseline.minute)
+  require chosen.servers == coverage.positions_reported(now)
+  require coverage.is_like_for_like(now, earlier, baseline.servers)
+  require every at in baseline.servers {
+    fleet[at].1.owes(chosen.minute) or changes.left.has(fleet[at].0)
+  }
+
+  require every at in chosen.servers {
+    fleet[at].1.owes(baseline.minute) or changes.began.has(fleet[at].0)
+  }
+
+  claim changes.names_all_between(state, baseline.minute, chosen.minute)
 }
