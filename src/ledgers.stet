@@ -7,7 +7,7 @@ import ./segments { Segment }
 import ./state { Server, Share, State }
 import ./tallies { Pairing, Reports, Scope, Side }
 import ./totals { Cell, count_scale, nearest_whole }
-import ./traffic { Labels, Row, spend_on }
+import ./traffic { BorrowedLabels, Labels, Row, spend_on }
 
 // One minute's spending. `baseline` is the mean of `matches`, rounded so that the minutes add up.
 pub data Spending { baseline: Amounts, current: Amounts, matches: List<Amounts> }
@@ -16,7 +16,7 @@ pub data Spending { baseline: Amounts, current: Amounts, matches: List<Amounts> 
 data Account { owner: Int?, baseline: i128 = 0, current: i128 = 0 }
 
 // The labels are the cells' own, since there's no room for a second copy of them.
-pub type Ledger { accounts: Map<read Labels, Account>, pub readonly segment_count: Size }
+pub type Ledger { accounts: Map<BorrowedLabels, Account>, pub readonly segment_count: Size }
 
 // What some reports spent, and what that added to their side once it was weighted and rounded.
 data Entry { spent: Amounts, added: Amounts }
@@ -40,22 +40,23 @@ pub spec fn Ledger.micros(self, side: Side, part: Part) -> Int {
 }
 
 pub spec fn Ledger.spend_at(self, side: Side, labels: Labels) -> Int {
-  if @accounts.get(labels) is some(account) { account.sum(side) } else { 0 }
+  if @accounts.get(labels.borrowed()) is some(account) { account.sum(side) } else { 0 }
 }
 
 pub spec fn Ledger.has_same_accounts(self, before: Ledger) -> Bool {
   @segment_count == before.segment_count
     and identical(@accounts.keys(), before.accounts.keys())
     and every labels: Labels {
-      @accounts.get(labels).map(it => it.owner) == before.accounts.get(labels).map(it => it.owner)
+      @accounts.get(labels.borrowed()).map(it => it.owner)
+        == before.accounts.get(labels.borrowed()).map(it => it.owner)
     }
 }
 
 pub spec fn Ledger.is_for(self, cells: [Cell], named: [Segment]) -> Bool {
   @segment_count == named.size
-    and @accounts.keys() == cells.map(cell => cell.labels)
+    and @accounts.keys() == cells.map(cell => cell.labels.borrowed())
     and every cell in cells {
-      @accounts.get(cell.labels) is some(account)
+      @accounts.get(cell.labels.borrowed()) is some(account)
         and account.owner == named.find_where(segment => segment.has(cell.labels))
     }
 }
@@ -71,11 +72,12 @@ pub fn Ledger.new(cells: [Cell], named: [Segment]) -> Ledger {
     every part: Part { result.micros(side, part) == 0 }
   }
 
-  var accounts = Map<read Labels, Account>()
+  var accounts = Map<BorrowedLabels, Account>()
   for cell in cells {
-    accounts.put(cell.labels, Account {
-      owner: named.find_where(segment => segment.has(cell.labels)),
-    })
+    invariant every _, account in accounts { account.baseline == 0 and account.current == 0 }
+
+    owner = named.find_where(segment => segment.has(cell.labels))
+    accounts.put(cell.labels.borrowed(), Account { owner })
   }
 
   Ledger { accounts, segment_count: named.size }
@@ -221,8 +223,8 @@ fn Ledger.add_rows(
       }
     }
 
-    labels = row.labels()
-    if not scope.wanted.has(labels) { continue }
+    labels = row.borrowed_labels()
+    if not scope.wanted.has_borrowed(labels) { continue }
 
     edit account = @accounts.get(labels) else panic("every compared row has a cell")
     entry.spent.add(account.owner, row.spend_micros)

@@ -1,7 +1,7 @@
 // Segments of traffic, and how a change is shared among segments that may overlap.
 import json { Json }
 import ./totals { Cell, Compared, Sum }
-import ./traffic { Labels }
+import ./traffic { BorrowedLabels, Labels }
 
 // The traffic that has all of the labels that are given.
 pub data Segment {
@@ -23,6 +23,10 @@ pub fn Segment.has(self, labels: Labels) -> Bool {
       buyer: @buyer else labels.buyer,
     })
 
+  @has_borrowed(labels.borrowed())
+}
+
+pub fn Segment.has_borrowed(self, labels: BorrowedLabels) -> Bool {
   (@region is none or @region == labels.region)
     and (@device is none or @device == labels.device)
     and (@format is none or @format == labels.format)

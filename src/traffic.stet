@@ -13,6 +13,13 @@ pub type Micros = Int where 0 <= it <= 10_000_000_000_000  // millionths of the 
 pub data Labels { region: Text, device: Text, format: Text, buyer: Text }
 pub Labels is Ordered
 
+// The same, with no copy of their text.
+pub data BorrowedLabels { region: Str, device: Str, format: Str, buyer: Str }
+
+pub fn Labels.borrowed(self) -> BorrowedLabels {
+  BorrowedLabels { region: @region, device: @device, format: @format, buyer: @buyer }
+}
+
 // One server's totals for one minute and one combination of labels. A request can draw several
 // bids.
 pub data Row {
@@ -33,6 +40,10 @@ pub Row is Json
 
 pub fn Row.labels(self) -> Labels {
   Labels { region: @region, device: @device, format: @format, buyer: @buyer }
+}
+
+pub fn Row.borrowed_labels(self) -> BorrowedLabels {
+  BorrowedLabels { region: @region, device: @device, format: @format, buyer: @buyer }
 }
 
 pub spec fn spend_on(rows: [Row], labels: Labels) -> Int {
