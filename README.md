@@ -133,8 +133,9 @@ A report may have 10,000 rows in 8 MiB of JSON, a label 64 bytes, and a row 10‚Å
 micros. A key may have 16 requests under way.
 
 An investigation gets five minutes and 1 GiB, which is enough for a million combinations of labels, even
-if every label is 64 bytes and none repeats. Past that, it may get 507 `over_memory`. With labels of 64
-bytes, 1,040,000 combinations were answered and 1,050,000 were refused.
+if every label is 64 bytes and none repeats. Past that, it may get 507 `over_memory`. As measured, there's
+room for 1.2 million with labels of 64 bytes, 1.4 million with 36, and 2 million with 8, and in each case
+not for another 100,000.
 
 One of an hour and four earlier ones, on 20 servers with 2,000 rows a minute each, took 10 seconds, or 0.8 for
 one buyer. One that takes over ten seconds may get 503 while the store compacts its files, so ask again.

@@ -1,5 +1,5 @@
 #!/usr/bin/env python3
-"""Asks about a million combinations of long labels. Run `stet build`, and then this."""
+"""Asks about a million combinations of labels, or more. Run `stet build`, and then this."""
 import contextlib
 import os
 import pathlib
@@ -13,15 +13,14 @@ sys.path.insert(0, str(PROJECT / "test"))
 from exchange import NOW, WEEK, add_server, investigate, report, row, start
 from exchange import check_servers, check_sums, check_timeline
 
-MINUTES = 100
-ROWS = 10_000
-FIRST = NOW - MINUTES
+ROWS = 10_000  # in each minute
 UNIT = 1_000_000
 
 
 @contextlib.contextmanager
-def exchange_of(row_at):
+def exchange_of(row_at, minutes=100):
     """Runs a new server. `row_at` is given a row's number in the period, and whether it's now."""
+    first = NOW - minutes
     with socket.create_server(("127.0.0.1", 0)) as free:
         os.environ["PORT"] = str(free.getsockname()[1])
 
@@ -29,21 +28,21 @@ def exchange_of(row_at):
         os.chdir(folder)
         server = start()
         try:
-            token = add_server("a", FIRST - WEEK, NOW)
-            for offset in range(MINUTES):
+            token = add_server("a", first - WEEK, NOW)
+            for offset in range(minutes):
                 numbers = range(offset * ROWS, (offset + 1) * ROWS)
-                report(token, FIRST - WEEK + offset, [row_at(n, False) for n in numbers])
-                report(token, FIRST + offset, [row_at(n, True) for n in numbers])
+                report(token, first - WEEK + offset, [row_at(n, False) for n in numbers])
+                report(token, first + offset, [row_at(n, True) for n in numbers])
             yield
         finally:
             server.kill()
             server.wait()
 
 
-def ask(title, options=""):
+def ask(title, options="", minutes=100):
     """Returns the answer, and how many seconds it took."""
     began = time.monotonic()
-    answer = investigate(FIRST, NOW, f"periods=1{options}")
+    answer = investigate(NOW - minutes, NOW, f"periods=1{options}")
     seconds = time.monotonic() - began
     print(f"{title}: answered in {seconds:.1f} s", flush=True)
     check_sums(answer["explanation"])
@@ -80,6 +79,12 @@ def explain_long_labels(width):
     check_servers(answer)
 
 
+def explain_the_most_that_fit(width, minutes):
+    """These are the sizes that README.md gives."""
+    with exchange_of(lambda n, _: row(padded(width, n, n, n, n), 1000, 100, 2000), minutes):
+        ask(f"{minutes * ROWS:,} combinations with labels of {width} bytes", minutes=minutes)
+
+
 def explain_outage(stopped):
     """Returns how many seconds it took."""
 
@@ -101,6 +106,8 @@ def main():
     os.environ.setdefault("PROGRAM", str(PROJECT / "tmp" / "main"))
     explain_long_labels(36)
     explain_long_labels(64)
+    for width, minutes in [(64, 120), (36, 140), (8, 200)]:
+        explain_the_most_that_fit(width, minutes)
     assert explain_outage(49) <= 3 * explain_outage(1), "a wide outage takes too long"
 
 

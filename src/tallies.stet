@@ -327,11 +327,11 @@ pub fn cells_of(take tally: Tally) -> List<Cell> {
     if segments.change_in(cell.traffic) < 0 { change_at(tally, cell.labels) < 0 }
   }
 
+  // This frees the map, so it has to come before the cells take up room.
+  entries = tally.cells.into_list()
   var cells = List<Cell>()
-  cells.reserve(tally.cells.size)
-  for (labels, sum) in take tally.cells.into_list() {
-    cells.push(Cell { labels, traffic: in_whole_micros(sum) })
-  }
+  cells.reserve(entries.size)
+  for (labels, sum) in take entries { cells.push(Cell { labels, traffic: in_whole_micros(sum) }) }
 
   cells
 }
