@@ -31,8 +31,8 @@ None.
   saving aren't allowed for.
 - A server owes a report for each minute of its time in service, even an empty one. Once it's retired,
   traffic that didn't move to another server counts as a fall.
-- Buyers see the names of silent servers. With `by=server`, they see every server that's in service, even
-  one that has none of their traffic.
+- Buyers see the names of silent servers, and of those that left or began service. With `by=server`, they
+  see every server that's in service, even one that has none of their traffic.
 - A minute is compared with the mean of its earlier matches in which every server in service reported.
 - A server that's silent in the chosen minute is left out of that minute's baseline too. Earlier
   minutes with other servers in service are then left out, since traffic may have moved to the silent one.

@@ -137,8 +137,8 @@ if every label is 64 bytes and none repeats. Past that, it may get 507 `over_mem
 room for 1.2 million with labels of 64 bytes, 1.4 million with 36, and 2 million with 8, and in each case
 not for another 100,000.
 
-One of an hour and four earlier ones, on 20 servers with 2,000 rows a minute each, took 10 seconds, or 0.8 for
-one buyer. One that takes over ten seconds may get 503 while the store compacts its files, so ask again.
+One of an hour and four earlier ones, on 20 servers with 2,000 rows a minute each, took 10 seconds, or 0.8
+for one buyer. One that takes over ten seconds may get 503 while the store compacts its files, so ask again.
 
 ## Timing and the timeline
 
@@ -237,7 +237,12 @@ only tested. So is which reports and questions are accepted, and when no traffic
 
 That they're good segments is only tested, on made-up exchanges with planted faults, whose cells are
 alike in size or differ by thousands, and at the edge of each threshold in NOTES.md. A fault that's
-small beside the noise of the largest traffic can be missed. `excluding` is only tested.
+small beside the noise of the largest traffic can be missed. The search is also tested against a slow
+model, as is the last segment that may name a large remainder. `excluding` is only tested.
+
+Memory and time are only tested. test/ has the million combinations that take the most memory, and checks
+that 49 faults take at most three times as long as one. slow/large_questions.py checks that on a million,
+where each took about 8 seconds, and tries the sizes that are said to fit. It takes several minutes.
 
 **Missing data.** Proved, from the stored servers and reports to the traffic that's added up:
 
@@ -269,6 +274,7 @@ that are made from those names, are only tested.
 - An interval's parts are null, and not zero, just when it has no compared minute.
 - Given what a part spent in each compared minute and its matches, the main spell's first and last minutes
   are judged, and unusual in its direction. Timing is null just when fewer than three minutes are judged.
+- A judged minute in which a part spent nothing is unusually low, if it spent something in every match.
 - Adding timing changes nothing else in an explanation.
 
 Only tested, against slow models: what each part spent in a single minute, match or interval, where the
