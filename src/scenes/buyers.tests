@@ -1,0 +1,146 @@
+// A buyer sees their own traffic, and learns nothing of another's.
+import server/access_test { Customer }
+import server/request_search
+import server/scenarios { anonymous, as_user }
+import server/two_worlds
+import /src/main { with_server }
+import /src/traffic { Row }
+import ./helpers {
+  add_server_with, change_seen_by, eight, engineer, holder_of, issue_key, no_traffic, operator,
+  report, row, sees_no_traffic, summary_of, troubled, usual, week_ago, why,
+}
+
+with scenarios
+
+// A customer is a buyer. Operators, engineers and auction servers serve them all.
+fn set_up_buyer(name: Str) -> Customer {
+  rows: List<Row> = [row("{name}-east", name), row("{name}-west", name)]
+  server = add_server_with("server-{name.size}", rows, copy rows[..1])
+
+  // Every buyer is told of a server's gaps, so the other buyer's answers would change if it had
+  // any.
+  for day in ["01", "08", "15"] {
+    expect server.post("/reports", report("2027-02-{day}T08:00:00Z", rows)).status() == 201
+  }
+
+  buyer = holder_of(issue_key("buyer", name))
+  expect change_seen_by(buyer) == -200_000
+  expect change_seen_by(buyer, "&buyer={name}") == -200_000
+
+  Customer {
+    people: [buyer],
+    staff: [operator(), engineer(), server],
+    staff_only: ["/servers/*", "/keys/*", "/reports"],
+  }
+}
+
+// The search sends its requests as `people`, and only staff can write.
+fn set_up_everyone(name: Str) -> Customer {
+  customer = set_up_buyer(name)
+  Customer { people: customer.staff + customer.people }
+}
+
+test "a buyer investigates only their own traffic, and a server none" {
+  with_server(() => {
+    server = add_server_with("a", usual, troubled)
+    bolt = holder_of(issue_key("buyer", "bolt"))
+    expect change_seen_by(bolt, each("", "&buyer=bolt", "&buyer=")) == -100_000
+    expect bolt.get("{why}&buyer=acme").status() == 403
+    expect bolt.get("{why}&buyer=nobody").status() == 403
+    expect sees_no_traffic(holder_of(issue_key("buyer", "acm")))
+    expect server.get(why).status() == 403
+    expect anonymous().get(why).status() == 401
+
+    // Nothing in the answer depends on another buyer.
+    before = bolt.get(why).body
+    without_acme = troubled.filter(row => row.buyer != "acme")
+    expect server.put("/reports", report(eight, without_acme + [row("asia", "core")])).status()
+      == 200
+    expect bolt.get(why).body == before
+  })
+}
+
+test "buyers with similar labels each get all of their own rows, however those were mixed" {
+  with_server(() => {
+    buyers = ["acme", "Acme", "acm", "acme ", "acme/x", "acmé"]
+    var rows = List<Row>()
+    for region in ["us", "eu", "asia"] {
+      for at, buyer in buyers { rows.push(row(region, buyer, wins: 1, price: 10.pow(at))) }
+    }
+
+    _ = add_server_with("a", [], rows)
+    for at, buyer in buyers {
+      client = as_user("buyer-{at}").with_login(issue_key("buyer", buyer))
+      expect change_seen_by(client) == 3 * 10.pow(at)
+    }
+
+    expect change_seen_by(engineer()) == 333_333
+  })
+}
+
+test "a buyer with no traffic gets the same answer, whether or not anyone else has some" {
+  with_server(() => {
+    server = add_server_with("a", [], [])
+    idle = engineer().get(why)
+    expect summary_of(idle).last() == no_traffic
+
+    core = holder_of(issue_key("buyer", "core"))
+    expect core.get(why).body == idle.body
+    expect server.put("/reports", report(each(week_ago, eight), usual)).status() == 200
+    expect core.get(why).body == idle.body
+  })
+}
+
+test "a buyer can't tell that another's traffic changed" {
+  two_worlds.run(with_server, worlds => {
+    server = add_server_with("a", usual, troubled)
+    bolt = holder_of(issue_key("buyer", "bolt"))
+    _ = worlds.secretly(
+      owner: holder_of(issue_key("buyer", "acme")),
+      outsiders: [bolt, anonymous()],
+      () => server.put("/reports", report(eight, troubled + [row("asia", "acme")])),
+    )
+    worlds.also_get([
+      why,
+      "{why}&buyer=acme",
+      "{why}&region=asia",
+      "{why}&interval=1",
+      "{why}&by=server",
+    ])
+  })
+}
+
+test "a buyer can't tell whether another has any traffic, even if it's too large to explain" {
+  two_worlds.run(with_server, worlds => {
+    (earlier, now) =
+      (usual.filter(it => it.buyer == "bolt"), troubled.filter(it => it.buyer == "bolt"))
+    server = add_server_with("a", earlier, now)
+    bolt = holder_of(issue_key("buyer", "bolt"))
+    dear = row("eu", "acme", requests: 1, wins: 1, price: 10_000_000_000_000)
+    flood = row("eu", "acme", requests: 1_000_000_000)
+    _ = worlds.secretly(
+      owner: holder_of(issue_key("buyer", "acme")),
+      outsiders: [bolt, anonymous()],
+      () => {
+        expect server.put("/reports", report(week_ago, earlier + [dear])).status() == 200
+        server.put("/reports", report(eight, now + [flood]))
+      },
+    )
+    worlds.also_get([
+      why,
+      "{why}&buyer=acme",
+      "{why}&buyer=bolt",
+      "{why}&region=eu",
+      "{why}&by=server",
+    ])
+  })
+}
+
+test "each route keeps buyers apart" {
+  set_time_limit(5m)
+  access_test.run(with_server, set_up_buyer)
+}
+
+test "no sequence of requests breaks a rule" (seed: request_search.Seed) {
+  request_search.run(with_server, seed, set_up_everyone)
+}

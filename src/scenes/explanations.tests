@@ -1,0 +1,161 @@
+// The segments that are named, and their figures.
+import server/scenarios { kill, start }
+import /src/main { with_server }
+import /src/traffic { Row }
+import ./helpers {
+  add_five_weeks, add_server_with, ask, banner, cheap_banners, eight, engineer, long_ago, operator,
+  report, row, spent, summary_of, timeline_in, troubled, units, usual, video, went, why,
+}
+
+with scenarios
+
+const dear_video = video(1000, 500, 100, 800)
+
+// A row's labels, and what it spent in each earlier minute and spends now.
+data Shift { labels: Row, before: Int, now: Int }
+
+fn shift(region: Str, before: Int, now: Int, buyer: Str = "acme") -> Shift {
+  Shift { labels: spent(0, region, buyer), before, now }
+}
+
+fn add_shifts(shifts: [Shift]) {
+  add_five_weeks("a", long_ago, none, back => shifts.map(it => {
+    Row { ..it.labels, spend_micros: units(if back == 0 { it.now } else { it.before }) }
+  }))
+}
+
+test "two overlapping faults are explained, each once, however often they're reported" {
+  with_server(() => {
+    server = add_server_with("a", usual, troubled)
+    expect server.call(each("POST", "PUT"), "/reports", report(eight, troubled)).status() == 200
+    kill()
+    start([])
+
+    answer = engineer().get(why)
+    for (path, expected) in [
+      ("total.change_micros.total", "-500000"),
+      ("segments.0.labels", `{"buyer":"acme"}`),
+      ("segments.0.change_micros", `{"total":-400000,"volume":0,"win_rate":-400000,"price":0}`),
+      ("segments.0.baseline", `{"requests":2000,"bids":400,"wins":200,"spend_micros":400000}`),
+      ("segments.1.labels", `{"region":"eu"}`),
+      ("segments.1.excluding", `[{"buyer":"acme"}]`),
+      ("segments.1.change_micros", `{"total":-100000,"volume":0,"win_rate":0,"price":-100000}`),
+      ("segments.1.current", `{"requests":1000,"bids":200,"wins":100,"spend_micros":100000}`),
+      ("remainder.change_micros.total", "0"),
+    ] {
+      expect answer.json_at("explanation.{path}") == expected
+    }
+
+    expect answer.int_at("explanation.segments.size") == 2
+    expect summary_of(answer) == [
+      "Earlier minutes with missing data from a are left out of the baseline.",
+      "Compared spending fell by 0.5: volume 0, win rate -0.4, price -0.1.",
+      "buyer=acme fell by 0.4: volume 0, win rate -0.4, price 0.",
+      "region=eu (apart from buyer=acme) fell by 0.1: volume 0, win rate 0, price -0.1.",
+      "The remainder didn't change: volume 0, win rate 0, price 0.",
+    ]
+  })
+}
+
+test "a region's large fall is named, though five small buyers came or went" {
+  with_server(() => {
+    small = List.filled_by(5, i => row("us", "small-{i}", price: 30))
+    (came, went) = each((small, List<Row>()), (List<Row>(), small))
+    steady = row("us", "acme", price: 34_000)
+    _ = add_server_with(
+      "a",
+      went + [steady, row("eu", "acme", price: 17_000)],
+      came + [steady, row("eu", "acme", price: 16_150)],
+    )
+
+    expect engineer().get(why).contains("region=eu fell by 0.085:")
+  })
+}
+
+test "losing cheap requests is volume, though the mean price rises" {
+  with_server(() => {
+    _ = add_server_with("a", [dear_video, cheap_banners], [dear_video, banner(1000, 500, 100, 100)])
+    expect summary_of(engineer().get("{why}&periods=1")) == [
+      "Compared spending fell by 800: volume -800, win rate 0, price 0.",
+      "format=banner fell by 800: volume -800, win rate 0, price 0.",
+      "The remainder didn't change: volume 0, win rate 0, price 0.",
+    ]
+  })
+}
+
+test "losing dear wins is win rate, though the mean price falls" {
+  with_server(() => {
+    _ = add_server_with(
+      "a",
+      [dear_video, cheap_banners],
+      [video(1000, 250, 50, 450), cheap_banners],
+    )
+    expect summary_of(engineer().get("{why}&periods=1")) == [
+      "Compared spending fell by 350: volume 0, win rate -400, price +50.",
+      "format=video fell by 350: volume 0, win rate -400, price +50.",
+      "The remainder didn't change: volume 0, win rate 0, price 0.",
+    ]
+  })
+}
+
+test "a figure that's too large to send is refused, and not wrapped" {
+  with_server(() => {
+    dear = row("eu", "acme", requests: 1, wins: 1, price: 10_000_000_000_000)
+    _ = add_server_with("a", [dear], [row("eu", "acme", requests: 1_000_000_000)])
+    expect engineer().get(why).text_at("error") == "too_large"
+  })
+}
+
+test "a large fall is named after a smaller, sharper rise" {
+  with_server(() => {
+    idle = Shift { labels: Row { ..spent(0, "ap"), bids: 0, wins: 0 }, before: 0, now: 0 }
+    var shifts: List<Shift> = [
+      shift("eu", 10_000, 9000),
+      shift("us", 100, 300, each("acme", "zed")),
+    ]
+    if each(false, true) { shifts.push(idle) }
+    add_shifts(shifts)
+    expect summary_of(operator().get(ask(until: 1, periods: 4))) == [
+      "Compared spending fell by 800: volume 0, win rate 0, price -800.",
+      "region=us rose by 200: volume 0, win rate 0, price +200.",
+      "region=eu fell by 1000: volume 0, win rate 0, price -1000.",
+      "The remainder didn't change: volume 0, win rate 0, price 0.",
+    ]
+  })
+}
+
+test "the remainder isn't named if it's no larger, has no one label, or is all that there is" {
+  with_server(() => {
+    rise = shift("us", 100, 300)
+    us = "region=us rose by 200"
+    cases: List<(List<Shift>, List<Text>)> = [
+      ([shift("eu", 10_000, 9800), rise], [us, "The remainder fell by 200"]),
+      (
+        [shift("eu", 5000, 4500), shift("ap", 5000, 4500), rise],
+        [us, "The remainder fell by 1000"],
+      ),
+      ([shift("eu", 10_000, 9000), shift("us", 100, 90)], ["No segment stands out from the rest."]),
+    ]
+    (shifts, expected) = each(cases)
+    add_shifts(shifts)
+    lines = summary_of(operator().get(ask(until: 1, periods: 4)))
+    expect lines[1..].map(line => copy line.cut(':').0) == expected
+  })
+}
+
+test "the segment that names the remainder has its overlaps, timing and timeline" {
+  with_server(() => {
+    add_shifts([
+      shift("eu", 10_000, 9000),
+      shift("eu", 50, 150, "zed"),
+      shift("us", 50, 150, "zed"),
+    ])
+
+    answer = operator().get(ask("&interval=3", until: 5, periods: 4))
+    expect answer.text_at("summary.2")
+      == "region=eu (apart from buyer=zed) fell by 5000: volume 0, win rate 0, price -5000. "
+        + "Unusually low from 2026-12-14T09:00:00Z or earlier until 2026-12-14T09:05:00Z or later."
+    expect timeline_in(answer).map(interval => some((try interval.segments)[1]))
+      == [went(30_000, 27_000), went(20_000, 18_000)]
+  })
+}

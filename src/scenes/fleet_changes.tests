@@ -1,0 +1,128 @@
+// The warnings about servers that left or began service.
+import server/scenarios
+import /src/main { with_server }
+import /src/minutes { Minute }
+import ./helpers {
+  add_five_weeks, add_fleet, add_server_between, ask, ask_briefly, holder_of, issue_key, long_ago,
+  minutes_used, no_traffic, operator, past_nine, spent, summary_of, units, week,
+}
+
+with scenarios
+
+// The server spent 100 in each earlier minute of its service. It's silent now if `now` is none.
+fn add_spender(name: Str, now: Int?, from: Str = long_ago, until: Text? = none) {
+  add_five_weeks(name, from, until, back => [spent(units(if back == 0 { try now } else { 100 }))])
+}
+
+fn left_service(names: Str) -> Text {
+  "Some of the baseline is from before {names} left service. That can look like a fall."
+}
+
+fn began_service(names: Str) -> Text {
+  "Some of the baseline is from before {names} began service. That can look like a rise."
+}
+
+// One of the first two minutes of this week, or of the two before it.
+data Tick { back: Int where 0 <= it <= 2, is_second: Bool }
+
+fn Tick.minute(self) -> Minute { past_nine(Int(@is_second) - @back * week) }
+
+// A server's time in service runs from the earlier of two minutes until the later, or has no end.
+data Career { one_end: Tick, other_end: Tick?, silent_in: Tick? }
+
+fn Career.from(self) -> Minute { min(@one_end.minute(), (@other_end else @one_end).minute()) }
+
+fn Career.until(self) -> Minute? { max(@one_end.minute(), (try @other_end).minute()) }
+
+fn Career.covers(self, minute: Minute) -> Bool {
+  @from() <= minute and minute < (@until() else past_nine(2))
+}
+
+test "a fall that reads as a rise, since servers were registered late, comes with a warning" {
+  with_server(() => {
+    add_spender("a", 70)
+    for name in ["b", "c", "d"] { add_spender(name, 70, from: "2026-11-30T00:00:00Z") }
+
+    lines = summary_of(operator().get(ask(until: 5, periods: 4)))
+    expect lines[0] == began_service("b, c, d")
+    expect lines[1].starts_with("Compared spending rose by 150:")
+    expect summary_of(operator().get(ask(until: 5, periods: 2)))[0]
+      .starts_with("Compared spending fell by 600:")
+  })
+}
+
+test "a retired server's traffic reads as a fall only with a warning" {
+  with_server(() => {
+    silent = "Missing data from b. It's left out, and isn't counted as a fall."
+    cases: List<(Text, List<Text>, Text)> = [
+      ("2026-12-14T09:01:00Z", [silent, left_service("b")], "fell by 100"),
+      ("2026-12-14T09:00:00Z", [left_service("b")], "fell by 200"),
+      ("2026-11-01T00:00:00Z", [], "didn't change"),
+    ]
+    (retired, warnings, change) = each(cases)
+    add_spender("a", 100)
+    add_spender("b", none, until: retired)
+
+    lines = summary_of(operator().get(ask(until: 2, periods: 4)))
+    expect lines[..warnings.size] == warnings
+    expect lines[warnings.size].starts_with("Compared spending {change}:")
+  })
+}
+
+test "a replaced server gets both warnings, for every caller and filter" {
+  with_server(() => {
+    swap_day = "2026-12-10T00:00:00Z"
+    add_spender("a", 100)
+    add_spender("old", none, until: swap_day)
+    add_spender("new", 100, from: swap_day)
+
+    question = ask(until: 5, periods: 4)
+    warnings: List<Text> = [left_service("old"), began_service("new")]
+    lines = summary_of(operator().get(question))
+    expect lines[..2] == warnings and lines[2].starts_with("Compared spending didn't change:")
+    expect summary_of(holder_of(issue_key("buyer", "acme")).get(question)) == lines
+    expect summary_of(operator().get("{question}&region=mars")) == warnings + [no_traffic]
+  })
+}
+
+test "whenever servers come, go or are silent, the summary names just those on one side of a match" (
+  careers: [Career; 3],
+) {
+  with_server(() => {
+    names = ["b", "c", "d"]
+    add_fleet([("a", 100)])
+    for at, career in careers {
+      until = career.until().map(end => "{end}")
+      add_server_between(names[at], "{career.from()}", until, (back, offset) => {
+        if career.silent_in == Tick { back, is_second: offset == 1 } { none } else { [spent(1)] }
+      })
+    }
+
+    // A question about one minute says which of its matches are used.
+    var matches = List<(Minute, Minute)>()
+    for offset in 0..2 {
+      answer = operator().get(ask(from: offset, until: offset + 1, periods: 2))
+      for at, used in minutes_used(answer) {
+        if used == 1 {
+          matches.push((past_nine(offset), past_nine(offset - (at + 1) * week)))
+        }
+      }
+    }
+
+    var left = List<Str>(), began = List<Str>(), expected = List<Text>()
+    for at, career in careers {
+      sides = matches.map(((now, then)) => (career.covers(then), career.covers(now)))
+      if sides.has((true, false)) { left.push(names[at]) }
+      if sides.has((false, true)) { began.push(names[at]) }
+    }
+
+    if not left.is_empty() { expected.push(left_service(left.join(", "))) }
+    if not began.is_empty() { expected.push(began_service(began.join(", "))) }
+
+    lines = summary_of(operator().get(ask_briefly()))
+    expect lines.filter(line => line.contains(" service.")) == expected
+    if lines.find_where(line => line.starts_with("Compared spending")) is some(figures) {
+      expect lines[..figures].last_items(expected.size) == expected
+    }
+  })
+}

@@ -1,0 +1,194 @@
+// What the scenes of several subjects share.
+import json
+import server/scenarios { Reply, TestClient, as_user }
+import /src/main { operator_token }
+import /src/minutes { Minute }
+import /src/timeline { Interval, Spend }
+import /src/traffic { Row }
+
+pub fn operator() -> TestClient {
+  as_user("olga").with_header("authorization", "Bearer {operator_token}")
+}
+
+pub fn issue_key(role: Str, name: Str) -> Reply {
+  operator().post("/keys", json.object().put("role", role).put("name", name).finish())
+}
+
+pub fn holder_of(key: Reply) -> TestClient { as_user(key.text_at("name")).with_login(key) }
+
+// Puts a server in service for the last eight weeks, and returns its client.
+pub fn add_server(name: Str) -> TestClient {
+  expect operator().put("/servers/{name}", `{"from":"2027-01-04T00:00:00Z"}`).status() == 200
+  holder_of(issue_key("server", name))
+}
+
+pub const eight = "2027-03-01T08:00:00Z"
+
+pub fn row(
+  region: Str,
+  buyer: Str,
+  requests: Int = 1000,
+  wins: Int = 100,
+  price: Int = 2000,
+) -> Row {
+  Row {
+    region,
+    device: "phone",
+    format: "video",
+    buyer,
+    requests,
+    bids: wins * 2,
+    wins,
+    spend_micros: wins * price,
+  }
+}
+
+pub fn report(minute: Str, rows: List<Row>) -> Text {
+  json.object().put("minute", minute).put("rows", rows).finish()
+}
+
+pub const week_ago = "2027-02-22T08:00:00Z"
+pub const why = "/explanation?from=2027-03-01T08:00:00Z&until=2027-03-01T08:01:00Z"
+
+pub const usual: List<Row> = [
+  row("eu", "acme"),
+  row("eu", "bolt"),
+  row("us", "acme"),
+  row("us", "bolt"),
+]
+
+// Acme stops winning everywhere, and prices in the EU halve.
+pub const troubled: List<Row> = [
+  row("eu", "acme", wins: 0),
+  row("eu", "bolt", price: 1000),
+  row("us", "acme", wins: 0),
+  row("us", "bolt"),
+]
+
+pub fn engineer() -> TestClient { holder_of(issue_key("engineer", "erin")) }
+
+pub fn add_server_with(name: Str, earlier: List<Row>, now: List<Row>?) -> TestClient {
+  server = add_server(name)
+  expect server.post("/reports", report(week_ago, earlier)).status() == 201
+  if now is some(rows) {
+    expect server.post("/reports", report(eight, rows)).status() == 201
+  }
+
+  server
+}
+
+// A row whose spending is in whole units.
+pub fn video(requests: Int, bids: Int, wins: Int, spend: Int) -> Row {
+  Row { ..row("eu", "acme"), device: "tv", requests, bids, wins, spend_micros: spend * 1_000_000 }
+}
+
+pub fn banner(requests: Int, bids: Int, wins: Int, spend: Int) -> Row {
+  Row { ..video(requests, bids, wins, spend), format: "banner" }
+}
+
+pub fn summary_of(answer: Reply) -> List<Text> {
+  json.decode<List<Text>>(answer.json_at("summary"))
+}
+
+pub const cheap_banners = banner(9000, 4500, 900, 900)
+
+pub fn change_seen_by(client: TestClient, query: Str = "") -> Int {
+  client.get("{why}{query}").int_at("explanation.total.change_micros.total")
+}
+
+pub const no_traffic = "No compared traffic matches this question."
+
+pub fn sees_no_traffic(client: TestClient, query: Str = "") -> Bool {
+  answer = client.get("{why}{query}")
+  answer.json_at("explanation") == "null" and summary_of(answer).last() == no_traffic
+}
+
+pub fn minutes_used(answer: Reply) -> List<Int> {
+  periods = answer.int_at("coverage.earlier_periods.size")
+  List.filled_by(periods, at => answer.int_at("coverage.earlier_periods.{at}.minutes_used"))
+}
+
+// Acme in the EU and zed in the US, each the same in both weeks.
+pub fn add_steady_server() {
+  acme = video(100, 100, 100, 100)
+  rows: List<Row> = [acme, Row { ..acme, region: "us", buyer: "zed" }]
+  _ = add_server_with("a", rows, rows)
+}
+
+pub type Name = Text where 1 <= it.size <= 40
+
+// Ways to add a parameter to a query. The last has it in place of the ones that are needed.
+pub fn queries_with(name: Name, query: Str) -> List<Text> {
+  sent = name.percent_encode()
+  ["{query}&{sent}=b", "{sent}=b&{query}", "{query}&{sent}=", "{query}&{sent}", "{sent}={eight}"]
+}
+
+// The scenes from here on are about the first minutes after 09:00 on 2026-12-14.
+pub fn past_nine(minutes: Int) -> Minute {
+  (Minute.read("2026-12-14T09:00:00Z") else panic("it's a minute")).plus(minutes)
+}
+
+pub const week = 7 * 24 * 60
+
+pub fn spent(micros: Int, region: Str = "eu", buyer: Str = "acme") -> Row {
+  Row { ..video(100, 100, 100, 0), region, buyer, spend_micros: micros }
+}
+
+pub fn units(count: Int) -> Int { count * 1_000_000 }
+
+pub fn ask(query: Str = "", from: Int = 0, until: Int = 8, periods: Int = 3) -> Text {
+  "/explanation?from={past_nine(from)}&until={past_nine(until)}&periods={periods}{query}"
+}
+
+pub fn timeline_in(answer: Reply) -> List<Interval> {
+  json.decode<List<Interval>>(answer.json_at("timeline"))
+}
+
+pub fn went(baseline: Int, current: Int) -> Spend? {
+  Spend { baseline_micros: units(baseline), current_micros: units(current) }
+}
+
+// Reports two minutes of this week and of two before it, as far as the server is in service.
+// `rows_in` is as for `add_history`.
+pub fn add_server_between(name: Str, from: Str, until: Text?, rows_in: fn(Int, Int) -> List<Row>?) {
+  service = json.object().put("from", from).put("until", until).finish()
+  expect operator().put("/servers/{name}", service).status() == 200
+  server = holder_of(issue_key("server", name))
+  for back in 0..=2 {
+    for offset in 0..2 {
+      minute = "{past_nine(offset - back * week)}"
+      if minute < from or (until is some(end) and minute >= end) { continue }
+      rows = rows_in(back, offset) else continue
+      expect server.put("/reports", report(minute, rows)).status() is 200 | 201
+    }
+  }
+}
+
+pub const long_ago = "2026-01-01T00:00:00Z"
+
+// Each server spent 100 in every earlier minute, and is given what it spends now.
+pub fn add_fleet(fleet: [(Str, Int)]) {
+  for (name, now) in fleet {
+    add_server_between(name, long_ago, none, (back, _) => [
+      spent(units(if back == 0 { now } else { 100 })),
+    ])
+  }
+}
+
+pub fn ask_briefly(query: Str = "") -> Text { ask(query, until: 2, periods: 2) }
+
+// Reports five minutes of this week and of four before it, as far as the server is in service.
+// `rows_in` is given how many weeks back, and returns none for a report that's missing.
+pub fn add_five_weeks(name: Str, from: Str, until: Text?, rows_in: fn(Int) -> List<Row>?) {
+  service = json.object().put("from", from).put("until", until).finish()
+  expect operator().put("/servers/{name}", service).status() == 200
+  server = holder_of(issue_key("server", name))
+  for back in 0..=4 {
+    for offset in 0..5 {
+      minute = "{past_nine(offset - back * week)}"
+      if minute < from or (until is some(end) and minute >= end) { continue }
+      rows = rows_in(back) else continue
+      expect server.put("/reports", report(minute, rows)).status() is 200 | 201
+    }
+  }
+}

@@ -1,0 +1,151 @@
+// What's compared, and what's said, when reports are missing.
+import server/scenarios { TestClient }
+import /src/main { with_server }
+import /src/traffic { Row }
+import ./helpers {
+  add_server, add_server_with, change_seen_by, eight, engineer, minutes_used, report, row,
+  summary_of, usual, video, week_ago, why,
+}
+
+with scenarios
+
+const two_weeks_ago = "2027-02-15T08:00:00Z"
+
+// Reports one row, with as many requests, bids and wins as units spent.
+fn report_spend(server: TestClient, minute: Str, spend: Int) {
+  expect server.post("/reports", report(minute, [video(spend, spend, spend, spend)])).status()
+    == 201
+}
+
+test "there's no explanation when nobody has reported" {
+  with_server(() => {
+    _ = add_server_with("a", usual, none)
+    answer = engineer().get(why)
+    expect answer.json_at("explanation") == "null"
+    expect answer.int_at("coverage.minutes_compared") == 0
+    expect answer.text_at("missing_data.0.first") == eight
+  })
+}
+
+test "a silent server is missing data, until it reports that it had no traffic" {
+  with_server(() => {
+    _ = add_server_with("a", usual, usual)
+    silent = add_server_with("b", usual, none)
+    client = engineer()
+    expect change_seen_by(client) == 0
+    expect client.get("{why}&periods=1").json_at("missing_data")
+      == `[{"server":"b","minutes":1,"first":"2027-03-01T08:00:00Z","last":"2027-03-01T08:00:00Z"}]`
+
+    _ = silent.post("/reports", report(eight, []))
+    answer = client.get("{why}&periods=1")
+    expect answer.json_at("missing_data") == "[]"
+    expect answer.int_at("explanation.total.change_micros.volume") == -800_000
+  })
+}
+
+// If b is now carrying 150, demand hasn't fallen at all. Only its report can settle that.
+test "traffic that moves to a silent server reads as a fall, until that server reports" {
+  with_server(() => {
+    hundred: List<Row> = [row("eu", "acme", price: 1_000_000)]
+    _ = add_server_with("a", hundred, [row("eu", "acme", 500, 50, 1_000_000)])
+    silent = add_server_with("b", hundred, none)
+    client = engineer()
+    answer = client.get("{why}&periods=1")
+    expect answer.text_at("summary.0").starts_with("Missing data from b.")
+    expect answer.text_at("summary.1").starts_with("Compared spending fell by 50:")
+
+    _ = silent.post("/reports", report(eight, [row("eu", "acme", 1500, 150, 1_000_000)]))
+    expect change_seen_by(client) == 0
+  })
+}
+
+test "one long silence doesn't hide the others' fall, and a complete week is still preferred" {
+  with_server(() => {
+    (a, b, client) = (add_server("a"), add_server("b"), engineer())
+    for (minute, spend) in [(two_weeks_ago, 80), (week_ago, 120), (eight, 10)] {
+      report_spend(a, minute, spend)
+    }
+
+    var answer = client.get("{why}&periods=2")
+    expect summary_of(answer) == [
+      "Missing data from b. It's left out, and isn't counted as a fall.",
+      "Some minutes were compared with b silent on both sides.",
+      "Compared spending fell by 90: volume -90, win rate 0, price 0.",
+      "No segment stands out from the rest.",
+    ]
+    expect answer.int_at("coverage.minutes_compared") == 1 and minutes_used(answer) == [1, 1]
+    expect answer.int_at("missing_data.size") == 3
+    for at in 0..3 { expect answer.text_at("missing_data.{at}.server") == "b" }
+
+    report_spend(b, two_weeks_ago, 80)
+    answer = client.get("{why}&periods=2")
+    expect summary_of(answer) == [
+      "Missing data from b. It's left out, and isn't counted as a fall.",
+      "Earlier minutes with missing data from b are left out of the baseline.",
+      "Compared spending fell by 70: volume -70, win rate 0, price 0.",
+      "No segment stands out from the rest.",
+    ]
+    expect minutes_used(answer) == [0, 1]
+
+    // Now b was silent last week, but isn't in the chosen minute.
+    report_spend(b, eight, 110)
+    answer = client.get("{why}&periods=1")
+    expect answer.json_at("explanation") == "null"
+    expect summary_of(answer) == [
+      "Earlier minutes with missing data from b are left out of the baseline.",
+      "No minute has enough reports to be compared, so the change is unknown.",
+    ]
+  })
+}
+
+test "whoever is silent, the summary names just those in the earlier minutes that it used or didn't" (
+  is_silent: [[Bool; 3]; 3],
+) {
+  with_server(() => {
+    names = ["a", "b", "c"]
+    senders = names.map(name => add_server(name))
+    for back, minute in [eight, week_ago, two_weeks_ago] {
+      for at, sender in senders {
+        if not is_silent[back][at] { report_spend(sender, minute, 1) }
+      }
+    }
+
+    answer = engineer().get("{why}&periods=2")
+    used = minutes_used(answer)
+    for (minutes, opening, ending) in [
+      (0, "Earlier minutes with missing data from", "are left out of the baseline."),
+      (1, "Some minutes were compared with", "silent on both sides."),
+    ] {
+      periods = [0, 1].filter(period => used[period] == minutes)
+      silent = [0, 1, 2].filter(at => periods.any(period => is_silent[period + 1][at]))
+      said = summary_of(answer).filter(line => line.starts_with(opening))
+      if silent.is_empty() {
+        expect said == []
+      } else {
+        expect said == ["{opening} {silent.map(at => names[at]).join(", ")} {ending}"]
+      }
+    }
+  })
+}
+
+test "an answer counts scattered gaps, and the minutes that each earlier period gave" {
+  with_server(() => {
+    server = add_server("a")
+    for time in ["06:01", "07:01", "07:03", "08:01", "08:03"] {
+      expect server.post("/reports", report("2027-03-01T{time}:00Z", usual)).status() == 201
+    }
+
+    answer =
+      engineer().get("/explanation?from={eight}&until=2027-03-01T08:05:00Z&step=hour&periods=2")
+    expect answer.json_at("missing_data.0")
+      == `{"server":"a","minutes":3,"first":"2027-03-01T08:00:00Z","last":"2027-03-01T08:04:00Z"}`
+    for (path, expected) in [
+      ("minutes", "5"),
+      ("minutes_compared", "2"),
+      ("earlier_periods.0", `{"from":"2027-03-01T07:00:00Z","minutes_used":2}`),
+      ("earlier_periods.1", `{"from":"2027-03-01T06:00:00Z","minutes_used":1}`),
+    ] {
+      expect answer.json_at("coverage.{path}") == expected
+    }
+  })
+}

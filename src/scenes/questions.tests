@@ -1,0 +1,152 @@
+// Which questions are accepted, and what traffic they match.
+import server/scenarios
+import /src/main { with_server }
+import /src/traffic { Row }
+import ./helpers {
+  Name, add_server, add_server_with, add_steady_server, change_seen_by, eight, engineer, holder_of,
+  issue_key, no_traffic, operator, queries_with, report, row, sees_no_traffic, summary_of, troubled,
+  usual, week_ago, why,
+}
+
+with scenarios
+
+type Presence = absent | all_zeros | busy
+
+test "a period has to have ended, and can't overlap the earlier ones" {
+  with_server(() => {
+    client = engineer()
+    for (rest, status) in [
+      ("until=2027-03-01T08:00:00Z&step=hour&periods=8", 200),
+      ("until=2027-03-01T08:01:00Z&step=hour", 400),
+      ("until=2027-03-01T09:00:00Z", 200),
+      ("until=2027-03-01T09:01:00Z", 400),
+      ("until=2027-03-01T07:00:00Z", 400),
+      ("until=2027-03-01T08:00:00Z&periods=0", 400),
+      ("until=2027-03-01T08:00:00Z&periods=9", 400),
+    ] {
+      expect client.get("/explanation?from=2027-03-01T07:00:00Z&{rest}").status() == status
+    }
+  })
+}
+
+test "a period from before 1970 is refused, since its earlier ones might have no date" {
+  with_server(() => {
+    expect engineer()
+        .get("/explanation?from=0000-01-01T00:00:00Z&until=0000-01-01T00:01:00Z")
+        .status()
+      == 400
+  })
+}
+
+test "a question with a mistyped parameter is refused" {
+  with_server(() => {
+    add_steady_server()
+    reply = operator().get("{why}&periods=1&regoin=eu")
+    expect reply.status() == 400 and reply.text_at("message") == "regoin: isn't a known parameter"
+  })
+}
+
+test "a question with any unknown parameter is refused by its name" (name: Name) {
+  if name is "from" | "until" | "step" | "periods" | "interval" | "by" { return }
+  if name is "region" | "device" | "format" | "buyer" { return }
+
+  with_server(() => {
+    for query in queries_with(name, why.trim_prefix("/explanation?")) {
+      reply = operator().get("/explanation?{query}")
+      expect reply.status() == 400 and reply.text_at("message").starts_with("{name}: ")
+    }
+  })
+}
+
+test "a known parameter still narrows the traffic if its name is escaped" {
+  with_server(() => {
+    _ = add_server_with("a", usual, troubled)
+    expect change_seen_by(engineer(), "&%62uyer=bolt&") == -100_000
+  })
+}
+
+test "the baseline is the mean of the matching minutes" {
+  with_server(() => {
+    server = add_server("a")
+    for (minute, price) in [
+      (eight, 1),
+      ("2027-03-01T08:01:00Z", 5000),
+      ("2027-03-01T07:00:00Z", 2),
+      ("2027-02-28T08:00:00Z", 3),
+      (week_ago, 11),
+      ("2027-02-15T08:00:00Z", 31),
+    ] {
+      _ = server.post("/reports", report(minute, [row("eu", "acme", price: price)]))
+    }
+
+    client = engineer()
+    expect change_seen_by(client, "&step=hour") == -100
+    expect change_seen_by(client, "&step=day") == -200
+    expect change_seen_by(client, "&periods=1") == -1000
+    expect change_seen_by(client) == -2000
+  })
+}
+
+test "an investigation can be narrowed by any label" {
+  with_server(() => {
+    _ = add_server_with("a", usual, troubled)
+    client = if each(true, false) { engineer() } else { operator() }
+    expect change_seen_by(client, "&region=eu&device=phone&format=video") == -300_000
+    expect change_seen_by(client, "&buyer=bolt") == -100_000
+    expect sees_no_traffic(client, "&device=tv")
+    expect sees_no_traffic(client, "&format=banner")
+  })
+}
+
+test "a mistyped label matches no traffic, and nor does another buyer's" {
+  with_server(() => {
+    add_steady_server()
+    expect operator()
+      .get("{why}&periods=1&region=eu")
+      .text_at("summary.0")
+      .contains("didn't change")
+
+    answer = operator().get("{why}&periods=1&region=EU")
+    expect answer.status() == 200 and summary_of(answer) == [no_traffic]
+    expect answer.json_at("explanation") == "null"
+    expect answer.int_at("coverage.minutes_compared") == 1
+
+    acme = holder_of(issue_key("buyer", "acme"))
+    for region in ["us", "mars"] {
+      expect acme.get("{why}&periods=1&region={region}").body == answer.body
+    }
+  })
+}
+
+test "a question is explained just when a compared row matches it, on either side" {
+  with_server(() => {
+    (earlier, now) = (each(Presence.all), each(Presence.all))
+    rare = Row { ..row("rare", "rare"), device: "rare", format: "rare" }
+    rows = [earlier, now].map(presence => match presence {
+      :absent => usual
+      :all_zeros => usual + [Row { ..rare, requests: 0, bids: 0, wins: 0, spend_micros: 0 }]
+      :busy => usual + [rare]
+    })
+
+    _ = add_server_with("a", rows[0], rows[1])
+    _ = add_server_with("silent", [rare], none)  // Its row matches, but isn't compared.
+    whole = operator().get(why)
+    for label in ["region", "device", "format", "buyer"] {
+      answer = operator().get("{why}&{label}=rare")
+      for field in ["missing_data", "coverage"] {
+        expect answer.json_at(field) == whole.json_at(field)
+      }
+
+      if earlier is :absent and now is :absent {
+        expect answer.json_at("explanation") == "null"
+        expect summary_of(answer) == [
+          "Missing data from silent. It's left out, and isn't counted as a fall.",
+          "Earlier minutes with missing data from a, silent are left out of the baseline.",
+          no_traffic,
+        ]
+      } else {
+        expect answer.json_at("explanation") != "null" and not answer.contains(no_traffic)
+      }
+    }
+  })
+}

@@ -1,0 +1,147 @@
+// What's stored, through corrections, removals, crashes and races.
+import tasks
+import server/scenarios { TestClient, power_loss, start }
+import /src/main { with_server }
+import ./helpers {
+  add_server, add_server_with, change_seen_by, eight, engineer, holder_of, issue_key, operator,
+  report, row, sees_no_traffic, troubled, usual, week_ago, why,
+}
+
+with scenarios
+
+// A plain model of the stored reports: two servers, in the chosen minute and a week before it.
+type Host = a | b
+data Slot { host: Host, is_now: Bool }
+data Spends { acme: u8?, bolt: u8? }
+type Action = post(Slot, Spends) | put(Slot, Spends) | repeat(Slot) | remove_old | crash
+type Actions = List<Action> where it.size <= 8
+
+fn Spends.body(self, slot: Slot) -> Text {
+  rows = [("bolt", @bolt), ("acme", @acme)].filter_map(
+    ((buyer, spend)) => row("eu", buyer, wins: 1, price: try spend)
+  )
+  report(if slot.is_now { eight } else { week_ago }, rows)
+}
+
+fn expect_answer(client: TestClient, model: Map<Slot, Spends>, visible: fn(Spends) -> List<u8?>) {
+  answer = client.get("{why}&periods=1")
+  expect answer.int_at("missing_data.size") == 4 - model.size
+
+  hosts = Host.all.filter(host => model.has(Slot { host, is_now: true }))
+  if hosts.is_empty() or hosts.any(host => not model.has(Slot { host, is_now: false })) {
+    expect answer.json_at("explanation") == "null"
+    return
+  }
+
+  sides = [false, true].map(is_now => {
+    hosts.flat_map(host => visible(model[Slot { host, is_now }])).filter_map(spend => spend)
+  })
+
+  if sides.all(spends => spends.is_empty()) {
+    expect sees_no_traffic(client, "&periods=1")
+    return
+  }
+
+  for at, side in ["baseline", "current"] {
+    expect answer.int_at("explanation.total.{side}.spend_micros")
+      == sides[at].sum(spend => Int(spend))
+  }
+}
+
+test "after any reports, corrections, removals and crashes, each saved report counts once" (
+  actions: Actions,
+) {
+  set_time_limit(5m)
+  with_server(() => {
+    senders = Host.all.map(host => add_server(host.name))
+    (erin, bolt) = (engineer(), holder_of(issue_key("buyer", "bolt")))
+    first_reports = [
+      Slot { host: :a, is_now: false },
+      Slot { host: :b, is_now: false },
+      Slot { host: :a, is_now: true },
+    ].map(slot => Action.post(slot, Spends { acme: 100, bolt: 7 }))
+
+    var model = Map<Slot, Spends>()
+    for action in first_reports + actions {
+      match action {
+        :post(slot, spends) => {
+          expected = if not model.has(slot) {
+            201
+          } else if model[slot] == spends {
+            200
+          } else {
+            409
+          }
+
+          expect senders[Int(slot.host)].post("/reports", spends.body(slot)).status() == expected
+          if expected == 201 { model[slot] = spends }
+        }
+        :put(slot, spends) => {
+          expected = if model.has(slot) { 200 } else { 201 }
+          expect senders[Int(slot.host)].put("/reports", spends.body(slot)).status() == expected
+          model[slot] = spends
+        }
+        :repeat(slot) => if model.get(slot) is some(spends) {
+          expect senders[Int(slot.host)].post("/reports", spends.body(slot)).status() == 200
+        }
+        :remove_old => {
+          expect operator().delete("/reports?before={eight}").int_at("reports")
+            == model.count((slot, _) => not slot.is_now)
+          model.retain((slot, _) => slot.is_now)
+        }
+        :crash => {
+          power_loss()
+          start([])
+        }
+      }
+
+      expect_answer(erin, model, spends => [spends.acme, spends.bolt])
+      expect_answer(bolt, model, spends => [spends.bolt])
+    }
+  })
+}
+
+test "an answer that races with a correction sees all of it or none" {
+  with_server(() => {
+    server = add_server_with("a", usual, usual)
+    client = engineer()
+    replies = simulate(only: [], () => tasks.map_index(3, i => {
+      if i == 0 { server.put("/reports", report(eight, troubled)) } else { client.get(why) }
+    }))
+
+    for answer in replies[1..] {
+      expect answer.int_at("explanation.total.change_micros.total") is 0 | -500_000
+    }
+
+    expect change_seen_by(client) == -500_000
+  })
+}
+
+test "a timeline that races with a correction is of the same reports as its explanation" {
+  with_server(() => {
+    server = add_server_with("a", usual, usual)
+    (client, question) = (engineer(), "{why}&interval=1")
+    before = client.get(question).body
+    correction = report(eight, troubled + [row("asia", "core")])
+    replies = simulate(only: [], () => tasks.map_index(3, i => {
+      if i == 0 { server.put("/reports", correction) } else { client.get(question) }
+    }))
+
+    after = client.get(question).body
+    for answer in replies[1..] { expect answer.body == before or answer.body == after }
+  })
+}
+
+test "a list of servers that races with a correction is of the same reports as its explanation" {
+  with_server(() => {
+    server = add_server_with("a", usual, usual)
+    (client, question) = (engineer(), "{why}&by=server")
+    before = client.get(question).body
+    replies = simulate(only: [], () => tasks.map_index(3, i => {
+      if i == 0 { server.put("/reports", report(eight, troubled)) } else { client.get(question) }
+    }))
+
+    after = client.get(question).body
+    for answer in replies[1..] { expect answer.body == before or answer.body == after }
+  })
+}
