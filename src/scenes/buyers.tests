@@ -6,8 +6,8 @@ import server/two_worlds
 import /src/main { with_server }
 import /src/traffic { Row }
 import ./helpers {
-  add_server_with, change_seen_by, eight, engineer, holder_of, issue_key, no_traffic, operator,
-  report, row, sees_no_traffic, summary_of, troubled, usual, week_ago, why,
+  add_server, add_server_with, change_seen_by, eight, engineer, holder_of, issue_key, long_ago,
+  no_traffic, operator, report, row, sees_no_traffic, summary_of, troubled, usual, week_ago, why,
 }
 
 with scenarios
@@ -37,6 +37,13 @@ fn set_up_buyer(name: Str) -> Customer {
 // The search sends its requests as `people`, and only staff can write.
 fn set_up_everyone(name: Str) -> Customer {
   customer = set_up_buyer(name)
+
+  // The search seldom finds a cutoff that removes anything by itself.
+  retired = long_ago.plus(1)
+  server = add_server("old", until: retired)
+  expect server.post("/reports", report("{long_ago}", usual)).status() == 201
+  expect operator().delete("/reports?before={retired}").int_at("reports") == 1
+
   Customer { people: customer.staff + customer.people }
 }
 

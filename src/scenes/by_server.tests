@@ -4,13 +4,13 @@ import server/scenarios { Reply }
 import /src/main { with_server }
 import /src/server_changes { ServerChange }
 import ./helpers {
-  add_fleet, add_server_between, ask, ask_briefly, holder_of, issue_key, long_ago, no_traffic,
-  operator, spent, summary_of, units, usual,
+  add_history, add_spender, ask, holder_of, issue_key, long_ago, no_traffic, operator, spent,
+  summary_of, two_minutes, units, usual, utc,
 }
 
 with scenarios
 
-fn ask_by_server(query: Str = "") -> Text { ask_briefly("&by=server{query}") }
+fn ask_by_server(query: Str = "") -> Text { two_minutes.ask("&by=server{query}") }
 
 fn servers_in(answer: Reply) -> List<ServerChange> {
   json.decode<List<ServerChange>>(answer.json_at("servers"))
@@ -35,7 +35,7 @@ fn without_servers(answer: Reply) -> Text {
 
 // Acme buys in the EU, and zed in the US. Each is given what it spends now.
 fn add_server_with_buyers(name: Str, acme: Int, zed: Int) {
-  add_server_between(name, long_ago, none, (back, _) => {
+  add_history(name, two_minutes, (back, _) => {
     spends = if back == 0 { (acme, zed) } else { (100, 100) }
     [spent(units(spends.0)), spent(units(spends.1), "us", "zed")]
   })
@@ -46,7 +46,7 @@ type Spent = [[[u8; 2]; 3]; 2]
 
 test "servers are listed from the largest fall to the largest rise, and nothing else changes" {
   with_server(() => {
-    add_fleet([("a", 100), ("b", 110), ("c", 40)])
+    for (name, now) in [("a", 100), ("b", 110), ("c", 40)] { add_spender(name, two_minutes, now) }
     query = each("", "&interval=1")
     answer = operator().get(ask_by_server(query))
     expect servers_in(answer)
@@ -56,19 +56,19 @@ test "servers are listed from the largest fall to the largest rise, and nothing 
     expect summary_of(answer).last_items(2)
       == ["No segment stands out from the rest.", "Server c fell most, from 200 to 80."]
 
-    plain = operator().get(ask_briefly(query))
+    plain = operator().get(two_minutes.ask(query))
     expect plain.json_at("servers") == "null" and plain.body == without_servers(answer)
   })
 }
 
 test "servers that changed alike are listed by name" {
   with_server(() => {
-    add_fleet([("c", 70), ("b", 100), ("a", 70)])
+    for (name, now) in [("c", 70), ("b", 100), ("a", 70)] { add_spender(name, two_minutes, now) }
     var answer = operator().get(ask_by_server())
     expect servers_in(answer).map(it => it.server) == ["a", "c", "b"]
     expect summary_of(answer).last() == "Server a fell most, from 200 to 140."
 
-    add_fleet([("c", 100), ("a", 100)])
+    for (name, now) in [("c", 100), ("a", 100)] { add_spender(name, two_minutes, now) }
     answer = operator().get(ask_by_server())
     expect servers_in(answer).map(it => it.server) == ["a", "b", "c"]
     expect summary_of(answer).last() == "No server fell."
@@ -77,12 +77,12 @@ test "servers that changed alike are listed by name" {
 
 test "a server spends nothing while it's out of service, and isn't listed if it always was" {
   with_server(() => {
-    (began, baseline) = each((long_ago, 200), ("2026-12-01T00:00:00Z", 100))
-    swap_day = "2026-12-10T00:00:00Z"
-    add_fleet([("a", 100)])
-    add_server_between("old", began, swap_day, (_, _) => [spent(units(100))])
-    add_server_between("new", swap_day, none, (_, _) => [spent(units(100))])
-    add_server_between("gone", long_ago, "2026-11-01T00:00:00Z", (_, _) => none)
+    (began, baseline) = each((long_ago, 200), (utc("2026-12-01T00:00:00Z"), 100))
+    swap_day = utc("2026-12-10T00:00:00Z")
+    add_spender("a", two_minutes, 100)
+    add_spender("old", two_minutes, 100, from: began, until: swap_day)
+    add_spender("new", two_minutes, 100, from: swap_day)
+    add_spender("gone", two_minutes, none, until: utc("2026-11-01T00:00:00Z"))
 
     answer = operator().get(ask_by_server())
     expect answer.int_at("explanation.total.change_micros.total") == units(200 - baseline)
@@ -114,9 +114,7 @@ test "each server's baseline is rounded by itself, with a half going to the even
     (micros, each_baseline, line) =
       each((3, 2, "Server a fell most, from 0.000002 to 0."), (1, 0, "No server fell."))
     for name in ["a", "b"] {
-      add_server_between(name, long_ago, none, (back, _) => [
-        spent(if back == 1 { micros } else { 0 }),
-      ])
+      add_history(name, two_minutes, (back, _) => [spent(if back == 1 { micros } else { 0 })])
     }
 
     answer = operator().get(ask("&by=server", until: 1, periods: 2))
@@ -133,8 +131,8 @@ test "each server's baseline is rounded by itself, with a half going to the even
 test "a server's silent minutes are left out of both of its figures, so they aren't a fall" {
   with_server(() => {
     reported = each(0, 1)
-    add_fleet([("a", 100)])
-    add_server_between("b", long_ago, none, (back, offset) => {
+    add_spender("a", two_minutes, 100)
+    add_history("b", two_minutes, (back, offset) => {
       if back == 0 and offset >= reported { none } else { [spent(units(100))] }
     })
 
@@ -148,20 +146,21 @@ test "a server's silent minutes are left out of both of its figures, so they are
 
 test "there's no list of servers if no minute was compared" {
   with_server(() => {
-    add_server_between("a", long_ago, none, (back, _) => if back == 0 { none } else { usual })
+    add_history("a", two_minutes, (back, _) => if back == 0 { none } else { usual })
     answer = operator().get(ask_by_server())
-    expect answer.json_at("servers") == "null" and answer.body == operator().get(ask_briefly()).body
+    expect answer.json_at("servers") == "null"
+      and answer.body == operator().get(two_minutes.ask()).body
   })
 }
 
 test "by has to be server" {
   with_server(() => {
-    add_fleet([("a", 100), ("b", 110), ("c", 40)])
+    for (name, now) in [("a", 100), ("b", 110), ("c", 40)] { add_spender(name, two_minutes, now) }
     for query in [
       "by=region", "by=Server", "by=", "by", "by=server%20", "by=0", "by=server&by=region",
       "by=&by=server",
     ] {
-      reply = operator().get(ask_briefly("&{query}"))
+      reply = operator().get(two_minutes.ask("&{query}"))
       expect reply.status() == 400 and reply.text_at("message").starts_with("by: ")
     }
   })
@@ -169,14 +168,14 @@ test "by has to be server" {
 
 test "a buyer's list is their own, and doesn't show which servers carry other buyers' traffic" {
   with_server(() => {
-    add_fleet([("a", 70)])
-    add_server_between("b", long_ago, none, (_, _) => [])
+    add_spender("a", two_minutes, 70)
+    add_history("b", two_minutes, (_, _) => [])
     acme = holder_of(issue_key("buyer", "acme"))
     alone = acme.get(ask_by_server())
     expect servers_in(alone) == [moved("a", 200, 140, -60), moved("b", 0, 0, 0)]
 
     add_server_with_buyers("a", acme: 70, zed: 10)
-    add_server_between("b", long_ago, none, (back, _) => [spent(units(back), "eu", "zed")])
+    add_history("b", two_minutes, (back, _) => [spent(units(back), "eu", "zed")])
     expect acme.get(ask_by_server()).body == alone.body
   })
 }
@@ -187,7 +186,7 @@ test "whatever was reported, the servers add up to the total, and by changes not
 ) {
   with_server(() => {
     for at, name in ["a", "b"] {
-      add_server_between(name, long_ago, none, (back, offset) => {
+      add_history(name, two_minutes, (back, offset) => {
         if unreported.any(slot => slot % 12 == at * 6 + back * 2 + offset) { return none }
         [acme, zed] = micros[at][back]
         [spent(acme), spent(zed, "us", "zed")]
@@ -195,7 +194,8 @@ test "whatever was reported, the servers add up to the total, and by changes not
     }
 
     for query in ["", "&interval=1", "&region=eu", "&buyer=zed"] {
-      (answer, plain) = (operator().get(ask_by_server(query)), operator().get(ask_briefly(query)))
+      (answer, plain) =
+        (operator().get(ask_by_server(query)), operator().get(two_minutes.ask(query)))
       if plain.json_at("explanation") == "null" {
         expect answer.body == plain.body
       } else {

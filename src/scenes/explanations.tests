@@ -3,7 +3,7 @@ import server/scenarios { kill, start }
 import /src/main { with_server }
 import /src/traffic { Row }
 import ./helpers {
-  add_five_weeks, add_server_with, ask, banner, cheap_banners, eight, engineer, long_ago, operator,
+  add_history, add_server_with, ask, banner, cheap_banners, eight, engineer, five_minutes, operator,
   report, row, spent, summary_of, timeline_in, troubled, units, usual, video, went, why,
 }
 
@@ -19,7 +19,7 @@ fn shift(region: Str, before: Int, now: Int, buyer: Str = "acme") -> Shift {
 }
 
 fn add_shifts(shifts: [Shift]) {
-  add_five_weeks("a", long_ago, none, back => shifts.map(it => {
+  add_history("a", five_minutes, (back, _) => shifts.map(it => {
     Row { ..it.labels, spend_micros: units(if back == 0 { it.now } else { it.before }) }
   }))
 }
@@ -151,7 +151,7 @@ test "the segment that names the remainder has its overlaps, timing and timeline
       shift("us", 50, 150, "zed"),
     ])
 
-    answer = operator().get(ask("&interval=3", until: 5, periods: 4))
+    answer = operator().get(five_minutes.ask("&interval=3"))
     expect answer.text_at("summary.2")
       == "region=eu (apart from buyer=zed) fell by 5000: volume 0, win rate 0, price -5000. "
         + "Unusually low from 2026-12-14T09:00:00Z or earlier until 2026-12-14T09:05:00Z or later."

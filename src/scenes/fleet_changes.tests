@@ -2,17 +2,13 @@
 import server/scenarios
 import /src/main { with_server }
 import /src/minutes { Minute }
+import /src/traffic { Row }
 import ./helpers {
-  add_five_weeks, add_fleet, add_server_between, ask, ask_briefly, holder_of, issue_key, long_ago,
-  minutes_used, no_traffic, operator, past_nine, spent, summary_of, units, week,
+  add_history, add_spender, ask, five_minutes, holder_of, issue_key, minutes_used, no_traffic,
+  operator, past_nine, spent, summary_of, two_minutes, utc,
 }
 
 with scenarios
-
-// The server spent 100 in each earlier minute of its service. It's silent now if `now` is none.
-fn add_spender(name: Str, now: Int?, from: Str = long_ago, until: Text? = none) {
-  add_five_weeks(name, from, until, back => [spent(units(if back == 0 { try now } else { 100 }))])
-}
 
 fn left_service(names: Str) -> Text {
   "Some of the baseline is from before {names} left service. That can look like a fall."
@@ -25,7 +21,7 @@ fn began_service(names: Str) -> Text {
 // One of the first two minutes of this week, or of the two before it.
 data Tick { back: Int where 0 <= it <= 2, is_second: Bool }
 
-fn Tick.minute(self) -> Minute { past_nine(Int(@is_second) - @back * week) }
+fn Tick.minute(self) -> Minute { past_nine(Int(@is_second), @back) }
 
 // A server's time in service runs from the earlier of two minutes until the later, or has no end.
 data Career { one_end: Tick, other_end: Tick?, silent_in: Tick? }
@@ -34,16 +30,22 @@ fn Career.from(self) -> Minute { min(@one_end.minute(), (@other_end else @one_en
 
 fn Career.until(self) -> Minute? { max(@one_end.minute(), (try @other_end).minute()) }
 
+fn Career.rows_in(self, back: Int, offset: Int) -> List<Row>? {
+  if @silent_in == Tick { back, is_second: offset == 1 } { none } else { [spent(1)] }
+}
+
 fn Career.covers(self, minute: Minute) -> Bool {
   @from() <= minute and minute < (@until() else past_nine(2))
 }
 
 test "a fall that reads as a rise, since servers were registered late, comes with a warning" {
   with_server(() => {
-    add_spender("a", 70)
-    for name in ["b", "c", "d"] { add_spender(name, 70, from: "2026-11-30T00:00:00Z") }
+    add_spender("a", five_minutes, 70)
+    for name in ["b", "c", "d"] {
+      add_spender(name, five_minutes, 70, from: utc("2026-11-30T00:00:00Z"))
+    }
 
-    lines = summary_of(operator().get(ask(until: 5, periods: 4)))
+    lines = summary_of(operator().get(five_minutes.ask()))
     expect lines[0] == began_service("b, c, d")
     expect lines[1].starts_with("Compared spending rose by 150:")
     expect summary_of(operator().get(ask(until: 5, periods: 2)))[0]
@@ -54,14 +56,14 @@ test "a fall that reads as a rise, since servers were registered late, comes wit
 test "a retired server's traffic reads as a fall only with a warning" {
   with_server(() => {
     silent = "Missing data from b. It's left out, and isn't counted as a fall."
-    cases: List<(Text, List<Text>, Text)> = [
-      ("2026-12-14T09:01:00Z", [silent, left_service("b")], "fell by 100"),
-      ("2026-12-14T09:00:00Z", [left_service("b")], "fell by 200"),
-      ("2026-11-01T00:00:00Z", [], "didn't change"),
+    cases: List<(Minute, List<Text>, Text)> = [
+      (past_nine(1), [silent, left_service("b")], "fell by 100"),
+      (past_nine(0), [left_service("b")], "fell by 200"),
+      (utc("2026-11-01T00:00:00Z"), [], "didn't change"),
     ]
     (retired, warnings, change) = each(cases)
-    add_spender("a", 100)
-    add_spender("b", none, until: retired)
+    add_spender("a", five_minutes, 100)
+    add_spender("b", five_minutes, none, until: retired)
 
     lines = summary_of(operator().get(ask(until: 2, periods: 4)))
     expect lines[..warnings.size] == warnings
@@ -71,12 +73,12 @@ test "a retired server's traffic reads as a fall only with a warning" {
 
 test "a replaced server gets both warnings, for every caller and filter" {
   with_server(() => {
-    swap_day = "2026-12-10T00:00:00Z"
-    add_spender("a", 100)
-    add_spender("old", none, until: swap_day)
-    add_spender("new", 100, from: swap_day)
+    swap_day = utc("2026-12-10T00:00:00Z")
+    add_spender("a", five_minutes, 100)
+    add_spender("old", five_minutes, none, until: swap_day)
+    add_spender("new", five_minutes, 100, from: swap_day)
 
-    question = ask(until: 5, periods: 4)
+    question = five_minutes.ask()
     warnings: List<Text> = [left_service("old"), began_service("new")]
     lines = summary_of(operator().get(question))
     expect lines[..2] == warnings and lines[2].starts_with("Compared spending didn't change:")
@@ -90,12 +92,15 @@ test "whenever servers come, go or are silent, the summary names just those on o
 ) {
   with_server(() => {
     names = ["b", "c", "d"]
-    add_fleet([("a", 100)])
+    add_spender("a", two_minutes, 100)
     for at, career in careers {
-      until = career.until().map(end => "{end}")
-      add_server_between(names[at], "{career.from()}", until, (back, offset) => {
-        if career.silent_in == Tick { back, is_second: offset == 1 } { none } else { [spent(1)] }
-      })
+      add_history(
+        names[at],
+        two_minutes,
+        (back, offset) => career.rows_in(back, offset),
+        career.from(),
+        career.until(),
+      )
     }
 
     // A question about one minute says which of its matches are used.
@@ -104,7 +109,7 @@ test "whenever servers come, go or are silent, the summary names just those on o
       answer = operator().get(ask(from: offset, until: offset + 1, periods: 2))
       for at, used in minutes_used(answer) {
         if used == 1 {
-          matches.push((past_nine(offset), past_nine(offset - (at + 1) * week)))
+          matches.push((past_nine(offset), past_nine(offset, weeks_back: at + 1)))
         }
       }
     }
@@ -119,7 +124,7 @@ test "whenever servers come, go or are silent, the summary names just those on o
     if not left.is_empty() { expected.push(left_service(left.join(", "))) }
     if not began.is_empty() { expected.push(began_service(began.join(", "))) }
 
-    lines = summary_of(operator().get(ask_briefly()))
+    lines = summary_of(operator().get(two_minutes.ask()))
     expect lines.filter(line => line.contains(" service.")) == expected
     if lines.find_where(line => line.starts_with("Compared spending")) is some(figures) {
       expect lines[..figures].last_items(expected.size) == expected

@@ -16,9 +16,10 @@ pub fn issue_key(role: Str, name: Str) -> Reply {
 
 pub fn holder_of(key: Reply) -> TestClient { as_user(key.text_at("name")).with_login(key) }
 
-// Puts a server in service for the last eight weeks, and returns its client.
-pub fn add_server(name: Str) -> TestClient {
-  expect operator().put("/servers/{name}", `{"from":"2027-01-04T00:00:00Z"}`).status() == 200
+// Puts a server in service, and returns its client.
+pub fn add_server(name: Str, from: Minute = long_ago, until: Minute? = none) -> TestClient {
+  service = json.object().put("from", from).put("until", until).finish()
+  expect operator().put("/servers/{name}", service).status() == 200
   holder_of(issue_key("server", name))
 }
 
@@ -123,12 +124,13 @@ pub fn queries_with(name: Name, query: Str) -> List<Text> {
   ["{query}&{sent}=b", "{sent}=b&{query}", "{query}&{sent}=", "{query}&{sent}", "{sent}={eight}"]
 }
 
-// The scenes from here on are about the first minutes after 09:00 on 2026-12-14.
-pub fn past_nine(minutes: Int) -> Minute {
-  (Minute.read("2026-12-14T09:00:00Z") else panic("it's a minute")).plus(minutes)
-}
+pub fn utc(text: Str) -> Minute { Minute.read(text) else panic("it's a minute") }
 
-pub const week = 7 * 24 * 60
+pub const long_ago = utc("2026-01-01T00:00:00Z")
+
+pub fn past_nine(minutes: Int, weeks_back: Int = 0) -> Minute {
+  utc("2026-12-14T09:00:00Z").plus(minutes - weeks_back * 7 * 24 * 60)
+}
 
 pub fn spent(micros: Int, region: Str = "eu", buyer: Str = "acme") -> Row {
   Row { ..video(100, 100, 100, 0), region, buyer, spend_micros: micros }
@@ -148,47 +150,48 @@ pub fn went(baseline: Int, current: Int) -> Spend? {
   Spend { baseline_micros: units(baseline), current_micros: units(current) }
 }
 
-// Reports two minutes of this week and of two before it, as far as the server is in service.
-// `rows_in` is as for `add_history`.
-pub fn add_server_between(name: Str, from: Str, until: Text?, rows_in: fn(Int, Int) -> List<Row>?) {
-  service = json.object().put("from", from).put("until", until).finish()
-  expect operator().put("/servers/{name}", service).status() == 200
-  server = holder_of(issue_key("server", name))
-  for back in 0..=2 {
-    for offset in 0..2 {
-      minute = "{past_nine(offset - back * week)}"
+// The first `minutes` past nine, and the same minutes of some earlier `weeks`.
+pub data Span { minutes: Int, weeks: Int }
+
+pub const two_minutes = Span { minutes: 2, weeks: 2 }
+pub const five_minutes = Span { minutes: 5, weeks: 4 }
+pub const eight_minutes = Span { minutes: 8, weeks: 3 }
+
+pub fn Span.ask(self, query: Str = "") -> Text { ask(query, until: @minutes, periods: @weeks) }
+
+// Adds a server, or corrects one, with a report for each minute of the span that it's in service.
+// `rows_in` is given how many weeks back and minutes past nine, and returns none for a missing one.
+pub fn add_history(
+  name: Str,
+  span: Span,
+  rows_in: fn(Int, Int) -> List<Row>?,
+  from: Minute = long_ago,
+  until: Minute? = none,
+) {
+  server = add_server(name, from, until)
+  for back in 0..=span.weeks {
+    for offset in 0..span.minutes {
+      minute = past_nine(offset, back)
       if minute < from or (until is some(end) and minute >= end) { continue }
       rows = rows_in(back, offset) else continue
-      expect server.put("/reports", report(minute, rows)).status() is 200 | 201
+      expect server.put("/reports", report("{minute}", rows)).status() is 200 | 201
     }
   }
 }
 
-pub const long_ago = "2026-01-01T00:00:00Z"
-
-// Each server spent 100 in every earlier minute, and is given what it spends now.
-pub fn add_fleet(fleet: [(Str, Int)]) {
-  for (name, now) in fleet {
-    add_server_between(name, long_ago, none, (back, _) => [
-      spent(units(if back == 0 { now } else { 100 })),
-    ])
-  }
-}
-
-pub fn ask_briefly(query: Str = "") -> Text { ask(query, until: 2, periods: 2) }
-
-// Reports five minutes of this week and of four before it, as far as the server is in service.
-// `rows_in` is given how many weeks back, and returns none for a report that's missing.
-pub fn add_five_weeks(name: Str, from: Str, until: Text?, rows_in: fn(Int) -> List<Row>?) {
-  service = json.object().put("from", from).put("until", until).finish()
-  expect operator().put("/servers/{name}", service).status() == 200
-  server = holder_of(issue_key("server", name))
-  for back in 0..=4 {
-    for offset in 0..5 {
-      minute = "{past_nine(offset - back * week)}"
-      if minute < from or (until is some(end) and minute >= end) { continue }
-      rows = rows_in(back) else continue
-      expect server.put("/reports", report(minute, rows)).status() is 200 | 201
-    }
-  }
+// The server spent 100 in each earlier minute of its service. It's silent now if `now` is none.
+pub fn add_spender(
+  name: Str,
+  span: Span,
+  now: Int?,
+  from: Minute = long_ago,
+  until: Minute? = none,
+) {
+  add_history(
+    name,
+    span,
+    (back, _) => [spent(units(if back == 0 { try now } else { 100 }))],
+    from,
+    until,
+  )
 }

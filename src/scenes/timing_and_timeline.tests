@@ -5,28 +5,14 @@ import /src/main { with_server }
 import /src/timeline { Interval, Spend }
 import /src/traffic { Row }
 import ./helpers {
-  add_five_weeks, ask, holder_of, issue_key, long_ago, operator, past_nine, report, spent,
-  summary_of, timeline_in, units, week, went,
+  add_history, ask, eight_minutes, five_minutes, holder_of, issue_key, operator, past_nine, spent,
+  summary_of, timeline_in, units, went,
 }
 
 with scenarios
 
 // What a row spent some weeks back, given what it spends now.
 fn units_in(back: Int, now: Int) -> Int { units([now, 98, 100, 102][back]) }
-
-// Reports eight minutes of this week and of three before it. `rows_in` is given how many weeks back
-// and how many minutes past nine, and returns none for a report that's missing.
-fn add_history(name: Str, rows_in: fn(Int, Int) -> List<Row>?) {
-  expect operator().put("/servers/{name}", `{"from":"2026-01-01T00:00:00Z"}`).status() == 200
-  server = holder_of(issue_key("server", name))
-  for back in 0..=3 {
-    for offset in 0..8 {
-      rows = rows_in(back, offset) else continue
-      body = report("{past_nine(offset - back * week)}", rows)
-      expect server.put("/reports", body).status() is 200 | 201
-    }
-  }
-}
 
 // The EU spends 40 from 09:03 until 09:07, and the US is steady.
 fn dip(back: Int, offset: Int) -> List<Row> {
@@ -57,14 +43,14 @@ fn spell(direction: Str, from: Int, until: Int, minutes: Int, seen: (Bool, Bool)
 
 // The dip, but 09:04 and 09:07 weren't reported in one of the weeks.
 fn add_dip_with_gaps(weeks_back: Int) {
-  add_history("a", (back, offset) => {
+  add_history("a", eight_minutes, (back, offset) => {
     if back == weeks_back and offset is 4 | 7 { none } else { dip(back, offset) }
   })
 }
 
 fn add_steady_pair_until_one_is_silent() {
-  add_history("a", (back, _) => [spent(units_in(back, 100))])
-  add_history("b", (back, offset) => {
+  add_history("a", eight_minutes, (back, _) => [spent(units_in(back, 100))])
+  add_history("b", eight_minutes, (back, offset) => {
     if back == 0 and offset >= 4 { none } else { [spent(units_in(back, 100))] }
   })
 }
@@ -85,8 +71,8 @@ fn first_segment(interval: Interval) -> Spend? { (try interval.segments)[0] }
 
 test "a fall is given its start and its end, and the steady remainder is marked as usual" {
   with_server(() => {
-    add_history("a", (back, offset) => dip(back, offset))
-    answer = operator().get(ask())
+    add_history("a", eight_minutes, dip)
+    answer = operator().get(eight_minutes.ask())
     for part in ["total", "segments.0"] {
       expect timing_at(answer, part) == timing(8, 4, 1, spell("low", 3, 7, 4, seen: (true, true)))
     }
@@ -111,7 +97,7 @@ test "a fall is given its start and its end, and the steady remainder is marked 
 
 test "two matches, or two minutes, are too few to judge" {
   with_server(() => {
-    add_history("a", (back, offset) => dip(back, offset))
+    add_history("a", eight_minutes, dip)
     for (question, fall) in [(ask(periods: 2), 232), (ask(from: 3, until: 5), 120)] {
       answer = operator().get(question)
       for part in ["total", "segments.0", "remainder"] { expect timing_at(answer, part) == "null" }
@@ -132,10 +118,10 @@ test "a micro decides whether a minute is unusual" {
       ([100, 100, 100], 94_999_999, some("low")),
       ([100, 100, 100], 105_000_001, some("high")),
     ] {
-      add_history("a", (back, _) => [
+      add_history("a", eight_minutes, (back, _) => [
         spent(if back == 0 { micros } else { units(earlier[back - 1]) }),
       ])
-      expect timing_at(operator().get(ask()), "total") == match direction {
+      expect timing_at(operator().get(eight_minutes.ask()), "total") == match direction {
         some(name) => timing(8, 8, 1, spell(name, 0, 8, 8, seen: (false, false)))
         none => timing(8, 0)
       }
@@ -154,17 +140,17 @@ test "an outage is a low spell, though one earlier week was quiet" {
       (units(55), 27_500_000, no_spell),
       (0, 0, no_spell),
     )
-    add_five_weeks("a", long_ago, none, back => [
+    add_history("a", five_minutes, (back, _) => [
       spent([now, units(100), quiet, units(100), units(100)][back]),
     ])
-    expect operator().get(ask(until: 5, periods: 4)).text_at("summary.0").ends_with(ending)
+    expect operator().get(five_minutes.ask()).text_at("summary.0").ends_with(ending)
   })
 }
 
 test "a missing report doesn't break a spell or prolong it, but hides its end" {
   with_server(() => {
     add_dip_with_gaps(each(0, 1))
-    expect timing_at(operator().get(ask()), "segments.0")
+    expect timing_at(operator().get(eight_minutes.ask()), "segments.0")
       == timing(6, 3, 1, spell("low", 3, 7, 3, seen: (true, false)))
   })
 }
@@ -175,10 +161,10 @@ test "spells that cancel are still found, and the largest or else the first is t
       (200, 0, spell("high", 3, 6, 3, seen: (true, true))),
       (160, -120, spell("low", 0, 3, 3, seen: (false, true))),
     ] {
-      add_history("a", (back, offset) => [
+      add_history("a", eight_minutes, (back, offset) => [
         spent(units_in(back, if 3 <= offset < 6 { peak } else { 40 })),
       ])
-      answer = operator().get(ask())
+      answer = operator().get(eight_minutes.ask())
       expect answer.int_at("explanation.total.change_micros.total") == units(change)
       expect timing_at(answer, "total") == timing(8, 8, 2, main)
       expect summary_of(answer).last() == "No segment stands out from the rest."
@@ -189,14 +175,14 @@ test "spells that cancel are still found, and the largest or else the first is t
 test "a server that goes silent makes no minute unusual" {
   with_server(() => {
     add_steady_pair_until_one_is_silent()
-    expect timing_at(operator().get(ask()), "total") == timing(8, 0)
+    expect timing_at(operator().get(eight_minutes.ask()), "total") == timing(8, 0)
   })
 }
 
 test "a segment is timed apart from an earlier one that it overlaps" {
   with_server(() => {
-    add_history("a", (back, offset) => two_falls(back, offset))
-    expect summary_of(operator().get(ask()))[1..3] == [
+    add_history("a", eight_minutes, two_falls)
+    expect summary_of(operator().get(eight_minutes.ask()))[1..3] == [
       "region=eu fell by 960: volume 0, win rate 0, price -960. "
         + "Unusually low from 2026-12-14T09:02:00Z until 2026-12-14T09:08:00Z or later.",
       "buyer=zed (apart from region=eu) fell by 360: volume 0, win rate 0, price -360. "
@@ -207,8 +193,8 @@ test "a segment is timed apart from an earlier one that it overlaps" {
 
 test "an interval adds a timeline, whose last entry may be shorter, and changes nothing else" {
   with_server(() => {
-    add_history("a", (back, offset) => dip(back, offset))
-    answer = operator().get(ask("&interval=3"))
+    add_history("a", eight_minutes, dip)
+    answer = operator().get(eight_minutes.ask("&interval=3"))
     intervals = timeline_in(answer)
     expect intervals.map(it => it.from) == [0, 3, 6].map(past_nine)
     expect intervals.map(first_segment) == [went(300, 300), went(300, 120), went(200, 140)]
@@ -219,14 +205,15 @@ test "an interval adds a timeline, whose last entry may be shorter, and changes 
         + `"segments":[{"baseline_micros":200000000,"current_micros":140000000}],`
         + `"remainder":{"baseline_micros":200000000,"current_micros":200000000}}`
 
-    expect operator().get(ask()).body == answer.body.replace(answer.json_at("timeline"), "null")
+    expect operator().get(eight_minutes.ask()).body
+      == answer.body.replace(answer.json_at("timeline"), "null")
   })
 }
 
 test "an interval with no reports has no figures" {
   with_server(() => {
     add_dip_with_gaps(weeks_back: 0)
-    answer = operator().get(ask("&interval=1"))
+    answer = operator().get(eight_minutes.ask("&interval=1"))
     for at in [4, 7] {
       expect answer.json_at("timeline.{at}").ends_with(
         `"minutes_compared":0,"missing_reports":1,"total":null,"segments":null,"remainder":null}`
@@ -238,7 +225,7 @@ test "an interval with no reports has no figures" {
 test "an interval with a gap in an earlier week is compared with the other weeks" {
   with_server(() => {
     add_dip_with_gaps(weeks_back: 1)
-    intervals = timeline_in(operator().get(ask("&interval=1")))
+    intervals = timeline_in(operator().get(eight_minutes.ask("&interval=1")))
     for at in [4, 7] {
       expect intervals[at].minutes_compared == 1 and intervals[at].missing_reports == 0
       expect first_segment(intervals[at])?.baseline_micros == units(101)
@@ -249,7 +236,7 @@ test "an interval with a gap in an earlier week is compared with the other weeks
 test "a server that goes silent leaves both sides of an interval" {
   with_server(() => {
     add_steady_pair_until_one_is_silent()
-    intervals = timeline_in(operator().get(ask("&interval=4")))
+    intervals = timeline_in(operator().get(eight_minutes.ask("&interval=4")))
     expect intervals.map(it => it.total) == [went(800, 800), went(400, 400)]
     expect intervals.map(it => it.missing_reports) == [0, 4]
   })
@@ -258,7 +245,7 @@ test "a server that goes silent leaves both sides of an interval" {
 test "a baseline is rounded from the start of the period, for each combination by itself" {
   with_server(() => {
     regions = each(1, 2)
-    add_history("a", (back, _) => {
+    add_history("a", eight_minutes, (back, _) => {
       List.filled_by(regions, at => spent(if back == 1 { 1 } else { 0 }, "region-{at}"))
     })
 
@@ -269,26 +256,30 @@ test "a baseline is rounded from the start of the period, for each combination b
 
 test "a buyer's timing and timeline are their own" {
   with_server(() => {
-    add_history("a", (back, offset) => two_falls(back, offset).filter(it => it.buyer == "acme"))
+    add_history(
+      "a",
+      eight_minutes,
+      (back, offset) => two_falls(back, offset).filter(it => it.buyer == "acme"),
+    )
     acme = holder_of(issue_key("buyer", "acme"))
-    alone = acme.get(ask("&interval=4"))
+    alone = acme.get(eight_minutes.ask("&interval=4"))
     expect alone.json_at("explanation.segments.0.labels") == `{"region":"eu"}`
     expect timeline_in(alone).map(first_segment) == [went(400, 240), went(400, 80)]
 
-    add_history("a", (back, offset) => two_falls(back, offset))
-    expect acme.get(ask("&interval=4")).body == alone.body
+    add_history("a", eight_minutes, two_falls)
+    expect acme.get(eight_minutes.ask("&interval=4")).body == alone.body
   })
 }
 
 test "an interval is 1 to 10,080 minutes, and a period has at most 1,440 of them" {
   with_server(() => {
-    add_history("a", (back, offset) => dip(back, offset))
+    add_history("a", eight_minutes, dip)
     for value in ["0", "-1", "1.5", "x", "10081", "", "1e1", "1&interval=2"] {
-      expect operator().get(ask("&interval={value}")).status() == 400
+      expect operator().get(eight_minutes.ask("&interval={value}")).status() == 400
     }
 
     for minutes in [60, 10_080] {
-      expect operator().get(ask("&interval={minutes}")).int_at("timeline.size") == 1
+      expect operator().get(eight_minutes.ask("&interval={minutes}")).int_at("timeline.size") == 1
     }
 
     for minutes in [1, 2] {
@@ -301,8 +292,8 @@ test "an interval is 1 to 10,080 minutes, and a period has at most 1,440 of them
 
 test "there's no timeline without an explanation" {
   with_server(() => {
-    add_history("a", (back, offset) => dip(back, offset))
-    answer = operator().get(ask("&interval=1&region=mars"))
+    add_history("a", eight_minutes, dip)
+    answer = operator().get(eight_minutes.ask("&interval=1&region=mars"))
     expect answer.json_at("explanation") == "null" and answer.json_at("timeline") == "null"
   })
 }
