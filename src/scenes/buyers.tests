@@ -6,8 +6,9 @@ import server/two_worlds
 import /src/main { with_server }
 import /src/traffic { Row }
 import ./helpers {
-  add_server, add_server_with, change_seen_by, eight, engineer, holder_of, issue_key, long_ago,
-  no_traffic, operator, report, row, sees_no_traffic, summary_of, troubled, usual, week_ago, why,
+  add_server, add_server_with, ask, change_seen_by, engineer, holder_of, issue_key, long_ago, nine,
+  no_traffic, operator, past_nine, report, row, sees_no_traffic, summary_of, troubled, usual,
+  week_ago,
 }
 
 with scenarios
@@ -19,8 +20,8 @@ fn set_up_buyer(name: Str) -> Customer {
 
   // Every buyer is told of a server's gaps, so the other buyer's answers would change if it had
   // any.
-  for day in ["01", "08", "15"] {
-    expect server.post("/reports", report("2027-02-{day}T08:00:00Z", rows)).status() == 201
+  for back in 2..=4 {
+    expect server.post("/reports", report(past_nine(0, back), rows)).status() == 201
   }
 
   buyer = holder_of(issue_key("buyer", name))
@@ -41,7 +42,7 @@ fn set_up_everyone(name: Str) -> Customer {
   // The search seldom finds a cutoff that removes anything by itself.
   retired = long_ago.plus(1)
   server = add_server("old", until: retired)
-  expect server.post("/reports", report("{long_ago}", usual)).status() == 201
+  expect server.post("/reports", report(long_ago, usual)).status() == 201
   expect operator().delete("/reports?before={retired}").int_at("reports") == 1
 
   Customer { people: customer.staff + customer.people }
@@ -52,18 +53,18 @@ test "a buyer investigates only their own traffic, and a server none" {
     server = add_server_with("a", usual, troubled)
     bolt = holder_of(issue_key("buyer", "bolt"))
     expect change_seen_by(bolt, each("", "&buyer=bolt", "&buyer=")) == -100_000
-    expect bolt.get("{why}&buyer=acme").status() == 403
-    expect bolt.get("{why}&buyer=nobody").status() == 403
+    expect bolt.get(ask("&buyer=acme")).status() == 403
+    expect bolt.get(ask("&buyer=nobody")).status() == 403
     expect sees_no_traffic(holder_of(issue_key("buyer", "acm")))
-    expect server.get(why).status() == 403
-    expect anonymous().get(why).status() == 401
+    expect server.get(ask()).status() == 403
+    expect anonymous().get(ask()).status() == 401
 
     // Nothing in the answer depends on another buyer.
-    before = bolt.get(why).body
+    before = bolt.get(ask()).body
     without_acme = troubled.filter(row => row.buyer != "acme")
-    expect server.put("/reports", report(eight, without_acme + [row("asia", "core")])).status()
+    expect server.put("/reports", report(nine, without_acme + [row("asia", "core")])).status()
       == 200
-    expect bolt.get(why).body == before
+    expect bolt.get(ask()).body == before
   })
 }
 
@@ -88,13 +89,13 @@ test "buyers with similar labels each get all of their own rows, however those w
 test "a buyer with no traffic gets the same answer, whether or not anyone else has some" {
   with_server(() => {
     server = add_server_with("a", [], [])
-    idle = engineer().get(why)
+    idle = engineer().get(ask())
     expect summary_of(idle).last() == no_traffic
 
     core = holder_of(issue_key("buyer", "core"))
-    expect core.get(why).body == idle.body
-    expect server.put("/reports", report(each(week_ago, eight), usual)).status() == 200
-    expect core.get(why).body == idle.body
+    expect core.get(ask()).body == idle.body
+    expect server.put("/reports", report(each(week_ago, nine), usual)).status() == 200
+    expect core.get(ask()).body == idle.body
   })
 }
 
@@ -105,14 +106,14 @@ test "a buyer can't tell that another's traffic changed" {
     _ = worlds.secretly(
       owner: holder_of(issue_key("buyer", "acme")),
       outsiders: [bolt, anonymous()],
-      () => server.put("/reports", report(eight, troubled + [row("asia", "acme")])),
+      () => server.put("/reports", report(nine, troubled + [row("asia", "acme")])),
     )
     worlds.also_get([
-      why,
-      "{why}&buyer=acme",
-      "{why}&region=asia",
-      "{why}&interval=1",
-      "{why}&by=server",
+      ask(),
+      ask("&buyer=acme"),
+      ask("&region=asia"),
+      ask("&interval=1"),
+      ask("&by=server"),
     ])
   })
 }
@@ -130,15 +131,15 @@ test "a buyer can't tell whether another has any traffic, even if it's too large
       outsiders: [bolt, anonymous()],
       () => {
         expect server.put("/reports", report(week_ago, earlier + [dear])).status() == 200
-        server.put("/reports", report(eight, now + [flood]))
+        server.put("/reports", report(nine, now + [flood]))
       },
     )
     worlds.also_get([
-      why,
-      "{why}&buyer=acme",
-      "{why}&buyer=bolt",
-      "{why}&region=eu",
-      "{why}&by=server",
+      ask(),
+      ask("&buyer=acme"),
+      ask("&buyer=bolt"),
+      ask("&region=eu"),
+      ask("&by=server"),
     ])
   })
 }

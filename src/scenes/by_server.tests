@@ -117,7 +117,7 @@ test "each server's baseline is rounded by itself, with a half going to the even
       add_history(name, two_minutes, (back, _) => [spent(if back == 1 { micros } else { 0 })])
     }
 
-    answer = operator().get(ask("&by=server", until: 1, periods: 2))
+    answer = operator().get(ask("&by=server", periods: 2))
     expect servers_in(answer).map(it => it.baseline_micros) == [each_baseline, each_baseline]
     expect answer.int_at("explanation.total.baseline.spend_micros") == micros
     expect summary_of(answer).last() == line

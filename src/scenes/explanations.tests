@@ -3,8 +3,8 @@ import server/scenarios { kill, start }
 import /src/main { with_server }
 import /src/traffic { Row }
 import ./helpers {
-  add_history, add_server_with, ask, banner, cheap_banners, eight, engineer, five_minutes, operator,
-  report, row, spent, summary_of, timeline_in, troubled, units, usual, video, went, why,
+  add_history, add_server_with, ask, banner, cheap_banners, engineer, five_minutes, nine, operator,
+  report, row, spent, summary_of, timeline_in, troubled, units, usual, video, went,
 }
 
 with scenarios
@@ -27,11 +27,11 @@ fn add_shifts(shifts: [Shift]) {
 test "two overlapping faults are explained, each once, however often they're reported" {
   with_server(() => {
     server = add_server_with("a", usual, troubled)
-    expect server.call(each("POST", "PUT"), "/reports", report(eight, troubled)).status() == 200
+    expect server.call(each("POST", "PUT"), "/reports", report(nine, troubled)).status() == 200
     kill()
     start([])
 
-    answer = engineer().get(why)
+    answer = engineer().get(ask())
     for (path, expected) in [
       ("total.change_micros.total", "-500000"),
       ("segments.0.labels", `{"buyer":"acme"}`),
@@ -68,14 +68,14 @@ test "a region's large fall is named, though five small buyers came or went" {
       came + [steady, row("eu", "acme", price: 16_150)],
     )
 
-    expect engineer().get(why).contains("region=eu fell by 0.085:")
+    expect engineer().get(ask()).contains("region=eu fell by 0.085:")
   })
 }
 
 test "losing cheap requests is volume, though the mean price rises" {
   with_server(() => {
     _ = add_server_with("a", [dear_video, cheap_banners], [dear_video, banner(1000, 500, 100, 100)])
-    expect summary_of(engineer().get("{why}&periods=1")) == [
+    expect summary_of(engineer().get(ask(periods: 1))) == [
       "Compared spending fell by 800: volume -800, win rate 0, price 0.",
       "format=banner fell by 800: volume -800, win rate 0, price 0.",
       "The remainder didn't change: volume 0, win rate 0, price 0.",
@@ -90,7 +90,7 @@ test "losing dear wins is win rate, though the mean price falls" {
       [dear_video, cheap_banners],
       [video(1000, 250, 50, 450), cheap_banners],
     )
-    expect summary_of(engineer().get("{why}&periods=1")) == [
+    expect summary_of(engineer().get(ask(periods: 1))) == [
       "Compared spending fell by 350: volume 0, win rate -400, price +50.",
       "format=video fell by 350: volume 0, win rate -400, price +50.",
       "The remainder didn't change: volume 0, win rate 0, price 0.",
@@ -102,7 +102,7 @@ test "a figure that's too large to send is refused, and not wrapped" {
   with_server(() => {
     dear = row("eu", "acme", requests: 1, wins: 1, price: 10_000_000_000_000)
     _ = add_server_with("a", [dear], [row("eu", "acme", requests: 1_000_000_000)])
-    expect engineer().get(why).text_at("error") == "too_large"
+    expect engineer().get(ask()).text_at("error") == "too_large"
   })
 }
 
@@ -115,7 +115,7 @@ test "a large fall is named after a smaller, sharper rise" {
     ]
     if each(false, true) { shifts.push(idle) }
     add_shifts(shifts)
-    expect summary_of(operator().get(ask(until: 1, periods: 4))) == [
+    expect summary_of(operator().get(ask(periods: 4))) == [
       "Compared spending fell by 800: volume 0, win rate 0, price -800.",
       "region=us rose by 200: volume 0, win rate 0, price +200.",
       "region=eu fell by 1000: volume 0, win rate 0, price -1000.",
@@ -138,7 +138,7 @@ test "the remainder isn't named if it's no larger, has no one label, or is all t
     ]
     (shifts, expected) = each(cases)
     add_shifts(shifts)
-    lines = summary_of(operator().get(ask(until: 1, periods: 4)))
+    lines = summary_of(operator().get(ask(periods: 4)))
     expect lines[1..].map(line => copy line.cut(':').0) == expected
   })
 }

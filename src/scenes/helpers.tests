@@ -23,8 +23,6 @@ pub fn add_server(name: Str, from: Minute = long_ago, until: Minute? = none) -> 
   holder_of(issue_key("server", name))
 }
 
-pub const eight = "2027-03-01T08:00:00Z"
-
 pub fn row(
   region: Str,
   buyer: Str,
@@ -44,12 +42,9 @@ pub fn row(
   }
 }
 
-pub fn report(minute: Str, rows: List<Row>) -> Text {
+pub fn report(minute: Minute, rows: List<Row>) -> Text {
   json.object().put("minute", minute).put("rows", rows).finish()
 }
-
-pub const week_ago = "2027-02-22T08:00:00Z"
-pub const why = "/explanation?from=2027-03-01T08:00:00Z&until=2027-03-01T08:01:00Z"
 
 pub const usual: List<Row> = [
   row("eu", "acme"),
@@ -72,7 +67,7 @@ pub fn add_server_with(name: Str, earlier: List<Row>, now: List<Row>?) -> TestCl
   server = add_server(name)
   expect server.post("/reports", report(week_ago, earlier)).status() == 201
   if now is some(rows) {
-    expect server.post("/reports", report(eight, rows)).status() == 201
+    expect server.post("/reports", report(nine, rows)).status() == 201
   }
 
   server
@@ -94,13 +89,13 @@ pub fn summary_of(answer: Reply) -> List<Text> {
 pub const cheap_banners = banner(9000, 4500, 900, 900)
 
 pub fn change_seen_by(client: TestClient, query: Str = "") -> Int {
-  client.get("{why}{query}").int_at("explanation.total.change_micros.total")
+  client.get(ask(query)).int_at("explanation.total.change_micros.total")
 }
 
 pub const no_traffic = "No compared traffic matches this question."
 
 pub fn sees_no_traffic(client: TestClient, query: Str = "") -> Bool {
-  answer = client.get("{why}{query}")
+  answer = client.get(ask(query))
   answer.json_at("explanation") == "null" and summary_of(answer).last() == no_traffic
 }
 
@@ -121,7 +116,7 @@ pub type Name = Text where 1 <= it.size <= 40
 // Ways to add a parameter to a query. The last has it in place of the ones that are needed.
 pub fn queries_with(name: Name, query: Str) -> List<Text> {
   sent = name.percent_encode()
-  ["{query}&{sent}=b", "{sent}=b&{query}", "{query}&{sent}=", "{query}&{sent}", "{sent}={eight}"]
+  ["{query}&{sent}=b", "{sent}=b&{query}", "{query}&{sent}=", "{query}&{sent}", "{sent}={nine}"]
 }
 
 pub fn utc(text: Str) -> Minute { Minute.read(text) else panic("it's a minute") }
@@ -138,8 +133,16 @@ pub fn spent(micros: Int, region: Str = "eu", buyer: Str = "acme") -> Row {
 
 pub fn units(count: Int) -> Int { count * 1_000_000 }
 
-pub fn ask(query: Str = "", from: Int = 0, until: Int = 8, periods: Int = 3) -> Text {
-  "/explanation?from={past_nine(from)}&until={past_nine(until)}&periods={periods}{query}"
+// The simulated clock starts months after the minutes that are asked about.
+pub fn present() -> Minute { Minute.containing(Clock.now()) }
+
+pub const nine = past_nine(0)
+pub const week_ago = past_nine(0, weeks_back: 1)
+
+// `from` and `until` are minutes past nine. Without `periods`, it's left to the server.
+pub fn ask(query: Str = "", from: Int = 0, until: Int = 1, periods: Int? = none) -> Text {
+  earlier = if periods is some(count) { "&periods={count}" } else { "" }
+  "/explanation?from={past_nine(from)}&until={past_nine(until)}{earlier}{query}"
 }
 
 pub fn timeline_in(answer: Reply) -> List<Interval> {
@@ -174,7 +177,7 @@ pub fn add_history(
       minute = past_nine(offset, back)
       if minute < from or (until is some(end) and minute >= end) { continue }
       rows = rows_in(back, offset) else continue
-      expect server.put("/reports", report("{minute}", rows)).status() is 200 | 201
+      expect server.put("/reports", report(minute, rows)).status() is 200 | 201
     }
   }
 }

@@ -1,7 +1,7 @@
 // Issuing and revoking keys, and what each kind may do.
 import server/scenarios { kill, start }
 import /src/main { with_server }
-import ./helpers { add_server, eight, holder_of, issue_key, operator, report, usual, why }
+import ./helpers { add_server, ask, holder_of, issue_key, nine, operator, report, usual }
 
 with scenarios
 
@@ -25,7 +25,7 @@ test "a key signs in until it's revoked, and never as an operator" {
 test "a server's key needs a server" {
   with_server(() => {
     expect issue_key("server", "a").text_at("error") == "unknown_server"
-    _ = operator().put("/servers/a", `{"from":"2027-03-01T08:00:00Z"}`)
+    _ = operator().put("/servers/a", `{"from":"2026-12-14T09:00:00Z"}`)
     expect operator().get("/servers").text_at("servers.0.name") == "a"
     expect issue_key("server", "a").status() == 201
   })
@@ -39,7 +39,7 @@ test "only a server reports, whatever another key is named" {
       holder_of(issue_key("buyer", "a")),
       holder_of(issue_key("engineer", "a")),
     ] {
-      expect client.post("/reports", report(eight, [])).status() == 403
+      expect client.post("/reports", report(nine, [])).status() == 403
     }
   })
 }
@@ -48,11 +48,11 @@ test "a revoked key can't investigate or report" {
   with_server(() => {
     _ = add_server("a")
     (buyer, server) = (issue_key("buyer", "acme"), issue_key("server", "a"))
-    expect holder_of(buyer).get(why).status() == 200
-    expect holder_of(server).put("/reports", report(eight, usual)).status() == 201
+    expect holder_of(buyer).get(ask()).status() == 200
+    expect holder_of(server).put("/reports", report(nine, usual)).status() == 201
 
     for key in [buyer, server] { _ = operator().delete("/keys/{key.text_at("id")}") }
-    expect holder_of(buyer).get(why).status() == 401
-    expect holder_of(server).put("/reports", report(eight, usual)).status() == 401
+    expect holder_of(buyer).get(ask()).status() == 401
+    expect holder_of(server).put("/reports", report(nine, usual)).status() == 401
   })
 }

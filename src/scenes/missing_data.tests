@@ -1,18 +1,19 @@
 // What's compared, and what's said, when reports are missing.
 import server/scenarios { TestClient }
 import /src/main { with_server }
+import /src/minutes { Minute }
 import /src/traffic { Row }
 import ./helpers {
-  add_server, add_server_with, change_seen_by, eight, engineer, minutes_used, report, row,
-  summary_of, usual, video, week_ago, why,
+  add_server, add_server_with, ask, change_seen_by, engineer, minutes_used, nine, past_nine, report,
+  row, summary_of, usual, utc, video, week_ago,
 }
 
 with scenarios
 
-const two_weeks_ago = "2027-02-15T08:00:00Z"
+const two_weeks_ago = past_nine(0, weeks_back: 2)
 
 // Reports one row, with as many requests, bids and wins as units spent.
-fn report_spend(server: TestClient, minute: Str, spend: Int) {
+fn report_spend(server: TestClient, minute: Minute, spend: Int) {
   expect server.post("/reports", report(minute, [video(spend, spend, spend, spend)])).status()
     == 201
 }
@@ -20,10 +21,10 @@ fn report_spend(server: TestClient, minute: Str, spend: Int) {
 test "there's no explanation when nobody has reported" {
   with_server(() => {
     _ = add_server_with("a", usual, none)
-    answer = engineer().get(why)
+    answer = engineer().get(ask())
     expect answer.json_at("explanation") == "null"
     expect answer.int_at("coverage.minutes_compared") == 0
-    expect answer.text_at("missing_data.0.first") == eight
+    expect answer.text_at("missing_data.0.first") == "{nine}"
   })
 }
 
@@ -33,11 +34,11 @@ test "a silent server is missing data, until it reports that it had no traffic" 
     silent = add_server_with("b", usual, none)
     client = engineer()
     expect change_seen_by(client) == 0
-    expect client.get("{why}&periods=1").json_at("missing_data")
-      == `[{"server":"b","minutes":1,"first":"2027-03-01T08:00:00Z","last":"2027-03-01T08:00:00Z"}]`
+    expect client.get(ask(periods: 1)).json_at("missing_data")
+      == `[{"server":"b","minutes":1,"first":"2026-12-14T09:00:00Z","last":"2026-12-14T09:00:00Z"}]`
 
-    _ = silent.post("/reports", report(eight, []))
-    answer = client.get("{why}&periods=1")
+    _ = silent.post("/reports", report(nine, []))
+    answer = client.get(ask(periods: 1))
     expect answer.json_at("missing_data") == "[]"
     expect answer.int_at("explanation.total.change_micros.volume") == -800_000
   })
@@ -50,11 +51,11 @@ test "traffic that moves to a silent server reads as a fall, until that server r
     _ = add_server_with("a", hundred, [row("eu", "acme", 500, 50, 1_000_000)])
     silent = add_server_with("b", hundred, none)
     client = engineer()
-    answer = client.get("{why}&periods=1")
+    answer = client.get(ask(periods: 1))
     expect answer.text_at("summary.0").starts_with("Missing data from b.")
     expect answer.text_at("summary.1").starts_with("Compared spending fell by 50:")
 
-    _ = silent.post("/reports", report(eight, [row("eu", "acme", 1500, 150, 1_000_000)]))
+    _ = silent.post("/reports", report(nine, [row("eu", "acme", 1500, 150, 1_000_000)]))
     expect change_seen_by(client) == 0
   })
 }
@@ -62,11 +63,11 @@ test "traffic that moves to a silent server reads as a fall, until that server r
 test "one long silence doesn't hide the others' fall, and a complete week is still preferred" {
   with_server(() => {
     (a, b, client) = (add_server("a"), add_server("b"), engineer())
-    for (minute, spend) in [(two_weeks_ago, 80), (week_ago, 120), (eight, 10)] {
+    for (minute, spend) in [(two_weeks_ago, 80), (week_ago, 120), (nine, 10)] {
       report_spend(a, minute, spend)
     }
 
-    var answer = client.get("{why}&periods=2")
+    var answer = client.get(ask(periods: 2))
     expect summary_of(answer) == [
       "Missing data from b. It's left out, and isn't counted as a fall.",
       "Some minutes were compared with b silent on both sides.",
@@ -78,7 +79,7 @@ test "one long silence doesn't hide the others' fall, and a complete week is sti
     for at in 0..3 { expect answer.text_at("missing_data.{at}.server") == "b" }
 
     report_spend(b, two_weeks_ago, 80)
-    answer = client.get("{why}&periods=2")
+    answer = client.get(ask(periods: 2))
     expect summary_of(answer) == [
       "Missing data from b. It's left out, and isn't counted as a fall.",
       "Earlier minutes with missing data from b are left out of the baseline.",
@@ -88,8 +89,8 @@ test "one long silence doesn't hide the others' fall, and a complete week is sti
     expect minutes_used(answer) == [0, 1]
 
     // Now b was silent last week, but isn't in the chosen minute.
-    report_spend(b, eight, 110)
-    answer = client.get("{why}&periods=1")
+    report_spend(b, nine, 110)
+    answer = client.get(ask(periods: 1))
     expect answer.json_at("explanation") == "null"
     expect summary_of(answer) == [
       "Earlier minutes with missing data from b are left out of the baseline.",
@@ -104,13 +105,13 @@ test "whoever is silent, the summary names just those in the earlier minutes tha
   with_server(() => {
     names = ["a", "b", "c"]
     senders = names.map(name => add_server(name))
-    for back, minute in [eight, week_ago, two_weeks_ago] {
+    for back, minute in [nine, week_ago, two_weeks_ago] {
       for at, sender in senders {
         if not is_silent[back][at] { report_spend(sender, minute, 1) }
       }
     }
 
-    answer = engineer().get("{why}&periods=2")
+    answer = engineer().get(ask(periods: 2))
     used = minutes_used(answer)
     for (minutes, opening, ending) in [
       (0, "Earlier minutes with missing data from", "are left out of the baseline."),
@@ -131,19 +132,18 @@ test "whoever is silent, the summary names just those in the earlier minutes tha
 test "an answer counts scattered gaps, and the minutes that each earlier period gave" {
   with_server(() => {
     server = add_server("a")
-    for time in ["06:01", "07:01", "07:03", "08:01", "08:03"] {
-      expect server.post("/reports", report("2027-03-01T{time}:00Z", usual)).status() == 201
+    for time in ["07:01", "08:01", "08:03", "09:01", "09:03"] {
+      expect server.post("/reports", report(utc("2026-12-14T{time}:00Z"), usual)).status() == 201
     }
 
-    answer =
-      engineer().get("/explanation?from={eight}&until=2027-03-01T08:05:00Z&step=hour&periods=2")
+    answer = engineer().get(ask("&step=hour", until: 5, periods: 2))
     expect answer.json_at("missing_data.0")
-      == `{"server":"a","minutes":3,"first":"2027-03-01T08:00:00Z","last":"2027-03-01T08:04:00Z"}`
+      == `{"server":"a","minutes":3,"first":"2026-12-14T09:00:00Z","last":"2026-12-14T09:04:00Z"}`
     for (path, expected) in [
       ("minutes", "5"),
       ("minutes_compared", "2"),
-      ("earlier_periods.0", `{"from":"2027-03-01T07:00:00Z","minutes_used":2}`),
-      ("earlier_periods.1", `{"from":"2027-03-01T06:00:00Z","minutes_used":1}`),
+      ("earlier_periods.0", `{"from":"2026-12-14T08:00:00Z","minutes_used":2}`),
+      ("earlier_periods.1", `{"from":"2026-12-14T07:00:00Z","minutes_used":1}`),
     ] {
       expect answer.json_at("coverage.{path}") == expected
     }

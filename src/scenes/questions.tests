@@ -3,9 +3,9 @@ import server/scenarios
 import /src/main { with_server }
 import /src/traffic { Row }
 import ./helpers {
-  Name, add_server, add_server_with, add_steady_server, change_seen_by, eight, engineer, holder_of,
-  issue_key, no_traffic, operator, queries_with, report, row, sees_no_traffic, summary_of, troubled,
-  usual, week_ago, why,
+  Name, add_server, add_server_with, add_steady_server, ask, change_seen_by, engineer, holder_of,
+  issue_key, nine, no_traffic, operator, past_nine, present, queries_with, report, row,
+  sees_no_traffic, summary_of, troubled, usual, week_ago,
 }
 
 with scenarios
@@ -15,16 +15,18 @@ type Presence = absent | all_zeros | busy
 test "a period has to have ended, and can't overlap the earlier ones" {
   with_server(() => {
     client = engineer()
-    for (rest, status) in [
-      ("until=2027-03-01T08:00:00Z&step=hour&periods=8", 200),
-      ("until=2027-03-01T08:01:00Z&step=hour", 400),
-      ("until=2027-03-01T09:00:00Z", 200),
-      ("until=2027-03-01T09:01:00Z", 400),
-      ("until=2027-03-01T07:00:00Z", 400),
-      ("until=2027-03-01T08:00:00Z&periods=0", 400),
-      ("until=2027-03-01T08:00:00Z&periods=9", 400),
+    from = present().plus(-120)
+    for (minutes, query, status) in [
+      (60, "&step=hour&periods=8", 200),
+      (61, "&step=hour", 400),
+      (120, "", 200),
+      (121, "", 400),
+      (0, "", 400),
+      (60, "&periods=0", 400),
+      (60, "&periods=9", 400),
     ] {
-      expect client.get("/explanation?from=2027-03-01T07:00:00Z&{rest}").status() == status
+      expect client.get("/explanation?from={from}&until={from.plus(minutes)}{query}").status()
+        == status
     }
   })
 }
@@ -41,7 +43,7 @@ test "a period from before 1970 is refused, since its earlier ones might have no
 test "a question with a mistyped parameter is refused" {
   with_server(() => {
     add_steady_server()
-    reply = operator().get("{why}&periods=1&regoin=eu")
+    reply = operator().get(ask("&regoin=eu", periods: 1))
     expect reply.status() == 400 and reply.text_at("message") == "regoin: isn't a known parameter"
   })
 }
@@ -51,7 +53,7 @@ test "a question with any unknown parameter is refused by its name" (name: Name)
   if name is "region" | "device" | "format" | "buyer" { return }
 
   with_server(() => {
-    for query in queries_with(name, why.trim_prefix("/explanation?")) {
+    for query in queries_with(name, ask().trim_prefix("/explanation?")) {
       reply = operator().get("/explanation?{query}")
       expect reply.status() == 400 and reply.text_at("message").starts_with("{name}: ")
     }
@@ -69,12 +71,12 @@ test "the baseline is the mean of the matching minutes" {
   with_server(() => {
     server = add_server("a")
     for (minute, price) in [
-      (eight, 1),
-      ("2027-03-01T08:01:00Z", 5000),
-      ("2027-03-01T07:00:00Z", 2),
-      ("2027-02-28T08:00:00Z", 3),
+      (nine, 1),
+      (past_nine(1), 5000),
+      (past_nine(-60), 2),
+      (past_nine(-24 * 60), 3),
       (week_ago, 11),
-      ("2027-02-15T08:00:00Z", 31),
+      (past_nine(0, weeks_back: 2), 31),
     ] {
       _ = server.post("/reports", report(minute, [row("eu", "acme", price: price)]))
     }
@@ -102,18 +104,18 @@ test "a mistyped label matches no traffic, and nor does another buyer's" {
   with_server(() => {
     add_steady_server()
     expect operator()
-      .get("{why}&periods=1&region=eu")
+      .get(ask("&region=eu", periods: 1))
       .text_at("summary.0")
       .contains("didn't change")
 
-    answer = operator().get("{why}&periods=1&region=EU")
+    answer = operator().get(ask("&region=EU", periods: 1))
     expect answer.status() == 200 and summary_of(answer) == [no_traffic]
     expect answer.json_at("explanation") == "null"
     expect answer.int_at("coverage.minutes_compared") == 1
 
     acme = holder_of(issue_key("buyer", "acme"))
     for region in ["us", "mars"] {
-      expect acme.get("{why}&periods=1&region={region}").body == answer.body
+      expect acme.get(ask("&region={region}", periods: 1)).body == answer.body
     }
   })
 }
@@ -130,9 +132,9 @@ test "a question is explained just when a compared row matches it, on either sid
 
     _ = add_server_with("a", rows[0], rows[1])
     _ = add_server_with("silent", [rare], none)  // Its row matches, but isn't compared.
-    whole = operator().get(why)
+    whole = operator().get(ask())
     for label in ["region", "device", "format", "buyer"] {
-      answer = operator().get("{why}&{label}=rare")
+      answer = operator().get(ask("&{label}=rare"))
       for field in ["missing_data", "coverage"] {
         expect answer.json_at(field) == whole.json_at(field)
       }

@@ -3,9 +3,8 @@ import json
 import tasks
 import server/scenarios
 import /src/main { with_server }
-import /src/minutes { Minute }
 import /src/traffic { Row }
-import ./helpers { add_server, cheap_banners, eight, engineer, report, row, why }
+import ./helpers { add_server, ask, cheap_banners, engineer, nine, past_nine, present, report, row }
 
 with scenarios
 
@@ -13,19 +12,19 @@ test "a report can be repeated in any order, but only PUT changes it" {
   with_server(() => {
     server = add_server("a")
     (eu, us) = (row("eu", "acme"), row("us", "bolt"))
-    expect server.post("/reports", report(eight, [eu, us])).status() == 201
-    expect server.post("/reports", report(eight, [us, eu])).status() == 200
-    expect server.post("/reports", report(eight, [eu])).text_at("error") == "already_reported"
-    expect server.put("/reports", report(eight, [eu])).status() == 200
-    expect server.post("/reports", report(eight, [eu])).status() == 200
+    expect server.post("/reports", report(nine, [eu, us])).status() == 201
+    expect server.post("/reports", report(nine, [us, eu])).status() == 200
+    expect server.post("/reports", report(nine, [eu])).text_at("error") == "already_reported"
+    expect server.put("/reports", report(nine, [eu])).status() == 200
+    expect server.post("/reports", report(nine, [eu])).status() == 200
   })
 }
 
 test "impossible totals are refused" {
   with_server(() => {
     server = add_server("a")
-    good = report(eight, [row("eu", "acme"), row("us", "acme")])
-    for (right, wrong) in [
+    good = report(nine, [row("eu", "acme"), row("us", "acme")])
+    mistakes: List<(Text, Text)> = [
       (`"requests":1000`, `"requests":0`),
       (`"requests":1000`, `"requests":-1`),
       (`"requests":1000`, `"requests":1000000001`),
@@ -34,8 +33,9 @@ test "impossible totals are refused" {
       (`"eu"`, `""`),
       (`"eu"`, `"e\nu"`),
       (`"eu"`, `"us"`),
-      ("08:00", "09:00"),
-    ] {
+      ("{nine}", "{present()}"),
+    ]
+    for (right, wrong) in mistakes {
       expect server.post("/reports", good.replace(right, wrong)).status() == 400
     }
 
@@ -47,15 +47,15 @@ test "a region with a control character above U+007E is refused, and its minute 
   with_server(() => {
     server = add_server("a")
     for region in ["e\u{7f}", "e\u{80}", "e\u{9f}"] {
-      expect server.post("/reports", report(eight, [row(region, "acme")])).status() == 400
+      expect server.post("/reports", report(nine, [row(region, "acme")])).status() == 400
     }
 
     for at, region in ["e~", "e\u{a0}", "eé"] {
-      minute = "2027-03-01T07:0{at}:00Z"
+      minute = past_nine(at - 60)
       expect server.post("/reports", report(minute, [row(region, "acme")])).status() == 201
     }
 
-    expect engineer().get(why).text_at("missing_data.0.first") == eight
+    expect engineer().get(ask()).text_at("missing_data.0.first") == "{nine}"
   })
 }
 
@@ -64,13 +64,12 @@ test "in any label of a report or a correction, just the control characters are 
     server = add_server("a")
     (method, label) = (each("POST", "PUT"), each("us", "tv", "banner", "bolt"))
     rows: List<Row> = [row("eu", "acme"), Row { ..cheap_banners, region: "us", buyer: "bolt" }]
-    newline = server.call(method, "/reports", report(eight, rows).replace(label, `e\nu`))
+    newline = server.call(method, "/reports", report(nine, rows).replace(label, `e\nu`))
 
     // Many of those after U+009F have a byte from 0x80 to 0x9F in their UTF-8.
     for code in 0..0x120 {
       character = Char.of(u32(code)) else panic("it's below the surrogates")
-      minute = Minute.containing(Clock.now() - 24h).plus(code)
-      body = report("{minute}", rows).replace(json.quote(label), json.quote("e{character}u"))
+      body = report(past_nine(code), rows).replace(json.quote(label), json.quote("e{character}u"))
       reply = server.call(method, "/reports", body)
       if code is 0..=0x1f | 0x7f..=0x9f {
         expect reply.status() == 400 and reply.body == newline.body
@@ -85,7 +84,7 @@ test "of two different reports that race for a minute, one is saved" {
   with_server(() => {
     server = add_server("a")
     statuses = simulate(only: [], () => tasks.map_index(2, i => {
-      server.post("/reports", report(eight, [row("eu", "buyer-{i}")])).status()
+      server.post("/reports", report(nine, [row("eu", "buyer-{i}")])).status()
     }))
 
     expect statuses.sorted() == [201, 409]
@@ -96,7 +95,7 @@ test "whatever fails, a report is kept whole if it was acknowledged, and otherwi
   set_time_limit(5m)
   with_server(() => {
     senders = [add_server("a"), add_server("b")]
-    body = report(eight, [row("eu", "acme"), row("us", "bolt")])
+    body = report(nine, [row("eu", "acme"), row("us", "bolt")])
     replies = simulate(() => tasks.map_index(2, i => senders[i].post("/reports", body)))
     for i, reply in replies {
       repeat = senders[i].post("/reports", body).status()

@@ -1,16 +1,16 @@
 // Putting auction servers in service, and retiring them.
 import server/scenarios { anonymous }
 import /src/main { with_server }
-import ./helpers { add_server, eight, operator, report }
+import ./helpers { add_server, nine, operator, past_nine, report }
 
 with scenarios
 
 test "only an operator puts a server in service" {
   with_server(() => {
-    service = `{"from":"2027-03-01T08:00:00Z"}`
+    service = `{"from":"2026-12-14T09:00:00Z"}`
     expect anonymous().put("/servers/a", service).status() == 401
     expect operator().put("/servers/a", service).body
-      == `{"name":"a","from":"2027-03-01T08:00:00Z","until":null}`
+      == `{"name":"a","from":"2026-12-14T09:00:00Z","until":null}`
   })
 }
 
@@ -18,8 +18,8 @@ test "a server's service is whole minutes, in order" {
   with_server(() => {
     for service in [
       `{}`,
-      `{"from":"2027-03-01T08:00:30Z"}`,
-      `{"from":"2027-03-01T08:00:00Z","until":"2027-03-01T07:59:00Z"}`,
+      `{"from":"2026-12-14T09:00:30Z"}`,
+      `{"from":"2026-12-14T09:00:00Z","until":"2026-12-14T08:59:00Z"}`,
     ] {
       expect operator().put("/servers/a", service).status() == 400
     }
@@ -29,17 +29,17 @@ test "a server's service is whole minutes, in order" {
 test "a server's reports stay inside its time in service" {
   with_server(() => {
     server = add_server("a")
-    _ = server.post("/reports", report(eight, []))
+    _ = server.post("/reports", report(nine, []))
     for service in [
-      `{"from":"2027-03-01T08:01:00Z"}`,
-      `{"from":"2027-03-01T07:00:00Z","until":"2027-03-01T08:00:00Z"}`,
+      `{"from":"2026-12-14T09:01:00Z"}`,
+      `{"from":"2026-12-14T08:00:00Z","until":"2026-12-14T09:00:00Z"}`,
     ] {
       expect operator().put("/servers/a", service).text_at("error") == "has_reports"
     }
 
-    one_minute = `{"from":"2027-03-01T08:00:00Z","until":"2027-03-01T08:01:00Z"}`
+    one_minute = `{"from":"2026-12-14T09:00:00Z","until":"2026-12-14T09:01:00Z"}`
     expect operator().put("/servers/a", one_minute).status() == 200
-    for minute in ["2027-03-01T07:59:00Z", "2027-03-01T08:01:00Z"] {
+    for minute in [past_nine(-1), past_nine(1)] {
       expect server.post("/reports", report(minute, [])).text_at("error") == "not_in_service"
     }
   })

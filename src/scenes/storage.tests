@@ -3,8 +3,8 @@ import tasks
 import server/scenarios { TestClient, power_loss, start }
 import /src/main { with_server }
 import ./helpers {
-  add_server, add_server_with, change_seen_by, eight, engineer, holder_of, issue_key, operator,
-  report, row, sees_no_traffic, troubled, usual, week_ago, why,
+  add_server, add_server_with, ask, change_seen_by, engineer, holder_of, issue_key, nine, operator,
+  report, row, sees_no_traffic, troubled, usual, week_ago,
 }
 
 with scenarios
@@ -20,11 +20,11 @@ fn Spends.body(self, slot: Slot) -> Text {
   rows = [("bolt", @bolt), ("acme", @acme)].filter_map(
     ((buyer, spend)) => row("eu", buyer, wins: 1, price: try spend)
   )
-  report(if slot.is_now { eight } else { week_ago }, rows)
+  report(if slot.is_now { nine } else { week_ago }, rows)
 }
 
 fn expect_answer(client: TestClient, model: Map<Slot, Spends>, visible: fn(Spends) -> List<u8?>) {
-  answer = client.get("{why}&periods=1")
+  answer = client.get(ask(periods: 1))
   expect answer.int_at("missing_data.size") == 4 - model.size
 
   hosts = Host.all.filter(host => model.has(Slot { host, is_now: true }))
@@ -85,7 +85,7 @@ test "after any reports, corrections, removals and crashes, each saved report co
           expect senders[Int(slot.host)].post("/reports", spends.body(slot)).status() == 200
         }
         :remove_old => {
-          expect operator().delete("/reports?before={eight}").int_at("reports")
+          expect operator().delete("/reports?before={nine}").int_at("reports")
             == model.count((slot, _) => not slot.is_now)
           model.retain((slot, _) => slot.is_now)
         }
@@ -106,7 +106,7 @@ test "an answer that races with a correction sees all of it or none" {
     server = add_server_with("a", usual, usual)
     client = engineer()
     replies = simulate(only: [], () => tasks.map_index(3, i => {
-      if i == 0 { server.put("/reports", report(eight, troubled)) } else { client.get(why) }
+      if i == 0 { server.put("/reports", report(nine, troubled)) } else { client.get(ask()) }
     }))
 
     for answer in replies[1..] {
@@ -120,9 +120,9 @@ test "an answer that races with a correction sees all of it or none" {
 test "a timeline that races with a correction is of the same reports as its explanation" {
   with_server(() => {
     server = add_server_with("a", usual, usual)
-    (client, question) = (engineer(), "{why}&interval=1")
+    (client, question) = (engineer(), ask("&interval=1"))
     before = client.get(question).body
-    correction = report(eight, troubled + [row("asia", "core")])
+    correction = report(nine, troubled + [row("asia", "core")])
     replies = simulate(only: [], () => tasks.map_index(3, i => {
       if i == 0 { server.put("/reports", correction) } else { client.get(question) }
     }))
@@ -135,10 +135,10 @@ test "a timeline that races with a correction is of the same reports as its expl
 test "a list of servers that races with a correction is of the same reports as its explanation" {
   with_server(() => {
     server = add_server_with("a", usual, usual)
-    (client, question) = (engineer(), "{why}&by=server")
+    (client, question) = (engineer(), ask("&by=server"))
     before = client.get(question).body
     replies = simulate(only: [], () => tasks.map_index(3, i => {
-      if i == 0 { server.put("/reports", report(eight, troubled)) } else { client.get(question) }
+      if i == 0 { server.put("/reports", report(nine, troubled)) } else { client.get(question) }
     }))
 
     after = client.get(question).body

@@ -87,7 +87,7 @@ test "a fall is given its start and its end, and the steady remainder is marked 
     ]
 
     expect operator()
-      .get(ask(from: 4, until: 7))
+      .get(ask(from: 4, until: 7, periods: 3))
       .text_at("summary.1")
       .ends_with(
         ". Unusually low from 2026-12-14T09:04:00Z or earlier until 2026-12-14T09:07:00Z or later."
@@ -98,7 +98,10 @@ test "a fall is given its start and its end, and the steady remainder is marked 
 test "two matches, or two minutes, are too few to judge" {
   with_server(() => {
     add_history("a", eight_minutes, dip)
-    for (question, fall) in [(ask(periods: 2), 232), (ask(from: 3, until: 5), 120)] {
+    for (question, fall) in [
+      (ask(until: 8, periods: 2), 232),
+      (ask(from: 3, until: 5, periods: 3), 120),
+    ] {
       answer = operator().get(question)
       for part in ["total", "segments.0", "remainder"] { expect timing_at(answer, part) == "null" }
       expect not answer.contains("nusual")
@@ -249,7 +252,7 @@ test "a baseline is rounded from the start of the period, for each combination b
       List.filled_by(regions, at => spent(if back == 1 { 1 } else { 0 }, "region-{at}"))
     })
 
-    intervals = timeline_in(operator().get(ask("&interval=1", until: 3)))
+    intervals = timeline_in(operator().get(ask("&interval=1", until: 3, periods: 3)))
     expect intervals.filter_map(it => it.total?.baseline_micros) == [0, regions, 0]
   })
 }
@@ -284,8 +287,9 @@ test "an interval is 1 to 10,080 minutes, and a period has at most 1,440 of them
 
     for minutes in [1, 2] {
       query = "&interval={minutes}"
-      expect operator().get(ask(query, until: 1440 * minutes)).int_at("timeline.size") == 1440
-      expect operator().get(ask(query, until: 1440 * minutes + 1)).status() == 400
+      expect operator().get(ask(query, until: 1440 * minutes, periods: 3)).int_at("timeline.size")
+        == 1440
+      expect operator().get(ask(query, until: 1440 * minutes + 1, periods: 3)).status() == 400
     }
   })
 }
