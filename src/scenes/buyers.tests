@@ -6,16 +6,16 @@ import server/two_worlds
 import /src/main { with_server }
 import /src/traffic { Row }
 import ./helpers {
-  add_server, add_server_with, ask, change_seen_by, engineer, holder_of, issue_key, long_ago, nine,
-  no_traffic, operator, past_nine, report, row, sees_no_traffic, summary_of, troubled, usual,
-  week_ago,
+  add_server, add_server_with, ask, busiest, change_seen_by, dearest, engineer, holder_of,
+  issue_key, long_ago, micros, nine, no_traffic, operator, past_nine, report, row, sees_no_traffic,
+  summary_of, troubled, usual, week_ago,
 }
 
 with scenarios
 
 // A customer is a buyer. Operators, engineers and auction servers serve them all.
 fn set_up_buyer(name: Str) -> Customer {
-  rows: List<Row> = [row("{name}-east", name), row("{name}-west", name)]
+  rows: List<Row> = [row(0.2, "{name}-east", name), row(0.2, "{name}-west", name)]
   server = add_server_with("server-{name.size}", rows, copy rows[..1])
 
   // Every buyer is told of a server's gaps, so the other buyer's answers would change if it had
@@ -25,8 +25,8 @@ fn set_up_buyer(name: Str) -> Customer {
   }
 
   buyer = holder_of(issue_key("buyer", name))
-  expect change_seen_by(buyer) == -200_000
-  expect change_seen_by(buyer, "&buyer={name}") == -200_000
+  expect change_seen_by(buyer) == -0.2
+  expect change_seen_by(buyer, "&buyer={name}") == -0.2
 
   Customer {
     people: [buyer],
@@ -52,7 +52,7 @@ test "a buyer investigates only their own traffic, and a server none" {
   with_server(() => {
     server = add_server_with("a", usual, troubled)
     bolt = holder_of(issue_key("buyer", "bolt"))
-    expect change_seen_by(bolt, each("", "&buyer=bolt", "&buyer=")) == -100_000
+    expect change_seen_by(bolt, each("", "&buyer=bolt", "&buyer=")) == -0.1
     expect bolt.get(ask("&buyer=acme")).status() == 403
     expect bolt.get(ask("&buyer=nobody")).status() == 403
     expect sees_no_traffic(holder_of(issue_key("buyer", "acm")))
@@ -62,7 +62,7 @@ test "a buyer investigates only their own traffic, and a server none" {
     // Nothing in the answer depends on another buyer.
     before = bolt.get(ask()).body
     without_acme = troubled.filter(row => row.buyer != "acme")
-    expect server.put("/reports", report(nine, without_acme + [row("asia", "core")])).status()
+    expect server.put("/reports", report(nine, without_acme + [row(0.2, "asia", "core")])).status()
       == 200
     expect bolt.get(ask()).body == before
   })
@@ -73,16 +73,16 @@ test "buyers with similar labels each get all of their own rows, however those w
     buyers = ["acme", "Acme", "acm", "acme ", "acme/x", "acmé"]
     var rows = List<Row>()
     for region in ["us", "eu", "asia"] {
-      for at, buyer in buyers { rows.push(row(region, buyer, wins: 1, price: 10.pow(at))) }
+      for at, buyer in buyers { rows.push(row(micros(10.pow(at)), region, buyer)) }
     }
 
     _ = add_server_with("a", [], rows)
     for at, buyer in buyers {
       client = as_user("buyer-{at}").with_login(issue_key("buyer", buyer))
-      expect change_seen_by(client) == 3 * 10.pow(at)
+      expect change_seen_by(client) == micros(3 * 10.pow(at))
     }
 
-    expect change_seen_by(engineer()) == 333_333
+    expect change_seen_by(engineer()) == 0.333333
   })
 }
 
@@ -106,7 +106,7 @@ test "a buyer can't tell that another's traffic changed" {
     _ = worlds.secretly(
       owner: holder_of(issue_key("buyer", "acme")),
       outsiders: [bolt, anonymous()],
-      () => server.put("/reports", report(nine, troubled + [row("asia", "acme")])),
+      () => server.put("/reports", report(nine, troubled + [row(0.2, "asia", "acme")])),
     )
     worlds.also_get([
       ask(),
@@ -124,14 +124,12 @@ test "a buyer can't tell whether another has any traffic, even if it's too large
       (usual.filter(it => it.buyer == "bolt"), troubled.filter(it => it.buyer == "bolt"))
     server = add_server_with("a", earlier, now)
     bolt = holder_of(issue_key("buyer", "bolt"))
-    dear = row("eu", "acme", requests: 1, wins: 1, price: 10_000_000_000_000)
-    flood = row("eu", "acme", requests: 1_000_000_000)
     _ = worlds.secretly(
       owner: holder_of(issue_key("buyer", "acme")),
       outsiders: [bolt, anonymous()],
       () => {
-        expect server.put("/reports", report(week_ago, earlier + [dear])).status() == 200
-        server.put("/reports", report(nine, now + [flood]))
+        expect server.put("/reports", report(week_ago, earlier + [dearest])).status() == 200
+        server.put("/reports", report(nine, now + [busiest]))
       },
     )
     worlds.also_get([

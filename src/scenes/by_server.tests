@@ -2,10 +2,11 @@
 import json
 import server/scenarios { Reply }
 import /src/main { with_server }
+import /src/minutes { Minute }
 import /src/server_changes { ServerChange }
 import ./helpers {
-  add_history, add_spender, ask, holder_of, issue_key, long_ago, no_traffic, operator, spent,
-  summary_of, two_minutes, units, usual, utc,
+  Money, add_history, add_spender, ask, holder_of, in_micros, issue_key, long_ago, micros, money_at,
+  no_traffic, operator, row, summary_of, two_minutes, usual, utc,
 }
 
 with scenarios
@@ -16,12 +17,12 @@ fn servers_in(answer: Reply) -> List<ServerChange> {
   json.decode<List<ServerChange>>(answer.json_at("servers"))
 }
 
-fn moved(server: Str, baseline: Int, current: Int, change: Int) -> ServerChange {
+fn moved(server: Str, baseline: Money, current: Money, change: Money) -> ServerChange {
   ServerChange {
     server,
-    baseline_micros: units(baseline),
-    current_micros: units(current),
-    change_micros: units(change),
+    baseline_micros: in_micros(baseline),
+    current_micros: in_micros(current),
+    change_micros: in_micros(change),
   }
 }
 
@@ -34,19 +35,20 @@ fn without_servers(answer: Reply) -> Text {
 }
 
 // Acme buys in the EU, and zed in the US. Each is given what it spends now.
-fn add_server_with_buyers(name: Str, acme: Int, zed: Int) {
+fn add_server_with_buyers(name: Str, acme: Money, zed: Money) {
   add_history(name, two_minutes, (back, _) => {
-    spends = if back == 0 { (acme, zed) } else { (100, 100) }
-    [spent(units(spends.0)), spent(units(spends.1), "us", "zed")]
+    [row(if back == 0 { acme } else { 100 }), row(if back == 0 { zed } else { 100 }, "us", "zed")]
   })
 }
 
-// What acme and zed spent on each of two servers, in each of three weeks.
+// The micros that acme and zed spent on each of two servers, in each of three weeks.
 type Spent = [[[u8; 2]; 3]; 2]
 
 test "servers are listed from the largest fall to the largest rise, and nothing else changes" {
   with_server(() => {
-    for (name, now) in [("a", 100), ("b", 110), ("c", 40)] { add_spender(name, two_minutes, now) }
+    add_spender("a", two_minutes, 100)
+    add_spender("b", two_minutes, 110)
+    add_spender("c", two_minutes, 40)
     query = each("", "&interval=1")
     answer = operator().get(ask_by_server(query))
     expect servers_in(answer)
@@ -63,12 +65,15 @@ test "servers are listed from the largest fall to the largest rise, and nothing 
 
 test "servers that changed alike are listed by name" {
   with_server(() => {
-    for (name, now) in [("c", 70), ("b", 100), ("a", 70)] { add_spender(name, two_minutes, now) }
+    add_spender("c", two_minutes, 70)
+    add_spender("b", two_minutes, 100)
+    add_spender("a", two_minutes, 70)
     var answer = operator().get(ask_by_server())
     expect servers_in(answer).map(it => it.server) == ["a", "c", "b"]
     expect summary_of(answer).last() == "Server a fell most, from 200 to 140."
 
-    for (name, now) in [("c", 100), ("a", 100)] { add_spender(name, two_minutes, now) }
+    add_spender("c", two_minutes, 100)
+    add_spender("a", two_minutes, 100)
     answer = operator().get(ask_by_server())
     expect servers_in(answer).map(it => it.server) == ["a", "b", "c"]
     expect summary_of(answer).last() == "No server fell."
@@ -77,7 +82,7 @@ test "servers that changed alike are listed by name" {
 
 test "a server spends nothing while it's out of service, and isn't listed if it always was" {
   with_server(() => {
-    (began, baseline) = each((long_ago, 200), (utc("2026-12-01T00:00:00Z"), 100))
+    (began, baseline) = each<(Minute, Money)>((long_ago, 200), (utc("2026-12-01T00:00:00Z"), 100))
     swap_day = utc("2026-12-10T00:00:00Z")
     add_spender("a", two_minutes, 100)
     add_spender("old", two_minutes, 100, from: began, until: swap_day)
@@ -85,10 +90,11 @@ test "a server spends nothing while it's out of service, and isn't listed if it 
     add_spender("gone", two_minutes, none, until: utc("2026-11-01T00:00:00Z"))
 
     answer = operator().get(ask_by_server())
-    expect answer.int_at("explanation.total.change_micros.total") == units(200 - baseline)
+    expect money_at(answer, "total.change_micros.total") == 200 - baseline
     expect servers_in(answer)
       == [moved("old", baseline, 0, -baseline), moved("a", 200, 200, 0), moved("new", 0, 200, 200)]
-    expect summary_of(answer).last() == "Server old fell most, from {baseline} to 0."
+    expect summary_of(answer).last()
+      == "Server old fell most, from {baseline.text().without_trailing_zeros()} to 0."
   })
 }
 
@@ -111,20 +117,20 @@ test "a filter or a buyer's key narrows the servers' figures" {
 
 test "each server's baseline is rounded by itself, with a half going to the even micro" {
   with_server(() => {
-    (micros, each_baseline, line) =
+    (spent, each_baseline, line) =
       each((3, 2, "Server a fell most, from 0.000002 to 0."), (1, 0, "No server fell."))
     for name in ["a", "b"] {
-      add_history(name, two_minutes, (back, _) => [spent(if back == 1 { micros } else { 0 })])
+      add_history(name, two_minutes, (back, _) => [row(if back == 1 { micros(spent) } else { 0 })])
     }
 
     answer = operator().get(ask("&by=server", periods: 2))
     expect servers_in(answer).map(it => it.baseline_micros) == [each_baseline, each_baseline]
-    expect answer.int_at("explanation.total.baseline.spend_micros") == micros
+    expect answer.int_at("explanation.total.baseline.spend_micros") == spent
     expect summary_of(answer).last() == line
 
     // Two minutes' halves are added up before they're rounded.
     expect servers_in(operator().get(ask_by_server())).map(it => it.baseline_micros)
-      == [micros, micros]
+      == [spent, spent]
   })
 }
 
@@ -133,12 +139,12 @@ test "a server's silent minutes are left out of both of its figures, so they are
     reported = each(0, 1)
     add_spender("a", two_minutes, 100)
     add_history("b", two_minutes, (back, offset) => {
-      if back == 0 and offset >= reported { none } else { [spent(units(100))] }
+      if back == 0 and offset >= reported { none } else { [row(100)] }
     })
 
     answer = operator().get(ask_by_server())
     expect servers_in(answer)
-      == [moved("a", 200, 200, 0), moved("b", 100 * reported, 100 * reported, 0)]
+      == [moved("a", 200, 200, 0), moved("b", Money(100) * reported, Money(100) * reported, 0)]
     expect answer.text_at("summary.0").starts_with("Missing data from b.")
     expect summary_of(answer).last() == "No server fell."
   })
@@ -155,7 +161,9 @@ test "there's no list of servers if no minute was compared" {
 
 test "by has to be server" {
   with_server(() => {
-    for (name, now) in [("a", 100), ("b", 110), ("c", 40)] { add_spender(name, two_minutes, now) }
+    add_spender("a", two_minutes, 100)
+    add_spender("b", two_minutes, 110)
+    add_spender("c", two_minutes, 40)
     for query in [
       "by=region", "by=Server", "by=", "by", "by=server%20", "by=0", "by=server&by=region",
       "by=&by=server",
@@ -175,21 +183,21 @@ test "a buyer's list is their own, and doesn't show which servers carry other bu
     expect servers_in(alone) == [moved("a", 200, 140, -60), moved("b", 0, 0, 0)]
 
     add_server_with_buyers("a", acme: 70, zed: 10)
-    add_history("b", two_minutes, (back, _) => [spent(units(back), "eu", "zed")])
+    add_history("b", two_minutes, (back, _) => [row(Money(1) * back, "eu", "zed")])
     expect acme.get(ask_by_server()).body == alone.body
   })
 }
 
 test "whatever was reported, the servers add up to the total, and by changes nothing else" (
-  micros: Spent,
+  spent: Spent,
   unreported: List<u8>,
 ) {
   with_server(() => {
     for at, name in ["a", "b"] {
       add_history(name, two_minutes, (back, offset) => {
         if unreported.any(slot => slot % 12 == at * 6 + back * 2 + offset) { return none }
-        [acme, zed] = micros[at][back]
-        [spent(acme), spent(zed, "us", "zed")]
+        [acme, zed] = spent[at][back]
+        [row(micros(acme)), row(micros(zed), "us", "zed")]
       })
     }
 

@@ -3,24 +3,25 @@ import server/scenarios { kill, start }
 import /src/main { with_server }
 import /src/traffic { Row }
 import ./helpers {
-  add_history, add_server_with, ask, banner, cheap_banners, engineer, five_minutes, nine, operator,
-  report, row, spent, summary_of, timeline_in, troubled, units, usual, video, went,
+  Money, add_history, add_server_with, ask, busiest, dearest, engineer, five_minutes, in_micros,
+  nine, operator, report, row, summary_of, timeline_in, troubled, usual, went,
 }
 
 with scenarios
 
-const dear_video = video(1000, 500, 100, 800)
+const dear_video = row(800, requests: 1000, bids: 500)
+const cheap_banners = row(900, format: "banner", requests: 9000, bids: 4500, wins: 900)
 
 // A row's labels, and what it spent in each earlier minute and spends now.
-data Shift { labels: Row, before: Int, now: Int }
+data Shift { labels: Row, before: Money, now: Money }
 
-fn shift(region: Str, before: Int, now: Int, buyer: Str = "acme") -> Shift {
-  Shift { labels: spent(0, region, buyer), before, now }
+fn shift(region: Str, before: Money, now: Money, buyer: Str = "acme") -> Shift {
+  Shift { labels: row(0, region, buyer), before, now }
 }
 
 fn add_shifts(shifts: [Shift]) {
   add_history("a", five_minutes, (back, _) => shifts.map(it => {
-    Row { ..it.labels, spend_micros: units(if back == 0 { it.now } else { it.before }) }
+    Row { ..it.labels, spend_micros: in_micros(if back == 0 { it.now } else { it.before }) }
   }))
 }
 
@@ -59,14 +60,10 @@ test "two overlapping faults are explained, each once, however often they're rep
 
 test "a region's large fall is named, though five small buyers came or went" {
   with_server(() => {
-    small = List.filled_by(5, i => row("us", "small-{i}", price: 30))
-    (came, went) = each((small, List<Row>()), (List<Row>(), small))
-    steady = row("us", "acme", price: 34_000)
-    _ = add_server_with(
-      "a",
-      went + [steady, row("eu", "acme", price: 17_000)],
-      came + [steady, row("eu", "acme", price: 16_150)],
-    )
+    small = List.filled_by(5, i => row(0.003, "us", "small-{i}"))
+    (came, left) = each((small, List<Row>()), (List<Row>(), small))
+    steady = row(3.4, "us")
+    _ = add_server_with("a", left + [steady, row(1.7)], came + [steady, row(1.615)])
 
     expect engineer().get(ask()).contains("region=eu fell by 0.085:")
   })
@@ -74,7 +71,8 @@ test "a region's large fall is named, though five small buyers came or went" {
 
 test "losing cheap requests is volume, though the mean price rises" {
   with_server(() => {
-    _ = add_server_with("a", [dear_video, cheap_banners], [dear_video, banner(1000, 500, 100, 100)])
+    fewer = row(100, format: "banner", requests: 1000, bids: 500)
+    _ = add_server_with("a", [dear_video, cheap_banners], [dear_video, fewer])
     expect summary_of(engineer().get(ask(periods: 1))) == [
       "Compared spending fell by 800: volume -800, win rate 0, price 0.",
       "format=banner fell by 800: volume -800, win rate 0, price 0.",
@@ -85,11 +83,8 @@ test "losing cheap requests is volume, though the mean price rises" {
 
 test "losing dear wins is win rate, though the mean price falls" {
   with_server(() => {
-    _ = add_server_with(
-      "a",
-      [dear_video, cheap_banners],
-      [video(1000, 250, 50, 450), cheap_banners],
-    )
+    fewer = row(450, requests: 1000, bids: 250, wins: 50)
+    _ = add_server_with("a", [dear_video, cheap_banners], [fewer, cheap_banners])
     expect summary_of(engineer().get(ask(periods: 1))) == [
       "Compared spending fell by 350: volume 0, win rate -400, price +50.",
       "format=video fell by 350: volume 0, win rate -400, price +50.",
@@ -100,15 +95,14 @@ test "losing dear wins is win rate, though the mean price falls" {
 
 test "a figure that's too large to send is refused, and not wrapped" {
   with_server(() => {
-    dear = row("eu", "acme", requests: 1, wins: 1, price: 10_000_000_000_000)
-    _ = add_server_with("a", [dear], [row("eu", "acme", requests: 1_000_000_000)])
+    _ = add_server_with("a", [dearest], [busiest])
     expect engineer().get(ask()).text_at("error") == "too_large"
   })
 }
 
 test "a large fall is named after a smaller, sharper rise" {
   with_server(() => {
-    idle = Shift { labels: Row { ..spent(0, "ap"), bids: 0, wins: 0 }, before: 0, now: 0 }
+    idle = Shift { labels: row(0, "ap", bids: 0, wins: 0), before: 0, now: 0 }
     var shifts: List<Shift> = [
       shift("eu", 10_000, 9000),
       shift("us", 100, 300, each("acme", "zed")),

@@ -4,8 +4,8 @@ import /src/main { with_server }
 import /src/minutes { Minute }
 import /src/traffic { Row }
 import ./helpers {
-  add_history, add_spender, ask, five_minutes, holder_of, issue_key, minutes_used, no_traffic,
-  operator, past_nine, spent, summary_of, two_minutes, utc,
+  add_history, add_spender, ask, five_minutes, holder_of, issue_key, micros, minutes_used,
+  no_traffic, operator, past_nine, row, summary_of, two_minutes, utc,
 }
 
 with scenarios
@@ -31,7 +31,7 @@ fn Career.from(self) -> Minute { min(@one_end.minute(), (@other_end else @one_en
 fn Career.until(self) -> Minute? { max(@one_end.minute(), (try @other_end).minute()) }
 
 fn Career.rows_in(self, back: Int, offset: Int) -> List<Row>? {
-  if @silent_in == Tick { back, is_second: offset == 1 } { none } else { [spent(1)] }
+  if @silent_in == Tick { back, is_second: offset == 1 } { none } else { [row(micros(1))] }
 }
 
 fn Career.covers(self, minute: Minute) -> Bool {

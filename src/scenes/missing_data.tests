@@ -4,18 +4,21 @@ import /src/main { with_server }
 import /src/minutes { Minute }
 import /src/traffic { Row }
 import ./helpers {
-  add_server, add_server_with, ask, change_seen_by, engineer, minutes_used, nine, past_nine, report,
-  row, summary_of, usual, utc, video, week_ago,
+  Money, add_server, add_server_with, ask, change_seen_by, engineer, minutes_used, money_at, nine,
+  past_nine, report, row, summary_of, usual, utc, week_ago,
 }
 
 with scenarios
 
 const two_weeks_ago = past_nine(0, weeks_back: 2)
 
-// Reports one row, with as many requests, bids and wins as units spent.
-fn report_spend(server: TestClient, minute: Minute, spend: Int) {
-  expect server.post("/reports", report(minute, [video(spend, spend, spend, spend)])).status()
-    == 201
+// A row whose requests are each won for 1, so that any change in it is volume.
+fn won(count: Int) -> Row {
+  row(Money(1) * count, requests: count, bids: count, wins: count)
+}
+
+fn report_wins(server: TestClient, minute: Minute, count: Int) {
+  expect server.post("/reports", report(minute, [won(count)])).status() == 201
 }
 
 test "there's no explanation when nobody has reported" {
@@ -40,22 +43,21 @@ test "a silent server is missing data, until it reports that it had no traffic" 
     _ = silent.post("/reports", report(nine, []))
     answer = client.get(ask(periods: 1))
     expect answer.json_at("missing_data") == "[]"
-    expect answer.int_at("explanation.total.change_micros.volume") == -800_000
+    expect money_at(answer, "total.change_micros.volume") == -0.8
   })
 }
 
 // If b is now carrying 150, demand hasn't fallen at all. Only its report can settle that.
 test "traffic that moves to a silent server reads as a fall, until that server reports" {
   with_server(() => {
-    hundred: List<Row> = [row("eu", "acme", price: 1_000_000)]
-    _ = add_server_with("a", hundred, [row("eu", "acme", 500, 50, 1_000_000)])
-    silent = add_server_with("b", hundred, none)
+    _ = add_server_with("a", [won(100)], [won(50)])
+    silent = add_server_with("b", [won(100)], none)
     client = engineer()
     answer = client.get(ask(periods: 1))
     expect answer.text_at("summary.0").starts_with("Missing data from b.")
     expect answer.text_at("summary.1").starts_with("Compared spending fell by 50:")
 
-    _ = silent.post("/reports", report(nine, [row("eu", "acme", 1500, 150, 1_000_000)]))
+    _ = silent.post("/reports", report(nine, [won(150)]))
     expect change_seen_by(client) == 0
   })
 }
@@ -63,8 +65,8 @@ test "traffic that moves to a silent server reads as a fall, until that server r
 test "one long silence doesn't hide the others' fall, and a complete week is still preferred" {
   with_server(() => {
     (a, b, client) = (add_server("a"), add_server("b"), engineer())
-    for (minute, spend) in [(two_weeks_ago, 80), (week_ago, 120), (nine, 10)] {
-      report_spend(a, minute, spend)
+    for (minute, count) in [(two_weeks_ago, 80), (week_ago, 120), (nine, 10)] {
+      report_wins(a, minute, count)
     }
 
     var answer = client.get(ask(periods: 2))
@@ -78,7 +80,7 @@ test "one long silence doesn't hide the others' fall, and a complete week is sti
     expect answer.int_at("missing_data.size") == 3
     for at in 0..3 { expect answer.text_at("missing_data.{at}.server") == "b" }
 
-    report_spend(b, two_weeks_ago, 80)
+    report_wins(b, two_weeks_ago, 80)
     answer = client.get(ask(periods: 2))
     expect summary_of(answer) == [
       "Missing data from b. It's left out, and isn't counted as a fall.",
@@ -89,7 +91,7 @@ test "one long silence doesn't hide the others' fall, and a complete week is sti
     expect minutes_used(answer) == [0, 1]
 
     // Now b was silent last week, but isn't in the chosen minute.
-    report_spend(b, nine, 110)
+    report_wins(b, nine, 110)
     answer = client.get(ask(periods: 1))
     expect answer.json_at("explanation") == "null"
     expect summary_of(answer) == [
@@ -107,7 +109,7 @@ test "whoever is silent, the summary names just those in the earlier minutes tha
     senders = names.map(name => add_server(name))
     for back, minute in [nine, week_ago, two_weeks_ago] {
       for at, sender in senders {
-        if not is_silent[back][at] { report_spend(sender, minute, 1) }
+        if not is_silent[back][at] { report_wins(sender, minute, 1) }
       }
     }
 

@@ -1,10 +1,11 @@
 // Which questions are accepted, and what traffic they match.
 import server/scenarios
 import /src/main { with_server }
+import /src/minutes { Minute }
 import /src/traffic { Row }
 import ./helpers {
-  Name, add_server, add_server_with, add_steady_server, ask, change_seen_by, engineer, holder_of,
-  issue_key, nine, no_traffic, operator, past_nine, present, queries_with, report, row,
+  Money, Name, add_server, add_server_with, add_steady_server, ask, change_seen_by, engineer,
+  holder_of, issue_key, nine, no_traffic, operator, past_nine, present, queries_with, report, row,
   sees_no_traffic, summary_of, troubled, usual, week_ago,
 }
 
@@ -63,29 +64,28 @@ test "a question with any unknown parameter is refused by its name" (name: Name)
 test "a known parameter still narrows the traffic if its name is escaped" {
   with_server(() => {
     _ = add_server_with("a", usual, troubled)
-    expect change_seen_by(engineer(), "&%62uyer=bolt&") == -100_000
+    expect change_seen_by(engineer(), "&%62uyer=bolt&") == -0.1
   })
 }
 
 test "the baseline is the mean of the matching minutes" {
   with_server(() => {
     server = add_server("a")
-    for (minute, price) in [
+    spending: List<(Minute, Money)> = [
       (nine, 1),
       (past_nine(1), 5000),
       (past_nine(-60), 2),
       (past_nine(-24 * 60), 3),
       (week_ago, 11),
       (past_nine(0, weeks_back: 2), 31),
-    ] {
-      _ = server.post("/reports", report(minute, [row("eu", "acme", price: price)]))
-    }
+    ]
+    for (minute, spend) in spending { _ = server.post("/reports", report(minute, [row(spend)])) }
 
     client = engineer()
-    expect change_seen_by(client, "&step=hour") == -100
-    expect change_seen_by(client, "&step=day") == -200
-    expect change_seen_by(client, "&periods=1") == -1000
-    expect change_seen_by(client) == -2000
+    expect change_seen_by(client, "&step=hour") == -1
+    expect change_seen_by(client, "&step=day") == -2
+    expect change_seen_by(client, "&periods=1") == -10
+    expect change_seen_by(client) == -20
   })
 }
 
@@ -93,9 +93,9 @@ test "an investigation can be narrowed by any label" {
   with_server(() => {
     _ = add_server_with("a", usual, troubled)
     client = if each(true, false) { engineer() } else { operator() }
-    expect change_seen_by(client, "&region=eu&device=phone&format=video") == -300_000
-    expect change_seen_by(client, "&buyer=bolt") == -100_000
-    expect sees_no_traffic(client, "&device=tv")
+    expect change_seen_by(client, "&region=eu&device=tv&format=video") == -0.3
+    expect change_seen_by(client, "&buyer=bolt") == -0.1
+    expect sees_no_traffic(client, "&device=phone")
     expect sees_no_traffic(client, "&format=banner")
   })
 }
@@ -123,7 +123,7 @@ test "a mistyped label matches no traffic, and nor does another buyer's" {
 test "a question is explained just when a compared row matches it, on either side" {
   with_server(() => {
     (earlier, now) = (each(Presence.all), each(Presence.all))
-    rare = Row { ..row("rare", "rare"), device: "rare", format: "rare" }
+    rare = row(0.2, "rare", "rare", "rare", "rare")
     rows = [earlier, now].map(presence => match presence {
       :absent => usual
       :all_zeros => usual + [Row { ..rare, requests: 0, bids: 0, wins: 0, spend_micros: 0 }]

@@ -3,8 +3,8 @@ import tasks
 import server/scenarios { TestClient, power_loss, start }
 import /src/main { with_server }
 import ./helpers {
-  add_server, add_server_with, ask, change_seen_by, engineer, holder_of, issue_key, nine, operator,
-  report, row, sees_no_traffic, troubled, usual, week_ago,
+  add_server, add_server_with, ask, change_seen_by, engineer, holder_of, issue_key, micros, nine,
+  operator, report, row, sees_no_traffic, troubled, usual, week_ago,
 }
 
 with scenarios
@@ -18,7 +18,7 @@ type Actions = List<Action> where it.size <= 8
 
 fn Spends.body(self, slot: Slot) -> Text {
   rows = [("bolt", @bolt), ("acme", @acme)].filter_map(
-    ((buyer, spend)) => row("eu", buyer, wins: 1, price: try spend)
+    ((buyer, spend)) => row(micros(try spend), "eu", buyer)
   )
   report(if slot.is_now { nine } else { week_ago }, rows)
 }
@@ -113,7 +113,7 @@ test "an answer that races with a correction sees all of it or none" {
       expect answer.int_at("explanation.total.change_micros.total") is 0 | -500_000
     }
 
-    expect change_seen_by(client) == -500_000
+    expect change_seen_by(client) == -0.5
   })
 }
 
@@ -122,7 +122,7 @@ test "a timeline that races with a correction is of the same reports as its expl
     server = add_server_with("a", usual, usual)
     (client, question) = (engineer(), ask("&interval=1"))
     before = client.get(question).body
-    correction = report(nine, troubled + [row("asia", "core")])
+    correction = report(nine, troubled + [row(0.2, "asia", "core")])
     replies = simulate(only: [], () => tasks.map_index(3, i => {
       if i == 0 { server.put("/reports", correction) } else { client.get(question) }
     }))

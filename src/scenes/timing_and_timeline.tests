@@ -5,18 +5,18 @@ import /src/main { with_server }
 import /src/timeline { Interval, Spend }
 import /src/traffic { Row }
 import ./helpers {
-  add_history, ask, eight_minutes, five_minutes, holder_of, issue_key, operator, past_nine, spent,
-  summary_of, timeline_in, units, went,
+  Money, add_history, ask, eight_minutes, five_minutes, holder_of, in_micros, issue_key, micros,
+  money_at, operator, past_nine, row, summary_of, timeline_in, went,
 }
 
 with scenarios
 
 // What a row spent some weeks back, given what it spends now.
-fn units_in(back: Int, now: Int) -> Int { units([now, 98, 100, 102][back]) }
+fn spend_in(back: Int, now: Money) -> Money { [now, 98, 100, 102][back] }
 
 // The EU spends 40 from 09:03 until 09:07, and the US is steady.
 fn dip(back: Int, offset: Int) -> List<Row> {
-  [spent(units_in(back, if 3 <= offset < 7 { 40 } else { 100 })), spent(units_in(back, 100), "us")]
+  [row(spend_in(back, if 3 <= offset < 7 { 40 } else { 100 })), row(spend_in(back, 100), "us")]
 }
 
 fn timing_at(answer: Reply, part: Str) -> Text { answer.json_at("explanation.{part}.timing") }
@@ -49,21 +49,18 @@ fn add_dip_with_gaps(weeks_back: Int) {
 }
 
 fn add_steady_pair_until_one_is_silent() {
-  add_history("a", eight_minutes, (back, _) => [spent(units_in(back, 100))])
+  add_history("a", eight_minutes, (back, _) => [row(spend_in(back, 100))])
   add_history("b", eight_minutes, (back, offset) => {
-    if back == 0 and offset >= 4 { none } else { [spent(units_in(back, 100))] }
+    if back == 0 and offset >= 4 { none } else { [row(spend_in(back, 100))] }
   })
 }
 
 // The EU falls at 09:02, and zed falls everywhere else at 09:05.
 fn two_falls(back: Int, offset: Int) -> List<Row> {
   ["eu", "us", "apac"].flat_map(region => ["acme", "zed"].map(buyer => {
-    elsewhere = if buyer == "zed" and offset >= 5 { 40 } else { 100 }
-    spent(
-      units_in(back, if region == "eu" and offset >= 2 { 20 } else { elsewhere }),
-      region,
-      buyer,
-    )
+    elsewhere: Money = if buyer == "zed" and offset >= 5 { 40 } else { 100 }
+    now: Money = if region == "eu" and offset >= 2 { 20 } else { elsewhere }
+    row(spend_in(back, now), region, buyer)
   }))
 }
 
@@ -113,16 +110,17 @@ test "two matches, or two minutes, are too few to judge" {
 
 test "a micro decides whether a minute is unusual" {
   with_server(() => {
-    for (earlier, micros, direction) in [
-      ([98, 100, 102], 92_000_000, none),
-      ([98, 100, 102], 91_999_999, some("low")),
-      ([100, 100, 100], 95_000_000, none),
-      ([100, 100, 100], 105_000_000, none),
-      ([100, 100, 100], 94_999_999, some("low")),
-      ([100, 100, 100], 105_000_001, some("high")),
-    ] {
+    cases: List<(List<Money>, Money, Text?)> = [
+      ([98, 100, 102], 92, none),
+      ([98, 100, 102], 91.999999, "low"),
+      ([100, 100, 100], 95, none),
+      ([100, 100, 100], 105, none),
+      ([100, 100, 100], 94.999999, "low"),
+      ([100, 100, 100], 105.000001, "high"),
+    ]
+    for (earlier, now, direction) in cases {
       add_history("a", eight_minutes, (back, _) => [
-        spent(if back == 0 { micros } else { units(earlier[back - 1]) }),
+        row(if back == 0 { now } else { earlier[back - 1] }),
       ])
       expect timing_at(operator().get(eight_minutes.ask()), "total") == match direction {
         some(name) => timing(8, 8, 1, spell(name, 0, 8, 8, seen: (false, false)))
@@ -136,16 +134,14 @@ test "an outage is a low spell, though one earlier week was quiet" {
   with_server(() => {
     low = "Unusually low from 2026-12-14T09:00:00Z or earlier until 2026-12-14T09:05:00Z or later."
     no_spell = "No unusual spell: 0 of 5 judged minutes were unusual."
-    (quiet, now, ending) = each(
-      (units(55), 0, low),
-      (units(55), units(27), low),
-      (units(55), 27_499_999, low),
-      (units(55), 27_500_000, no_spell),
+    (quiet, now, ending) = each<(Money, Money, Str)>(
+      (55, 0, low),
+      (55, 27, low),
+      (55, 27.499999, low),
+      (55, 27.5, no_spell),
       (0, 0, no_spell),
     )
-    add_history("a", five_minutes, (back, _) => [
-      spent([now, units(100), quiet, units(100), units(100)][back]),
-    ])
+    add_history("a", five_minutes, (back, _) => [row([now, 100, quiet, 100, 100][back])])
     expect operator().get(five_minutes.ask()).text_at("summary.0").ends_with(ending)
   })
 }
@@ -160,15 +156,16 @@ test "a missing report doesn't break a spell or prolong it, but hides its end" {
 
 test "spells that cancel are still found, and the largest or else the first is the main one" {
   with_server(() => {
-    for (peak, change, main) in [
+    cases: List<(Money, Money, Text)> = [
       (200, 0, spell("high", 3, 6, 3, seen: (true, true))),
       (160, -120, spell("low", 0, 3, 3, seen: (false, true))),
-    ] {
+    ]
+    for (peak, change, main) in cases {
       add_history("a", eight_minutes, (back, offset) => [
-        spent(units_in(back, if 3 <= offset < 6 { peak } else { 40 })),
+        row(spend_in(back, if 3 <= offset < 6 { peak } else { 40 })),
       ])
       answer = operator().get(eight_minutes.ask())
-      expect answer.int_at("explanation.total.change_micros.total") == units(change)
+      expect money_at(answer, "total.change_micros.total") == change
       expect timing_at(answer, "total") == timing(8, 8, 2, main)
       expect summary_of(answer).last() == "No segment stands out from the rest."
     }
@@ -231,7 +228,7 @@ test "an interval with a gap in an earlier week is compared with the other weeks
     intervals = timeline_in(operator().get(eight_minutes.ask("&interval=1")))
     for at in [4, 7] {
       expect intervals[at].minutes_compared == 1 and intervals[at].missing_reports == 0
-      expect first_segment(intervals[at])?.baseline_micros == units(101)
+      expect first_segment(intervals[at])?.baseline_micros == in_micros(101)
     }
   })
 }
@@ -249,7 +246,7 @@ test "a baseline is rounded from the start of the period, for each combination b
   with_server(() => {
     regions = each(1, 2)
     add_history("a", eight_minutes, (back, _) => {
-      List.filled_by(regions, at => spent(if back == 1 { 1 } else { 0 }, "region-{at}"))
+      List.filled_by(regions, at => row(if back == 1 { micros(1) } else { 0 }, "region-{at}"))
     })
 
     intervals = timeline_in(operator().get(ask("&interval=1", until: 3, periods: 3)))
