@@ -5,8 +5,8 @@ import /src/main { with_server }
 import /src/minutes { Minute }
 import /src/server_changes { ServerChange }
 import ./helpers {
-  Money, add_history, add_spender, ask, holder_of, in_micros, issue_key, long_ago, micros, money_at,
-  no_traffic, operator, row, summary_of, two_minutes, usual, utc,
+  Money, add_history, add_spender, ask, change_in, holder_of, in_micros, issue_key, long_ago,
+  micros, no_traffic, operator, row, summary_of, two_minutes, usual, utc,
 }
 
 with scenarios
@@ -90,7 +90,7 @@ test "a server spends nothing while it's out of service, and isn't listed if it 
     add_spender("gone", two_minutes, none, until: utc("2026-11-01T00:00:00Z"))
 
     answer = operator().get(ask_by_server())
-    expect money_at(answer, "total.change_micros.total") == 200 - baseline
+    expect change_in(answer) == 200 - baseline
     expect servers_in(answer)
       == [moved("old", baseline, 0, -baseline), moved("a", 200, 200, 0), moved("new", 0, 200, 200)]
     expect summary_of(answer).last()

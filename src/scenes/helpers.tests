@@ -169,8 +169,10 @@ pub fn summary_of(answer: Reply) -> List<Text> {
 
 pub fn money_at(answer: Reply, path: Str) -> Money { micros(answer.int_at("explanation.{path}")) }
 
+pub fn change_in(answer: Reply) -> Money { money_at(answer, "total.change_micros.total") }
+
 pub fn change_seen_by(client: TestClient, query: Str = "") -> Money {
-  money_at(client.get(ask(query)), "total.change_micros.total")
+  change_in(client.get(ask(query)))
 }
 
 pub const no_traffic = "No compared traffic matches this question."

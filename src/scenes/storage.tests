@@ -2,8 +2,9 @@
 import tasks
 import server/scenarios { TestClient, power_loss, start }
 import /src/main { with_server }
+import /src/traffic { Row }
 import ./helpers {
-  add_server, add_server_with, ask, change_seen_by, engineer, holder_of, issue_key, micros, nine,
+  Money, add_server, add_server_with, ask, change_in, engineer, holder_of, issue_key, micros, nine,
   operator, report, row, sees_no_traffic, troubled, usual, week_ago,
 }
 
@@ -45,6 +46,22 @@ fn expect_answer(client: TestClient, model: Map<Slot, Spends>, visible: fn(Spend
   for at, side in ["baseline", "current"] {
     expect answer.int_at("explanation.total.{side}.spend_micros")
       == sides[at].sum(spend => Int(spend))
+  }
+}
+
+// Asks twice while `usual` is corrected. Each answer has to be the one from before, or from after.
+fn race_with_correction(query: Str, correction: List<Row>, change: Money) {
+  server = add_server_with("a", usual, usual)
+  client = engineer()
+  before = client.get(ask(query))
+  replies = simulate(only: [], () => tasks.map_index(3, i => {
+    if i == 0 { server.put("/reports", report(nine, correction)) } else { client.get(ask(query)) }
+  }))
+
+  after = client.get(ask(query))
+  expect change_in(before) == 0 and change_in(after) == change
+  for answer in replies[1..] {
+    expect answer.body == before.body or answer.body == after.body
   }
 }
 
@@ -102,46 +119,14 @@ test "after any reports, corrections, removals and crashes, each saved report co
 }
 
 test "an answer that races with a correction sees all of it or none" {
-  with_server(() => {
-    server = add_server_with("a", usual, usual)
-    client = engineer()
-    replies = simulate(only: [], () => tasks.map_index(3, i => {
-      if i == 0 { server.put("/reports", report(nine, troubled)) } else { client.get(ask()) }
-    }))
-
-    for answer in replies[1..] {
-      expect answer.int_at("explanation.total.change_micros.total") is 0 | -500_000
-    }
-
-    expect change_seen_by(client) == -0.5
-  })
+  with_server(() => race_with_correction("", troubled, change: -0.5))
 }
 
 test "a timeline that races with a correction is of the same reports as its explanation" {
-  with_server(() => {
-    server = add_server_with("a", usual, usual)
-    (client, question) = (engineer(), ask("&interval=1"))
-    before = client.get(question).body
-    correction = report(nine, troubled + [row(0.2, "asia", "core")])
-    replies = simulate(only: [], () => tasks.map_index(3, i => {
-      if i == 0 { server.put("/reports", correction) } else { client.get(question) }
-    }))
-
-    after = client.get(question).body
-    for answer in replies[1..] { expect answer.body == before or answer.body == after }
-  })
+  correction = troubled + [row(0.2, "asia", "core")]
+  with_server(() => race_with_correction("&interval=1", correction, change: -0.3))
 }
 
 test "a list of servers that races with a correction is of the same reports as its explanation" {
-  with_server(() => {
-    server = add_server_with("a", usual, usual)
-    (client, question) = (engineer(), ask("&by=server"))
-    before = client.get(question).body
-    replies = simulate(only: [], () => tasks.map_index(3, i => {
-      if i == 0 { server.put("/reports", report(nine, troubled)) } else { client.get(question) }
-    }))
-
-    after = client.get(question).body
-    for answer in replies[1..] { expect answer.body == before or answer.body == after }
-  })
+  with_server(() => race_with_correction("&by=server", troubled, change: -0.5))
 }

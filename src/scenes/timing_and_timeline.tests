@@ -5,8 +5,8 @@ import /src/main { with_server }
 import /src/timeline { Interval, Spend }
 import /src/traffic { Row }
 import ./helpers {
-  Money, add_history, ask, eight_minutes, five_minutes, holder_of, in_micros, issue_key, micros,
-  money_at, operator, past_nine, row, summary_of, timeline_in, went,
+  Money, add_history, ask, change_in, eight_minutes, five_minutes, holder_of, in_micros, issue_key,
+  micros, operator, past_nine, row, summary_of, timeline_in, went,
 }
 
 with scenarios
@@ -165,7 +165,7 @@ test "spells that cancel are still found, and the largest or else the first is t
         row(spend_in(back, if 3 <= offset < 6 { peak } else { 40 })),
       ])
       answer = operator().get(eight_minutes.ask())
-      expect money_at(answer, "total.change_micros.total") == change
+      expect change_in(answer) == change
       expect timing_at(answer, "total") == timing(8, 8, 2, main)
       expect summary_of(answer).last() == "No segment stands out from the rest."
     }
