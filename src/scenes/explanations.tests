@@ -1,5 +1,5 @@
 // The segments that are named, and their figures.
-import server/scenarios { kill, start }
+import server/scenarios { Reply, kill, start }
 import /src/main { with_server }
 import /src/traffic { Row }
 import ./helpers {
@@ -24,6 +24,9 @@ fn add_shifts(shifts: [Shift]) {
     Row { ..it.labels, spend_micros: in_micros(if back == 0 { it.now } else { it.before }) }
   }))
 }
+
+// The summary, without each line's split and timing.
+fn changes_in(answer: Reply) -> List<Text> { summary_of(answer).map(line => copy line.cut(':').0) }
 
 test "two overlapping faults are explained, each once, however often they're reported" {
   with_server(() => {
@@ -132,8 +135,7 @@ test "the remainder isn't named if it's no larger, has no one label, or is all t
     ]
     (shifts, expected) = each(cases)
     add_shifts(shifts)
-    lines = summary_of(operator().get(ask(periods: 4)))
-    expect lines[1..].map(line => copy line.cut(':').0) == expected
+    expect changes_in(operator().get(ask(periods: 4)))[1..] == expected
   })
 }
 
@@ -151,5 +153,53 @@ test "the segment that names the remainder has its overlaps, timing and timeline
         + "Unusually low from 2026-12-14T09:00:00Z or earlier until 2026-12-14T09:05:00Z or later."
     expect timeline_in(answer).map(interval => some((try interval.segments)[1]))
       == [went(30_000, 27_000), went(20_000, 18_000)]
+  })
+}
+
+test "where wins are rare, a fall in price reads as win rate" {
+  with_server(() => {
+    _ = add_server_with(
+      "a",
+      [row(10, "eu", bids: 1, wins: 1), row(0, "us", bids: 0, wins: 0)],
+      [row(0, "eu", bids: 0, wins: 0), row(5, "us", bids: 1, wins: 1)],
+    )
+    expect summary_of(operator().get(ask(periods: 1)))[0]
+      == "Compared spending fell by 5: volume 0, win rate -5, price 0."
+  })
+}
+
+test "a renamed label takes two segments, and hides a smaller fault" {
+  with_server(() => {
+    _ = add_server_with(
+      "a",
+      [row(1000, "eu"), row(1000, "us"), row(90, "us", "zed")],
+      [row(1000, "eu-west"), row(1000, "us"), row(0, "us", "zed", bids: 0, wins: 0)],
+    )
+    expect changes_in(operator().get(ask(periods: 1))) == [
+      "Compared spending fell by 90",
+      "region=eu-west rose by 1000",
+      "region=eu fell by 1000",
+      "The remainder fell by 90",
+    ]
+  })
+}
+
+test "an outage across 50 equal buyers names five of them, and one across 51 names none" {
+  with_server(() => {
+    stopped = each(50, 51)
+    before = List.filled_by(500, at => row(100, buyer: at.zero_pad(3)))
+    now = List.filled_by(500, at => {
+      if at < stopped { row(0, buyer: at.zero_pad(3), bids: 0, wins: 0) } else { before[at] }
+    })
+
+    _ = add_server_with("a", before, now)
+    changes = changes_in(operator().get(ask(periods: 1)))
+    if stopped == 50 {
+      expect changes[0] == "Compared spending fell by 5000"
+      expect changes[1..6] == List.filled_by(5, at => "buyer=00{at} fell by 100")
+      expect changes[6..] == ["The remainder fell by 4500"]
+    } else {
+      expect changes == ["Compared spending fell by 5100", "No segment stands out from the rest."]
+    }
   })
 }

@@ -1,14 +1,18 @@
 // The warnings about servers that left or began service.
+import json
 import server/scenarios
 import /src/main { with_server }
 import /src/minutes { Minute }
 import /src/traffic { Row }
 import ./helpers {
-  add_history, add_spender, ask, five_minutes, holder_of, issue_key, micros, minutes_used,
-  no_traffic, operator, past_nine, row, summary_of, two_minutes, utc,
+  add_history, add_server, add_server_with, add_spender, ask, five_minutes, holder_of, issue_key,
+  micros, minutes_used, nine, no_traffic, operator, past_nine, report, row, summary_of, two_minutes,
+  utc, week_ago,
 }
 
 with scenarios
+
+const unknown = "No minute has enough reports to be compared, so the change is unknown."
 
 fn left_service(names: Str) -> Text {
   "Some of the baseline is from before {names} left service. That can look like a fall."
@@ -129,5 +133,37 @@ test "whenever servers come, go or are silent, the summary names just those on o
     if lines.find_where(line => line.starts_with("Compared spending")) is some(figures) {
       expect lines[..figures].last_items(expected.size) == expected
     }
+  })
+}
+
+test "a new server that's silent leaves the change unknown" {
+  with_server(() => {
+    _ = add_server_with("a", [row(100)], [row(10)])
+    _ = add_server("b", from: past_nine(-60))
+    answer = operator().get(ask(periods: 1))
+    expect answer.json_at("explanation") == "null"
+    expect summary_of(answer)
+      == ["Missing data from b. It's left out, and isn't counted as a fall.", unknown]
+  })
+}
+
+test "a retired server that comes back owes reports for the time between" {
+  with_server(() => {
+    _ = add_server_with("a", [row(100)], [row(10)])
+    b = add_server("b")
+    expect b.post("/reports", report(past_nine(0, weeks_back: 3), [row(100)])).status() == 201
+    _ = add_server("b", until: past_nine(0, weeks_back: 2))
+
+    refusal = operator().put("/servers/b", json.object().put("from", nine).finish())
+    expect refusal.status() == 409 and refusal.text_at("error") == "has_reports"
+
+    _ = add_server("b", until: none)
+    expect b.post("/reports", report(nine, [row(100)])).status() == 201
+    expect summary_of(operator().get(ask(periods: 1)))
+      == ["Earlier minutes with missing data from b are left out of the baseline.", unknown]
+
+    expect b.post("/reports", report(week_ago, [])).status() == 201
+    expect summary_of(operator().get(ask(periods: 1)))[0]
+      .starts_with("Compared spending rose by 10:")
   })
 }

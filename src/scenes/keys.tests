@@ -1,5 +1,5 @@
 // Issuing and revoking keys, and what each kind may do.
-import server/scenarios { kill, start }
+import server/scenarios { anonymous, kill, start }
 import /src/main { with_server }
 import ./helpers { add_server, ask, holder_of, issue_key, nine, operator, report, usual }
 
@@ -55,4 +55,8 @@ test "a revoked key can't investigate or report" {
     expect holder_of(buyer).get(ask()).status() == 401
     expect holder_of(server).put("/reports", report(nine, usual)).status() == 401
   })
+}
+
+test "the health check needs no key" {
+  with_server(() => { expect anonymous().get("/healthz").status() == 200 })
 }

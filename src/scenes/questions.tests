@@ -49,6 +49,13 @@ test "a question with a mistyped parameter is refused" {
   })
 }
 
+test "only the first unknown parameter is named, before any that's missing" {
+  with_server(() => {
+    reply = operator().get("/explanation?x=1&y=2")
+    expect reply.status() == 400 and reply.text_at("message") == "x: isn't a known parameter"
+  })
+}
+
 test "a question with any unknown parameter is refused by its name" (name: Name) {
   if name is "from" | "until" | "step" | "periods" | "interval" | "by" { return }
   if name is "region" | "device" | "format" | "buyer" { return }

@@ -44,3 +44,25 @@ test "a server's reports stay inside its time in service" {
     }
   })
 }
+
+test "a server's name is up to 64 letters, digits, dots, hyphens or underscores" {
+  with_server(() => {
+    names: List<(Text, Int)> = [
+      ("A.b_c-1", 200),
+      ("a".repeat(64), 200),
+      ("a".repeat(65), 404),
+      ("a%20b", 404),
+    ]
+    for (name, status) in names {
+      expect operator().put("/servers/{name}", `{"from":"2026-12-14T09:00:00Z"}`).status() == status
+    }
+  })
+}
+
+test "the list of servers ignores a query" {
+  with_server(() => {
+    _ = add_server("a")
+    listed = operator().get("/servers?x=1")
+    expect listed.status() == 200 and listed.body == operator().get("/servers").body
+  })
+}
