@@ -241,8 +241,8 @@ small beside the noise of the largest traffic can be missed. The search is also 
 model, as is the last segment that may name a large remainder. `excluding` is only tested.
 
 Memory and time are only tested. test/ has the million combinations that take the most memory, and checks
-that 49 faults take at most three times as long as one. slow/large_questions.py checks that on a million,
-where each took about 8 seconds, and tries the sizes that are said to fit. It takes several minutes.
+that 49 faults take at most three times as long as one. slow/widest_outage.py checks that on a million,
+where each took about 8 seconds, and slow/sizes_that_fit.py tries the sizes that are said to fit.
 
 **Missing data.** Proved, from the stored servers and reports to the traffic that's added up:
 
@@ -279,7 +279,7 @@ that are made from those names, are only tested.
 
 Only tested, against slow models: what each part spent in a single minute, match or interval, where the
 intervals are cut, all the counts, that every spell is found, which is the main one, and whether its ends
-were seen. slow/million.py asks for 1,440 intervals of a million combinations, and takes about a minute.
+were seen. slow/longest_timeline.py asks for 1,440 intervals of a million combinations, and takes about a minute.
 
 **Servers.** Proved:
 
@@ -318,5 +318,5 @@ only a server itself writes its reports, and a server's time in service covers a
 
 Only tested: reports survive crashes and count once however often they're sent, revoked keys stop
 working, a refused cleanup removes nothing, and any other removes just the old reports, in small batches.
-slow/cleanup.py tries that on 28 million rows. It takes a few minutes, so `stet test --scripts` doesn't
+slow/largest_cleanup.py tries that on 28 million rows. It takes a few minutes, so `stet test --scripts` doesn't
 run it.

@@ -1,16 +1,9 @@
 #!/usr/bin/env python3
 """Asks about a million combinations of labels in 1,440 intervals. Run `stet build`, and then this."""
-import os
-import pathlib
-import socket
-import sys
-import tempfile
 import time
 
-PROJECT = pathlib.Path(__file__).resolve().parent.parent
-sys.path.insert(0, str(PROJECT / "test"))
-from exchange import NOW, add_server, investigate, report, row, stamp, start
-from exchange import check_servers, check_sums, check_timeline
+from harness import NOW, Service, add_server, investigate, report, row, stamp
+from harness import check_servers, check_sums, check_timeline
 
 DAY = 24 * 60
 FIRST = NOW - DAY
@@ -45,20 +38,9 @@ def find_the_fall():
 
 
 def main():
-    with socket.create_server(("127.0.0.1", 0)) as free:
-        os.environ["PORT"] = str(free.getsockname()[1])
-    os.environ["DATA"] = "data"
-    os.environ.setdefault("PROGRAM", str(PROJECT / "tmp" / "main"))
-
-    with tempfile.TemporaryDirectory() as folder:
-        os.chdir(folder)
-        server = start()
-        try:
-            fill()
-            find_the_fall()
-        finally:
-            server.kill()
-            server.wait()
+    with Service():
+        fill()
+        find_the_fall()
 
 
 if __name__ == "__main__":

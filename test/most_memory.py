@@ -1,7 +1,7 @@
 #!/usr/bin/env python3
 """Asks the built server about the million combinations that take the most memory."""
-from exchange import NOW, WEEK, add_server, investigate, report, row, start
-from exchange import check_servers, check_sums, check_timeline
+from harness import NOW, WEEK, Service, add_server, investigate, report, row
+from harness import check_servers, check_sums, check_timeline
 
 MINUTES = 50
 ROWS = 10_000
@@ -9,8 +9,7 @@ FIRST = NOW - MINUTES
 
 
 def main():
-    server = start()
-    try:
+    with Service():
         # Every label is as long as it may be, and is in just one row, so none can be shared.
         token = add_server("a", FIRST - WEEK, NOW)
         for minute in range(FIRST, NOW):
@@ -24,9 +23,6 @@ def main():
         check_timeline(answer)
         check_servers(answer)
         assert answer["explanation"]["total"]["change_micros"]["total"] == -MINUTES * ROWS
-    finally:
-        server.kill()
-        server.wait()
 
 
 if __name__ == "__main__":

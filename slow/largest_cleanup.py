@@ -1,16 +1,9 @@
 #!/usr/bin/env python3
 """Removes tens of millions of rows from the built server. Run `stet build`, and then this."""
-import os
-import pathlib
-import socket
-import sys
-import tempfile
 import time
 from concurrent.futures import ProcessPoolExecutor, ThreadPoolExecutor
 
-PROJECT = pathlib.Path(__file__).resolve().parent.parent
-sys.path.insert(0, str(PROJECT / "test"))
-from exchange import NOW, OPERATOR, add_server, call, report, row, stamp, start
+from harness import NOW, OPERATOR, Service, add_server, call, report, row, stamp
 
 SERVERS = 4
 MINUTES = 700
@@ -48,23 +41,12 @@ def remove_all_while_a_server_reports():
 
 
 def check_cleanup(buyers):
-    with tempfile.TemporaryDirectory() as folder:
-        os.chdir(folder)
-        server = start()
-        try:
-            fill(buyers)
-            remove_all_while_a_server_reports()
-        finally:
-            server.kill()
-            server.wait()
+    with Service():
+        fill(buyers)
+        remove_all_while_a_server_reports()
 
 
 def main():
-    with socket.create_server(("127.0.0.1", 0)) as free:
-        os.environ["PORT"] = str(free.getsockname()[1])
-    os.environ["DATA"] = "data"
-    os.environ.setdefault("PROGRAM", str(PROJECT / "tmp" / "main"))
-
     check_cleanup(buyers=1)
     check_cleanup(buyers=500)
 
