@@ -86,7 +86,7 @@ pub fn explain(cells: [Cell]) -> Explanation {
   // An explanation is short.
   claim if succeeds {
     result.segments.size <= 5
-      and every finding in result.segments { 1 <= search.label_count(finding.labels) <= 3 }
+      and every finding in result.segments { 1 <= segments.label_count(finding.labels) <= 3 }
   }
 
   found = search.find_segments(cells)

@@ -1,6 +1,7 @@
 // The search for the segments in which a change is concentrated. It only chooses them. Their
 // amounts come from segments.stet, so the floating point here can't affect a sum.
-import ./segments { Breakdown, Segment }
+import ./segments { Breakdown, label_count, Segment }
+import ./shapes { one_label_shapes, segment_of, Shape }
 import ./totals { Cell }
 import ./traffic { Labels }
 
@@ -118,12 +119,8 @@ fn concentrated_segments(cells: [Cell], noise: F64) -> List<Found> {
   found
 }
 
-pub spec fn label_count(segment: Segment) -> Int {
-  [segment.region, segment.device, segment.format, segment.buyer].count(label => label is not none)
-}
-
 // The traffic that's in no segment yet. It's added up once, and each segment's is then taken away,
-// so that fifty segments cost little more than one. The candidates are in the order of `shapes`.
+// so that fifty segments cost little more than one. The candidates are in the order of `Shape.all`.
 type Unexplained { items: List<Item>, whole: Movement, candidates: Map<Candidate, Movement> }
 
 fn Unexplained.new(cells: [Cell], noise: F64) -> Unexplained {
@@ -132,7 +129,7 @@ fn Unexplained.new(cells: [Cell], noise: F64) -> Unexplained {
   for cell in cells { whole.add(cell) }
 
   var candidates = Map<Candidate, Movement>()
-  for shape in shapes {
+  for shape in Shape.all {
     var sums = Map<Key, Movement>()
     for item in items {
       sums.get_or_insert(item.key_in(shape), Movement {}).add(item.cell)
@@ -177,7 +174,7 @@ fn Unexplained.set_aside(edit self, candidate: Candidate) -> List<Item> {
   @items.retain(item => not candidate.has(item))
   for item in taken {
     @whole.remove(item.cell)
-    for shape in shapes {
+    for shape in Shape.all {
       if edit @candidates.get(item.candidate(shape)) is some(movement) {
         movement.remove(item.cell)
       }
@@ -207,12 +204,13 @@ fn items_of(cells: [Cell]) -> List<Item> {
 
 // Two items have the same key in a shape just if they're in the same segment of that shape.
 fn Item.key_in(self, shape: Shape) -> Key {
-  var key = @key
-  for at in 0..4 {
-    if (shape & (0b1000 >> at)) == 0 { key[at] = 0 }
-  }
-
-  key
+  [region, device, format, buyer] = @key
+  [
+    if shape.has_region { region } else { 0 },
+    if shape.has_device { device } else { 0 },
+    if shape.has_format { format } else { 0 },
+    if shape.has_buyer { buyer } else { 0 },
+  ]
 }
 
 // A segment, in numbers.
@@ -221,28 +219,6 @@ data Candidate { shape: Shape, key: Key }
 fn Item.candidate(self, shape: Shape) -> Candidate { Candidate { shape, key: @key_in(shape) } }
 
 fn Candidate.has(self, item: Item) -> Bool { item.key_in(@shape) == @key }
-
-// Which labels a segment has. From the highest, the bits are region, device, format and buyer.
-type Shape = Int where 0b0001 <= it <= 0b1110
-
-const one_label_shapes: List<Shape> = [0b1000, 0b0100, 0b0010, 0b0001]
-
-// The shortest come first, and so win ties. A label that narrows nothing is then left out.
-const shapes: List<Shape> = one_label_shapes + [
-  0b1100, 0b1010, 0b1001, 0b0110, 0b0101, 0b0011,
-  0b1110, 0b1101, 0b1011, 0b0111,
-]
-
-fn segment_of(labels: Labels, shape: Shape) -> Segment {
-  claim 1 <= label_count(result) <= 3
-
-  Segment {
-    region: if (shape & 0b1000) != 0 { labels.region } else { none },
-    device: if (shape & 0b0100) != 0 { labels.device } else { none },
-    format: if (shape & 0b0010) != 0 { labels.format } else { none },
-    buyer: if (shape & 0b0001) != 0 { labels.buyer } else { none },
-  }
-}
 
 // `size` is the spending of both periods together, so that new traffic has a size too.
 data Movement { change: i128 = 0, size: i128 = 0, rises_and_falls: i128 = 0 }

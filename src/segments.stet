@@ -33,6 +33,10 @@ pub fn Segment.has_borrowed(self, labels: BorrowedLabels) -> Bool {
     and (@buyer is none or @buyer == labels.buyer)
 }
 
+pub spec fn label_count(segment: Segment) -> Int {
+  [segment.region, segment.device, segment.format, segment.buyer].count(label => label is not none)
+}
+
 // `parts` has one entry for each segment, and `remainder` is the traffic that's in none of them.
 pub data Breakdown { total: Sum, parts: List<Sum>, remainder: Sum }
 
