@@ -1,6 +1,8 @@
 // These tests plant a fault in a made-up exchange, and expect the search to name just that.
 import random
+import ./shapes { Shape }
 import ./totals { Compared, Sum, Totals }
+import ./traffic { Labels }
 
 // Cells are within a factor of three of each other, or else differ by thousands. That may be
 // because some labels have most of the traffic, or for no reason.
@@ -293,12 +295,12 @@ fn expected_last(cells: [Cell], named: [Segment]) -> Segment? {
     return none
   }
 
-  labels = cells.map(cell => Segment { region: cell.labels.region })
+  choices = cells.map(cell => Segment { region: cell.labels.region })
     + cells.map(cell => Segment { device: cell.labels.device })
     + cells.map(cell => Segment { format: cell.labels.format })
     + cells.map(cell => Segment { buyer: cell.labels.buyer })
-  labels.first_where(label => {
-    within = segments.break_down(cells.filter(cell => label.has(cell.labels)), named)
+  choices.first_where(choice => {
+    within = segments.break_down(cells.filter(cell => choice.has(cell.labels)), named)
     spending_of(within.remainder) == spending_of(remainder)
       and within.parts.map(spending_of) != parts.map(spending_of)
   })
