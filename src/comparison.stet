@@ -3,33 +3,14 @@ part proofs/comparison
 
 import ./coverage { Status }
 import ./minutes { Minute }
+import ./pairings { paired_spend, Pairing, Reports, Scope, Side }
+import ./periods { Periods }
 import ./roll_calls { are_complete, are_real, call_roll, Gap, Gaps, is_roll_call, status_of }
 import ./segments
 import ./state { Server, State }
-import ./tallies { Pairing, Reports, Scope, ServerSpend, Side, Tally }
+import ./tallies { ServerSpend, Tally }
 import ./totals { Cell, count_scale }
 import ./traffic { Labels }
-
-// How far apart matching periods are.
-pub table Step | minutes: Int {
-  hour         | 60
-  day          | 24 * 60
-  week         | 7 * 24 * 60
-}
-
-pub type EarlierCount = Int where 1 <= it <= 8
-
-// A mean of any number of earlier periods loses nothing.
-claim every periods: EarlierCount { count_scale % periods == 0 }
-
-pub data Periods { from: Minute, minutes: Int, step: Step, earlier: EarlierCount }
-
-pub fn Periods.earlier_starts(self) -> List<Minute> {
-  claim result.size == @earlier
-  claim every at, start in result { @from.number - start.number == (at + 1) * @step.minutes }
-
-  List.filled_by(@earlier, back => @from.plus(-(back + 1) * @step.minutes))
-}
 
 // The servers that were silent in earlier minutes, by whether the baseline has those minutes.
 pub data SilentEarlier { used: Set<Text> = Set(), left_out: Set<Text> = Set() }
@@ -77,7 +58,7 @@ pub spec fn Comparison.is_sum_of_pairings(self, state: State, scope: Scope) -> B
   @cells.all_distinct(cell => cell.labels) and every cell in @cells {
     scope.has(cell.labels) and every side: Side {
       side.spend_in(cell.traffic)
-        == totals.nearest_whole(tallies.paired_spend(@pairings, state, side, cell.labels))
+        == totals.nearest_whole(paired_spend(@pairings, state, side, cell.labels))
     }
   }
 }
@@ -149,8 +130,7 @@ pub fn compare(state: State, periods: Periods, scope: Scope) -> Comparison {
     invariant every labels: Labels {
       every side: Side {
         if state.is_filed_by_label() and scope.has(labels) {
-          tallies.spend_at(tally, side, labels)
-            == tallies.paired_spend(pairings, state, side, labels)
+          tallies.spend_at(tally, side, labels) == paired_spend(pairings, state, side, labels)
         }
       }
     }
@@ -265,30 +245,6 @@ fn servers_in_service(
   servers
 }
 
-fn Periods.has_in_service(self, server: Server) -> Bool {
-  claim result == @is_served_by(server)
-
-  for back in 0..=@earlier {
-    if server.owes_any(@from.plus(-back * @step.minutes), @minutes) { return true }
-  }
-
-  false
-}
-
-// Whether the server is in service in some minute of the chosen period, or of an earlier one.
-spec fn Periods.is_served_by(self, server: Server) -> Bool {
-  opaque
-  any back in 0..=@earlier {
-    start = @from.number - back * @step.minutes
-    end = server.until?.number else (start + @minutes)
-    max(server.from.number, start) < min(end, start + @minutes)
-  }
-}
-
-spec fn Periods.names_in_service(self, fleet: [(Text, Server)]) -> [Text] {
-  fleet.filter(((_, server)) => @is_served_by(server)).map(((name, _)) => name)
-}
-
 spec fn leaves_out_the_silent(servers: [ServerSpend], state: State, periods: Periods) -> Bool {
   every spend in servers {
     if is_silent_throughout(state, periods, spend.server) {
@@ -341,12 +297,6 @@ spec fn were_received(reports: Reports, state: State) -> Bool {
     state.servers.entries().get(at) is some((name, _))
       and status_of(state, name, reports.minute) is :reported
   }
-}
-
-// Whether `now` is in the chosen period, and `earlier` is the same minute of an earlier one.
-spec fn Periods.matches(self, now: Minute, earlier: Minute) -> Bool {
-  0 <= now.number - @from.number < @minutes
-    and any back in 0..@earlier { now.number - earlier.number == (back + 1) * @step.minutes }
 }
 
 // Whether some server's spending on these labels is known to have fallen between matching minutes.

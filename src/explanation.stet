@@ -4,11 +4,11 @@ part proofs/explanation
 import error
 import format
 import json { Json }
+import ./pairings { Side }
 import ./parts { Part }
 import ./search
 import ./segments { Segment }
 import ./series { Point }
-import ./tallies { Side }
 import ./timing { Timing, timing_of }
 import ./totals { Cell, count_scale, is_rounded, Sum, Totals }
 

@@ -4,10 +4,12 @@ import json { Json }
 import server/http { Later, Request, SignedIn }
 import server/verbs { Verbs }
 import ./access
-import ./comparison { Comparison, EarlierCount, Periods, Step }
+import ./comparison { Comparison }
 import ./explanation { Explanation }
 import ./minutes { Minute }
+import ./pairings { Scope, Side }
 import ./parts { Part }
+import ./periods { EarlierCount, Periods, Step }
 import ./queries
 import ./roll_calls { Gap }
 import ./segments { Segment }
@@ -15,7 +17,6 @@ import ./series
 import ./server_changes { ServerChange }
 import ./state { database, State }
 import ./summary
-import ./tallies { Scope, Side }
 import ./timeline { Interval, IntervalMinutes }
 import ./traffic { Label }
 

@@ -2,10 +2,10 @@
 part proofs/ledgers
 
 import ./access
+import ./pairings { Pairing, Reports, Scope, Side }
 import ./parts { Amounts, Part }
 import ./segments { Segment }
 import ./state { Server, Share, State }
-import ./tallies { Pairing, Reports, Scope, Side }
 import ./totals { Cell, count_scale, nearest_whole }
 import ./traffic { BorrowedLabels, Labels, Row, spend_on }
 

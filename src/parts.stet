@@ -1,6 +1,6 @@
 // The parts of an explanation, and spending that's shared among them.
+import ./pairings { Side }
 import ./segments { Segment }
-import ./tallies { Side }
 import ./totals { Cell }
 
 // A segment is given by its position, and is taken apart from the earlier ones.

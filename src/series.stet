@@ -3,10 +3,10 @@
 import ./comparison { Comparison }
 import ./ledgers { Ledger, Spending }
 import ./minutes { Minute }
+import ./pairings { paired_spend, Pairing, Scope, Side }
 import ./parts { Part }
 import ./segments { Segment }
 import ./state { State }
-import ./tallies { Pairing, Scope, Side }
 import ./timing { Sample }
 import ./traffic { Labels }
 
@@ -49,7 +49,7 @@ pub fn follow(state: State, scope: Scope, compared: Comparison, named: [Segment]
       every side: Side {
         if state.is_filed_by_label() and scope.has(labels) {
           ledger.spend_at(side, labels)
-            == tallies.paired_spend(compared.pairings[..done], state, side, labels)
+            == paired_spend(compared.pairings[..done], state, side, labels)
         }
       }
     }

@@ -1,6 +1,7 @@
 // Puts an answer into a few sentences, for someone who is in a hurry.
-import ./comparison { Comparison, Periods }
+import ./comparison { Comparison }
 import ./explanation { Change, Explanation, Figures, Finding }
+import ./periods { Periods }
 import ./segments { Segment }
 import ./server_changes { ServerChange }
 import ./timing { Timing }

@@ -1,70 +1,16 @@
 // Adds up the reports that have been chosen for a comparison.
-import ./access { Viewer }
-import ./minutes { Minute }
-import ./segments { Segment }
+import ./access
+import ./pairings { Pairing, Reports, Scope, Side }
+import ./segments
 import ./state { Server, Share, State }
 import ./totals { Cell, Compared, count_scale, Totals }
 import ./traffic { Labels, Row, spend_on }
-
-// The traffic that's being looked into.
-pub data Scope { viewer: Viewer, wanted: Segment }
-
-pub spec fn Scope.has(self, labels: Labels) -> Bool {
-  @viewer.may_see(labels.buyer) and @wanted.has(labels)
-}
-
-// Some of a minute's reports. `servers` are positions in the fleet.
-pub data Reports { minute: Minute, servers: List<Int> }
-
-pub spec fn Reports.spend(self, state: State, fleet: [(Text, Server)], labels: Labels) -> Int {
-  claim result >= 0
-
-  @servers.sum(at => if fleet.get(at) is some((name, _)) {
-    state.reported_spend(@minute, name, labels)
-  } else {
-    0
-  })
-}
-
-pub spec fn Reports.spends_no_less_than(
-  self,
-  others: [Reports],
-  state: State,
-  fleet: [(Text, Server)],
-  labels: Labels,
-) -> Bool {
-  every other in others {
-    @spend(state, fleet, labels) >= other.spend(state, fleet, labels)
-  }
-}
-
-// The reports that a chosen minute is compared on. It's left out if it has no matches.
-pub data Pairing { chosen: Reports, matches: List<Reports>, missing_reports: Int }
-
-// What the minute gives to one side of a combination, in 840ths of a micro.
-pub spec fn Pairing.spend(
-  self,
-  state: State,
-  fleet: [(Text, Server)],
-  side: Side,
-  labels: Labels,
-) -> Int {
-  opaque
-  if @matches.is_empty() { return 0 }
-  if side is :current { return count_scale * @chosen.spend(state, fleet, labels) }
-  count_scale / @matches.size * @matches.sum(reports => reports.spend(state, fleet, labels))
-}
-
-pub spec fn paired_spend(pairings: [Pairing], state: State, side: Side, labels: Labels) -> Int {
-  pairings.sum(pairing => pairing.spend(state, state.servers.entries(), side, labels))
-}
 
 pub data ServerSpend { server: Text, baseline: i128 = 0, current: i128 = 0 }
 
 // The same traffic, by its labels and by its server's position in the fleet. Here spending is in
 // 840ths too.
 pub data Tally { cells: Map<Labels, Compared>, servers: List<ServerSpend> }
-pub type Side = baseline | current
 
 pub fn Tally.new(fleet: [(Text, Server)]) -> Tally {
   claim is_balanced(result)
@@ -82,10 +28,6 @@ pub spec fn change_at(tally: Tally, labels: Labels) -> Int {
 
 pub spec fn spend_at(tally: Tally, side: Side, labels: Labels) -> Int {
   if tally.cells.get(labels) is some(sum) { side.spend_in(sum) } else { 0 }
-}
-
-pub spec fn Side.spend_in(self, traffic: Compared) -> Int {
-  if self is :current { traffic.current.spend } else { traffic.baseline.spend }
 }
 
 // Whether one side's spending on the labels grew by `amount`, and the other's stayed the same.

@@ -1,9 +1,9 @@
 // Adds up each part's spending in intervals of the chosen period.
 import json { Json }
 import ./minutes { Minute }
+import ./pairings { Side }
 import ./parts { Amounts, Part }
 import ./series { Point }
-import ./tallies { Side }
 
 pub const max_intervals = 1440
 
