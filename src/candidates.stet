@@ -9,13 +9,13 @@ pub data Movement { change: i128 = 0, size: i128 = 0, rises_and_falls: i128 = 0 
 
 pub fn Movement.add(edit self, cell: Cell) {
   @change += cell.traffic.change()
-  @size += cell.traffic.baseline.spend + cell.traffic.current.spend
+  @size += cell.traffic.baseline.spend_micros + cell.traffic.current.spend_micros
   @rises_and_falls += cell.traffic.change().abs()
 }
 
 fn Movement.remove(edit self, cell: Cell) {
   @change -= cell.traffic.change()
-  @size -= cell.traffic.baseline.spend + cell.traffic.current.spend
+  @size -= cell.traffic.baseline.spend_micros + cell.traffic.current.spend_micros
   @rises_and_falls -= cell.traffic.change().abs()
 }
 

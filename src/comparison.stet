@@ -3,13 +3,14 @@ part proofs/comparison
 
 import ./coverage { Status }
 import ./minutes { Minute }
-import ./pairings { paired_spend, Pairing, Reports, Scope, Side }
+import ./pairings { scaled_spend_of, Pairing, Reports, Scope, Side }
 import ./periods { Periods }
 import ./roll_calls { are_complete, are_real, call_roll, Gap, Gaps, is_roll_call, status_of }
+import ./scaled { nearest_whole, scale }
 import ./segments
 import ./state { Server, State }
-import ./tallies { ServerSpend, Tally }
-import ./totals { Cell, count_scale }
+import ./tallies { Tally }
+import ./totals { Cell }
 import ./traffic { Labels }
 
 // The servers that were silent in earlier minutes, by whether the baseline has those minutes.
@@ -41,6 +42,9 @@ fn FleetChanges.add(edit self, fleet: [(Text, Server)], chosen: Reports, baselin
   }
 }
 
+// Each server's spending is rounded once, so their baselines needn't add up to the cells'.
+pub data ServerSpend { server: Text, baseline_micros: i128 = 0, current_micros: i128 = 0 }
+
 // `minutes_used` says how many minutes each earlier period gave to the baseline.
 pub data Comparison {
   cells: List<Cell>,
@@ -58,7 +62,7 @@ pub spec fn Comparison.is_sum_of_pairings(self, state: State, scope: Scope) -> B
   @cells.all_distinct(cell => cell.labels) and every cell in @cells {
     scope.has(cell.labels) and every side: Side {
       side.spend_in(cell.traffic)
-        == totals.nearest_whole(paired_spend(@pairings, state, side, cell.labels))
+        == nearest_whole(scaled_spend_of(@pairings, state, side, cell.labels))
     }
   }
 }
@@ -94,8 +98,8 @@ pub fn compare(state: State, periods: Periods, scope: Scope) -> Comparison {
   }
 
   // The servers' current spending adds up to the cells'.
-  claim result.servers.sum(spend => spend.current)
-    == result.cells.sum(cell => cell.traffic.current.spend)
+  claim result.servers.sum(spend => spend.current_micros)
+    == result.cells.sum(cell => cell.traffic.current.spend_micros)
 
   // Just the servers that are in service are listed, once each.
   claim result.servers.map(spend => spend.server)
@@ -118,19 +122,20 @@ pub fn compare(state: State, periods: Periods, scope: Scope) -> Comparison {
     invariant every pairing in pairings { fleet_changes.names_all_in(pairing, state) }
     invariant if state.is_filed_by_label() { tallies.is_within(tally, scope) }
     invariant tallies.is_balanced(tally) and follows_fleet(tally, fleet, periods)
-    invariant leaves_out_the_silent(tally.servers, state, periods)
+    invariant has_nothing_for_the_silent(tally, fleet, state, periods)
     invariant every labels: Labels {
       if state.is_filed_by_label()
           and scope.has(labels)
           and not has_real_fall(state, periods, labels) {
-        tallies.change_at(tally, labels) >= 0
+        tallies.scaled_change_at(tally, labels) >= 0
       }
     }
 
     invariant every labels: Labels {
       every side: Side {
         if state.is_filed_by_label() and scope.has(labels) {
-          tallies.spend_at(tally, side, labels) == paired_spend(pairings, state, side, labels)
+          tallies.scaled_spend_at(tally, side, labels)
+            == scaled_spend_of(pairings, state, side, labels)
         }
       }
     }
@@ -224,7 +229,8 @@ fn servers_in_service(
   periods: Periods,
 ) -> List<ServerSpend> {
   claim if tallies.is_balanced(tally) and follows_fleet(tally, fleet, periods) {
-    count_scale * result.sum(spend => spend.current) == tally.servers.sum(spend => spend.current)
+    scale * result.sum(spend => spend.current_micros)
+      == tally.servers.sum(spend => i128(spend.current))
   }
 
   claim if follows_fleet(tally, fleet, periods) {
@@ -232,14 +238,20 @@ fn servers_in_service(
   }
 
   claim every state: State {
-    if leaves_out_the_silent(tally.servers, state, periods) {
+    if has_nothing_for_the_silent(tally, fleet, state, periods) {
       leaves_out_the_silent(result, state, periods)
     }
   }
 
   var servers = List<ServerSpend>()
-  for at, (_, server) in fleet {
-    if periods.has_in_service(server) { servers.push(tally.servers[at].in_whole_micros()) }
+  for at, (name, server) in fleet {
+    if not periods.has_in_service(server) { continue }
+    spend = tally.servers[at]
+    servers.push(ServerSpend {
+      server: name,
+      baseline_micros: spend.baseline.rounded(),
+      current_micros: spend.current.rounded(),
+    })
   }
 
   servers
@@ -248,7 +260,7 @@ fn servers_in_service(
 spec fn leaves_out_the_silent(servers: [ServerSpend], state: State, periods: Periods) -> Bool {
   every spend in servers {
     if is_silent_throughout(state, periods, spend.server) {
-      spend.baseline == 0 and spend.current == 0
+      spend.baseline_micros == 0 and spend.current_micros == 0
     }
   }
 }

@@ -1,6 +1,7 @@
 import server/private_rows { Private }
 import ./access
 import ./explanation { Explanation }
+import ./scaled { Scaled }
 import ./segments { Segment }
 import ./series
 import ./state { Receipt, Server }
@@ -145,10 +146,10 @@ fn World.sixths(self, buyer: Buyer, measure: fn(Row) -> Int) -> [Int; 2] {
 
 fn World.expected_traffic(self, buyer: Buyer) -> Compared {
   sides = List.filled_by(2, side => Totals {
-    requests: @sixths(buyer, row => row.requests)[side] * count_scale / 6,
-    bids: @sixths(buyer, row => row.bids)[side] * count_scale / 6,
-    wins: @sixths(buyer, row => row.wins)[side] * count_scale / 6,
-    spend: @sixths(buyer, row => row.spend_micros)[side].mul_div(1, 6, :half_even)
+    requests: Scaled(@sixths(buyer, row => row.requests)[side] * scale / 6),
+    bids: Scaled(@sixths(buyer, row => row.bids)[side] * scale / 6),
+    wins: Scaled(@sixths(buyer, row => row.wins)[side] * scale / 6),
+    spend_micros: @sixths(buyer, row => row.spend_micros)[side].mul_div(1, 6, :half_even)
       else panic("it's small"),
   })
 
@@ -200,7 +201,7 @@ fn World.expected_servers(self, buyers: [Buyer]) -> List<ServerSpend> {
     }
 
     baseline = sixths.mul_div(1, 6, :half_even) else panic("it's small")
-    ServerSpend { server: host.name, baseline, current }
+    ServerSpend { server: host.name, baseline_micros: baseline, current_micros: current }
   })
 }
 
@@ -215,7 +216,7 @@ fn expect_samples(world: World, comparison: Comparison) {
   spendings = points.filter_map(point => point.spending)
   for at, buyer in [Buyer.bolt, Buyer.acme] {
     expect spendings.sum(spending => spending.baseline.segments[at])
-      == world.expected_traffic(buyer).baseline.spend
+      == world.expected_traffic(buyer).baseline.spend_micros
   }
 }
 
@@ -223,8 +224,8 @@ fn expect_agreement(world: World) {
   comparison = world.compare()
   expect_samples(world, comparison)
   expect comparison.servers == world.expected_servers(Buyer.all)
-  expect comparison.servers.sum(it => it.current)
-    == comparison.cells.sum(it => it.traffic.current.spend)
+  expect comparison.servers.sum(it => it.current_micros)
+    == comparison.cells.sum(it => it.traffic.current.spend_micros)
   for buyer in Buyer.all {
     expect comparison.traffic_of(buyer) == world.expected_traffic(buyer)
 
@@ -300,7 +301,7 @@ test "every missing report is listed, and no other" (world: World) {
 test "steady traffic shows no change, whichever reports are missing" (unreported: List<Slot>) {
   comparison = World { unreported }.compare()
   for cell in comparison.cells { expect cell.traffic.baseline == cell.traffic.current }
-  for server in comparison.servers { expect server.baseline == server.current }
+  for server in comparison.servers { expect server.baseline_micros == server.current_micros }
 }
 
 test "a server is listed just if it's in service in some minute of one of the periods" {
@@ -327,7 +328,7 @@ test "a gap in one earlier period leaves the others to compare with" {
   comparison = World { unreported: [Slot { host: :a, hour: 1, offset: 0 }] }.compare()
   expect comparison.minutes_compared == 2 and comparison.minutes_used == [2, 1, 2]
   Compared { baseline, current } = comparison.traffic_of(:acme)
-  expect baseline.spend == 6600 and current.spend == 6600
+  expect baseline.spend_micros == 6600 and current.spend_micros == 6600
 }
 
 test "the baseline is the mean of any number of earlier periods" {
@@ -350,7 +351,7 @@ test "the baseline is the mean of any number of earlier periods" {
   comparison = compare(state, periods, all_traffic_of(none))
 
   Compared { baseline, current } = comparison.traffic_of(:acme)
-  expect baseline == Totals { ..current, spend: earlier + 1 }
+  expect baseline == Totals { ..current, spend_micros: earlier + 1 }
 }
 
 data Demand { lost: u16, wins: u8 }
@@ -385,7 +386,7 @@ test "while each buyer's price holds, any figure's price is only rounding" (
   half_micros = cells
     .map(cell => cell.traffic)
     .filter(traffic => traffic.baseline.wins > 0)
-    .sum(traffic => 1.0 + F64(traffic.current.wins) / F64(traffic.baseline.wins))
+    .sum(traffic => 1.0 + F64(i128(traffic.current.wins)) / F64(i128(traffic.baseline.wins)))
 
   Explanation { total, segments: findings, remainder } = explanation.explain(cells)
   for figures in findings.map(finding => finding.figures.value) + [total, remainder] {

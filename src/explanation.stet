@@ -6,11 +6,12 @@ import format
 import json { Json }
 import ./pairings { Side }
 import ./parts { Part }
+import ./scaled { is_rounded, scale }
 import ./search
 import ./segments { Segment }
 import ./series { Point }
 import ./timing { Timing, timing_of }
-import ./totals { Cell, count_scale, is_rounded, Sum, Totals }
+import ./totals { Cell, Sum, Totals }
 
 pub data ShownTotals { requests: Int, bids: Int, wins: Int, spend_micros: Int }
 pub data Change { total: Int, volume: Int, win_rate: Int, price: Int }
@@ -170,10 +171,10 @@ spec fn Figures.shows(self, sum: Sum) -> Bool {
 }
 
 spec fn ShownTotals.shows(self, sums: Totals) -> Bool {
-  is_rounded(@requests, sums.requests, count_scale)
-    and is_rounded(@bids, sums.bids, count_scale)
-    and is_rounded(@wins, sums.wins, count_scale)
-    and @spend_micros == sums.spend
+  is_rounded(@requests, i128(sums.requests), scale)
+    and is_rounded(@bids, i128(sums.bids), scale)
+    and is_rounded(@wins, i128(sums.wins), scale)
+    and @spend_micros == sums.spend_micros
 }
 
 fn figures_of(sum: Sum) -> Figures {
@@ -198,10 +199,10 @@ fn figures_of(sum: Sum) -> Figures {
 
 fn shown(sums: Totals) -> ShownTotals {
   ShownTotals {
-    requests: sendable(totals.unscaled(sums.requests)),
-    bids: sendable(totals.unscaled(sums.bids)),
-    wins: sendable(totals.unscaled(sums.wins)),
-    spend_micros: sendable(sums.spend),
+    requests: sendable(sums.requests.rounded()),
+    bids: sendable(sums.bids.rounded()),
+    wins: sendable(sums.wins.rounded()),
+    spend_micros: sendable(sums.spend_micros),
   }
 }
 

@@ -4,16 +4,17 @@ part proofs/ledgers
 import ./access
 import ./pairings { Pairing, Reports, Scope, Side }
 import ./parts { Amounts, Part }
+import ./scaled { nearest_whole, Scaled }
 import ./segments { Segment }
 import ./state { Server, Share, State }
-import ./totals { Cell, count_scale, nearest_whole }
+import ./totals { Cell }
 import ./traffic { BorrowedLabels, Labels, Row, spend_on }
 
 // One minute's spending. `baseline` is the mean of `matches`, rounded so that the minutes add up.
 pub data Spending { baseline: Amounts, current: Amounts, matches: List<Amounts> }
 
-// A combination's first segment, and its spending since the period began, in 840ths of a micro.
-data Account { owner: Int?, baseline: i128 = 0, current: i128 = 0 }
+// A combination's first segment, and its spending since the period began.
+data Account { owner: Int?, baseline: Scaled = 0, current: Scaled = 0 }
 
 // The labels are the cells' own, since there's no room for a second copy of them.
 pub type Ledger { accounts: Map<BorrowedLabels, Account>, pub readonly segment_count: Size }
@@ -29,18 +30,21 @@ pub spec fn Spending.has_segments(self, count: Int) -> Bool {
   @baseline.segments.size == count and @current.segments.size == count
 }
 
-spec fn Account.sum(self, side: Side) -> Int {
-  if side is :baseline { @baseline } else { @current }
+spec fn Account.scaled_spend(self, side: Side) -> Int {
+  i128(if side is :baseline { @baseline } else { @current })
 }
 
 // A part's spending so far, in micros, with each combination rounded by itself.
 pub spec fn Ledger.micros(self, side: Side, part: Part) -> Int {
-  @accounts.values()
-    .sum(account => if part.includes(account.owner) { nearest_whole(account.sum(side)) } else { 0 })
+  @accounts.values().sum(account => if part.includes(account.owner) {
+    nearest_whole(account.scaled_spend(side))
+  } else {
+    0
+  })
 }
 
-pub spec fn Ledger.spend_at(self, side: Side, labels: Labels) -> Int {
-  if @accounts.get(labels.borrowed()) is some(account) { account.sum(side) } else { 0 }
+pub spec fn Ledger.scaled_spend_at(self, side: Side, labels: Labels) -> Int {
+  if @accounts.get(labels.borrowed()) is some(account) { account.scaled_spend(side) } else { 0 }
 }
 
 pub spec fn Ledger.has_same_accounts(self, before: Ledger) -> Bool {
@@ -65,7 +69,7 @@ pub fn Ledger.new(cells: [Cell], named: [Segment]) -> Ledger {
   claim result.segment_count == named.size
   claim if cells.all_distinct(cell => cell.labels) { result.is_for(cells, named) }
   claim every side: Side {
-    every labels: Labels { result.spend_at(side, labels) == 0 }
+    every labels: Labels { result.scaled_spend_at(side, labels) == 0 }
   }
 
   claim every side: Side {
@@ -101,15 +105,15 @@ pub fn Ledger.add_minute(
   claim every labels: Labels {
     every side: Side {
       if state.is_filed_by_label() and scope.has(labels) {
-        @spend_at(side, labels) - (old self).spend_at(side, labels)
-          == pairing.spend(state, fleet, side, labels)
+        @scaled_spend_at(side, labels) - (old self).scaled_spend_at(side, labels)
+          == pairing.scaled_spend(state, fleet, side, labels)
       }
     }
   }
 
-  current = @add_reports(state, fleet, scope, pairing.chosen, :current, count_scale).added
+  current = @add_reports(state, fleet, scope, pairing.chosen, :current, scaled.one).added
 
-  weight = count_scale / pairing.matches.size
+  weight = scaled.weight_in_mean_of(pairing.matches.size)
   var baseline = Amounts.zero(@segment_count), matches = List<Amounts>()
   spec before = self
   for done, reports in pairing.matches {
@@ -121,7 +125,7 @@ pub fn Ledger.add_minute(
     invariant every labels: Labels {
       if state.is_filed_by_label() and scope.has(labels) {
         spend = pairing.matches[..done].sum(each => each.spend(state, fleet, labels))
-        @has_gained(before, labels, :baseline, weight * spend)
+        @has_gained(before, labels, :baseline, i128(weight) * spend)
       }
     }
 
@@ -140,7 +144,7 @@ fn Ledger.add_reports(
   scope: Scope,
   reports: Reports,
   side: Side,
-  weight: Int,
+  weight: Scaled,
 ) -> Entry {
   claim @has_same_accounts(old self) and result.added.segments.size == @segment_count
   claim every part: Part {
@@ -149,7 +153,7 @@ fn Ledger.add_reports(
 
   claim every labels: Labels {
     if state.is_filed_by_label() and scope.has(labels) {
-      @has_gained(old self, labels, side, weight * reports.spend(state, fleet, labels))
+      @has_gained(old self, labels, side, i128(weight) * reports.spend(state, fleet, labels))
     }
   }
 
@@ -163,7 +167,7 @@ fn Ledger.add_reports(
     invariant every labels: Labels {
       if state.is_filed_by_label() and scope.has(labels) {
         so_far = Reports { ..reports, servers: reports.servers[..done] }
-        @has_gained(old self, labels, side, weight * so_far.spend(state, fleet, labels))
+        @has_gained(old self, labels, side, i128(weight) * so_far.spend(state, fleet, labels))
       }
     }
 
@@ -179,20 +183,20 @@ fn Ledger.add_shares(
   scope: Scope,
   shares: [Share],
   side: Side,
-  weight: Int,
+  weight: Scaled,
   edit entry: Entry,
 ) {
   claim @is_in_step(old self, entry, old entry, side)
   claim every labels: Labels {
     if scope.has(labels) {
-      @has_gained(old self, labels, side, weight * spend_on(access.all_rows(shares), labels))
+      @has_gained(old self, labels, side, i128(weight) * spend_on(access.all_rows(shares), labels))
     }
   }
 
   for done, share in shares {
     invariant every labels: Labels {
       spend = spend_on(access.all_rows(shares[..done]), labels)
-      if scope.has(labels) { @has_gained(old self, labels, side, weight * spend) }
+      if scope.has(labels) { @has_gained(old self, labels, side, i128(weight) * spend) }
     }
 
     proof access.next_share_adds_its_spend(shares, done)
@@ -205,13 +209,13 @@ fn Ledger.add_rows(
   scope: Scope,
   rows: [Row],
   side: Side,
-  weight: i128,
+  weight: Scaled,
   edit entry: Entry,
 ) {
   claim @is_in_step(old self, entry, old entry, side)
   claim every labels: Labels {
     if scope.has(labels) {
-      @has_gained(old self, labels, side, weight * spend_on(rows, labels))
+      @has_gained(old self, labels, side, i128(weight) * spend_on(rows, labels))
     }
   }
 
@@ -219,7 +223,7 @@ fn Ledger.add_rows(
     invariant @is_in_step(old self, entry, old entry, side)
     invariant every labels: Labels {
       if scope.has(labels) {
-        @has_gained(old self, labels, side, weight * spend_on(rows[..done], labels))
+        @has_gained(old self, labels, side, i128(weight) * spend_on(rows[..done], labels))
       }
     }
 
@@ -233,11 +237,11 @@ fn Ledger.add_rows(
 }
 
 // Returns how much that adds to the side's sum, when it's rounded as a cell's is.
-fn Account.add(edit self, side: Side, amount: i128) -> i128 {
-  claim result == nearest_whole(@sum(side)) - nearest_whole((old self).sum(side))
+fn Account.add(edit self, side: Side, amount: Scaled) -> i128 {
+  claim result == nearest_whole(@scaled_spend(side)) - nearest_whole((old self).scaled_spend(side))
 
   edit sum = if side is :baseline { @baseline } else { @current }
-  before = totals.unscaled(sum)
+  before = sum.rounded()
   sum += amount
-  totals.unscaled(sum) - before
+  sum.rounded() - before
 }

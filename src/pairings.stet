@@ -1,9 +1,10 @@
 // The reports that a chosen minute is compared on, and the traffic in them that's looked into.
 import ./access { Viewer }
 import ./minutes { Minute }
+import ./scaled { scale }
 import ./segments { Segment }
 import ./state { Server, State }
-import ./totals { Compared, count_scale }
+import ./totals { Compared }
 import ./traffic { Labels }
 
 // The traffic that's being looked into.
@@ -16,7 +17,7 @@ pub spec fn Scope.has(self, labels: Labels) -> Bool {
 pub type Side = baseline | current
 
 pub spec fn Side.spend_in(self, traffic: Compared) -> Int {
-  if self is :current { traffic.current.spend } else { traffic.baseline.spend }
+  if self is :current { traffic.current.spend_micros } else { traffic.baseline.spend_micros }
 }
 
 // Some of a minute's reports. `servers` are positions in the fleet.
@@ -48,7 +49,7 @@ pub spec fn Reports.spends_no_less_than(
 pub data Pairing { chosen: Reports, matches: List<Reports>, missing_reports: Int }
 
 // What the minute gives to one side of a combination, in 840ths of a micro.
-pub spec fn Pairing.spend(
+pub spec fn Pairing.scaled_spend(
   self,
   state: State,
   fleet: [(Text, Server)],
@@ -57,10 +58,10 @@ pub spec fn Pairing.spend(
 ) -> Int {
   opaque
   if @matches.is_empty() { return 0 }
-  if side is :current { return count_scale * @chosen.spend(state, fleet, labels) }
-  count_scale / @matches.size * @matches.sum(reports => reports.spend(state, fleet, labels))
+  if side is :current { return scale * @chosen.spend(state, fleet, labels) }
+  scale / @matches.size * @matches.sum(reports => reports.spend(state, fleet, labels))
 }
 
-pub spec fn paired_spend(pairings: [Pairing], state: State, side: Side, labels: Labels) -> Int {
-  pairings.sum(pairing => pairing.spend(state, state.servers.entries(), side, labels))
+pub spec fn scaled_spend_of(pairings: [Pairing], state: State, side: Side, labels: Labels) -> Int {
+  pairings.sum(pairing => pairing.scaled_spend(state, state.servers.entries(), side, labels))
 }

@@ -1,7 +1,7 @@
 // The period that's asked about, and the earlier ones that match it.
 import ./minutes { Minute }
+import ./scaled { scale }
 import ./state { Server }
-import ./totals { count_scale }
 
 // How far apart matching periods are.
 pub table Step | minutes: Int {
@@ -13,7 +13,7 @@ pub table Step | minutes: Int {
 pub type EarlierCount = Int where 1 <= it <= 8
 
 // A mean of any number of earlier periods loses nothing.
-claim every periods: EarlierCount { count_scale % periods == 0 }
+claim every periods: EarlierCount { scale % periods == 0 }
 
 pub data Periods { from: Minute, minutes: Int, step: Step, earlier: EarlierCount }
 

@@ -132,7 +132,7 @@ fn segment_for_remainder(cells: [Cell], named: [Segment]) -> Segment? {
 }
 
 fn has_spending(cell: Cell) -> Bool {
-  cell.traffic.baseline.spend > 0 or cell.traffic.current.spend > 0
+  cell.traffic.baseline.spend_micros > 0 or cell.traffic.current.spend_micros > 0
 }
 
 fn is_unnamed_spending(cell: Cell, named: [Segment]) -> Bool {

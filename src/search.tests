@@ -53,7 +53,10 @@ fn exchange(
 fn cell_of(labels: Labels, usual: Int, spend: Int) -> Cell {
   Cell {
     labels,
-    traffic: Compared { baseline: Totals { spend: usual }, current: Totals { spend } },
+    traffic: Compared {
+      baseline: Totals { spend_micros: usual },
+      current: Totals { spend_micros: spend },
+    },
   }
 }
 
@@ -306,7 +309,9 @@ fn expected_last(cells: [Cell], named: [Segment]) -> Segment? {
   })
 }
 
-fn spending_of(sum: Sum) -> (i128, i128) { (sum.traffic.baseline.spend, sum.traffic.current.spend) }
+fn spending_of(sum: Sum) -> (i128, i128) {
+  (sum.traffic.baseline.spend_micros, sum.traffic.current.spend_micros)
+}
 
 test "the largest change is never left as the remainder, if one label would name it" (
   drawn: [Drawn; 7],

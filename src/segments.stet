@@ -40,7 +40,9 @@ pub spec fn label_count(segment: Segment) -> Int {
 // `parts` has one entry for each segment, and `remainder` is the traffic that's in none of them.
 pub data Breakdown { total: Sum, parts: List<Sum>, remainder: Sum }
 
-pub spec fn change_in(traffic: Compared) -> Int { traffic.current.spend - traffic.baseline.spend }
+pub spec fn change_in(traffic: Compared) -> Int {
+  traffic.current.spend_micros - traffic.baseline.spend_micros
+}
 
 // The change in the cells whose first segment is the one at `position`, or else that have none.
 pub spec fn change_owned_by(position: Int?, cells: [Cell], segments: [Segment]) -> Int {

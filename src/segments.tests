@@ -2,7 +2,7 @@ import ./totals { Totals }
 
 fn fall(region: Str, buyer: Str, spend: Int) -> Cell {
   labels = Labels { region, device: "phone", format: "video", buyer }
-  Cell { labels, traffic: Compared { baseline: Totals { spend } } }
+  Cell { labels, traffic: Compared { baseline: Totals { spend_micros: spend } } }
 }
 
 const cells: List<Cell> = [

@@ -3,7 +3,7 @@
 import ./comparison { Comparison }
 import ./ledgers { Ledger, Spending }
 import ./minutes { Minute }
-import ./pairings { paired_spend, Pairing, Scope, Side }
+import ./pairings { scaled_spend_of, Pairing, Scope, Side }
 import ./parts { Part }
 import ./segments { Segment }
 import ./state { State }
@@ -48,8 +48,8 @@ pub fn follow(state: State, scope: Scope, compared: Comparison, named: [Segment]
     invariant every labels: Labels {
       every side: Side {
         if state.is_filed_by_label() and scope.has(labels) {
-          ledger.spend_at(side, labels)
-            == paired_spend(compared.pairings[..done], state, side, labels)
+          ledger.scaled_spend_at(side, labels)
+            == scaled_spend_of(compared.pairings[..done], state, side, labels)
         }
       }
     }

@@ -1,8 +1,8 @@
 // Lists the change in spending server by server.
 import error
 import json { Json }
+import ./comparison { ServerSpend }
 import ./explanation { sendable }
-import ./tallies { ServerSpend }
 
 pub data ServerChange {
   server: Text,
@@ -16,7 +16,7 @@ pub ServerChange is Json
 // The largest fall comes first, and ties go by name.
 pub fn ranked(servers: [ServerSpend]) -> List<ServerChange> {
   claim if succeeds {
-    result.sum(change => change.current_micros) == servers.sum(spend => spend.current)
+    result.sum(change => change.current_micros) == servers.sum(spend => spend.current_micros)
   }
 
   claim if succeeds {
@@ -33,17 +33,17 @@ pub fn ranked(servers: [ServerSpend]) -> List<ServerChange> {
 
 spec fn ServerChange.shows(self, spend: ServerSpend) -> Bool {
   @server == spend.server
-    and @current_micros == spend.current
-    and @baseline_micros == spend.baseline
-    and @change_micros == spend.current - spend.baseline
+    and @current_micros == spend.current_micros
+    and @baseline_micros == spend.baseline_micros
+    and @change_micros == spend.current_micros - spend.baseline_micros
 }
 
 fn change_of(spend: ServerSpend) -> ServerChange {
   ServerChange {
     server: spend.server,
-    current_micros: sendable(spend.current),
-    baseline_micros: sendable(spend.baseline),
-    change_micros: sendable(spend.current - spend.baseline),
+    current_micros: sendable(spend.current_micros),
+    baseline_micros: sendable(spend.baseline_micros),
+    change_micros: sendable(spend.current_micros - spend.baseline_micros),
   }
 }
 
@@ -54,6 +54,6 @@ test "ties are in byte order, and not by case or number" {
 }
 
 test "a figure that's too large to send is refused" {
-  spend = ServerSpend { server: "a", baseline: i128(Int.max_value()) + 1, current: 1 }
+  spend = ServerSpend { server: "a", baseline_micros: i128(Int.max_value()) + 1, current_micros: 1 }
   expect ranked([spend]) fails error.Error { status: 422, .. }
 }

@@ -1,54 +1,69 @@
 // Adds up the reports that have been chosen for a comparison.
 import ./access
 import ./pairings { Pairing, Reports, Scope, Side }
+import ./scaled { nearest_whole, scale, Scaled }
 import ./segments
 import ./state { Server, Share, State }
-import ./totals { Cell, Compared, count_scale, Totals }
+import ./totals { Cell, Compared, Totals }
 import ./traffic { Labels, Row, spend_on }
 
-pub data ServerSpend { server: Text, baseline: i128 = 0, current: i128 = 0 }
+// Unlike a cell's, this spending hasn't been rounded yet.
+data ScaledTotals { requests: Scaled = 0, bids: Scaled = 0, wins: Scaled = 0, spend: Scaled = 0 }
 
-// The same traffic, by its labels and by its server's position in the fleet. Here spending is in
-// 840ths too.
-pub data Tally { cells: Map<Labels, Compared>, servers: List<ServerSpend> }
+data ScaledTraffic {
+  baseline: ScaledTotals = ScaledTotals {},
+  current: ScaledTotals = ScaledTotals {},
+}
+
+pub data ScaledSpend { baseline: Scaled = 0, current: Scaled = 0 }
+
+// The same traffic, by its labels and by its server's position in the fleet.
+pub type Tally { cells: Map<Labels, ScaledTraffic>, pub readonly servers: List<ScaledSpend> }
 
 pub fn Tally.new(fleet: [(Text, Server)]) -> Tally {
   claim is_balanced(result)
 
-  Tally { cells: Map(), servers: fleet.map(((name, _)) => ServerSpend { server: name }) }
+  Tally { cells: Map(), servers: List.filled(fleet.size, ScaledSpend {}) }
 }
 
 pub spec fn is_within(tally: Tally, scope: Scope) -> Bool {
   every labels, _ in tally.cells { scope.has(labels) }
 }
 
-pub spec fn change_at(tally: Tally, labels: Labels) -> Int {
-  if tally.cells.get(labels) is some(sum) { segments.change_in(sum) } else { 0 }
+pub spec fn scaled_change_at(tally: Tally, labels: Labels) -> Int {
+  if tally.cells.get(labels) is some(sum) {
+    i128(sum.current.spend) - i128(sum.baseline.spend)
+  } else {
+    0
+  }
 }
 
-pub spec fn spend_at(tally: Tally, side: Side, labels: Labels) -> Int {
-  if tally.cells.get(labels) is some(sum) { side.spend_in(sum) } else { 0 }
+pub spec fn scaled_spend_at(tally: Tally, side: Side, labels: Labels) -> Int {
+  sum = tally.cells.get(labels) else return 0
+  i128(if side is :baseline { sum.baseline.spend } else { sum.current.spend })
 }
 
 // Whether one side's spending on the labels grew by `amount`, and the other's stayed the same.
 spec fn has_gained(tally: Tally, before: Tally, labels: Labels, side: Side, amount: Int) -> Bool {
-  baseline = spend_at(tally, :baseline, labels) - spend_at(before, :baseline, labels)
-  current = spend_at(tally, :current, labels) - spend_at(before, :current, labels)
+  baseline = scaled_spend_at(tally, :baseline, labels) - scaled_spend_at(before, :baseline, labels)
+  current = scaled_spend_at(tally, :current, labels) - scaled_spend_at(before, :current, labels)
   (baseline, current) == if side is :baseline { (amount, 0) } else { (0, amount) }
 }
 
-spec fn current_in_cells(tally: Tally) -> Int { tally.cells.values().sum(sum => sum.current.spend) }
+spec fn current_in_cells(tally: Tally) -> Int {
+  tally.cells.values().sum(sum => i128(sum.current.spend))
+}
 
 spec fn has_whole_cells(tally: Tally) -> Bool {
-  every _, sum in tally.cells { sum.current.spend % count_scale == 0 }
+  every _, sum in tally.cells { i128(sum.current.spend) % scale == 0 }
 }
 
 // Whether the servers have the same current spending as the cells, and rounding won't change it.
 pub spec fn is_balanced(tally: Tally) -> Bool {
   opaque
-  tally.servers.sum(spend => spend.current) == current_in_cells(tally)
+  tally.servers.sum(spend => i128(spend.current)) == current_in_cells(tally)
     and has_whole_cells(tally)
-    and every spend in tally.servers { spend.current % count_scale == 0 }
+    and every spend in tally.servers { i128(spend.current) % scale == 0 }
 }
 
 // Whether the cells' current spending grew by `micros`, if it's that side's, and is still whole.
@@ -56,11 +71,11 @@ spec fn has_gained_in_all(
   tally: Tally,
   before: Tally,
   side: Side,
-  weight: Int,
+  weight: Scaled,
   micros: Int,
 ) -> Bool {
-  gain = if side is :current { count_scale * micros } else { 0 }
-  if (side is :baseline or weight == count_scale) and has_whole_cells(before) {
+  gain = if side is :current { scale * micros } else { 0 }
+  if (side is :baseline or weight == scaled.one) and has_whole_cells(before) {
     has_whole_cells(tally) and current_in_cells(tally) == current_in_cells(before) + gain
   }
 }
@@ -77,8 +92,8 @@ pub fn add_minute(
   claim every labels: Labels {
     every side: Side {
       if state.is_filed_by_label() and scope.has(labels) {
-        spend_at(tally, side, labels) - spend_at(old tally, side, labels)
-          == pairing.spend(state, fleet, side, labels)
+        scaled_spend_at(tally, side, labels) - scaled_spend_at(old tally, side, labels)
+          == pairing.scaled_spend(state, fleet, side, labels)
       }
     }
   }
@@ -89,8 +104,7 @@ pub fn add_minute(
   claim tally.servers.size == old tally.servers.size
   claim every at, spend in tally.servers {
     before = (old tally.servers)[at]
-    spend.server == before.server
-      and (spend.current == before.current or pairing.chosen.servers.has(at))
+    (spend.current == before.current or pairing.chosen.servers.has(at))
       and (spend.baseline == before.baseline or pairing.matches.any(it => it.servers.has(at)))
   }
 
@@ -99,21 +113,22 @@ pub fn add_minute(
     if state.is_filed_by_label()
         and scope.has(labels)
         and pairing.chosen.spends_no_less_than(pairing.matches, state, fleet, labels) {
-      change_at(tally, labels) >= change_at(old tally, labels)
+      scaled_change_at(tally, labels) >= scaled_change_at(old tally, labels)
     }
   }
 
   Pairing { chosen, matches, .. } = pairing
-  add_reports(edit tally, state, fleet, scope, chosen, :current, count_scale)
+  add_reports(edit tally, state, fleet, scope, chosen, :current, scaled.one)
 
-  weight = count_scale / matches.size
+  weight = scaled.weight_in_mean_of(matches.size)
   for done, reports in matches {
     invariant every labels: Labels {
       if state.is_filed_by_label() and scope.has(labels) {
-        spend_at(tally, :current, labels) - spend_at(old tally, :current, labels)
-            == count_scale * chosen.spend(state, fleet, labels)
-          and spend_at(tally, :baseline, labels) - spend_at(old tally, :baseline, labels)
-            == weight * matches[..done].sum(each => each.spend(state, fleet, labels))
+        scaled_spend_at(tally, :current, labels) - scaled_spend_at(old tally, :current, labels)
+            == scale * chosen.spend(state, fleet, labels)
+          and scaled_spend_at(tally, :baseline, labels)
+              - scaled_spend_at(old tally, :baseline, labels)
+            == i128(weight) * matches[..done].sum(each => each.spend(state, fleet, labels))
       }
     }
 
@@ -121,8 +136,8 @@ pub fn add_minute(
       if state.is_filed_by_label()
           and scope.has(labels)
           and chosen.spends_no_less_than(matches, state, fleet, labels) {
-        change_at(tally, labels) - change_at(old tally, labels)
-          >= (count_scale - done * weight) * chosen.spend(state, fleet, labels)
+        scaled_change_at(tally, labels) - scaled_change_at(old tally, labels)
+          >= (scale - done * i128(weight)) * chosen.spend(state, fleet, labels)
       }
     }
 
@@ -137,24 +152,23 @@ fn add_reports(
   scope: Scope,
   reports: Reports,
   side: Side,
-  weight: Int,
+  weight: Scaled,
 ) {
   claim if state.is_filed_by_label() and is_within(old tally, scope) { is_within(tally, scope) }
   claim every labels: Labels {
     if state.is_filed_by_label() and scope.has(labels) {
-      has_gained(tally, old tally, labels, side, weight * reports.spend(state, fleet, labels))
+      has_gained(tally, old tally, labels, side, i128(weight) * reports.spend(state, fleet, labels))
     }
   }
 
-  claim if is_balanced(old tally) and (side is :baseline or weight == count_scale) {
+  claim if is_balanced(old tally) and (side is :baseline or weight == scaled.one) {
     is_balanced(tally)
   }
 
   claim tally.servers.size == old tally.servers.size
   claim every at, spend in tally.servers {
     before = (old tally.servers)[at]
-    spend.server == before.server
-      and (spend.current == before.current or (side is :current and reports.servers.has(at)))
+    (spend.current == before.current or (side is :current and reports.servers.has(at)))
       and (spend.baseline == before.baseline or (side is :baseline and reports.servers.has(at)))
   }
 
@@ -162,7 +176,13 @@ fn add_reports(
     invariant every labels: Labels {
       if state.is_filed_by_label() and scope.has(labels) {
         so_far = Reports { ..reports, servers: reports.servers[..done] }
-        has_gained(tally, old tally, labels, side, weight * so_far.spend(state, fleet, labels))
+        has_gained(
+          tally,
+          old tally,
+          labels,
+          side,
+          i128(weight) * so_far.spend(state, fleet, labels),
+        )
       }
     }
 
@@ -176,7 +196,13 @@ fn add_reports(
 }
 
 // This and `add_rows` return the micros that were spent in the scope, before they're weighted.
-fn add_shares(edit tally: Tally, scope: Scope, shares: [Share], side: Side, weight: Int) -> i128 {
+fn add_shares(
+  edit tally: Tally,
+  scope: Scope,
+  shares: [Share],
+  side: Side,
+  weight: Scaled,
+) -> i128 {
   spec rows = access.all_rows(shares)
   claim if is_within(old tally, scope) and every row in rows { scope.viewer.may_see(row.buyer) } {
     is_within(tally, scope)
@@ -184,7 +210,7 @@ fn add_shares(edit tally: Tally, scope: Scope, shares: [Share], side: Side, weig
 
   claim every labels: Labels {
     if scope.has(labels) {
-      has_gained(tally, old tally, labels, side, weight * spend_on(rows, labels))
+      has_gained(tally, old tally, labels, side, i128(weight) * spend_on(rows, labels))
     }
   }
 
@@ -199,7 +225,7 @@ fn add_shares(edit tally: Tally, scope: Scope, shares: [Share], side: Side, weig
           old tally,
           labels,
           side,
-          weight * spend_on(access.all_rows(shares[..done]), labels),
+          i128(weight) * spend_on(access.all_rows(shares[..done]), labels),
         )
       }
     }
@@ -211,14 +237,14 @@ fn add_shares(edit tally: Tally, scope: Scope, shares: [Share], side: Side, weig
   spent
 }
 
-fn add_rows(edit tally: Tally, scope: Scope, rows: [Row], side: Side, weight: Int) -> i128 {
+fn add_rows(edit tally: Tally, scope: Scope, rows: [Row], side: Side, weight: Scaled) -> i128 {
   claim if is_within(old tally, scope) and every row in rows { scope.viewer.may_see(row.buyer) } {
     is_within(tally, scope)
   }
 
   claim every labels: Labels {
     if scope.has(labels) {
-      has_gained(tally, old tally, labels, side, weight * spend_on(rows, labels))
+      has_gained(tally, old tally, labels, side, i128(weight) * spend_on(rows, labels))
     }
   }
 
@@ -230,23 +256,21 @@ fn add_rows(edit tally: Tally, scope: Scope, rows: [Row], side: Side, weight: In
     if not scope.wanted.has(labels) { continue }
 
     spent += row.spend_micros
-    edit sum = tally.cells.get_or_insert(labels, Compared {})
+    edit sum = tally.cells.get_or_insert(labels, ScaledTraffic {})
     match side {
-      :baseline => sum.baseline.add(weighted(row, weight))
-      :current => sum.current.add(weighted(row, weight))
+      :baseline => sum.baseline.add(row, weight)
+      :current => sum.current.add(row, weight)
     }
   }
 
   spent
 }
 
-fn weighted(row: Row, weight: i128) -> Totals {
-  Totals {
-    requests: row.requests * weight,
-    bids: row.bids * weight,
-    wins: row.wins * weight,
-    spend: row.spend_micros * weight,
-  }
+fn ScaledTotals.add(edit self, row: Row, weight: Scaled) {
+  @requests += row.requests * weight
+  @bids += row.bids * weight
+  @wins += row.wins * weight
+  @spend += row.spend_micros * weight
 }
 
 // This moves the labels, since there's no room for a second copy of them.
@@ -255,38 +279,37 @@ pub fn cells_of(take tally: Tally) -> List<Cell> {
   claim result.all_distinct(cell => cell.labels)
   claim every cell in result {
     every side: Side {
-      side.spend_in(cell.traffic) == totals.nearest_whole(spend_at(tally, side, cell.labels))
+      side.spend_in(cell.traffic) == nearest_whole(scaled_spend_at(tally, side, cell.labels))
     }
   }
 
   claim if is_balanced(tally) {
-    count_scale * result.sum(cell => cell.traffic.current.spend)
-      == tally.servers.sum(spend => spend.current)
+    scale * result.sum(cell => cell.traffic.current.spend_micros)
+      == tally.servers.sum(spend => i128(spend.current))
   }
 
   // Rounding never makes a fall.
   claim every cell in result {
-    if segments.change_in(cell.traffic) < 0 { change_at(tally, cell.labels) < 0 }
+    if segments.change_in(cell.traffic) < 0 { scaled_change_at(tally, cell.labels) < 0 }
   }
 
   // This frees the map, so it has to come before the cells take up room.
   entries = tally.cells.into_list()
   var cells = List<Cell>()
   cells.reserve(entries.size)
-  for (labels, sum) in take entries { cells.push(Cell { labels, traffic: in_whole_micros(sum) }) }
+  for (labels, sum) in take entries {
+    traffic = Compared {
+      baseline: sum.baseline.in_whole_micros(),
+      current: sum.current.in_whole_micros(),
+    }
+
+    cells.push(Cell { labels, traffic })
+  }
 
   cells
 }
 
 // Spending is rounded here, once for each cell, so that every sum of cells is exact.
-fn in_whole_micros(sum: Compared) -> Compared {
-  Compared {
-    baseline: Totals { ..sum.baseline, spend: totals.unscaled(sum.baseline.spend) },
-    current: Totals { ..sum.current, spend: totals.unscaled(sum.current.spend) },
-  }
-}
-
-// A server's spending is rounded once, so the servers' baselines needn't add up to the cells'.
-pub fn ServerSpend.in_whole_micros(self) -> ServerSpend {
-  ServerSpend { ..self, baseline: totals.unscaled(@baseline), current: totals.unscaled(@current) }
+fn ScaledTotals.in_whole_micros(self) -> Totals {
+  Totals { requests: @requests, bids: @bids, wins: @wins, spend_micros: @spend.rounded() }
 }

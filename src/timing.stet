@@ -1,7 +1,7 @@
 // Says whether one part's spending was unusual, and when.
 import json { Json }
 import ./minutes { Minute }
-import ./totals { count_scale }
+import ./scaled { Scaled }
 
 const min_matches = 3
 const min_spell_minutes = 3
@@ -32,8 +32,8 @@ pub data Spell {
 pub data Timing { minutes_judged: Int, minutes_unusual: Int, spells: Int, main: Spell? }
 pub Timing is Json { writes_null = true }
 
-// `change` is in 840ths of a micro, so that it's exact. A usual minute has no direction.
-data Judged { minute: Minute, change: i128, direction: Direction? }
+// A usual minute has no direction.
+data Judged { minute: Minute, change: Scaled, direction: Direction? }
 
 spec fn Sample.is_judged(self) -> Bool { @matches.size >= 3 }
 
@@ -106,10 +106,10 @@ fn judge(sample: Sample) -> Judged {
   Sample { minute, current, matches } = sample
   highest = matches.max() else panic("a judged minute has matches")
   lowest = matches.min() else panic("a judged minute has matches")
-  mean = matches.sum() * (count_scale / matches.size)
-  change = current * count_scale - mean
+  mean = matches.sum() * scaled.weight_in_mean_of(matches.size)
+  change = current * scaled.one - mean
 
-  is_far = change.abs() > ranges_allowed * (highest - lowest) * count_scale
+  is_far = change.abs() > ranges_allowed * (highest - lowest) * scaled.one
     and 100 * change.abs() > percent_allowed * mean
   direction: Direction = if change < 0 { :low } else { :high }
   is_unusual = is_far or (direction is :low and 100 * current < percent_of_lowest * lowest)

@@ -1,5 +1,12 @@
+import ./scaled { scale }
+
 fn totals(requests: i128, wins: i128, price: i128) -> Totals {
-  Totals { requests, bids: wins, wins, spend: wins * price }
+  Totals {
+    requests: Scaled(requests),
+    bids: Scaled(wins),
+    wins: Scaled(wins),
+    spend_micros: wins * price,
+  }
 }
 
 fn split_of(baseline: Totals, current: Totals) -> Split { Compared { baseline, current }.split() }
@@ -44,7 +51,7 @@ test "when just one thing changes, it gets all of the blame" (
 
 test "a trillion of the largest rows can be split" {
   rows: i128 = 1_000_000_000_000
-  dear = totals(rows * count_scale, rows * count_scale, 1_000_000_000_000_000 / count_scale)
-  flood = totals(rows * 1_000_000_000 * count_scale, 0, 0)
-  expect split_of(dear, flood).win_rate == -dear.spend * 1_000_000_000
+  dear = totals(rows * scale, rows * scale, 1_000_000_000_000_000 / scale)
+  flood = totals(rows * 1_000_000_000 * scale, 0, 0)
+  expect split_of(dear, flood).win_rate == -dear.spend_micros * 1_000_000_000
 }

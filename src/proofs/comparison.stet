@@ -45,8 +45,20 @@ proof fn spend_by_position(state: State, statuses: [Status], reports: Reports, l
 
 // Whether the tally has the fleet's servers, and those that won't be listed have spent nothing now.
 spec fn follows_fleet(tally: Tally, fleet: [(Text, Server)], periods: Periods) -> Bool {
+  tally.servers.size == fleet.size
+    and every at, spend in tally.servers { spend.current == 0 or periods.is_served_by(fleet[at].1) }
+}
+
+spec fn has_nothing_for_the_silent(
+  tally: Tally,
+  fleet: [(Text, Server)],
+  state: State,
+  periods: Periods,
+) -> Bool {
   tally.servers.size == fleet.size and every at, spend in tally.servers {
-    spend.server == fleet[at].0 and (spend.current == 0 or periods.is_served_by(fleet[at].1))
+    if is_silent_throughout(state, periods, fleet[at].0) {
+      spend.baseline == 0 and spend.current == 0
+    }
   }
 }
 

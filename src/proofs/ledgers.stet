@@ -3,8 +3,8 @@ part of ledgers
 
 // Whether one side's spending on the labels grew by `amount`, and the other's stayed the same.
 spec fn Ledger.has_gained(self, before: Ledger, labels: Labels, side: Side, amount: Int) -> Bool {
-  baseline = @spend_at(:baseline, labels) - before.spend_at(:baseline, labels)
-  current = @spend_at(:current, labels) - before.spend_at(:current, labels)
+  baseline = @scaled_spend_at(:baseline, labels) - before.scaled_spend_at(:baseline, labels)
+  current = @scaled_spend_at(:current, labels) - before.scaled_spend_at(:current, labels)
   (baseline, current) == if side is :baseline { (amount, 0) } else { (0, amount) }
 }
 
@@ -44,7 +44,7 @@ pub proof fn agrees_with_cells(
 ) {
   require ledger.is_for(cells, named)
   require every cell in cells {
-    side.spend_in(cell.traffic) == nearest_whole(ledger.spend_at(side, cell.labels))
+    side.spend_in(cell.traffic) == nearest_whole(ledger.scaled_spend_at(side, cell.labels))
   }
 
   claim ledger.micros(side, part) == part.spend_in(cells, named, side)
