@@ -1,14 +1,13 @@
 // Shares the spending of compared minutes among an explanation's parts.
 part proofs/ledgers
 
-import ./access
-import ./pairings { Pairing, Reports, Scope, Side }
+import ./pairings { Pairing, Scope, Side, Source, spend_in_rows }
 import ./parts { Amounts, Part }
 import ./scaled { nearest_whole, Scaled }
 import ./segments { Segment }
-import ./state { Server, Share, State }
+import ./state { Server, State }
 import ./totals { Cell }
-import ./traffic { BorrowedLabels, Labels, Row, spend_on }
+import ./traffic { BorrowedLabels, Labels, Row }
 
 // One minute's spending. `baseline` is the mean of `matches`, rounded so that the minutes add up.
 pub data Spending { baseline: Amounts, current: Amounts, matches: List<Amounts> }
@@ -18,9 +17,6 @@ data Account { owner: Int?, baseline: Scaled = 0, current: Scaled = 0 }
 
 // The labels are the cells' own, since there's no room for a second copy of them.
 pub type Ledger { accounts: Map<BorrowedLabels, Account>, pub readonly segment_count: Size }
-
-// What some reports spent, and what that added to their side once it was weighted and rounded.
-data Entry { spent: Amounts, added: Amounts }
 
 pub spec fn Spending.micros(self, side: Side, part: Part) -> Int {
   if side is :baseline { @baseline.micros(part) } else { @current.micros(part) }
@@ -111,128 +107,43 @@ pub fn Ledger.add_minute(
     }
   }
 
-  current = @add_reports(state, fleet, scope, pairing.chosen, :current, scaled.one).added
-
-  weight = scaled.weight_in_mean_of(pairing.matches.size)
-  var baseline = Amounts.zero(@segment_count), matches = List<Amounts>()
-  spec before = self
-  for done, reports in pairing.matches {
-    invariant @has_same_accounts(old self) and baseline.segments.size == @segment_count
-    invariant every part: Part {
-      @part_has_gained(before, part, :baseline, baseline.micros(part))
-    }
-
-    invariant every labels: Labels {
-      if state.is_filed_by_label() and scope.has(labels) {
-        spend = pairing.matches[..done].sum(each => each.spend(state, fleet, labels))
-        @has_gained(before, labels, :baseline, i128(weight) * spend)
-      }
-    }
-
-    entry = @add_reports(state, fleet, scope, reports, :baseline, weight)
-    baseline.add_all(entry.added)
-    matches.push(entry.spent)
+  zero = Amounts.zero(@segment_count)
+  var spending = Spending {
+    baseline: zero,
+    current: zero,
+    matches: List.filled(pairing.matches.size, zero),
   }
 
-  Spending { baseline, current, matches }
+  for source in pairing.sources() {
+    shares = source.shares(state, fleet, scope)
+    @add_rows(scope.rows_in(shares), source, edit spending)
+  }
+
+  spending
 }
 
-fn Ledger.add_reports(
-  edit self,
-  state: State,
-  fleet: [(Text, Server)],
-  scope: Scope,
-  reports: Reports,
-  side: Side,
-  weight: Scaled,
-) -> Entry {
-  claim @has_same_accounts(old self) and result.added.segments.size == @segment_count
-  claim every part: Part {
-    @part_has_gained(old self, part, side, result.added.micros(part))
-  }
-
+fn Ledger.add_rows(edit self, rows: [read Row], source: Source, edit spending: Spending) {
+  spec side = source.side()
+  claim @is_in_step(old self, spending, old spending)
   claim every labels: Labels {
-    if state.is_filed_by_label() and scope.has(labels) {
-      @has_gained(old self, labels, side, i128(weight) * reports.spend(state, fleet, labels))
-    }
-  }
-
-  var entry = Entry { spent: Amounts.zero(@segment_count), added: Amounts.zero(@segment_count) }
-  for done, server in reports.servers {
-    invariant @has_same_accounts(old self) and entry.added.segments.size == @segment_count
-    invariant every part: Part {
-      @part_has_gained(old self, part, side, entry.added.micros(part))
-    }
-
-    invariant every labels: Labels {
-      if state.is_filed_by_label() and scope.has(labels) {
-        so_far = Reports { ..reports, servers: reports.servers[..done] }
-        @has_gained(old self, labels, side, i128(weight) * so_far.spend(state, fleet, labels))
-      }
-    }
-
-    shares = access.visible_shares(state, scope.viewer, reports.minute, fleet[server].0)
-    @add_shares(scope, shares, side, weight, edit entry)
-  }
-
-  entry
-}
-
-fn Ledger.add_shares(
-  edit self,
-  scope: Scope,
-  shares: [Share],
-  side: Side,
-  weight: Scaled,
-  edit entry: Entry,
-) {
-  claim @is_in_step(old self, entry, old entry, side)
-  claim every labels: Labels {
-    if scope.has(labels) {
-      @has_gained(old self, labels, side, i128(weight) * spend_on(access.all_rows(shares), labels))
-    }
-  }
-
-  for done, share in shares {
-    invariant every labels: Labels {
-      spend = spend_on(access.all_rows(shares[..done]), labels)
-      if scope.has(labels) { @has_gained(old self, labels, side, i128(weight) * spend) }
-    }
-
-    proof access.next_share_adds_its_spend(shares, done)
-    @add_rows(scope, access.read_rows(scope.viewer, share), side, weight, edit entry)
-  }
-}
-
-fn Ledger.add_rows(
-  edit self,
-  scope: Scope,
-  rows: [Row],
-  side: Side,
-  weight: Scaled,
-  edit entry: Entry,
-) {
-  claim @is_in_step(old self, entry, old entry, side)
-  claim every labels: Labels {
-    if scope.has(labels) {
-      @has_gained(old self, labels, side, i128(weight) * spend_on(rows, labels))
-    }
+    @has_gained(old self, labels, side, i128(source.weight) * spend_in_rows(rows, labels))
   }
 
   for done, row in rows {
-    invariant @is_in_step(old self, entry, old entry, side)
+    invariant @is_in_step(old self, spending, old spending)
     invariant every labels: Labels {
-      if scope.has(labels) {
-        @has_gained(old self, labels, side, i128(weight) * spend_on(rows[..done], labels))
-      }
+      @has_gained(old self, labels, side, i128(source.weight) * spend_in_rows(rows[..done], labels))
     }
 
-    labels = row.borrowed_labels()
-    if not scope.wanted.has_borrowed(labels) { continue }
-
-    edit account = @accounts.get(labels) else panic("every compared row has a cell")
-    entry.spent.add(account.owner, row.spend_micros)
-    entry.added.add(account.owner, account.add(side, row.spend_micros * weight))
+    edit account = @accounts.get(row.borrowed_labels()) else panic("every compared row has a cell")
+    added = account.add(source.side(), row.spend_micros * source.weight)
+    match source.match_at {
+      none => spending.current.add(account.owner, added)
+      some(at) => {
+        spending.baseline.add(account.owner, added)
+        spending.matches[at].add(account.owner, row.spend_micros)
+      }
+    }
   }
 }
 

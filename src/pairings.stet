@@ -1,17 +1,55 @@
-// The reports that a chosen minute is compared on, and the traffic in them that's looked into.
+// The reports that a chosen minute is compared on, and the one walk over them: `Pairing.sources`
+// gives each report its weight, and `Scope.rows_in` chooses its rows. A tally and a ledger both go
+// by these, so they always see the same traffic.
 import ./access { Viewer }
 import ./minutes { Minute }
-import ./scaled { scale }
+import ./scaled { scale, Scaled }
 import ./segments { Segment }
-import ./state { Server, State }
+import ./state { Server, Share, State }
 import ./totals { Compared }
-import ./traffic { Labels }
+import ./traffic { Labels, Row, spend_on }
 
 // The traffic that's being looked into.
 pub data Scope { viewer: Viewer, wanted: Segment }
 
 pub spec fn Scope.has(self, labels: Labels) -> Bool {
   @viewer.may_see(labels.buyer) and @wanted.has(labels)
+}
+
+// The rows are lent, since copying them would add a quarter to an investigation's time.
+pub fn Scope.rows_in(self, shares: [Share]) -> List<read Row> {
+  from shares, self
+
+  claim if every row in access.all_rows(shares) { @viewer.may_see(row.buyer) } {
+    every row in result { @has(row.labels()) }
+  }
+
+  claim every labels: Labels {
+    if @has(labels) {
+      spend_in_rows(result, labels) == spend_on(access.all_rows(shares), labels)
+    }
+  }
+
+  wants_all = @wanted == Segment {}  // Most questions have no filter, and are spared the test.
+  var rows = List<read Row>()
+  for done, share in shares {
+    invariant every labels: Labels {
+      if @has(labels) {
+        spend_in_rows(rows, labels) == spend_on(access.all_rows(shares[..done]), labels)
+      }
+    }
+
+    proof access.next_share_adds_its_spend(shares, done)
+    for row in access.read_rows(@viewer, share) {
+      if wants_all or @wanted.has_borrowed(row.borrowed_labels()) { rows.push(row) }
+    }
+  }
+
+  rows
+}
+
+pub spec fn spend_in_rows(rows: [read Row], labels: Labels) -> Int {
+  rows.sum(row => if row.labels() == labels { row.spend_micros } else { 0 })
 }
 
 pub type Side = baseline | current
@@ -64,4 +102,66 @@ pub spec fn Pairing.scaled_spend(
 
 pub spec fn scaled_spend_of(pairings: [Pairing], state: State, side: Side, labels: Labels) -> Int {
   pairings.sum(pairing => pairing.scaled_spend(state, state.servers.entries(), side, labels))
+}
+
+// One server's report, and its weight. `match_at` is its position among the pairing's matches, or
+// none if it's for the chosen minute.
+pub data Source { minute: Minute, server: Int, match_at: Int?, weight: Scaled }
+
+pub fn Source.side(self) -> Side {
+  if @match_at is none { :current } else { :baseline }
+}
+
+pub inline fn Source.shares(
+  self,
+  state: State,
+  fleet: [(Text, Server)],
+  scope: Scope,
+) -> List<Share> {
+  access.visible_shares(state, scope.viewer, @minute, fleet[@server].0)
+}
+
+pub spec fn Source.scaled_spend(
+  self,
+  state: State,
+  fleet: [(Text, Server)],
+  side: Side,
+  labels: Labels,
+) -> Int {
+  (name, _) = fleet.get(@server) else return 0
+  if side == @side() { i128(@weight) * state.reported_spend(@minute, name, labels) } else { 0 }
+}
+
+// The chosen minute counts in full, and the matches share the baseline equally.
+pub fn Pairing.sources(self) -> List<Source> {
+  claim every state: State {
+    every side: Side {
+      every labels: Labels {
+        fleet = state.servers.entries()
+        result.sum(source => source.scaled_spend(state, fleet, side, labels))
+          == @scaled_spend(state, fleet, side, labels)
+      }
+    }
+  }
+
+  claim every source in result {
+    if source.side() is :current {
+      source.weight == scaled.one and @chosen.servers.has(source.server)
+    } else {
+      @matches.any(it => it.servers.has(source.server))
+    }
+  }
+
+  if @matches.is_empty() { return [] }
+
+  var sources = @chosen.sources(match_at: none, weight: scaled.one)
+  for at, reports in @matches {
+    sources.append(reports.sources(match_at: at, weight: scaled.weight_in_mean_of(@matches.size)))
+  }
+
+  sources
+}
+
+fn Reports.sources(self, match_at: Int?, weight: Scaled) -> List<Source> {
+  @servers.map(server => Source { minute: @minute, server, match_at, weight })
 }

@@ -1,11 +1,10 @@
 // Adds up the reports that have been chosen for a comparison.
-import ./access
-import ./pairings { Pairing, Reports, Scope, Side }
+import ./pairings { Pairing, Scope, Side, spend_in_rows }
 import ./scaled { nearest_whole, scale, Scaled }
 import ./segments
-import ./state { Server, Share, State }
+import ./state { Server, State }
 import ./totals { Cell, Compared, Totals }
-import ./traffic { Labels, Row, spend_on }
+import ./traffic { Labels, Row }
 
 // Unlike a cell's, this spending hasn't been rounded yet.
 data ScaledTotals { requests: Scaled = 0, bids: Scaled = 0, wins: Scaled = 0, spend: Scaled = 0 }
@@ -117,146 +116,34 @@ pub fn add_minute(
     }
   }
 
-  Pairing { chosen, matches, .. } = pairing
-  add_reports(edit tally, state, fleet, scope, chosen, :current, scaled.one)
-
-  weight = scaled.weight_in_mean_of(matches.size)
-  for done, reports in matches {
-    invariant every labels: Labels {
-      if state.is_filed_by_label() and scope.has(labels) {
-        scaled_spend_at(tally, :current, labels) - scaled_spend_at(old tally, :current, labels)
-            == scale * chosen.spend(state, fleet, labels)
-          and scaled_spend_at(tally, :baseline, labels)
-              - scaled_spend_at(old tally, :baseline, labels)
-            == i128(weight) * matches[..done].sum(each => each.spend(state, fleet, labels))
-      }
-    }
-
-    invariant every labels: Labels {
-      if state.is_filed_by_label()
-          and scope.has(labels)
-          and chosen.spends_no_less_than(matches, state, fleet, labels) {
-        scaled_change_at(tally, labels) - scaled_change_at(old tally, labels)
-          >= (scale - done * i128(weight)) * chosen.spend(state, fleet, labels)
-      }
-    }
-
-    add_reports(edit tally, state, fleet, scope, reports, :baseline, weight)
-  }
-}
-
-fn add_reports(
-  edit tally: Tally,
-  state: State,
-  fleet: [(Text, Server)],
-  scope: Scope,
-  reports: Reports,
-  side: Side,
-  weight: Scaled,
-) {
-  claim if state.is_filed_by_label() and is_within(old tally, scope) { is_within(tally, scope) }
-  claim every labels: Labels {
-    if state.is_filed_by_label() and scope.has(labels) {
-      has_gained(tally, old tally, labels, side, i128(weight) * reports.spend(state, fleet, labels))
-    }
-  }
-
-  claim if is_balanced(old tally) and (side is :baseline or weight == scaled.one) {
-    is_balanced(tally)
-  }
-
-  claim tally.servers.size == old tally.servers.size
-  claim every at, spend in tally.servers {
-    before = (old tally.servers)[at]
-    (spend.current == before.current or (side is :current and reports.servers.has(at)))
-      and (spend.baseline == before.baseline or (side is :baseline and reports.servers.has(at)))
-  }
-
-  for done, server in reports.servers {
-    invariant every labels: Labels {
-      if state.is_filed_by_label() and scope.has(labels) {
-        so_far = Reports { ..reports, servers: reports.servers[..done] }
-        has_gained(
-          tally,
-          old tally,
-          labels,
-          side,
-          i128(weight) * so_far.spend(state, fleet, labels),
-        )
-      }
-    }
-
-    shares = access.visible_shares(state, scope.viewer, reports.minute, fleet[server].0)
-    spent = add_shares(edit tally, scope, shares, side, weight)
-    match side {
-      :baseline => tally.servers[server].baseline += spent * weight
-      :current => tally.servers[server].current += spent * weight
+  for source in pairing.sources() {
+    shares = source.shares(state, fleet, scope)
+    spent = add_rows(edit tally, scope.rows_in(shares), source.side(), source.weight)
+    match source.side() {
+      :baseline => tally.servers[source.server].baseline += spent * source.weight
+      :current => tally.servers[source.server].current += spent * source.weight
     }
   }
 }
 
-// This and `add_rows` return the micros that were spent in the scope, before they're weighted.
-fn add_shares(
-  edit tally: Tally,
-  scope: Scope,
-  shares: [Share],
-  side: Side,
-  weight: Scaled,
-) -> i128 {
-  spec rows = access.all_rows(shares)
-  claim if is_within(old tally, scope) and every row in rows { scope.viewer.may_see(row.buyer) } {
-    is_within(tally, scope)
+// Returns the micros that the rows spent, before they're weighted.
+fn add_rows(edit tally: Tally, rows: [read Row], side: Side, weight: Scaled) -> i128 {
+  claim every scope: Scope {
+    if is_within(old tally, scope) and every row in rows { scope.has(row.labels()) } {
+      is_within(tally, scope)
+    }
   }
 
   claim every labels: Labels {
-    if scope.has(labels) {
-      has_gained(tally, old tally, labels, side, i128(weight) * spend_on(rows, labels))
-    }
-  }
-
-  claim has_gained_in_all(tally, old tally, side, weight, result)
-
-  var spent: i128 = 0
-  for done, share in shares {
-    invariant every labels: Labels {
-      if scope.has(labels) {
-        has_gained(
-          tally,
-          old tally,
-          labels,
-          side,
-          i128(weight) * spend_on(access.all_rows(shares[..done]), labels),
-        )
-      }
-    }
-
-    proof access.next_share_adds_its_spend(shares, done)
-    spent += add_rows(edit tally, scope, access.read_rows(scope.viewer, share), side, weight)
-  }
-
-  spent
-}
-
-fn add_rows(edit tally: Tally, scope: Scope, rows: [Row], side: Side, weight: Scaled) -> i128 {
-  claim if is_within(old tally, scope) and every row in rows { scope.viewer.may_see(row.buyer) } {
-    is_within(tally, scope)
-  }
-
-  claim every labels: Labels {
-    if scope.has(labels) {
-      has_gained(tally, old tally, labels, side, i128(weight) * spend_on(rows, labels))
-    }
+    has_gained(tally, old tally, labels, side, i128(weight) * spend_in_rows(rows, labels))
   }
 
   claim has_gained_in_all(tally, old tally, side, weight, result)
 
   var spent: i128 = 0
   for row in rows {
-    labels = row.labels()
-    if not scope.wanted.has(labels) { continue }
-
     spent += row.spend_micros
-    edit sum = tally.cells.get_or_insert(labels, ScaledTraffic {})
+    edit sum = tally.cells.get_or_insert(row.labels(), ScaledTraffic {})
     match side {
       :baseline => sum.baseline.add(row, weight)
       :current => sum.current.add(row, weight)

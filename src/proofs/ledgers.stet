@@ -8,30 +8,21 @@ spec fn Ledger.has_gained(self, before: Ledger, labels: Labels, side: Side, amou
   (baseline, current) == if side is :baseline { (amount, 0) } else { (0, amount) }
 }
 
-// The same, for a part.
-spec fn Ledger.part_has_gained(self, before: Ledger, part: Part, side: Side, amount: Int) -> Bool {
-  baseline = @micros(:baseline, part) - before.micros(:baseline, part)
-  current = @micros(:current, part) - before.micros(:current, part)
-  (baseline, current) == if side is :baseline { (amount, 0) } else { (0, amount) }
-}
-
-// Whether the entry has gained just what the ledger has, in every part.
+// Whether the minute's spending has gained just what the ledger has, in every part.
 spec fn Ledger.is_in_step(
   self,
   before: Ledger,
-  entry: Entry,
-  entry_before: Entry,
-  side: Side,
+  spending: Spending,
+  spending_before: Spending,
 ) -> Bool {
   @has_same_accounts(before)
-    and entry.added.segments.size == entry_before.added.segments.size
+    and spending.baseline.segments.size == spending_before.baseline.segments.size
+    and spending.current.segments.size == spending_before.current.segments.size
     and every part: Part {
-      @part_has_gained(
-        before,
-        part,
-        side,
-        entry.added.micros(part) - entry_before.added.micros(part),
-      )
+      every side: Side {
+        @micros(side, part) - before.micros(side, part)
+          == spending.micros(side, part) - spending_before.micros(side, part)
+      }
     }
 }
 
