@@ -1,6 +1,6 @@
 // Keeps the search small and fast. What's worth naming is for search.stet to say.
 import ./segments { Segment }
-import ./shapes { segment_of, Shape }
+import ./shapes { all_shapes, segment_of, Shape }
 import ./totals { Cell }
 import ./traffic { Labels }
 
@@ -19,7 +19,7 @@ fn Movement.remove(edit self, cell: Cell) {
   @rises_and_falls -= cell.traffic.change().abs()
 }
 
-// A number for each of the four labels, so that a million candidates need no copies of their text.
+// A number for each kind of label, so that a million candidates need no copies of their text.
 type Key = [u32; 4]
 
 data Item { cell: read Cell, key: Key }
@@ -30,7 +30,7 @@ fn items_of(cells: [Cell]) -> List<Item> {
     Labels { region, device, format, buyer } = cell.labels
     labels: [Str; 4] = [region, device, format, buyer]
     var key: Key = [0; 4]
-    for at, label in labels { key[at] = u32(numbers.position_or_insert(label, ())) }
+    for kind, label in labels { key[kind] = u32(numbers.position_or_insert(label, ())) }
     items.push(Item { cell, key })
   }
 
@@ -39,13 +39,12 @@ fn items_of(cells: [Cell]) -> List<Item> {
 
 // Two items have the same key in a shape just if they're in the same segment of that shape.
 fn Item.key_in(self, shape: Shape) -> Key {
-  [region, device, format, buyer] = @key
-  [
-    if shape.has_region { region } else { 0 },
-    if shape.has_device { device } else { 0 },
-    if shape.has_format { format } else { 0 },
-    if shape.has_buyer { buyer } else { 0 },
-  ]
+  var key = @key
+  for kind in 0..4 {
+    if not shape.has(kind) { key[kind] = 0 }
+  }
+
+  key
 }
 
 // A segment, in numbers.
@@ -56,7 +55,8 @@ fn Item.candidate(self, shape: Shape) -> Candidate { Candidate { shape, key: @ke
 fn Candidate.has(self, item: Item) -> Bool { item.key_in(@shape) == @key }
 
 // The traffic that's in no segment yet. It's added up once, and each segment's is then taken away,
-// so that fifty segments cost little more than one. The candidates are in the order of `Shape.all`.
+// so that fifty segments cost little more than one. The candidates are in the order of
+// `all_shapes`.
 pub type Unexplained { items: List<Item>, whole: Movement, candidates: Map<Candidate, Movement> }
 
 // Only the segments that are `worth_keeping` at the start can ever be taken.
@@ -66,7 +66,7 @@ pub fn Unexplained.new(cells: [Cell], worth_keeping: fn(Movement) -> Bool) -> Un
   for cell in cells { whole.add(cell) }
 
   var candidates = Map<Candidate, Movement>()
-  for shape in Shape.all {
+  for shape in all_shapes {
     var sums = Map<Key, Movement>()
     for item in items {
       sums.get_or_insert(item.key_in(shape), Movement {}).add(item.cell)
@@ -119,7 +119,7 @@ fn Unexplained.set_aside(edit self, candidate: Candidate) -> List<Item> {
   @items.retain(item => not candidate.has(item))
   for item in taken {
     @whole.remove(item.cell)
-    for shape in Shape.all {
+    for shape in all_shapes {
       if edit @candidates.get(item.candidate(shape)) is some(movement) {
         movement.remove(item.cell)
       }

@@ -1,6 +1,6 @@
 // These tests plant a fault in a made-up exchange, and expect the search to name just that.
 import random
-import ./shapes { Shape }
+import ./shapes { all_shapes }
 import ./totals { Compared, Sum, Totals }
 import ./traffic { Labels }
 
@@ -127,14 +127,14 @@ const middling = Labels { region: "eu", device: "desktop", format: "banner", buy
 const small = Labels { region: "asia", device: "tv", format: "native", buyer: "core" }
 
 test "among cells that differ by thousands, a fault of any size is named, and nothing else" {
-  (sizes, fault) = (each_skew(), segment_of(each(large, middling, small), each(Shape.all)))
+  (sizes, fault) = (each_skew(), segment_of(each(large, middling, small), each(all_shapes)))
   for percent in [0, 50, 99, 200] {
     expect find_segments(exchange(1, 0, [(fault, percent)], sizes)) == [fault]
   }
 }
 
 test "a large or middling outage comes first, though the largest cells are noisy" {
-  fault = segment_of(each(large, middling), each(Shape.all))
+  fault = segment_of(each(large, middling), each(all_shapes))
   for seed in 0..3 {
     expect find_segments(exchange(u64(seed), 3, [(fault, 0)], :by_label)).first() == fault
   }
@@ -347,7 +347,7 @@ fn expected_sharpest(cells: [Cell], min_change: F64) -> Segment? {
   for cell in cells { whole.add(cell) }
 
   var best: Segment? = none, best_score = 0.0
-  for shape in Shape.all {
+  for shape in all_shapes {
     var candidates = Map<Segment, Movement>()
     for cell in cells {
       candidates.get_or_insert(segment_of(cell.labels, shape), Movement {}).add(cell)
@@ -413,7 +413,7 @@ fn exchange_with_faults(seed: u64, sizes: Sizes) -> List<Cell> {
   steady = exchange(seed, 0, [])
   faults = List.filled_by(rng.below(12), _ => {
     labels = steady[rng.below(steady.size)].labels
-    (segment_of(labels, Shape.all[rng.below(Shape.all.size)]), 50 * rng.below(5))
+    (segment_of(labels, all_shapes[rng.below(all_shapes.size)]), 50 * rng.below(5))
   })
 
   exchange(seed, rng.below(4), faults, sizes)
