@@ -2,45 +2,18 @@
 part proofs/comparison
 
 import ./coverage { Status }
+import ./fleet_changes { FleetChanges }
+import ./matching { is_fair, Matching, SilentEarlier }
 import ./minutes { Minute }
-import ./pairings { scaled_spend_of, Pairing, Reports, Scope, Side }
+import ./pairings { Pairing, Reports, scaled_spend_of, Scope, Side }
 import ./periods { Periods }
-import ./roll_calls { are_complete, are_real, call_roll, Gap, Gaps, is_roll_call, status_of }
+import ./roll_calls { Gap, is_roll_call, names_all_missing, roll_call_in, status_of }
 import ./scaled { nearest_whole, scale }
 import ./segments
 import ./state { Server, State }
 import ./tallies { Tally }
 import ./totals { Cell }
 import ./traffic { Labels }
-
-// The servers that were silent in earlier minutes, by whether the baseline has those minutes.
-pub data SilentEarlier { used: Set<Text> = Set(), left_out: Set<Text> = Set() }
-
-fn SilentEarlier.add(edit self, fleet: [(Text, Server)], roll_call: [Status], is_used: Bool) {
-  edit names = if is_used { @used } else { @left_out }
-  for at, status in roll_call {
-    if status is :missing { names.add(fleet[at].0) }
-  }
-}
-
-// The servers that were in service on just one side of a match that was used.
-pub data FleetChanges { left: Set<Text> = Set(), began: Set<Text> = Set() }
-
-// Such a match has no silent server on either side, so only those that reported need a look.
-fn FleetChanges.add(edit self, fleet: [(Text, Server)], chosen: Reports, baseline: Reports) {
-  claim @has_all_of(old self)
-  claim every at in baseline.servers { fleet[at].1.owes(chosen.minute) or @left.has(fleet[at].0) }
-
-  claim every at in chosen.servers { fleet[at].1.owes(baseline.minute) or @began.has(fleet[at].0) }
-
-  for at in baseline.servers {
-    if not fleet[at].1.owes(chosen.minute) { @left.add(fleet[at].0) }
-  }
-
-  for at in chosen.servers {
-    if not fleet[at].1.owes(baseline.minute) { @began.add(fleet[at].0) }
-  }
-}
 
 // Each server's spending is rounded once, so their baselines needn't add up to the cells'.
 pub data ServerSpend { server: Text, baseline_micros: i128 = 0, current_micros: i128 = 0 }
@@ -55,16 +28,6 @@ pub data Comparison {
   fleet_changes: FleetChanges,
   minutes_compared: Int,
   minutes_used: List<Int>,
-}
-
-// Whether each combination has one cell, whose spending is that of the pairings, rounded once.
-pub spec fn Comparison.is_sum_of_pairings(self, state: State, scope: Scope) -> Bool {
-  @cells.all_distinct(cell => cell.labels) and every cell in @cells {
-    scope.has(cell.labels) and every side: Side {
-      side.spend_in(cell.traffic)
-        == nearest_whole(scaled_spend_of(@pairings, state, side, cell.labels))
-    }
-  }
 }
 
 // Sets each minute against the mean of the earlier minutes that it can be compared with, and leaves
@@ -84,18 +47,14 @@ pub fn compare(state: State, periods: Periods, scope: Scope) -> Comparison {
     }
   }
 
+  // The cells are the pairings' traffic in the scope, so a buyer's have only their own labels.
   claim if state.is_filed_by_label() { result.is_sum_of_pairings(state, scope) }
 
   // No minute is paired with a report that hasn't come.
   claim every pairing in result.pairings { has_only_received(pairing, state) }
 
   // Every server that's in service on just one side of a match is named.
-  claim every pairing in result.pairings { result.fleet_changes.names_all_in(pairing, state) }
-
-  // A buyer's comparison has only their own labels.
-  claim if state.is_filed_by_label() {
-    every cell in result.cells { scope.has(cell.labels) }
-  }
+  claim every pairing in result.pairings { names_all_changes(result.fleet_changes, pairing, state) }
 
   // The servers' current spending adds up to the cells'.
   claim result.servers.sum(spend => spend.current_micros)
@@ -108,119 +67,37 @@ pub fn compare(state: State, periods: Periods, scope: Scope) -> Comparison {
   // A server that's silent throughout has nothing on either side, so it can't seem to have fallen.
   claim leaves_out_the_silent(result.servers, state, periods)
 
-  starts = periods.earlier_starts()
   fleet = state.servers.all().to_list()
-  var gaps = Gaps(), silent_earlier = SilentEarlier {}, tally = Tally(fleet)
-  var minutes_compared = 0, minutes_used = List.filled(periods.earlier, 0)
-  var pairings = List<Pairing>(), fleet_changes = FleetChanges {}
-
-  for offset in 0..periods.minutes {
-    invariant are_real(gaps, state, offset)
-    invariant are_complete(gaps, state, periods.from, offset)
-    invariant every start in starts { are_complete(gaps, state, start, offset) }
-    invariant every pairing in pairings { has_only_received(pairing, state) }
-    invariant every pairing in pairings { fleet_changes.names_all_in(pairing, state) }
-    invariant if state.is_filed_by_label() { tallies.is_within(tally, scope) }
-    invariant tallies.is_balanced(tally) and follows_fleet(tally, fleet, periods)
-    invariant has_nothing_for_the_silent(tally, fleet, state, periods)
-    invariant every labels: Labels {
-      if state.is_filed_by_label()
-          and scope.has(labels)
-          and not has_real_fall(state, periods, labels) {
-        tallies.scaled_change_at(tally, labels) >= 0
-      }
-    }
-
-    invariant every labels: Labels {
-      every side: Side {
-        if state.is_filed_by_label() and scope.has(labels) {
-          tallies.scaled_spend_at(tally, side, labels)
-            == scaled_spend_of(pairings, state, side, labels)
-        }
-      }
-    }
-
-    now = call_roll(state, fleet, periods.from, offset, edit gaps)
-    var earlier = List<List<Status>>()
-    for period, start in starts {
-      invariant are_real(gaps, state, offset)
-      invariant are_complete(gaps, state, periods.from, offset + 1)
-      invariant every at, each in starts {
-        are_complete(gaps, state, each, if at < period { offset + 1 } else { offset })
-      }
-
-      invariant earlier.size == period
-      invariant every at, then in earlier { is_roll_call(then, state, starts[at].plus(offset)) }
-
-      earlier.push(call_roll(state, fleet, start, offset, edit gaps))
-    }
-
-    chosen = Reports { minute: periods.from.plus(offset), servers: coverage.reporters(now) }
-    prove every at in chosen.servers { periods.is_served_by(fleet[at].1) } by {
-      reporter_is_in_service(state, periods, chosen.minute, at)
-    }
-
-    var matches = List<Reports>()
-    for period, choice in coverage.baselines(now, earlier) {
-      invariant every reports in matches { were_received(reports, state) }
-      invariant every pairing in pairings { fleet_changes.names_all_in(pairing, state) }
-      invariant every reports in matches {
-        fleet_changes.names_all_between(state, reports.minute, chosen.minute)
-      }
-
-      invariant every reports in matches {
-        every at in reports.servers { now.get(at) != :missing }
-      }
-
-      invariant every labels: Labels {
-        has_real_fall(state, periods, labels)
-          or chosen.spends_no_less_than(matches, state, fleet, labels)
-      }
-
-      silent_earlier.add(fleet, earlier[period], is_used: choice is not none)
-      servers = choice else continue
-      baseline = Reports { minute: starts[period].plus(offset), servers }
-      prove periods.matches(chosen.minute, baseline.minute)
-      prove every labels: Labels {
-        has_real_fall(state, periods, labels)
-          or chosen.spend(state, fleet, labels) >= baseline.spend(state, fleet, labels)
-      } by {
-        less_spending_is_real(state, now, earlier[period], chosen, baseline, labels)
-      }
-
-      fleet_changes.add(fleet, chosen, baseline)
-      proof reporters_show_every_change(
-        fleet_changes,
-        state,
-        now,
-        earlier[period],
-        chosen,
-        baseline,
-      )
-      matches.push(baseline)
-      minutes_used[period] += 1
-    }
-
-    missing_reports = now.count(status => status is :missing)
-    pairing = Pairing { chosen, matches, missing_reports }
-    pairings.push(pairing)
-    if matches.is_empty() { continue }
-    minutes_compared += 1
-
-    tallies.add_minute(edit tally, state, fleet, scope, pairing)
-  }
-
+  Matching { pairings, gaps, silent_earlier } = take matching.match_minutes(state, fleet, periods)
+  fleet_changes = FleetChanges(fleet, pairings)
+  tally = tallies.add_up(state, fleet, scope, pairings)
   servers = servers_in_service(tally, fleet, periods)
+
+  proof fair_pairings_have_only_received(pairings, state, periods)
+  proof reporters_show_every_change(fleet_changes, pairings, state, periods)
+  proof only_reporters_spend(tally, pairings, state, periods)
+  proof every_fall_is_real(pairings, state, periods)
+
   Comparison {
     cells: tallies.cells_of(tally),
     servers,
-    pairings,
-    gaps: gaps.values().sorted_by(gap => (-gap.first.number, gap.server[..])),
+    gaps,
     silent_earlier,
     fleet_changes,
-    minutes_compared,
-    minutes_used,
+    minutes_compared: pairings.count(pairing => not pairing.matches.is_empty()),
+    minutes_used: periods.earlier_starts().map(start => minutes_used(pairings, start)),
+    pairings,
   }
+}
+
+// How many minutes the earlier period that begins at `start` gave to the baseline.
+fn minutes_used(pairings: [Pairing], start: Minute) -> Int {
+  var used = 0
+  for offset, pairing in pairings {
+    if pairing.matches.any(reports => reports.minute == start.plus(offset)) { used += 1 }
+  }
+
+  used
 }
 
 fn servers_in_service(
@@ -257,6 +134,16 @@ fn servers_in_service(
   servers
 }
 
+// Whether each combination has one cell, whose spending is that of the pairings, rounded once.
+pub spec fn Comparison.is_sum_of_pairings(self, state: State, scope: Scope) -> Bool {
+  @cells.all_distinct(cell => cell.labels) and every cell in @cells {
+    scope.has(cell.labels) and every side: Side {
+      side.spend_in(cell.traffic)
+        == nearest_whole(scaled_spend_of(@pairings, state, side, cell.labels))
+    }
+  }
+}
+
 spec fn leaves_out_the_silent(servers: [ServerSpend], state: State, periods: Periods) -> Bool {
   every spend in servers {
     if is_silent_throughout(state, periods, spend.server) {
@@ -273,28 +160,23 @@ spec fn is_silent_throughout(state: State, periods: Periods, name: Str) -> Bool 
   }
 }
 
-spec fn names_all_missing(gaps: [Gap], state: State, start: Minute, minutes: Int) -> Bool {
-  every minute: Minute {
-    every name: Text {
-      if 0 <= minute.number - start.number < minutes
-          and status_of(state, name, minute) is :missing {
-        any gap in gaps { gap.server == name and gap.spans(minute) }
-      }
-    }
-  }
-}
-
-spec fn FleetChanges.names_all_in(self, pairing: Pairing, state: State) -> Bool {
+spec fn names_all_changes(changes: FleetChanges, pairing: Pairing, state: State) -> Bool {
   every reports in pairing.matches {
-    @names_all_between(state, reports.minute, pairing.chosen.minute)
+    names_all_between(changes, state, reports.minute, pairing.chosen.minute)
   }
 }
 
-spec fn FleetChanges.names_all_between(self, state: State, earlier: Minute, now: Minute) -> Bool {
+spec fn names_all_between(
+  changes: FleetChanges,
+  state: State,
+  earlier: Minute,
+  now: Minute,
+) -> Bool {
   every name: Text {
     was_serving = status_of(state, name, earlier) is not :out_of_service
     is_serving = status_of(state, name, now) is not :out_of_service
-    was_serving == is_serving or if was_serving { @left.has(name) } else { @began.has(name) }
+    was_serving == is_serving
+      or if was_serving { changes.left.has(name) } else { changes.began.has(name) }
   }
 }
 

@@ -1,4 +1,5 @@
-import ./comparison { FleetChanges, SilentEarlier }
+import ./fleet_changes { FleetChanges }
+import ./matching { SilentEarlier }
 import ./minutes { Minute }
 import ./roll_calls { Gap }
 

@@ -1,5 +1,7 @@
 // Adds up the reports that have been chosen for a comparison.
-import ./pairings { Pairing, Scope, Side, spend_in_rows }
+part proofs/tallies
+
+import ./pairings { Pairing, scaled_spend_of, Scope, Side, spend_in_rows }
 import ./scaled { nearest_whole, scale, Scaled }
 import ./segments
 import ./state { Server, State }
@@ -19,68 +21,42 @@ pub data ScaledSpend { baseline: Scaled = 0, current: Scaled = 0 }
 // The same traffic, by its labels and by its server's position in the fleet.
 pub type Tally { cells: Map<Labels, ScaledTraffic>, pub readonly servers: List<ScaledSpend> }
 
-pub fn Tally.new(fleet: [(Text, Server)]) -> Tally {
+pub fn add_up(state: State, fleet: [(Text, Server)], scope: Scope, pairings: [Pairing]) -> Tally {
+  proved require fleet == state.servers.entries()
+  claim if state.is_filed_by_label() { is_within(result, scope) }
+  claim every labels: Labels {
+    every side: Side {
+      if state.is_filed_by_label() and scope.has(labels) {
+        scaled_spend_at(result, side, labels) == scaled_spend_of(pairings, state, side, labels)
+      }
+    }
+  }
+
   claim is_balanced(result)
+  claim result.servers.size == fleet.size and has_only_reporters(result, pairings)
 
-  Tally { cells: Map(), servers: List.filled(fleet.size, ScaledSpend {}) }
-}
+  var tally = Tally { cells: Map(), servers: List.filled(fleet.size, ScaledSpend {}) }
+  for done, pairing in pairings {
+    invariant if state.is_filed_by_label() { is_within(tally, scope) }
+    invariant is_balanced(tally)
+    invariant tally.servers.size == fleet.size and has_only_reporters(tally, pairings)
+    invariant every labels: Labels {
+      every side: Side {
+        if state.is_filed_by_label() and scope.has(labels) {
+          scaled_spend_at(tally, side, labels)
+            == scaled_spend_of(pairings[..done], state, side, labels)
+        }
+      }
+    }
 
-pub spec fn is_within(tally: Tally, scope: Scope) -> Bool {
-  every labels, _ in tally.cells { scope.has(labels) }
-}
-
-pub spec fn scaled_change_at(tally: Tally, labels: Labels) -> Int {
-  if tally.cells.get(labels) is some(sum) {
-    i128(sum.current.spend) - i128(sum.baseline.spend)
-  } else {
-    0
+    add_minute(edit tally, state, fleet, scope, pairing)
   }
-}
 
-pub spec fn scaled_spend_at(tally: Tally, side: Side, labels: Labels) -> Int {
-  sum = tally.cells.get(labels) else return 0
-  i128(if side is :baseline { sum.baseline.spend } else { sum.current.spend })
-}
-
-// Whether one side's spending on the labels grew by `amount`, and the other's stayed the same.
-spec fn has_gained(tally: Tally, before: Tally, labels: Labels, side: Side, amount: Int) -> Bool {
-  baseline = scaled_spend_at(tally, :baseline, labels) - scaled_spend_at(before, :baseline, labels)
-  current = scaled_spend_at(tally, :current, labels) - scaled_spend_at(before, :current, labels)
-  (baseline, current) == if side is :baseline { (amount, 0) } else { (0, amount) }
-}
-
-spec fn current_in_cells(tally: Tally) -> Int {
-  tally.cells.values().sum(sum => i128(sum.current.spend))
-}
-
-spec fn has_whole_cells(tally: Tally) -> Bool {
-  every _, sum in tally.cells { i128(sum.current.spend) % scale == 0 }
-}
-
-// Whether the servers have the same current spending as the cells, and rounding won't change it.
-pub spec fn is_balanced(tally: Tally) -> Bool {
-  opaque
-  tally.servers.sum(spend => i128(spend.current)) == current_in_cells(tally)
-    and has_whole_cells(tally)
-    and every spend in tally.servers { i128(spend.current) % scale == 0 }
-}
-
-// Whether the cells' current spending grew by `micros`, if it's that side's, and is still whole.
-spec fn has_gained_in_all(
-  tally: Tally,
-  before: Tally,
-  side: Side,
-  weight: Scaled,
-  micros: Int,
-) -> Bool {
-  gain = if side is :current { scale * micros } else { 0 }
-  if (side is :baseline or weight == scaled.one) and has_whole_cells(before) {
-    has_whole_cells(tally) and current_in_cells(tally) == current_in_cells(before) + gain
-  }
+  tally
 }
 
 // Adds one of the chosen minutes, and the mean of its earlier matches.
-pub fn add_minute(
+fn add_minute(
   edit tally: Tally,
   state: State,
   fleet: [(Text, Server)],
@@ -105,15 +81,6 @@ pub fn add_minute(
     before = (old tally.servers)[at]
     (spend.current == before.current or pairing.chosen.servers.has(at))
       and (spend.baseline == before.baseline or pairing.matches.any(it => it.servers.has(at)))
-  }
-
-  // A minute adds no fall unless it has less spending than one of its matches.
-  claim every labels: Labels {
-    if state.is_filed_by_label()
-        and scope.has(labels)
-        and pairing.chosen.spends_no_less_than(pairing.matches, state, fleet, labels) {
-      scaled_change_at(tally, labels) >= scaled_change_at(old tally, labels)
-    }
   }
 
   for source in pairing.sources() {
@@ -199,4 +166,46 @@ pub fn cells_of(take tally: Tally) -> List<Cell> {
 // Spending is rounded here, once for each cell, so that every sum of cells is exact.
 fn ScaledTotals.in_whole_micros(self) -> Totals {
   Totals { requests: @requests, bids: @bids, wins: @wins, spend_micros: @spend.rounded() }
+}
+
+pub spec fn is_within(tally: Tally, scope: Scope) -> Bool {
+  every labels, _ in tally.cells { scope.has(labels) }
+}
+
+pub spec fn scaled_change_at(tally: Tally, labels: Labels) -> Int {
+  if tally.cells.get(labels) is some(sum) {
+    i128(sum.current.spend) - i128(sum.baseline.spend)
+  } else {
+    0
+  }
+}
+
+pub spec fn scaled_spend_at(tally: Tally, side: Side, labels: Labels) -> Int {
+  sum = tally.cells.get(labels) else return 0
+  i128(if side is :baseline { sum.baseline.spend } else { sum.current.spend })
+}
+
+// Whether the servers have the same current spending as the cells, and rounding won't change it.
+pub spec fn is_balanced(tally: Tally) -> Bool {
+  opaque
+  tally.servers.sum(spend => i128(spend.current)) == current_in_cells(tally)
+    and has_whole_cells(tally)
+    and every spend in tally.servers { i128(spend.current) % scale == 0 }
+}
+
+spec fn current_in_cells(tally: Tally) -> Int {
+  tally.cells.values().sum(sum => i128(sum.current.spend))
+}
+
+spec fn has_whole_cells(tally: Tally) -> Bool {
+  every _, sum in tally.cells { i128(sum.current.spend) % scale == 0 }
+}
+
+// Whether each server has nothing on a side that has none of its reports.
+pub spec fn has_only_reporters(tally: Tally, pairings: [Pairing]) -> Bool {
+  every at, spend in tally.servers {
+    (spend.current == 0 or any pairing in pairings { pairing.chosen.servers.has(at) })
+      and (spend.baseline == 0
+        or any pairing in pairings { pairing.matches.any(it => it.servers.has(at)) })
+  }
 }

@@ -1,6 +1,85 @@
-// Lemmas for the claims that any fall is backed by a server that isn't silent, that the list of
-// servers leaves out no current spending, and that every server that came or went is named.
+// Lemmas that take `compare` from fair pairings to its claims, and the terms that only they need.
 part of comparison
+
+proof fn fair_pairings_have_only_received(pairings: [Pairing], state: State, periods: Periods) {
+  require every pairing in pairings { is_fair(pairing, state, periods) }
+  claim every pairing in pairings { has_only_received(pairing, state) }
+}
+
+// A match with other servers in service has no silent one, so whichever came or went has reported.
+proof fn reporters_show_every_change(
+  changes: FleetChanges,
+  pairings: [Pairing],
+  state: State,
+  periods: Periods,
+) {
+  require every pairing in pairings { is_fair(pairing, state, periods) }
+  require every pairing in pairings {
+    every reports in pairing.matches {
+      changes.names_reporters(state.servers.entries(), pairing.chosen, reports)
+    }
+  }
+
+  claim every pairing in pairings { names_all_changes(changes, pairing, state) }
+}
+
+proof fn every_fall_is_real(pairings: [Pairing], state: State, periods: Periods) {
+  require every pairing in pairings { is_fair(pairing, state, periods) }
+  claim every labels: Labels {
+    has_real_fall(state, periods, labels)
+      or scaled_spend_of(pairings, state, :current, labels)
+        >= scaled_spend_of(pairings, state, :baseline, labels)
+  }
+
+  if pairings.last() is some(last) {
+    every_fall_is_real(pairings[..pairings.size - 1], state, periods)
+    prove every labels: Labels {
+      fleet = state.servers.entries()
+      has_real_fall(state, periods, labels)
+        or last.scaled_spend(state, fleet, :current, labels)
+          >= last.scaled_spend(state, fleet, :baseline, labels)
+    } by {
+      a_minutes_fall_is_real(last, state, periods, labels)
+    }
+  }
+}
+
+proof fn a_minutes_fall_is_real(pairing: Pairing, state: State, periods: Periods, labels: Labels) {
+  require is_fair(pairing, state, periods)
+
+  spec fleet = state.servers.entries()
+  claim has_real_fall(state, periods, labels)
+    or pairing.scaled_spend(state, fleet, :current, labels)
+      >= pairing.scaled_spend(state, fleet, :baseline, labels)
+
+  if not has_real_fall(state, periods, labels) {
+    chosen = pairing.chosen
+    prove every reports in pairing.matches {
+      chosen.spend(state, fleet, labels) >= reports.spend(state, fleet, labels)
+    } by {
+      less_spending_is_real(
+        state,
+        roll_call_in(state, chosen.minute),
+        roll_call_in(state, reports.minute),
+        chosen,
+        reports,
+        labels,
+      )
+    }
+
+    a_mean_is_no_more_than_the_most(pairing, state, labels)
+  }
+}
+
+// A minute adds no fall unless it has less spending than one of its matches.
+proof fn a_mean_is_no_more_than_the_most(pairing: Pairing, state: State, labels: Labels) {
+  spec fleet = state.servers.entries()
+
+  require pairing.chosen.spends_no_less_than(pairing.matches, state, fleet, labels)
+
+  claim pairing.scaled_spend(state, fleet, :current, labels)
+    >= pairing.scaled_spend(state, fleet, :baseline, labels)
+}
 
 // The two sides are compared server by server, so if the chosen one has less, some server has less.
 proof fn less_spending_is_real(
@@ -62,6 +141,22 @@ spec fn has_nothing_for_the_silent(
   }
 }
 
+proof fn only_reporters_spend(tally: Tally, pairings: [Pairing], state: State, periods: Periods) {
+  spec fleet = state.servers.entries()
+
+  require every pairing in pairings { is_fair(pairing, state, periods) }
+  require tally.servers.size == fleet.size and tallies.has_only_reporters(tally, pairings)
+
+  claim follows_fleet(tally, fleet, periods)
+  claim has_nothing_for_the_silent(tally, fleet, state, periods)
+
+  prove every pairing in pairings {
+    every at in pairing.chosen.servers { periods.is_served_by(fleet[at].1) }
+  } by {
+    reporter_is_in_service(state, periods, pairing.chosen.minute, at)
+  }
+}
+
 proof fn reporter_is_in_service(state: State, periods: Periods, minute: Minute, at: Int) {
   spec fleet = state.servers.entries()
 
@@ -69,36 +164,4 @@ proof fn reporter_is_in_service(state: State, periods: Periods, minute: Minute, 
   require 0 <= minute.number - periods.from.number < periods.minutes
 
   claim periods.is_served_by(fleet[at].1)
-}
-
-spec fn FleetChanges.has_all_of(self, before: FleetChanges) -> Bool {
-  every name: Text {
-    (@left.has(name) or not before.left.has(name))
-      and (@began.has(name) or not before.began.has(name))
-  }
-}
-
-// A match with other servers in service has no silent one, so whichever came or went has reported.
-proof fn reporters_show_every_change(
-  changes: FleetChanges,
-  state: State,
-  now: [Status],
-  earlier: [Status],
-  chosen: Reports,
-  baseline: Reports,
-) {
-  spec fleet = state.servers.entries()
-
-  require is_roll_call(now, state, chosen.minute), is_roll_call(earlier, state, baseline.minute)
-  require chosen.servers == coverage.positions_reported(now)
-  require coverage.is_like_for_like(now, earlier, baseline.servers)
-  require every at in baseline.servers {
-    fleet[at].1.owes(chosen.minute) or changes.left.has(fleet[at].0)
-  }
-
-  require every at in chosen.servers {
-    fleet[at].1.owes(baseline.minute) or changes.began.has(fleet[at].0)
-  }
-
-  claim changes.names_all_between(state, baseline.minute, chosen.minute)
 }
