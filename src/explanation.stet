@@ -43,15 +43,8 @@ pub fn explain(cells: [Cell]) -> Explanation {
     result.total.change_micros.total == cells.sum(cell => segments.change_in(cell.traffic))
   }
 
-  // Each figure stands beside the labels that it's for.
-  claim if succeeds {
-    named = result.segments.map(finding => finding.labels)
-    every at, finding in result.segments {
-      finding.change().total == segments.change_owned_by(at, cells, named)
-    }
-  }
-
-  // So do the baseline and current totals, and the sums of the cells' own splits.
+  // Each figure stands beside the labels that it's for: the baseline and current totals, and the
+  // sums of the cells' own splits.
   claim if succeeds {
     named = result.segments.map(finding => finding.labels)
     result.total.describes(cells)

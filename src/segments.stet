@@ -44,18 +44,7 @@ pub spec fn change_in(traffic: Compared) -> Int {
   traffic.current.spend_micros - traffic.baseline.spend_micros
 }
 
-// The change in the cells whose first segment is the one at `position`, or else that have none.
-pub spec fn change_owned_by(position: Int?, cells: [Cell], segments: [Segment]) -> Int {
-  cells.sum(cell => {
-    if segments.find_where(segment => segment.has(cell.labels)) == position {
-      change_in(cell.traffic)
-    } else {
-      0
-    }
-  })
-}
-
-// Those cells themselves.
+// The cells whose first segment is the one at `position`, or else that have none.
 pub spec fn cells_owned_by(position: Int?, cells: [Cell], segments: [Segment]) -> [Cell] {
   cells.filter(cell => segments.find_where(segment => segment.has(cell.labels)) == position)
 }
@@ -71,11 +60,6 @@ spec fn add_up_to(total: Sum, parts: [Sum], rest: Sum) -> Bool {
 pub fn break_down(cells: [Cell], segments: [Segment]) -> Breakdown {
   claim result.parts.size == segments.size
   claim change_in(result.total.traffic) == cells.sum(cell => change_in(cell.traffic))
-  claim every at, part in result.parts {
-    change_in(part.traffic) == change_owned_by(at, cells, segments)
-  }
-
-  claim change_in(result.remainder.traffic) == change_owned_by(none, cells, segments)
 
   // Nothing is counted twice, and nothing is dropped.
   claim add_up_to(result.total, result.parts, result.remainder)
@@ -101,11 +85,6 @@ pub fn break_down(cells: [Cell], segments: [Segment]) -> Breakdown {
     invariant parts.sum(part => part.split.price) + remainder.split.price == total.split.price
     invariant parts.sum(part => change_in(part.traffic)) + change_in(remainder.traffic)
       == change_in(total.traffic)
-    invariant change_in(remainder.traffic) == change_owned_by(none, cells[..done], segments)
-    invariant every at, part in parts {
-      change_in(part.traffic) == change_owned_by(at, cells[..done], segments)
-    }
-
     invariant every at, part in parts {
       part.is_sum_of(cells_owned_by(at, cells[..done], segments))
     }
