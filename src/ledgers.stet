@@ -1,7 +1,7 @@
 // Shares the spending of compared minutes among an explanation's parts.
 part proofs/ledgers
 
-import ./pairings { Pairing, Scope, Side, Source, spend_in_rows }
+import ./pairings { Pairing, scaled_spend_in, Scope, Side, Source, spend_in_rows }
 import ./parts { Amounts, Part }
 import ./scaled { nearest_whole, Scaled }
 import ./segments { Segment }
@@ -91,6 +91,7 @@ pub fn Ledger.add_minute(
   scope: Scope,
   pairing: Pairing,
 ) -> Spending {
+  proved require fleet == state.servers.entries()
   claim @has_same_accounts(old self) and result.has_segments(@segment_count)
   claim every part: Part {
     every side: Side {
@@ -114,7 +115,17 @@ pub fn Ledger.add_minute(
     matches: List.filled(pairing.matches.size, zero),
   }
 
-  for source in pairing.sources() {
+  sources = pairing.sources()
+  for done, source in sources {
+    invariant every labels: Labels {
+      every side: Side {
+        if state.is_filed_by_label() and scope.has(labels) {
+          @scaled_spend_at(side, labels) - (old self).scaled_spend_at(side, labels)
+            == scaled_spend_in(sources[..done], state, side, labels)
+        }
+      }
+    }
+
     shares = source.shares(state, fleet, scope)
     @add_rows(scope.rows_in(shares), source, edit spending)
   }

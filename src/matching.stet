@@ -2,7 +2,9 @@
 import ./coverage { is_like_for_like, positions_reported, Status }
 import ./pairings { Pairing, Reports }
 import ./periods { Periods }
-import ./roll_calls { are_real, call_rolls, Gap, Gaps, names_all_missing, roll_call_in, Rolls }
+import ./roll_calls {
+  are_complete, are_real, call_rolls, Gap, Gaps, names_all_missing, roll_call_in, Rolls,
+}
 import ./state { Server, State }
 
 // The servers that were silent in earlier minutes, by whether the baseline has those minutes.
@@ -26,18 +28,21 @@ pub fn match_minutes(state: State, fleet: [(Text, Server)], periods: Periods) ->
     names_all_missing(result.gaps, state, start, periods.minutes)
   }
 
+  starts = periods.earlier_starts()
   var pairings = List<Pairing>(), gaps = Gaps(), silent_earlier = SilentEarlier {}
   for offset in 0..periods.minutes {
-    invariant are_real(gaps, state, offset) and roll_calls.cover(gaps, state, periods, offset)
+    invariant are_real(gaps, state, offset) and are_complete(gaps, state, periods.from, offset)
+    invariant every start in starts { are_complete(gaps, state, start, offset) }
     invariant every pairing in pairings { is_fair(pairing, state, periods) }
 
-    rolls = call_rolls(state, fleet, periods, offset, edit gaps)
+    rolls = call_rolls(state, fleet, periods.from, starts, offset, edit gaps)
     choices = coverage.baselines(rolls.now, rolls.earlier)
     for period, choice in choices {
       silent_earlier.add(fleet, rolls.earlier[period], is_used: choice is not none)
     }
 
-    pairings.push(pairing_of(periods, offset, rolls, choices))
+    prove every minute in rolls.earlier_minutes { periods.matches(rolls.minute, minute) }
+    pairings.push(pairing_of(rolls, choices))
   }
 
   Matching {
@@ -48,43 +53,43 @@ pub fn match_minutes(state: State, fleet: [(Text, Server)], periods: Periods) ->
 }
 
 // `choices` has the servers that each earlier period gives to the baseline, if it's used.
-fn pairing_of(
-  periods: Periods,
-  offset: Int,
-  rolls: Rolls,
-  take choices: List<List<Int>?>,
-) -> Pairing {
-  proved require 0 <= offset < periods.minutes and choices.size == rolls.earlier.size
+fn pairing_of(rolls: Rolls, take choices: List<List<Int>?>) -> Pairing {
+  proved require choices.size == rolls.earlier.size
   proved require every at, choice in choices {
     if choice is some(servers) { is_like_for_like(rolls.now, rolls.earlier[at], servers) }
   }
 
+  claim result.chosen.minute == rolls.minute
+  claim every reports in result.matches { rolls.earlier_minutes.has(reports.minute) }
   claim every state: State {
-    if rolls.are_for(state, periods, offset) { is_fair(result, state, periods) }
+    if rolls.are_true_of(state) { compares_like_with_like(result, state) }
   }
 
   var matches = List<Reports>()
   for period, choice in take choices {
     servers = choice else continue
-    matches.push(Reports { minute: periods.earlier_start(period).plus(offset), servers })
+    matches.push(Reports { minute: rolls.earlier_minutes[period], servers })
   }
 
   Pairing {
-    chosen: Reports { minute: periods.from.plus(offset), servers: coverage.reporters(rolls.now) },
+    chosen: Reports { minute: rolls.minute, servers: coverage.reporters(rolls.now) },
     matches,
     missing_reports: rolls.now.count(status => status is :missing),
   }
 }
 
-// Whether the pairing has all of a chosen minute's reports, and sets them against like ones.
+// Whether the pairing is of a chosen minute and its earlier matches, and compares like with like.
 pub spec fn is_fair(pairing: Pairing, state: State, periods: Periods) -> Bool {
   opaque
-  chosen = pairing.chosen
-  now = roll_call_in(state, chosen.minute)
-  0 <= chosen.minute.number - periods.from.number < periods.minutes
-    and chosen.servers == positions_reported(now)
-    and every reports in pairing.matches {
-      periods.matches(chosen.minute, reports.minute)
-        and is_like_for_like(now, roll_call_in(state, reports.minute), reports.servers)
-    }
+  minute = pairing.chosen.minute
+  0 <= minute.number - periods.from.number < periods.minutes
+    and compares_like_with_like(pairing, state)
+    and every reports in pairing.matches { periods.matches(minute, reports.minute) }
+}
+
+pub spec fn compares_like_with_like(pairing: Pairing, state: State) -> Bool {
+  now = roll_call_in(state, pairing.chosen.minute)
+  pairing.chosen.servers == positions_reported(now) and every reports in pairing.matches {
+    is_like_for_like(now, roll_call_in(state, reports.minute), reports.servers)
+  }
 }

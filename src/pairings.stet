@@ -33,6 +33,10 @@ pub fn Scope.rows_in(self, shares: [Share]) -> List<read Row> {
   wants_all = @wanted == Segment {}  // Most questions have no filter, and are spared the test.
   var rows = List<read Row>()
   for done, share in shares {
+    invariant every row in rows {
+      access.all_rows(shares).has(row) and @wanted.has(row.labels())
+    }
+
     invariant every labels: Labels {
       if @has(labels) {
         spend_in_rows(rows, labels) == spend_on(access.all_rows(shares[..done]), labels)
@@ -40,7 +44,20 @@ pub fn Scope.rows_in(self, shares: [Share]) -> List<read Row> {
     }
 
     proof access.next_share_adds_its_spend(shares, done)
-    for row in access.read_rows(@viewer, share) {
+    spec before = rows
+    own_rows = access.read_rows(@viewer, share)
+    for at, row in own_rows {
+      invariant every each in rows {
+        before.has(each) or (own_rows.has(each) and @wanted.has(each.labels()))
+      }
+
+      invariant every labels: Labels {
+        if @has(labels) {
+          spend_in_rows(rows, labels)
+            == spend_in_rows(before, labels) + spend_on(own_rows[..at], labels)
+        }
+      }
+
       if wants_all or @wanted.has_borrowed(row.borrowed_labels()) { rows.push(row) }
     }
   }
@@ -132,14 +149,17 @@ pub spec fn Source.scaled_spend(
   if side == @side() { i128(@weight) * state.reported_spend(@minute, name, labels) } else { 0 }
 }
 
+pub spec fn scaled_spend_in(sources: [Source], state: State, side: Side, labels: Labels) -> Int {
+  sources.sum(source => source.scaled_spend(state, state.servers.entries(), side, labels))
+}
+
 // The chosen minute counts in full, and the matches share the baseline equally.
 pub fn Pairing.sources(self) -> List<Source> {
   claim every state: State {
     every side: Side {
       every labels: Labels {
-        fleet = state.servers.entries()
-        result.sum(source => source.scaled_spend(state, fleet, side, labels))
-          == @scaled_spend(state, fleet, side, labels)
+        scaled_spend_in(result, state, side, labels)
+          == @scaled_spend(state, state.servers.entries(), side, labels)
       }
     }
   }
@@ -155,13 +175,54 @@ pub fn Pairing.sources(self) -> List<Source> {
   if @matches.is_empty() { return [] }
 
   var sources = @chosen.sources(match_at: none, weight: scaled.one)
+  weight = scaled.weight_in_mean_of(@matches.size)
   for at, reports in @matches {
-    sources.append(reports.sources(match_at: at, weight: scaled.weight_in_mean_of(@matches.size)))
+    invariant every state: State {
+      every labels: Labels {
+        fleet = state.servers.entries()
+        scaled_spend_in(sources, state, :current, labels)
+            == scale * @chosen.spend(state, fleet, labels)
+          and scaled_spend_in(sources, state, :baseline, labels)
+            == i128(weight) * @matches[..at].sum(each => each.spend(state, fleet, labels))
+      }
+    }
+
+    sources.append(reports.sources(match_at: at, weight: weight))
   }
 
   sources
 }
 
 fn Reports.sources(self, match_at: Int?, weight: Scaled) -> List<Source> {
-  @servers.map(server => Source { minute: @minute, server, match_at, weight })
+  claim every state: State {
+    every side: Side {
+      every labels: Labels {
+        spend = @spend(state, state.servers.entries(), labels)
+        scaled_spend_in(result, state, side, labels)
+          == if (side is :current) == (match_at is none) { i128(weight) * spend } else { 0 }
+      }
+    }
+  }
+
+  claim every source in result {
+    source.match_at == match_at and source.weight == weight and @servers.has(source.server)
+  }
+
+  var sources = List<Source>()
+  for done, server in @servers {
+    invariant every state: State {
+      every side: Side {
+        every labels: Labels {
+          so_far = Reports { ..self, servers: @servers[..done] }
+          spend = so_far.spend(state, state.servers.entries(), labels)
+          scaled_spend_in(sources, state, side, labels)
+            == if (side is :current) == (match_at is none) { i128(weight) * spend } else { 0 }
+        }
+      }
+    }
+
+    sources.push(Source { minute: @minute, server, match_at, weight })
+  }
+
+  sources
 }

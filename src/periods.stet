@@ -17,16 +17,11 @@ claim every periods: EarlierCount { scale % periods == 0 }
 
 pub data Periods { from: Minute, minutes: Int, step: Step, earlier: EarlierCount }
 
-// The latest of the earlier periods is at position 0.
-pub fn Periods.earlier_start(self, position: Int) -> Minute {
-  @from.plus(-(position + 1) * @step.minutes)
-}
-
 pub fn Periods.earlier_starts(self) -> List<Minute> {
   claim result.size == @earlier
   claim every at, start in result { @from.number - start.number == (at + 1) * @step.minutes }
 
-  List.filled_by(@earlier, position => @earlier_start(position))
+  List.filled_by(@earlier, back => @from.plus(-(back + 1) * @step.minutes))
 }
 
 pub fn Periods.has_in_service(self, server: Server) -> Bool {

@@ -2,7 +2,6 @@
 import json { Json }
 import ./coverage { Status }
 import ./minutes { Minute }
-import ./periods { Periods }
 import ./state { Server, State }
 
 // The reports that one server still owes for one period. They needn't be consecutive.
@@ -26,7 +25,12 @@ pub spec fn is_roll_call(statuses: [Status], state: State, minute: Minute) -> Bo
 }
 
 pub spec fn roll_call_in(state: State, minute: Minute) -> [Status] {
+  opaque
+
   claim is_roll_call(result, state, minute)
+  claim every statuses: [Status] {
+    if is_roll_call(statuses, state, minute) { statuses == result }
+  }
 
   state.servers.entries().map(((name, _)) => status_of(state, name, minute))
 }
@@ -71,13 +75,6 @@ pub spec fn are_complete(gaps: Gaps, state: State, start: Minute, minutes: Int) 
   }
 }
 
-// The same, for the chosen period and each earlier one.
-pub spec fn cover(gaps: Gaps, state: State, periods: Periods, minutes: Int) -> Bool {
-  are_complete(gaps, state, periods.from, minutes) and every period in 0..periods.earlier {
-    are_complete(gaps, state, periods.earlier_start(period), minutes)
-  }
-}
-
 pub spec fn is_listed(gaps: Gaps, key: (Minute, Text), minute: Minute) -> Bool {
   gaps.get(key) is some(gap) and gap.spans(minute)
 }
@@ -91,51 +88,56 @@ pub spec fn lists_all_of(gaps: Gaps, earlier: Gaps) -> Bool {
 }
 
 // The roll calls of a chosen minute, and of the same minute in each earlier period.
-pub data Rolls { now: List<Status>, earlier: List<List<Status>> }
+pub data Rolls {
+  minute: Minute,
+  now: List<Status>,
+  earlier_minutes: List<Minute>,
+  earlier: List<List<Status>>,
+}
 
-pub spec fn Rolls.are_for(self, state: State, periods: Periods, offset: Int) -> Bool {
-  @now == roll_call_in(state, periods.from.plus(offset))
-    and @earlier.size == periods.earlier
-    and every period, then in @earlier {
-      then == roll_call_in(state, periods.earlier_start(period).plus(offset))
-    }
+pub spec fn Rolls.are_true_of(self, state: State) -> Bool {
+  is_roll_call(@now, state, @minute)
+    and @earlier.size == @earlier_minutes.size
+    and every at, then in @earlier { is_roll_call(then, state, @earlier_minutes[at]) }
 }
 
 // Calls the roll `offset` minutes into each period, and adds the missing reports to `gaps`.
 pub fn call_rolls(
   state: State,
   fleet: [(Text, Server)],
-  periods: Periods,
+  from: Minute,
+  earlier_starts: [Minute],
   offset: Int,
   edit gaps: Gaps,
 ) -> Rolls {
   proved require fleet == state.servers.entries() and are_real(gaps, state, offset)
-  claim result.are_for(state, periods, offset) and are_real(gaps, state, offset)
-  claim if cover(old gaps, state, periods, offset) { cover(gaps, state, periods, offset + 1) }
+  proved require are_complete(gaps, state, from, offset)
+  proved require every start in earlier_starts { are_complete(gaps, state, start, offset) }
+  claim result.are_true_of(state) and result.minute.number == from.number + offset
+  claim result.earlier_minutes.size == earlier_starts.size
+    and every at, minute in result.earlier_minutes {
+      minute.number == earlier_starts[at].number + offset
+    }
 
-  now = call_roll(state, fleet, periods.from, offset, edit gaps)
+  claim are_real(gaps, state, offset) and are_complete(gaps, state, from, offset + 1)
+  claim every start in earlier_starts { are_complete(gaps, state, start, offset + 1) }
+
+  now = call_roll(state, fleet, from, offset, edit gaps)
+  earlier_minutes = earlier_starts.map(start => start.plus(offset))
   var earlier = List<List<Status>>()
-  for period in 0..periods.earlier {
-    invariant are_real(gaps, state, offset) and earlier.size == period
-    invariant if cover(old gaps, state, periods, offset) {
-      are_complete(gaps, state, periods.from, offset + 1) and every at in 0..periods.earlier {
-        are_complete(
-          gaps,
-          state,
-          periods.earlier_start(at),
-          if at < period { offset + 1 } else { offset },
-        )
-      }
+  for period, start in earlier_starts {
+    invariant are_real(gaps, state, offset) and are_complete(gaps, state, from, offset + 1)
+    invariant every at, each in earlier_starts {
+      are_complete(gaps, state, each, if at < period { offset + 1 } else { offset })
     }
 
-    invariant every at, then in earlier {
-      then == roll_call_in(state, periods.earlier_start(at).plus(offset))
-    }
+    invariant earlier.size == period
+    invariant every at, then in earlier { is_roll_call(then, state, earlier_minutes[at]) }
 
-    earlier.push(call_roll(state, fleet, periods.earlier_start(period), offset, edit gaps))
+    earlier.push(call_roll(state, fleet, start, offset, edit gaps))
   }
 
-  Rolls { now, earlier }
+  Rolls { minute: from.plus(offset), now, earlier_minutes, earlier }
 }
 
 // Returns each server's status in one minute of a period, and adds the missing reports to `gaps`.

@@ -1,7 +1,7 @@
 // Adds up the reports that have been chosen for a comparison.
 part proofs/tallies
 
-import ./pairings { Pairing, scaled_spend_of, Scope, Side, spend_in_rows }
+import ./pairings { Pairing, scaled_spend_of, scaled_spend_in, Scope, Side, spend_in_rows }
 import ./scaled { nearest_whole, scale, Scaled }
 import ./segments
 import ./state { Server, State }
@@ -63,6 +63,7 @@ fn add_minute(
   scope: Scope,
   pairing: Pairing,
 ) {
+  proved require fleet == state.servers.entries()
   claim if state.is_filed_by_label() and is_within(old tally, scope) { is_within(tally, scope) }
   claim every labels: Labels {
     every side: Side {
@@ -83,7 +84,17 @@ fn add_minute(
       and (spend.baseline == before.baseline or pairing.matches.any(it => it.servers.has(at)))
   }
 
-  for source in pairing.sources() {
+  sources = pairing.sources()
+  for done, source in sources {
+    invariant every labels: Labels {
+      every side: Side {
+        if state.is_filed_by_label() and scope.has(labels) {
+          scaled_spend_at(tally, side, labels) - scaled_spend_at(old tally, side, labels)
+            == scaled_spend_in(sources[..done], state, side, labels)
+        }
+      }
+    }
+
     shares = source.shares(state, fleet, scope)
     spent = add_rows(edit tally, scope.rows_in(shares), source.side(), source.weight)
     match source.side() {

@@ -6,7 +6,6 @@ proof fn fair_pairings_have_only_received(pairings: [Pairing], state: State, per
   claim every pairing in pairings { has_only_received(pairing, state) }
 }
 
-// A match with other servers in service has no silent one, so whichever came or went has reported.
 proof fn reporters_show_every_change(
   changes: FleetChanges,
   pairings: [Pairing],
@@ -20,7 +19,29 @@ proof fn reporters_show_every_change(
     }
   }
 
-  claim every pairing in pairings { names_all_changes(changes, pairing, state) }
+  claim every pairing in pairings { names_all_changes(changes, pairing, state) } by {
+    prove every reports in pairing.matches {
+      names_all_between(changes, state, reports.minute, pairing.chosen.minute)
+    } by {
+      reporters_show_a_change(changes, state, pairing.chosen, reports)
+    }
+  }
+}
+
+// A match with other servers in service has no silent one, so whichever came or went has reported.
+proof fn reporters_show_a_change(
+  changes: FleetChanges,
+  state: State,
+  chosen: Reports,
+  baseline: Reports,
+) {
+  spec now = roll_call_in(state, chosen.minute)
+
+  require chosen.servers == coverage.positions_reported(now)
+  require coverage.is_like_for_like(now, roll_call_in(state, baseline.minute), baseline.servers)
+  require changes.names_reporters(state.servers.entries(), chosen, baseline)
+
+  claim names_all_between(changes, state, baseline.minute, chosen.minute)
 }
 
 proof fn every_fall_is_real(pairings: [Pairing], state: State, periods: Periods) {
@@ -79,6 +100,14 @@ proof fn a_mean_is_no_more_than_the_most(pairing: Pairing, state: State, labels:
 
   claim pairing.scaled_spend(state, fleet, :current, labels)
     >= pairing.scaled_spend(state, fleet, :baseline, labels)
+
+  spec most = pairing.chosen.spend(state, fleet, labels)
+  spec count = pairing.matches.size
+  spec sum = pairing.matches.sum(reports => reports.spend(state, fleet, labels))
+  prove sum <= count * most
+  if count > 0 {
+    prove scale / count * sum <= scale / count * count * most <= scale * most
+  }
 }
 
 // The two sides are compared server by server, so if the chosen one has less, some server has less.
