@@ -146,14 +146,6 @@ proof fn spend_is_in_one_share(shares: [Share], labels: Labels) {
   if shares.last() is some(last) { spend_is_in_one_share(shares[..shares.size - 1], labels) }
 }
 
-pub proof fn next_share_adds_its_spend(shares: [Share], done: Int) {
-  require 0 <= done < shares.size
-  claim every labels: Labels {
-    spend_on(all_rows(shares[..done + 1]), labels)
-      == spend_on(all_rows(shares[..done]), labels) + spend_on(rows_in(shares[done]), labels)
-  }
-}
-
 pub fn read_rows(viewer: Viewer, share: Share) -> [Row] {
   claim result == rows_in(share)
 

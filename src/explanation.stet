@@ -100,6 +100,12 @@ pub fn explain(cells: [Cell]) -> Explanation {
   }
 
   prove findings.map(finding => finding.labels) == found
+
+  // Without these, the proof that the parts add up in all three takes the longest search.
+  prove findings.sum(it => it.change().volume) == breakdown.parts.sum(part => part.split.volume)
+  prove findings.sum(it => it.change().win_rate) == breakdown.parts.sum(part => part.split.win_rate)
+  prove findings.sum(it => it.change().price) == breakdown.parts.sum(part => part.split.price)
+
   Explanation {
     total: figures_of(breakdown.total),
     segments: findings,

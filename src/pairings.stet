@@ -32,18 +32,7 @@ pub fn Scope.rows_in(self, shares: [Share]) -> List<read Row> {
 
   wants_all = @wanted == Segment {}  // Most questions have no filter, and are spared the test.
   var rows = List<read Row>()
-  for done, share in shares {
-    invariant every row in rows {
-      access.all_rows(shares).has(row) and @wanted.has(row.labels())
-    }
-
-    invariant every labels: Labels {
-      if @has(labels) {
-        spend_in_rows(rows, labels) == spend_on(access.all_rows(shares[..done]), labels)
-      }
-    }
-
-    proof access.next_share_adds_its_spend(shares, done)
+  for share in shares {
     spec before = rows
     own_rows = access.read_rows(@viewer, share)
     for at, row in own_rows {

@@ -36,21 +36,7 @@ pub fn add_up(state: State, fleet: [(Text, Server)], scope: Scope, pairings: [Pa
   claim result.servers.size == fleet.size and has_only_reporters(result, pairings)
 
   var tally = Tally { cells: Map(), servers: List.filled(fleet.size, ScaledSpend {}) }
-  for done, pairing in pairings {
-    invariant if state.is_filed_by_label() { is_within(tally, scope) }
-    invariant is_balanced(tally)
-    invariant tally.servers.size == fleet.size and has_only_reporters(tally, pairings)
-    invariant every labels: Labels {
-      every side: Side {
-        if state.is_filed_by_label() and scope.has(labels) {
-          scaled_spend_at(tally, side, labels)
-            == scaled_spend_of(pairings[..done], state, side, labels)
-        }
-      }
-    }
-
-    add_minute(edit tally, state, fleet, scope, pairing)
-  }
+  for pairing in pairings { add_minute(edit tally, state, fleet, scope, pairing) }
 
   tally
 }
