@@ -55,8 +55,7 @@ fn Item.candidate(self, shape: Shape) -> Candidate { Candidate { shape, key: @ke
 fn Candidate.has(self, item: Item) -> Bool { item.key_in(@shape) == @key }
 
 // The traffic that's in no segment yet. It's added up once, and each segment's is then taken away,
-// so that fifty segments cost little more than one. The candidates are in the order of
-// `all_shapes`.
+// so that fifty segments cost little more than one. The candidates are in order of shape.
 pub type Unexplained { items: List<Item>, whole: Movement, candidates: Map<Candidate, Movement> }
 
 // Only the segments that are `worth_keeping` at the start can ever be taken.

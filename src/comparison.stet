@@ -105,12 +105,12 @@ fn servers_in_service(
   fleet: [(Text, Server)],
   periods: Periods,
 ) -> List<ServerSpend> {
-  claim if tallies.is_balanced(tally) and follows_fleet(tally, fleet, periods) {
+  claim if tallies.is_balanced(tally) and has_nothing_for_the_unlisted(tally, fleet, periods) {
     scale * result.sum(spend => spend.current_micros)
       == tally.servers.sum(spend => i128(spend.current))
   }
 
-  claim if follows_fleet(tally, fleet, periods) {
+  claim if has_nothing_for_the_unlisted(tally, fleet, periods) {
     result.map(spend => spend.server) == periods.names_in_service(fleet)
   }
 

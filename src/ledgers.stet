@@ -158,7 +158,7 @@ fn Ledger.add_rows(edit self, rows: [read Row], source: Source, edit spending: S
   }
 }
 
-// Returns how much that adds to the side's sum, when it's rounded as a cell's is.
+// Returns how many micros that adds to the side's sum, when it's rounded as a cell's is.
 fn Account.add(edit self, side: Side, amount: Scaled) -> i128 {
   claim result == nearest_whole(@scaled_spend(side)) - nearest_whole((old self).scaled_spend(side))
 

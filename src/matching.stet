@@ -87,7 +87,7 @@ pub spec fn is_fair(pairing: Pairing, state: State, periods: Periods) -> Bool {
     and every reports in pairing.matches { periods.matches(minute, reports.minute) }
 }
 
-pub spec fn compares_like_with_like(pairing: Pairing, state: State) -> Bool {
+spec fn compares_like_with_like(pairing: Pairing, state: State) -> Bool {
   now = roll_call_in(state, pairing.chosen.minute)
   pairing.chosen.servers == positions_reported(now) and every reports in pairing.matches {
     is_like_for_like(now, roll_call_in(state, reports.minute), reports.servers)

@@ -1,6 +1,7 @@
 // The reports that a chosen minute is compared on, and the one walk over them: `Pairing.sources`
 // gives each report its weight, and `Scope.rows_in` chooses its rows. A tally and a ledger both go
-// by these, so they always see the same traffic.
+// by these, so they always see the same traffic. Each loops over the sources itself, and doesn't
+// pass a closure, since its proof has to say which of them are done.
 import ./access { Viewer }
 import ./minutes { Minute }
 import ./scaled { scale, Scaled }
@@ -16,7 +17,7 @@ pub spec fn Scope.has(self, labels: Labels) -> Bool {
   @viewer.may_see(labels.buyer) and @wanted.has(labels)
 }
 
-// The rows are lent, since copying them would add a quarter to an investigation's time.
+// Lends the rows that the question asks about. `shares` are those that the viewer may see.
 pub fn Scope.rows_in(self, shares: [Share]) -> List<read Row> {
   from shares, self
 

@@ -1,7 +1,7 @@
 // Adds up the reports that have been chosen for a comparison.
 part proofs/tallies
 
-import ./pairings { Pairing, scaled_spend_of, scaled_spend_in, Scope, Side, spend_in_rows }
+import ./pairings { Pairing, scaled_spend_in, scaled_spend_of, Scope, Side, spend_in_rows }
 import ./scaled { nearest_whole, scale, Scaled }
 import ./segments
 import ./state { Server, State }

@@ -152,7 +152,11 @@ proof fn spend_by_position(state: State, statuses: [Status], reports: Reports, l
 }
 
 // Whether the tally has the fleet's servers, and those that won't be listed have spent nothing now.
-spec fn follows_fleet(tally: Tally, fleet: [(Text, Server)], periods: Periods) -> Bool {
+spec fn has_nothing_for_the_unlisted(
+  tally: Tally,
+  fleet: [(Text, Server)],
+  periods: Periods,
+) -> Bool {
   tally.servers.size == fleet.size
     and every at, spend in tally.servers { spend.current == 0 or periods.is_served_by(fleet[at].1) }
 }
@@ -176,7 +180,7 @@ proof fn only_reporters_spend(tally: Tally, pairings: [Pairing], state: State, p
   require every pairing in pairings { is_fair(pairing, state, periods) }
   require tally.servers.size == fleet.size and tallies.has_only_reporters(tally, pairings)
 
-  claim follows_fleet(tally, fleet, periods)
+  claim has_nothing_for_the_unlisted(tally, fleet, periods)
   claim has_nothing_for_the_silent(tally, fleet, state, periods)
 
   prove every pairing in pairings {
