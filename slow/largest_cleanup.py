@@ -1,8 +1,10 @@
 #!/usr/bin/env python3
 """Removes tens of millions of rows from the built server. Run `stet build`, and then this."""
+import sys
 import time
 from concurrent.futures import ProcessPoolExecutor, ThreadPoolExecutor
 
+sys.path.append(f"{sys.path[0]}/../test")
 from harness import NOW, OPERATOR, Service, add_server, call, report, row, stamp
 
 SERVERS = 4

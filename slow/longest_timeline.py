@@ -1,7 +1,9 @@
 #!/usr/bin/env python3
 """Asks about a million combinations of labels in 1,440 intervals. Run `stet build`, and then this."""
+import sys
 import time
 
+sys.path.append(f"{sys.path[0]}/../test")
 from harness import NOW, Service, add_server, investigate, report, row, stamp
 from harness import check_servers, check_sums, check_timeline
 

@@ -1,5 +1,8 @@
 #!/usr/bin/env python3
 """Asks about as many combinations as README.md says will fit. Run `stet build`, and then this."""
+import sys
+
+sys.path.append(f"{sys.path[0]}/../test")
 from harness import check_servers, check_timeline, row
 from large_exchange import ROWS, ask, changes_in, exchange_of, fall, padded
 

@@ -1,5 +1,8 @@
 #!/usr/bin/env python3
 """Times a question when 49 buyers stop, against when one does. Run `stet build`, and then this."""
+import sys
+
+sys.path.append(f"{sys.path[0]}/../test")
 from harness import row
 from large_exchange import ask, changes_in, exchange_of, fall, padded
 
